@@ -8,20 +8,51 @@ pub const admin_role = 1
 pub type Title = Text where not it.is_blank() and it.char_count() <= 200
 pub data Game { title: Title }
 
-pub type State { pub games: store.Table<Text, Game> = store.Table() }
+pub type Role = writer | translator | reviewer | client
+
+// A member's place on a game's team.
+pub data Seat { roles: List<Role> }
+pub data SeatIndexes { game: store.Index<Text> }
+
+pub SeatIndexes is store.Indexes<(Text, Text), Seat> {
+  fn add_keys(edit self, key: (Text, Text), _seat: Seat) { @game.add(key.1) }
+}
+
+pub type State {
+  pub games: store.Table<Text, Game> = store.Table(),
+
+  // By member and game.
+  pub seats: store.Table<(Text, Text), Seat, store.InMemory, SeatIndexes> = store.Table(),
+}
+
 pub State is store.Tables
 
 pub const database = saved_state.Database<State>.new()
+
+pub fn State.has_role(self, member: Str, game: Str, role: Role) -> Bool {
+  @seats.get((member, game)) is some(seat) and seat.roles.has(role)
+}
+
+// Takes a removed member off every team. Their work belongs to its game, and stays.
+pub fn State.remove_member(edit self, edit tx: Tx, _member_id: Str) {
+  _ = @seats.remove_range(:under(tx.user_id))
+}
 
 pub State is saved_state.Stored {
   keeps_members = true
 
   fn rules(before: State, after: State, edit tx: Tx) {
     // A new table won't compile until it's listed here.
-    State { games } = after
+    State { games, seats } = after
     is_admin = tx.role >= admin_role
 
     admin_adds_games = games.all_changes(before.games, (_, _, _) => is_admin)
     tx.guard_rule("only an admin changes the games", admin_adds_games)
+
+    admin_sets_roles = seats.all_changes(before.seats, ((member, _), _, seat) => {
+      is_admin or (member == tx.user_id and seat is none)
+    })
+
+    tx.guard_rule("only an admin changes a team, though anyone may leave", admin_sets_roles)
   }
 }

@@ -1,0 +1,190 @@
+// A game's scenes with their names resolved, and the search for the parties that can reach each.
+import ./grammar { Casting, Headcount }
+
+// A set of companions, with a bit for each.
+pub type Party = u64
+
+pub data Condition { present: Party = 0, absent: Party = 0 }
+
+pub fn Condition.admits(self, party: Party) -> Bool {
+  (party & @present) == @present and (party & @absent) == 0
+}
+
+// One speaker's way of saying a line. It's heard by the `extras`, and by those of the `companions`
+// who are in the party.
+pub data Voice { condition: Condition, speaker: Casting, companions: Party, extras: Headcount }
+
+pub type Step = join(Party) | leave(Party) | line(List<Voice>)
+
+pub fn Step.apply(self, party: Party) -> Party {
+  match self {
+    :join(companion) => party | companion
+    :leave(companion) => party & ~companion
+    :line(_) => party
+  }
+}
+
+// `to` is a position in `Story.scenes`.
+pub data Branch { condition: Condition, to: Size }
+
+// After a scene's steps, the player may take any branch that admits the party.
+pub data Scene { steps: List<Step>, branches: List<Branch> }
+
+// A party at the start of a scene.
+pub data Arrival { scene: Size, party: Party }
+
+// A play begins at one of the `openings`. The two parties are the companions of those castings, and
+// the gender of any other is chosen.
+pub data Story { men: Party, women: Party, scenes: List<Scene>, openings: List<Arrival> }
+
+pub spec fn party_after(steps: [Step], party: Party) -> Party {
+  last = steps.last() else return party
+  last.apply(party_after(steps[..steps.size - 1], party))
+}
+
+spec fn Story.leads(self, from: Arrival, to: Arrival) -> Bool {
+  @scenes.get(from.scene) is some(scene)
+    and to.party == party_after(scene.steps, from.party)
+    and any branch in scene.branches { branch.to == to.scene and branch.condition.admits(to.party) }
+}
+
+spec data Moves { count: Int }
+
+spec fn Story.reaches_in(self, moves: Int, arrival: Arrival) -> Bool {
+  decreases moves
+
+  if moves <= 0 { return @openings.has(arrival) }
+  any from: Arrival { @reaches_in(moves - 1, from) and @leads(from, arrival) }
+}
+
+// Whether some play, of any length, brings this party to this scene.
+pub spec fn Story.reaches(self, arrival: Arrival) -> Bool {
+  any moves: Moves { @reaches_in(moves.count, arrival) }
+}
+
+pub data TooManyParties {}
+
+// Following a branch is a lookup in a hash table, which takes about this many steps' time.
+const branch_cost = 10
+
+// The work of taking one party through the scene, counting that of its lines.
+fn Scene.cost(self) -> Int {
+  voices = @steps.sum(step => if step is :line(voices) { voices.size } else { 0 })
+  @steps.size + voices + (@branches.size + 1) * branch_cost
+}
+
+fn Scene.final_party(self, arriving: Party) -> Party {
+  claim result == party_after(@steps, arriving)
+
+  var party = arriving
+  for done, step in @steps {
+    invariant party == party_after(@steps[..done], arriving)
+
+    party = step.apply(party)
+  }
+
+  party
+}
+
+// Returns every arrival that a play can reach, nearest first. The parties can double with each
+// companion, so it fails once their scenes' costs add up to more than `max_work`.
+pub fn Story.explore(self, max_work: Size) -> Set<Arrival> {
+  claim if succeeds {
+    every arrival: Arrival { result.has(arrival) == @reaches(arrival) }
+  }
+
+  costs = @scenes.map(scene => scene.cost())
+  prove every opening in @openings { @reaches(opening) } by {
+    reaches_in_any(self, Moves { count: 0 }, opening)
+  }
+
+  var found = Set.of(@openings), done = 0, work = 0
+  while done < found.size {
+    invariant 0 <= done <= found.size
+    invariant every opening in @openings { found.has(opening) }
+    invariant every arrival: Arrival {
+      if found.has(arrival) { @reaches(arrival) }
+    }
+
+    invariant every i in 0..done { @is_followed(found.key_at(i), found) }
+
+    from = found.key_at(done)
+    work += costs[from.scene]
+    if work > max_work { fail TooManyParties {} }
+
+    prove every to: Arrival {
+      if @leads(from, to) { @reaches(to) }
+    } by {
+      reaches_next(self, from, to)
+    }
+
+    @follow(from, edit found)
+    done += 1
+  }
+
+  proof has_all_reached(self, found)
+  found
+}
+
+// Adds the arrivals that come straight after `from`.
+fn Story.follow(self, from: Arrival, edit found: Set<Arrival>) {
+  claim every to: Arrival { found.has(to) == ((old found).has(to) or @leads(from, to)) }
+  claim (old found).keys().is_prefix_of(found.keys())
+
+  scene = @scenes[from.scene]
+  party = scene.final_party(from.party)
+  for branch in scene.branches {
+    if branch.condition.admits(party) { found.add(Arrival { scene: branch.to, party }) }
+  }
+}
+
+spec fn Story.is_followed(self, from: Arrival, found: Set<Arrival>) -> Bool {
+  every to: Arrival {
+    if @leads(from, to) { found.has(to) }
+  }
+}
+
+proof fn reaches_in_any(story: Story, moves: Moves, arrival: Arrival) {
+  claim if story.reaches_in(moves.count, arrival) { story.reaches(arrival) }
+}
+
+proof fn reaches_next(story: Story, from: Arrival, to: Arrival) {
+  require story.reaches(from), story.leads(from, to)
+  claim story.reaches(to)
+
+  prove every moves: Moves {
+    if story.reaches_in(moves.count, from) { story.reaches(to) }
+  } by {
+    reaches_in_any(story, Moves { count: max(moves.count, 0) + 1 }, to)
+  }
+}
+
+spec fn Story.is_closed(self, found: Set<Arrival>) -> Bool {
+  @openings.all(opening => found.has(opening)) and every from: Arrival {
+    if found.has(from) { @is_followed(from, found) }
+  }
+}
+
+proof fn has_all_reached_in(story: Story, found: Set<Arrival>, moves: Int) {
+  require story.is_closed(found)
+  claim every arrival: Arrival {
+    if story.reaches_in(moves, arrival) { found.has(arrival) }
+  }
+
+  if moves > 0 { has_all_reached_in(story, found, moves - 1) }
+}
+
+proof fn has_all_reached(story: Story, found: Set<Arrival>) {
+  require story.is_closed(found)
+  claim every arrival: Arrival {
+    if story.reaches(arrival) { found.has(arrival) }
+  }
+
+  prove every moves: Moves {
+    every arrival: Arrival {
+      if story.reaches_in(moves.count, arrival) { found.has(arrival) }
+    }
+  } by {
+    has_all_reached_in(story, found, moves.count)
+  }
+}

@@ -1,0 +1,147 @@
+// Finds the combinations that each line of a story needs wording for.
+import ./grammar { all_combinations, Combination, Combinations, Headcount }
+import ./story { Arrival, Party, party_after, Step, Story, Voice }
+
+// `example` is a party that's present when the line is said in this combination.
+pub data Need { combination: Combination, example: Party }
+
+// `needs` has a list for each of the scene's steps, which is empty unless it's a line.
+pub data SceneSurvey { parties: List<Party>, needs: List<List<Need>> }
+
+fn headcount(story: Story, voice: Voice, party: Party) -> Headcount {
+  listening = party & voice.companions
+  Headcount {
+    masculine: voice.extras.masculine + u16((listening & story.men).count_ones()),
+    feminine: voice.extras.feminine + u16((listening & story.women).count_ones()),
+    chosen: voice.extras.chosen + u16((listening & ~(story.men | story.women)).count_ones()),
+  }
+}
+
+spec fn is_said_as(story: Story, voices: [Voice], party: Party, combination: Combination) -> Bool {
+  any voice in voices {
+    voice.condition.admits(party)
+      and voice.speaker.allows(combination.speaker)
+      and headcount(story, voice, party).can_be(combination.listeners)
+  }
+}
+
+// Whether a party that begins these steps hears the one at `at` said in this combination.
+spec fn hears(
+  story: Story,
+  steps: [Step],
+  at: Int,
+  party: Party,
+  combination: Combination,
+) -> Bool {
+  steps.get(at) is some(:line(voices))
+    and is_said_as(story, voices, party_after(steps[..at], party), combination)
+}
+
+// Whether some play comes to this step of this scene, and has it said in this combination.
+pub spec fn is_reachable(story: Story, scene: Size, step: Int, combination: Combination) -> Bool {
+  any party: Party {
+    story.reaches(Arrival { scene, party })
+      and hears(story, story.scenes[scene].steps, step, party, combination)
+  }
+}
+
+pub fn is_needed(needs: [Need], combination: Combination) -> Bool {
+  needs.any(need => need.combination == combination)
+}
+
+// Returns a survey for each of the story's scenes. It fails as `Story.explore` does.
+pub fn survey(story: Story, max_work: Size) -> List<SceneSurvey> {
+  // No reachable combination is left out, and no other is asked for.
+  claim if succeeds {
+    result.size == story.scenes.size and every scene in 0..result.size {
+      result[scene].needs.size == story.scenes[scene].steps.size
+        and every step, needs in result[scene].needs {
+          every each: Combination {
+            is_needed(needs, each) == is_reachable(story, scene, step, each)
+          }
+        }
+    }
+  }
+
+  arriving = parties_by_scene(story.explore(max_work), story.scenes.size)
+  var surveys = List<SceneSurvey>()
+  for scene, parties in arriving {
+    needs = needs_of_scene(story, story.scenes[scene].steps, parties)
+    surveys.push(SceneSurvey { parties, needs })
+  }
+
+  surveys
+}
+
+fn parties_by_scene(arrivals: Set<Arrival>, scene_count: Size) -> List<List<Party>> {
+  claim result.size == scene_count
+  claim every scene in 0..scene_count {
+    every party: Party {
+      result[scene].has(party) == arrivals.has(Arrival { scene, party })
+    }
+  }
+
+  var parties = List.filled(scene_count, List<Party>())
+  for arrival in arrivals {
+    invariant parties.size == scene_count
+    invariant every scene in 0..scene_count {
+      every party: Party {
+        parties[scene].has(party)
+          == (arrivals.has(Arrival { scene, party }) and not _rest.has(Arrival { scene, party }))
+      }
+    }
+
+    parties[arrival.scene].push(arrival.party)
+  }
+
+  parties
+}
+
+fn needs_of_scene(story: Story, steps: [Step], arriving: [Party]) -> List<List<Need>> {
+  claim result.size == steps.size
+  claim every at, needs in result {
+    every each: Combination {
+      is_needed(needs, each) == any party in arriving { hears(story, steps, at, party, each) }
+    }
+  }
+
+  var parties = copy arriving, found = List<List<Need>>()
+  for done, step in steps {
+    invariant parties == arriving.map(party => party_after(steps[..done], party))
+
+    match step {
+      :line(voices) => found.push(needs_of_line(story, voices, parties))
+      :join(_) | :leave(_) => {
+        found.push([])
+        parties = parties.map(party => step.apply(party))
+      }
+    }
+  }
+
+  found
+}
+
+fn needs_of_line(story: Story, voices: [Voice], parties: [Party]) -> List<Need> {
+  claim every each: Combination {
+    is_needed(result, each) == any party in parties { is_said_as(story, voices, party, each) }
+  }
+
+  spoken = parties.map(party => combinations_for(story, voices, party))
+  all_combinations.filter_map(combination => {
+    at = try spoken.find_where(found => found.has(combination))
+    Need { combination, example: parties[at] }
+  })
+}
+
+fn combinations_for(story: Story, voices: [Voice], party: Party) -> Combinations {
+  claim every each: Combination { result.has(each) == is_said_as(story, voices, party, each) }
+
+  var found = Combinations()
+  for voice in voices {
+    if voice.condition.admits(party) {
+      found.add_speech(voice.speaker, headcount(story, voice, party))
+    }
+  }
+
+  found
+}

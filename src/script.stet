@@ -1,0 +1,59 @@
+// A game's script, as writers send it and as it's stored.
+import json { Json }
+import unicode
+import ./grammar { Casting }
+
+// A party has a bit for each companion.
+const max_companions = 64
+const max_lines_per_chapter = 2_000
+
+const name_bytes = ascii_set_where(c => c is 'a'..='z' | 'A'..='Z' | '0'..='9' | '_' | '-')
+
+// The id of a character, a chapter, a scene or a line.
+pub type Name = Text
+  where 1 <= it.size <= 64 and it.bytes.all(byte => name_bytes.has(byte)),
+    "must be 1 to 64 ASCII letters, digits, hyphens or underscores"
+
+pub type Words = Text
+  where it.size <= 10_000 and has_words(it), "must not be blank, or over 10,000 bytes"
+
+// Right-to-left text often has direction marks, which show nothing on their own.
+fn has_words(text: Str) -> Bool {
+  not unicode.trim_where(text, c => c.is_space() or unicode.is_default_ignorable(c)).is_empty()
+}
+
+pub type Names = List<Name> where it.size <= 100, "may have at most 100 names"
+
+pub data Character { id: Name, gender: Casting }
+
+// Companions join and leave the party. An extra is present for any line that names them.
+pub data Cast is Json { companions: List<Character> = [], extras: List<Character> = [] }
+  where companions.size <= max_companions, "may have at most 64 companions"
+
+// Any of the `speakers` who is present may say the line, to the other `listeners` who are present.
+// Those are the whole party unless they're given.
+pub data Line {
+  id: Name,
+  speakers: Names,
+  listeners: Names? = none,
+  present: Names = [],
+  absent: Names = [],
+  text: Words,
+} where not speakers.is_empty(), "needs a speaker"
+
+pub type Step = join(Name) | leave(Name) | line(Line)
+
+// A scene of the same chapter, or the first scene of any chapter.
+pub type Target = scene(Name) | chapter(Name)
+
+pub data Branch { to: Target, present: Names = [], absent: Names = [] }
+pub data Scene { id: Name, steps: List<Step> = [], branches: List<Branch> = [] }
+
+// `openings` are the parties with which a play may begin at the first scene.
+pub data Chapter is Json { openings: List<Names> = [], scenes: List<Scene> }
+  where not scenes.is_empty(), "needs a scene",
+    line_count(scenes) <= max_lines_per_chapter, "may have at most 2,000 lines"
+
+fn line_count(scenes: [Scene]) -> Int {
+  scenes.sum(scene => scene.steps.count(step => step is :line(_)))
+}

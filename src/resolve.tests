@@ -1,0 +1,56 @@
+import json
+
+fn resolved(scenes: Str) -> Story {
+  chapter = json.decode<Chapter>("\{\"scenes\":[{scenes}]}") catch e { panic("{e}") }
+  resolve(cast(), Map.of_pairs([("one", Frozen.of(chapter))]))
+}
+
+fn cast() -> Cast {
+  Cast {
+    companions: [
+      script.Character { id: "layla", gender: :feminine },
+      script.Character { id: "omar", gender: :masculine },
+    ],
+    extras: [script.Character { id: "guard", gender: :masculine }],
+  }
+}
+
+fn fault_in(scenes: Str) -> Text {
+  _ = resolved(scenes) catch fault { return "{fault.chapter else ""}: {fault.kind} {fault.name}" }
+  "none"
+}
+
+test "a name that's wrong is reported with its chapter" {
+  expect fault_in(`{"id":"a"},{"id":"a"}`) == "one: duplicate_scene a"
+  expect fault_in(`{"id":"a","branches":[{"to":{"scene":"b"}}]}`) == "one: unknown_scene b"
+  expect fault_in(`{"id":"a","steps":[{"join":"zaid"}]}`) == "one: unknown_character zaid"
+  expect fault_in(`{"id":"a","steps":[{"leave":"guard"}]}`) == "one: not_a_companion guard"
+
+  line = `{"line":{"id":"hi","speakers":["omar"],"text":"Hi"}}`
+  expect fault_in("\{\"id\":\"a\",\"steps\":[{line}]},\{\"id\":\"b\",\"steps\":[{line}]}")
+    == "one: duplicate_line hi"
+}
+
+test "nobody is both a companion and an extra" {
+  expect resolve(Cast { ..cast(), extras: cast().companions }, Map()) fails Fault {
+    kind: :duplicate_character,
+    name: "layla",
+    chapter: none,
+  }
+}
+
+test "a branch to a chapter that isn't written leads nowhere, but its condition is checked" {
+  expect resolved(`{"id":"a","branches":[{"to":{"chapter":"two"}}]}`).scenes[0].branches.is_empty()
+  expect fault_in(`{"id":"a","branches":[{"to":{"chapter":"two"},"absent":["zaid"]}]}`)
+    == "one: unknown_character zaid"
+}
+
+test "a speaker isn't their own listener, and nobody listens twice" {
+  everyone: script.Names = ["guard", "layla", "guard", "omar"]
+  line = Line { id: "hi", speakers: ["guard", "omar"], listeners: everyone, text: "Hi" }
+  [guard, omar] = Roster.of(cast()).voices(line) else panic("it has two speakers")
+  expect names_in(cast(), guard.companions) == ["layla", "omar"] and guard.extras == Headcount {}
+  expect names_in(cast(), omar.companions) == ["layla"]
+  expect omar.extras == Headcount { masculine: 1 }
+  expect guard.condition.admits(0) and not omar.condition.admits(0)
+}

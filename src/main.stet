@@ -7,14 +7,21 @@ import server/auth
 import server/config
 import server/http
 import server/members
+import server/private_rows
 import server/saved_state
+import ./access
 import ./accounts
 import ./games
+import ./scripts
 import ./state { admin_role, database }
+
+// With the claims in access.stet, this keeps a game's rows from anyone who isn't on its team.
+claim never uses private_rows.read_as except [access.viewer_for, access.writer_for]
 
 fn add_routes(edit router: http.Router<Text>) {
   accounts.add_routes(edit router)
   games.add_routes(edit router)
+  scripts.add_routes(edit router)
   router.health("/healthz", () => true)
 }
 

@@ -3,7 +3,7 @@ import ./grammar { Casting, Headcount }
 import ./script { Cast, Chapter, Line, Name }
 import ./story { Arrival, Branch, Condition, Party, Scene, Step, Story, Voice }
 
-pub table FaultKind   | reason: Str {
+pub table FaultKind   | reason: Literal {
   duplicate_character | "is in the cast twice"
   duplicate_scene     | "is the id of two scenes"
   duplicate_line      | "is the id of two lines"

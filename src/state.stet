@@ -1,6 +1,8 @@
 // The stored data, and the rules that every change to it has to follow.
+import server/private_rows { Private }
 import server/saved_state { Tx }
 import server/store
+import ./script { Cast }
 
 // The account role of the studio's admin, who adds games and chooses their teams.
 pub const admin_role = 1
@@ -23,6 +25,9 @@ pub type State {
 
   // By member and game.
   pub seats: store.Table<(Text, Text), Seat, store.InMemory, SeatIndexes> = store.Table(),
+
+  // The rest are a game's own rows. Each is owned by its game, whose id begins its key.
+  pub casts: store.Table<Text, Private<Cast>> = store.Table(),
 }
 
 pub State is store.Tables
@@ -43,7 +48,7 @@ pub State is saved_state.Stored {
 
   fn rules(before: State, after: State, edit tx: Tx) {
     // A new table won't compile until it's listed here.
-    State { games, seats } = after
+    State { games, seats, casts } = after
     is_admin = tx.role >= admin_role
 
     admin_adds_games = games.all_changes(before.games, (_, _, _) => is_admin)
@@ -54,5 +59,12 @@ pub State is saved_state.Stored {
     })
 
     tx.guard_rule("only an admin changes a team, though anyone may leave", admin_sets_roles)
+
+    writers_write = casts.all_changes(before.casts, (game, _, _) => {
+      before.has_role(tx.user_id, game, :writer)
+    })
+
+    kept_writers_write = tx.keeps_rule("only a game's writers change its script", writers_write)
+    proved require kept_writers_write
   }
 }

@@ -39,3 +39,7 @@ pub fn open_studio(title: Str) -> Studio {
     admin,
   }
 }
+
+pub const cast = `{"companions":[{"id":"omar","gender":"masculine"},`
+  + `{"id":"layla","gender":"feminine"},{"id":"nour","gender":"feminine"}],`
+  + `"extras":[{"id":"guard","gender":"masculine"}]}`

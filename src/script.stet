@@ -57,3 +57,19 @@ pub data Chapter is Json { openings: List<Names> = [], scenes: List<Scene> }
 fn line_count(scenes: [Scene]) -> Int {
   scenes.sum(scene => scene.steps.count(step => step is :line(_)))
 }
+
+// Counts the chapter's openings, scenes, steps and branches, and the names that they list.
+pub fn Chapter.size(self) -> Int {
+  var size = @openings.sum(party => 1 + party.size)
+  for scene in @scenes {
+    size += 1 + scene.steps.size
+    size += scene.branches.sum(branch => 1 + branch.present.size + branch.absent.size)
+    for step in scene.steps {
+      :line(line) = step else continue
+      size += line.speakers.size + (line.listeners?.size else 0)
+      size += line.present.size + line.absent.size
+    }
+  }
+
+  size
+}

@@ -1,24 +1,49 @@
 // The routes by which writers supply a game's script.
 import error
+import json { Json }
 import server/http { Request, Response, SignedIn }
 import server/private_rows { Private }
 import server/verbs { Verbs }
 import ./access { Viewer }
 import ./resolve { Fault }
-import ./script { Cast }
+import ./script { Cast, Chapter, Name }
 import ./state { database, State }
+import ./survey
+
+// Every change to a script follows the whole game again, while other changes wait. These keep that
+// to a fraction of a second.
+const max_chapters = 500
+const max_script_size = 500_000
+const max_work = 30_000_000
 
 pub fn add_routes(edit router: http.Router<Text>) {
   router.read("GET /games/:game/cast", show_cast)
+  router.read("GET /games/:game/chapters/:chapter", show_chapter)
+  router.write("DELETE /games/:game/chapters/:chapter", delete_chapter)
+  router.read("GET /games/:game/chapters/:chapter/scenes/:scene/parties", list_parties)
   router.with(http.Options { max_body: 4 << 20 }, group => {
     // allow(mass-assignment): the writer is meant to set every field.
     group.write("PUT /games/:game/cast", put_cast)
+
+    // allow(mass-assignment): the writer is meant to set every field.
+    group.write("PUT /games/:game/chapters/:chapter", put_chapter)
   })
 }
 
 // A new game's cast is empty.
 pub fn cast_of(state: State, viewer: Viewer) -> Cast {
   stored = state.casts.get(viewer.game()) else return Cast {}
+  viewer.draft(stored)
+}
+
+pub fn chapter_of(state: State, viewer: Viewer, chapter: Str) -> Frozen<Chapter> {
+  stored = error.found(state.chapters.get((viewer.game(), chapter)))
+  viewer.draft(stored)
+}
+
+// Returns a survey for each of the scenes of a chapter that exists.
+pub fn surveys_of(state: State, viewer: Viewer, chapter: Str) -> Frozen<List<survey.SceneSurvey>> {
+  stored = state.surveys.get((viewer.game(), chapter)) else panic("every chapter has been surveyed")
   viewer.draft(stored)
 }
 
@@ -31,11 +56,78 @@ fn show_cast(caller: SignedIn<Text>, request: Request, game: Str) -> Cast {
 
 fn put_cast(caller: SignedIn<Text>, request: Request, game: Str, cast: Cast) -> Response {
   database.write(request, caller, (state, tx) => {
-    _ = access.writer_for(state, tx, game, :write_script)
-    _ = resolve.resolve(cast, Map()) catch fault { fail refusal(fault) }
+    writer = access.writer_for(state, tx, game, :write_script)
     state.casts.put(game, Private(game, cast))
+    resurvey(edit state, writer)
     http.empty(204)
   })
+}
+
+fn show_chapter(caller: SignedIn<Text>, request: Request, game: Str, chapter: Str) -> Response {
+  database.read(request, state => {
+    viewer = access.viewer_for(state, caller, game, :read_drafts)
+    http.json_of(200, chapter_of(state, viewer, chapter).value)
+  })
+}
+
+fn put_chapter(
+  caller: SignedIn<Text>,
+  request: Request,
+  game: Str,
+  chapter: Name,
+  take script: Chapter,
+) -> Response {
+  sent = Frozen.of(script)
+  database.write(request, caller, (state, tx) => {
+    writer = access.writer_for(state, tx, game, :write_script)
+    state.chapters.put((game, chapter), Private(game, sent))
+    resurvey(edit state, writer)
+    http.empty(204)
+  })
+}
+
+fn delete_chapter(caller: SignedIn<Text>, request: Request, game: Str, chapter: Str) -> Response {
+  database.write(request, caller, (state, tx) => {
+    writer = access.writer_for(state, tx, game, :write_script)
+    _ = chapter_of(state, writer, chapter)
+    state.chapters.remove((game, chapter))
+    state.surveys.remove((game, chapter))
+    resurvey(edit state, writer)
+    http.empty(204)
+  })
+}
+
+// Brings the game's surveys up to date, or refuses its script. Every change to a script has to end
+// with this. It covers all of the chapters, since a party carries over from one to the next.
+fn resurvey(edit state: State, writer: Viewer) {
+  game = writer.game()
+  var chapters = Map<Text, Frozen<Chapter>>(), size = 0
+  for ((_, id), stored) in state.chapters.all().under(game).to_list() {
+    chapter = writer.draft(stored)
+    chapters[id] = chapter
+    size += chapter.value.size()
+  }
+
+  if chapters.size > max_chapters or size > max_script_size {
+    fail error.new(
+      422,
+      "a game may have {max_chapters} chapters, and {max_script_size} parts in its script",
+      code: "script_too_large",
+    )
+  }
+
+  cast = cast_of(state, writer)
+  story = resolve.resolve(cast, chapters) catch fault { fail refusal(fault) }
+  surveys = survey.survey(story, max_work) catch _ {
+    fail error.new(422, "the script has too many parties to follow", code: "too_many_parties")
+  }
+
+  var first = 0
+  for id, chapter in chapters {
+    fresh = Private(game, Frozen.of(copy surveys[first..first + chapter.scenes.size]))
+    if state.surveys.get((game, id)) != fresh { state.surveys.put((game, id), fresh) }
+    first += chapter.scenes.size
+  }
 }
 
 // The reply's "field" says which name is wrong, as in "cast.layla" or "chapters.one.layla".
@@ -43,4 +135,28 @@ fn refusal(fault: Fault) -> error.Error {
   place = if fault.chapter is some(chapter) { "chapters.{chapter}" } else { "cast" }
   refused = error.new(422, "{fault.kind.reason}", code: "{fault.kind}")
   error.with_field(refused, "{place}.{fault.name}")
+}
+
+type PageSize = Int where 1 <= it <= 1_000
+data PartyPage is http.Query { from: Size = 0, limit: PageSize = 200 }
+data Parties is Json { total: Int, parties: List<List<Text>> }
+
+// Lists the parties that can be present as a scene begins.
+fn list_parties(
+  caller: SignedIn<Text>,
+  request: Request,
+  game: Str,
+  chapter: Str,
+  scene: Str,
+  page: PartyPage,
+) -> Parties {
+  database.read(request, state => {
+    viewer = access.viewer_for(state, caller, game, :read_drafts)
+    at = error.found(chapter_of(state, viewer, chapter).scenes.find_where(each => each.id == scene))
+    surveys = surveys_of(state, viewer, chapter)
+    all = surveys.value[at].parties
+    shown = all[min(page.from, all.size)..].first_items(page.limit)
+    cast = cast_of(state, viewer)
+    Parties { total: all.size, parties: shown.map(party => resolve.names_in(cast, party)) }
+  })
 }

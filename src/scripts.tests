@@ -1,6 +1,6 @@
 import server/scenarios
 import ./main { with_server }
-import ./studio { cast, open_studio, sign_up }
+import ./studio { cast, city, longer_desert, open_studio, sign_up, Studio, write_game }
 
 with scenarios
 
@@ -23,5 +23,39 @@ test "a cast that has someone twice is refused" {
     refused = petra.writer.put("{petra.game}/cast", cast.replace("guard", "omar"))
     expect refused.status() == 422 and refused.text_at("error") == "duplicate_character"
     expect refused.text_at("message") == "cast.omar: is in the cast twice"
+  })
+}
+
+fn parties_at_gate(studio: Studio, query: Str = "") -> Text {
+  studio.translator.get("{studio.game}/chapters/city/scenes/gate/parties{query}").json_at("parties")
+}
+
+test "parties carry over from one chapter to the next, and follow each change" {
+  with_server(() => {
+    petra = write_game("petra")
+    expect parties_at_gate(petra) == `[["omar","layla"],["omar","nour"]]`
+
+    petra.write("desert", longer_desert())
+    expect parties_at_gate(petra) == `[["omar","layla"],["omar","nour"],["omar","layla","nour"]]`
+    expect parties_at_gate(petra, "?from=1&limit=1") == `[["omar","nour"]]`
+    expect parties_at_gate(petra, "?from=9") == "[]"
+
+    expect petra.writer.delete("{petra.game}/chapters/desert").status() == 204
+    expect petra.writer.get("{petra.game}/chapters/desert").status() == 404
+    expect parties_at_gate(petra) == "[]"
+  })
+}
+
+test "a change that would leave a wrong name in the script saves nothing" {
+  with_server(() => {
+    petra = write_game("petra")
+    path = "{petra.game}/chapters/city"
+    refused = petra.writer.put(path, city.replace("guard", "zaid"))
+    expect refused.status() == 422 and refused.text_at("field") == "chapters.city.zaid"
+    expect petra.writer.get(path).text_at("scenes.0.steps.0.line.speakers.0") == "guard"
+
+    recast = petra.writer.put("{petra.game}/cast", cast.replace("nour", "rana"))
+    expect recast.status() == 422 and recast.text_at("field") == "chapters.desert.nour"
+    expect petra.writer.get("{petra.game}/cast").body == cast
   })
 }

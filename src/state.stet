@@ -2,7 +2,8 @@
 import server/private_rows { Private }
 import server/saved_state { Tx }
 import server/store
-import ./script { Cast }
+import ./script { Cast, Chapter }
+import ./survey { SceneSurvey }
 
 // The account role of the studio's admin, who adds games and chooses their teams.
 pub const admin_role = 1
@@ -28,6 +29,10 @@ pub type State {
 
   // The rest are a game's own rows. Each is owned by its game, whose id begins its key.
   pub casts: store.Table<Text, Private<Cast>> = store.Table(),
+  pub chapters: store.Table<(Text, Text), Private<Frozen<Chapter>>> = store.Table(),
+
+  // What was found by following the script, for each chapter's scenes in order.
+  pub surveys: store.Table<(Text, Text), Private<Frozen<List<SceneSurvey>>>> = store.Table(),
 }
 
 pub State is store.Tables
@@ -48,22 +53,31 @@ pub State is saved_state.Stored {
 
   fn rules(before: State, after: State, edit tx: Tx) {
     // A new table won't compile until it's listed here.
-    State { games, seats, casts } = after
+    State { games, seats, casts, chapters, surveys } = after
+    user = copy tx.user_id
     is_admin = tx.role >= admin_role
 
     admin_adds_games = games.all_changes(before.games, (_, _, _) => is_admin)
     tx.guard_rule("only an admin changes the games", admin_adds_games)
 
     admin_sets_roles = seats.all_changes(before.seats, ((member, _), _, seat) => {
-      is_admin or (member == tx.user_id and seat is none)
+      is_admin or (member == user and seat is none)
     })
 
     tx.guard_rule("only an admin changes a team, though anyone may leave", admin_sets_roles)
 
-    writers_write = casts.all_changes(before.casts, (game, _, _) => {
-      before.has_role(tx.user_id, game, :writer)
-    })
-
+    writers_write = casts.all_changes(
+      before.casts,
+      (game, _, _) => before.has_role(user, game, :writer),
+    )
+      and chapters.all_changes(
+        before.chapters,
+        ((game, _), _, _) => before.has_role(user, game, :writer),
+      )
+      and surveys.all_changes(
+        before.surveys,
+        ((game, _), _, _) => before.has_role(user, game, :writer),
+      )
     kept_writers_write = tx.keeps_rule("only a game's writers change its script", writers_write)
     proved require kept_writers_write
   }

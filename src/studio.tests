@@ -43,3 +43,38 @@ pub fn open_studio(title: Str) -> Studio {
 pub const cast = `{"companions":[{"id":"omar","gender":"masculine"},`
   + `{"id":"layla","gender":"feminine"},{"id":"nour","gender":"feminine"}],`
   + `"extras":[{"id":"guard","gender":"masculine"}]}`
+
+// Omar sets out with Layla or with Nour, and goes on to the chapter "city".
+pub const desert = """
+  \{"openings": [["omar"]], "scenes": [
+    \{"id": "well", "branches": [\{"to": \{"scene": "north"}}, \{"to": \{"scene": "south"}}]},
+    \{"id": "north", "steps": [\{"join": "layla"}], "branches": [\{"to": \{"chapter": "city"}}]},
+    \{"id": "south", "steps": [\{"join": "nour"}], "branches": [\{"to": \{"chapter": "city"}}]}]}
+  """
+
+// The same, except that the south road may also be taken after the north one.
+pub fn longer_desert() -> Text {
+  north = `"layla"}], "branches": [`
+  desert.replace(north, north + `{"to": {"scene": "south"}}, `)
+}
+
+// The guard speaks to the whole party, and Omar to his companions.
+pub const city = """
+  \{"scenes": [\{"id": "gate", "steps": [
+    \{"line": \{"id": "halt", "speakers": ["guard"], "text": "Halt!"}},
+    \{"line": \{"id": "wait", "speakers": ["omar"], "text": "Wait here."}},
+    \{"line": \{"id": "peace", "speakers": ["omar"], "listeners": ["guard"], "text": "Peace."}}]}]}
+  """
+
+// Returns a game with that cast and those two chapters.
+pub fn write_game(title: Str) -> Studio {
+  studio = open_studio(title)
+  expect studio.writer.put("{studio.game}/cast", cast).status() == 204
+  studio.write("desert", desert)
+  studio.write("city", city)
+  studio
+}
+
+pub fn Studio.write(self, chapter: Str, script: Str) {
+  expect @writer.put("{@game}/chapters/{chapter}", script).status() == 204
+}

@@ -14,11 +14,12 @@ pub type Name = Text
   where 1 <= it.size <= 64 and it.bytes.all(byte => name_bytes.has(byte)),
     "must be 1 to 64 ASCII letters, digits, hyphens or underscores"
 
-pub type Words = Text
-  where it.size <= 10_000 and has_words(it), "must not be blank, or over 10,000 bytes"
+// A line's text in the writers' language.
+pub type Source = Text
+  where it.size <= 2_000 and has_words(it), "must not be blank, or over 2,000 bytes"
 
 // Right-to-left text often has direction marks, which show nothing on their own.
-fn has_words(text: Str) -> Bool {
+pub fn has_words(text: Str) -> Bool {
   not unicode.trim_where(text, c => c.is_space() or unicode.is_default_ignorable(c)).is_empty()
 }
 
@@ -38,7 +39,7 @@ pub data Line {
   listeners: Names? = none,
   present: Names = [],
   absent: Names = [],
-  text: Words,
+  text: Source,
 } where not speakers.is_empty(), "needs a speaker"
 
 pub type Step = join(Name) | leave(Name) | line(Line)

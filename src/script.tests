@@ -25,6 +25,6 @@ test "a name can be a part of a path" {
 }
 
 test "spaces and direction marks aren't words" {
-  expect Words.of("\u{200f}أهلاً") is not none and Words.of("…") is not none
-  expect Words.of(each("", " \n", "\u{200f}", "\u{a0}\u{61c}\u{202b}")) is none
+  expect Source.of("\u{200f}أهلاً") is not none and Source.of("…") is not none
+  expect Source.of(each("", " \n", "\u{200f}", "\u{a0}\u{61c}\u{202b}")) is none
 }

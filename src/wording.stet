@@ -1,0 +1,141 @@
+// A line's variants, what they still lack, and the finished wording that's made from them.
+import json { Json }
+import ./grammar { Audience, Combination, Gender }
+import ./script { has_words }
+import ./survey { is_needed, Need }
+
+pub type Arabic = Text
+  where it.size <= 4_000 and has_words(it), "must not be blank, or over 4,000 bytes"
+
+// A variant that leaves out its `speaker` or its `listeners` suits any.
+pub data Variant is Json {
+  speaker: Gender? = none,
+  listeners: List<Audience>? = none,
+  text: Arabic,
+}
+
+// That's one for each combination.
+pub type Variants = List<Variant> where it.size <= 14, "may have at most 14 variants"
+
+fn Variant.covers(self, combination: Combination) -> Bool {
+  (@speaker is none or @speaker == combination.speaker)
+    and (@listeners?.has(combination.listeners) else true)
+}
+
+// `source` is the text that was translated, which the writers may have changed since.
+pub data Translation { source: Text, variants: Variants }
+
+// A line as it stands, with the combinations that can reach it.
+pub data DraftLine {
+  id: Text,
+  scene: Text,
+  source: Text,
+  needs: List<Need>,
+  translation: Frozen<Translation>?,
+}
+
+pub fn DraftLine.variants(self) -> [Variant] {
+  if @translation is some(translation) { translation.variants } else { [] }
+}
+
+pub fn DraftLine.combinations(self) -> List<Combination> { @needs.map(need => need.combination) }
+
+fn DraftLine.matches(self, combination: Combination) -> Int {
+  @variants().count(variant => variant.covers(combination))
+}
+
+// The reachable combinations that no variant covers.
+pub fn DraftLine.missing(self) -> List<Combination> {
+  claim every each: Combination {
+    result.has(each) == (is_needed(@needs, each) and @matches(each) == 0)
+  }
+
+  @combinations().filter(each => @matches(each) == 0)
+}
+
+// The reachable combinations that several variants cover.
+pub fn DraftLine.ambiguous(self) -> List<Combination> {
+  claim every each: Combination {
+    result.has(each) == (is_needed(@needs, each) and @matches(each) > 1)
+  }
+
+  @combinations().filter(each => @matches(each) > 1)
+}
+
+// Whether the variants translate some other text than the line's.
+pub fn DraftLine.is_stale(self) -> Bool {
+  @translation is some(translation) and translation.source != @source
+}
+
+pub fn DraftLine.is_reached(self) -> Bool { not @needs.is_empty() }
+
+pub fn DraftLine.is_ready(self) -> Bool {
+  // Only a reachable combination can hold a line back.
+  claim result == every need in @needs { @matches(need.combination) == 1 and not @is_stale() }
+
+  not @is_reached() or (not @is_stale() and @missing().is_empty() and @ambiguous().is_empty())
+}
+
+// A variant as it's released, with just the reachable combinations that select it.
+pub data FinishedVariant { combinations: List<Combination>, text: Text }
+pub data FinishedLine is Json { id: Text, variants: List<FinishedVariant> }
+
+// Each reachable combination selects exactly one variant, and any other selects none.
+spec fn selects_one(finished: FinishedLine, needs: [Need]) -> Bool {
+  every each: Combination {
+    finished.variants.count(variant => variant.combinations.has(each))
+      == if is_needed(needs, each) { 1 } else { 0 }
+  }
+}
+
+// Nobody hears words that were written for someone else, or for another text.
+spec fn is_as_translated(finished: FinishedLine, line: DraftLine) -> Bool {
+  finished.id == line.id
+    and line.translation?.source == line.source
+    and every variant in finished.variants {
+      any written in line.variants() {
+        written.text == variant.text and every each in variant.combinations { written.covers(each) }
+      }
+    }
+}
+
+// Returns the wording of a chapter's reachable lines, or none unless all of them are ready.
+pub fn finish(lines: [DraftLine]) -> List<FinishedLine>? {
+  claim (result is not none) == every line in lines { line.is_ready() }
+
+  spec reachable = lines.filter(line => line.is_reached())
+  claim if result is some(finished) {
+    finished.size == reachable.size and every i, line in reachable {
+      selects_one(finished[i], line.needs) and is_as_translated(finished[i], line)
+    }
+  }
+
+  if not lines.all(line => line.is_ready()) { return none }
+  lines.filter(line => line.is_reached()).map(line => line.finished())
+}
+
+fn DraftLine.finished(self) -> FinishedLine {
+  claim if @is_ready() and @is_reached() {
+    selects_one(result, @needs) and is_as_translated(result, self)
+  }
+
+  needed = @combinations()
+  var variants = List<FinishedVariant>()
+  for done, variant in @variants() {
+    invariant every each: Combination {
+      variants.count(kept => kept.combinations.has(each))
+        == if needed.has(each) {
+          @variants()[..done].count(written => written.covers(each))
+        } else {
+          0
+        }
+    }
+
+    combinations = needed.filter(each => variant.covers(each))
+    if not combinations.is_empty() {
+      variants.push(FinishedVariant { combinations, text: variant.text })
+    }
+  }
+
+  FinishedLine { id: @id, variants }
+}

@@ -1,0 +1,44 @@
+const to_him = Combination { speaker: :masculine, listeners: :masculine_singular }
+const to_her = Combination { speaker: :masculine, listeners: :feminine_singular }
+
+fn line_with(needed: [Combination], variants: Str, source: Str = "Wait") -> DraftLine {
+  decoded = json.decode<Variants>(variants) catch e { panic("{e}") }
+  DraftLine {
+    id: "wait",
+    scene: "gate",
+    source: "Wait",
+    needs: needed.map(combination => Need { combination, example: 0 }),
+    translation: Frozen.of(Translation { source, variants: decoded }),
+  }
+}
+
+const for_him = `{"listeners":["masculine_singular"],"text":"انتظر"}`
+const for_her = `{"listeners":["feminine_singular","feminine_plural"],"text":"انتظري"}`
+const from_her = `{"speaker":"feminine","text":"مهلاً"}`
+
+test "a line isn't finished while a reachable combination has no variant, or two" {
+  lacking = line_with([to_him, to_her], "[{for_him},{from_her}]")
+  expect lacking.missing() == [to_her] and finish([lacking]) is none
+
+  doubled = line_with([to_him, to_her], "[{for_him},{for_her},{for_him}]")
+  expect doubled.ambiguous() == [to_him] and finish([doubled]) is none
+}
+
+test "gaps and overlaps that can't be reached don't matter, and aren't released" {
+  line = line_with([to_him, to_her], "[{for_him},{from_her},{for_her}]")
+  unreached = DraftLine { ..line, needs: [], translation: none }
+  some([finished]) = finish([unreached, line]) else panic("one line is reached")
+  expect finished.variants == [
+    FinishedVariant { combinations: [to_him], text: "انتظر" },
+    FinishedVariant { combinations: [to_her], text: "انتظري" },
+  ]
+}
+
+test "variants for an earlier text aren't released" {
+  expect finish([line_with([to_him], "[{for_him}]", source: "Go")]) is none
+  expect finish([line_with([], "[{for_him}]", source: "Go")]) is some([])
+}
+
+test "a variant for no listeners covers nothing" {
+  expect line_with([to_him], `[{"listeners":[],"text":"انتظر"}]`).missing() == [to_him]
+}

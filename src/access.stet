@@ -5,11 +5,12 @@ import server/private_rows { Private, Reader }
 import server/saved_state { Tx }
 import ./state { Role, State }
 
-pub type Action = read_drafts | write_script
+pub type Action = read_drafts | write_script | translate
 
 table may(role: Role, action: Action) -> Bool {
   :writer or :translator or :reviewer | :read_drafts  => true
   :writer                             | :write_script => true
+  :translator                         | :translate    => true
   _                                   | _             => false
 }
 

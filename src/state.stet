@@ -4,6 +4,7 @@ import server/saved_state { Tx }
 import server/store
 import ./script { Cast, Chapter }
 import ./survey { SceneSurvey }
+import ./wording { Translation }
 
 // The account role of the studio's admin, who adds games and chooses their teams.
 pub const admin_role = 1
@@ -33,6 +34,9 @@ pub type State {
 
   // What was found by following the script, for each chapter's scenes in order.
   pub surveys: store.Table<(Text, Text), Private<Frozen<List<SceneSurvey>>>> = store.Table(),
+
+  // By game, chapter and line. These outlast their lines, so that a writer's slip loses no work.
+  pub translations: store.Table<(Text, Text, Text), Private<Frozen<Translation>>> = store.Table(),
 }
 
 pub State is store.Tables
@@ -53,7 +57,7 @@ pub State is saved_state.Stored {
 
   fn rules(before: State, after: State, edit tx: Tx) {
     // A new table won't compile until it's listed here.
-    State { games, seats, casts, chapters, surveys } = after
+    State { games, seats, casts, chapters, surveys, translations } = after
     user = copy tx.user_id
     is_admin = tx.role >= admin_role
 
@@ -80,5 +84,13 @@ pub State is saved_state.Stored {
       )
     kept_writers_write = tx.keeps_rule("only a game's writers change its script", writers_write)
     proved require kept_writers_write
+
+    translators_word = translations.all_changes(before.translations, ((game, _, _), _, _) => {
+      before.has_role(user, game, :translator)
+    })
+
+    kept_translators_word =
+      tx.keeps_rule("only a game's translators change its variants", translators_word)
+    proved require kept_translators_word
   }
 }

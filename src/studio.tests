@@ -1,5 +1,5 @@
 // Helpers for the tests that run the server.
-import server/scenarios { TestClient, anonymous, as_user }
+import server/scenarios { Reply, TestClient, anonymous, as_user }
 
 pub fn sign_up(name: Str) -> TestClient {
   as_user(name).with_login(anonymous().post("/join", "name={name}&password={name}+password", :form))
@@ -77,4 +77,11 @@ pub fn write_game(title: Str) -> Studio {
 
 pub fn Studio.write(self, chapter: Str, script: Str) {
   expect @writer.put("{@game}/chapters/{chapter}", script).status() == 204
+}
+
+// Saves variants for one of the city's lines, as a translation of its present text.
+pub fn Studio.translate(self, line: Str, variants: Str) -> Reply {
+  path = "{@game}/chapters/city/lines/{line}"
+  source = @translator.get(path).json_at("source")
+  @translator.put("{path}/variants", "\{\"source\":{source},\"variants\":{variants}}")
 }

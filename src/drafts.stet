@@ -1,0 +1,153 @@
+// The routes by which translators see what each line needs, and draft its variants.
+import error
+import format
+import json { Json }
+import server/http { Request, Response, SignedIn }
+import server/private_rows { Private }
+import server/verbs { Verbs }
+import ./access { Viewer }
+import ./grammar { Audience, Combination, Gender }
+import ./resolve
+import ./script { Cast, Source }
+import ./scripts
+import ./state { database, State }
+import ./wording { DraftLine, Translation, Variant, Variants }
+
+pub fn add_routes(edit router: http.Router<Text>) {
+  router.read("GET /games/:game/chapters/:chapter/lines", list_lines)
+  router.read("GET /games/:game/chapters/:chapter/lines/:line", show_line)
+
+  // This allows for the longest variants, with every letter escaped.
+  router.with(http.Options { max_body: 512 << 10 }, group => {
+    group.write("PUT /games/:game/chapters/:chapter/lines/:line/variants", put_variants)
+  })
+}
+
+// Returns the chapter's lines in order, or with `only`, any that has that id.
+pub fn lines_of(state: State, viewer: Viewer, chapter: Str, only: Str? = none) -> List<DraftLine> {
+  written = scripts.chapter_of(state, viewer, chapter)
+  surveys = scripts.surveys_of(state, viewer, chapter)
+  var lines = List<DraftLine>()
+  for scene_at, scene in written.scenes {
+    for step_at, step in scene.steps {
+      :line(line) = step else continue
+      if only is some(id) and id != line.id { continue }
+      lines.push(DraftLine {
+        id: line.id,
+        scene: scene.id,
+        source: line.text,
+        needs: surveys.value[scene_at].needs[step_at],
+        translation: translation_of(state, viewer, chapter, line.id),
+      })
+    }
+  }
+
+  lines
+}
+
+fn line_of(state: State, viewer: Viewer, chapter: Str, line: Str) -> DraftLine {
+  error.found(lines_of(state, viewer, chapter, only: line).first())
+}
+
+fn translation_of(state: State, viewer: Viewer, chapter: Str, line: Str) -> Frozen<Translation>? {
+  stored = try state.translations.get((viewer.game(), chapter, line))
+  viewer.draft(stored)
+}
+
+type Status = unreachable | stale | incomplete | ready
+
+fn status_of(line: DraftLine) -> Status {
+  if not line.is_reached() { return :unreachable }
+  if line.is_ready() { :ready } else if line.is_stale() { :stale } else { :incomplete }
+}
+
+data LineReport is Json {
+  id: Text,
+  scene: Text,
+  source: Text,
+  status: Status,
+  missing: List<Combination>,
+  ambiguous: List<Combination>,
+}
+
+fn report_on(line: DraftLine) -> LineReport {
+  LineReport {
+    id: line.id,
+    scene: line.scene,
+    source: line.source,
+    status: status_of(line),
+    missing: line.missing(),
+    ambiguous: line.ambiguous(),
+  }
+}
+
+data LineList is Json { lines: List<LineReport> }
+
+fn list_lines(caller: SignedIn<Text>, request: Request, game: Str, chapter: Str) -> LineList {
+  database.read(request, state => {
+    viewer = access.viewer_for(state, caller, game, :read_drafts)
+    LineList { lines: lines_of(state, viewer, chapter).map(line => report_on(line)) }
+  })
+}
+
+data NeedView is Json { speaker: Gender, listeners: Audience, example_party: List<Text> }
+
+data LineDetail is Json {
+  report: format.Flat<LineReport>,
+  needs: List<NeedView>,
+  translated_source: Text?,
+  variants: List<Variant>,
+}
+
+fn detail_of(line: DraftLine, cast: Cast) -> LineDetail {
+  needs = line.needs.map(need => NeedView {
+    speaker: need.combination.speaker,
+    listeners: need.combination.listeners,
+    example_party: resolve.names_in(cast, need.example),
+  })
+
+  LineDetail {
+    report: format.Flat(report_on(line)),
+    needs,
+    translated_source: line.translation?.source,
+    variants: line.variants(),
+  }
+}
+
+fn show_line(
+  caller: SignedIn<Text>,
+  request: Request,
+  game: Str,
+  chapter: Str,
+  line: Str,
+) -> LineDetail {
+  database.read(request, state => {
+    viewer = access.viewer_for(state, caller, game, :read_drafts)
+    detail_of(line_of(state, viewer, chapter, line), scripts.cast_of(state, viewer))
+  })
+}
+
+// The translator says which text they translated, since a writer may have changed it meanwhile.
+data NewVariants is Json { source: Source, variants: Variants }
+
+fn put_variants(
+  caller: SignedIn<Text>,
+  request: Request,
+  game: Str,
+  chapter: Str,
+  line: Str,
+  new: NewVariants,
+) -> Response {
+  database.write(request, caller, (state, tx) => {
+    translator = access.writer_for(state, tx, game, :translate)
+    var draft = line_of(state, translator, chapter, line)
+    if new.source != draft.source {
+      fail error.conflict("that isn't the line's text now", code: "source_changed")
+    }
+
+    translation = Frozen.of(Translation { source: new.source, variants: new.variants })
+    state.translations.put((game, chapter, line), Private(game, translation))
+    draft.translation = translation
+    http.json_of(200, detail_of(draft, scripts.cast_of(state, translator)))
+  })
+}

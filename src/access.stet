@@ -3,14 +3,16 @@ import error
 import server/http { SignedIn }
 import server/private_rows { Private, Reader }
 import server/saved_state { Tx }
-import ./state { Role, State }
+import ./state { Release, Role, State }
 
-pub type Action = read_drafts | write_script | translate
+pub type Action = read_drafts | write_script | translate | release | fetch
 
 table may(role: Role, action: Action) -> Bool {
   :writer or :translator or :reviewer | :read_drafts  => true
   :writer                             | :write_script => true
   :translator                         | :translate    => true
+  :reviewer                           | :release      => true
+  _                                   | :fetch        => true
   _                                   | _             => false
 }
 
@@ -67,5 +69,16 @@ pub fn Viewer.draft<T>(self, stored: Private<T>) -> read T {
   }
 
   @permit(:read_drafts)
+  @open(stored)
+}
+
+// Opens one of the game's releases, which the whole team may see.
+pub fn Viewer.release(self, stored: Private<Release>) -> Release {
+  claim stored.owner == @game()
+
+  @open(stored)
+}
+
+fn Viewer.open<T>(self, stored: Private<T>) -> read T {
   stored.read(@reader) else panic("a row is kept under the key of the game that owns it")
 }

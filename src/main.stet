@@ -13,6 +13,7 @@ import ./access
 import ./accounts
 import ./drafts
 import ./games
+import ./releases
 import ./scripts
 import ./state { admin_role, database }
 
@@ -24,6 +25,7 @@ fn add_routes(edit router: http.Router<Text>) {
   games.add_routes(edit router)
   scripts.add_routes(edit router)
   drafts.add_routes(edit router)
+  releases.add_routes(edit router)
   router.health("/healthz", () => true)
 }
 

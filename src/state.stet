@@ -4,7 +4,7 @@ import server/saved_state { Tx }
 import server/store
 import ./script { Cast, Chapter }
 import ./survey { SceneSurvey }
-import ./wording { Translation }
+import ./wording { FinishedLine, Translation }
 
 // The account role of the studio's admin, who adds games and chooses their teams.
 pub const admin_role = 1
@@ -22,6 +22,8 @@ pub SeatIndexes is store.Indexes<(Text, Text), Seat> {
   fn add_keys(edit self, key: (Text, Text), _seat: Seat) { @game.add(key.1) }
 }
 
+pub data Release { at: Moment, digest: Text, lines: Frozen<List<FinishedLine>> }
+
 pub type State {
   pub games: store.Table<Text, Game> = store.Table(),
 
@@ -37,6 +39,9 @@ pub type State {
 
   // By game, chapter and line. These outlast their lines, so that a writer's slip loses no work.
   pub translations: store.Table<(Text, Text, Text), Private<Frozen<Translation>>> = store.Table(),
+
+  // By game, chapter and number, which counts from 1.
+  pub releases: store.Table<(Text, Text, Int), Private<Release>> = store.Table(),
 }
 
 pub State is store.Tables
@@ -57,7 +62,7 @@ pub State is saved_state.Stored {
 
   fn rules(before: State, after: State, edit tx: Tx) {
     // A new table won't compile until it's listed here.
-    State { games, seats, casts, chapters, surveys, translations } = after
+    State { games, seats, casts, chapters, surveys, translations, releases } = after
     user = copy tx.user_id
     is_admin = tx.role >= admin_role
 
@@ -92,5 +97,16 @@ pub State is saved_state.Stored {
     kept_translators_word =
       tx.keeps_rule("only a game's translators change its variants", translators_word)
     proved require kept_translators_word
+
+    reviewers_release = releases.all_changes(before.releases, ((game, _, _), _, _) => {
+      before.has_role(user, game, :reviewer)
+    })
+
+    kept_reviewers_release = tx.keeps_rule("only a game's reviewers release it", reviewers_release)
+    proved require kept_reviewers_release
+
+    releases_stay = releases.all_old_rows(before.releases, _ => false)
+    kept_releases_stay = tx.keeps_rule("a release is never changed or removed", releases_stay)
+    proved require kept_releases_stay
   }
 }

@@ -85,3 +85,22 @@ pub fn Studio.translate(self, line: Str, variants: Str) -> Reply {
   source = @translator.get(path).json_at("source")
   @translator.put("{path}/variants", "\{\"source\":{source},\"variants\":{variants}}")
 }
+
+// Returns that game, with all that the city needs translated.
+pub fn translate_game(title: Str) -> Studio {
+  studio = write_game(title)
+  _ = studio.translate("halt", `[{"listeners":["masculine_dual"],"text":"قفا!"}]`)
+  _ = studio.translate("wait", `[{"listeners":["feminine_singular"],"text":"انتظري هنا."}]`)
+  _ = studio.translate("peace", `[{"text":"السلام عليكم."}]`)
+  studio
+}
+
+pub fn Studio.draft(self) -> Reply { @reviewer.get("{@game}/chapters/city/draft") }
+
+pub fn Studio.approve(self, digest: Str) -> Reply {
+  @reviewer.post("{@game}/chapters/city/releases", "\{\"digest\":\"{digest}\"}")
+}
+
+pub fn Studio.release(self) -> Reply { @approve(@draft().text_at("digest")) }
+
+pub fn Studio.fetch(self) -> Reply { @client.get("{@game}/chapters/city/table") }

@@ -82,3 +82,10 @@ pub fn Viewer.release(self, stored: Private<Release>) -> Release {
 fn Viewer.open<T>(self, stored: Private<T>) -> read T {
   stored.read(@reader) else panic("a row is kept under the key of the game that owns it")
 }
+
+// Returns the chapter's last release, and its number.
+pub fn last_release(state: State, viewer: Viewer, chapter: Str) -> (Int, Release)? {
+  last = state.releases.all().under((viewer.game(), chapter)).reversed().limit(1).to_list()
+  ((_, _, number), stored) = try last.first()
+  (number, viewer.release(stored))
+}

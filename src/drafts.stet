@@ -14,6 +14,7 @@ import ./state { database, State }
 import ./wording { DraftLine, Translation, Variant, Variants }
 
 pub fn add_routes(edit router: http.Router<Text>) {
+  router.read("GET /games/:game/chapters", list_chapters)
   router.read("GET /games/:game/chapters/:chapter/lines", list_lines)
   router.read("GET /games/:game/chapters/:chapter/lines/:line", show_line)
 
@@ -27,6 +28,7 @@ pub fn add_routes(edit router: http.Router<Text>) {
 pub fn lines_of(state: State, viewer: Viewer, chapter: Str, only: Str? = none) -> List<DraftLine> {
   written = scripts.chapter_of(state, viewer, chapter)
   surveys = scripts.surveys_of(state, viewer, chapter)
+  released = released_combinations(state, viewer, chapter, only)
   var lines = List<DraftLine>()
   for scene_at, scene in written.scenes {
     for step_at, step in scene.steps {
@@ -38,6 +40,7 @@ pub fn lines_of(state: State, viewer: Viewer, chapter: Str, only: Str? = none) -
         source: line.text,
         needs: surveys.value[scene_at].needs[step_at],
         translation: translation_of(state, viewer, chapter, line.id),
+        released: released.map(by_line => by_line.get(line.id) else []),
       })
     }
   }
@@ -54,6 +57,53 @@ fn translation_of(state: State, viewer: Viewer, chapter: Str, line: Str) -> Froz
   viewer.draft(stored)
 }
 
+// Returns the combinations of each line in the chapter's last release, if it has had one.
+fn released_combinations(
+  state: State,
+  viewer: Viewer,
+  chapter: Str,
+  only: Str?,
+) -> Map<Text, List<Combination>>? {
+  (_, release) = try access.last_release(state, viewer, chapter)
+  var by_line = Map<Text, List<Combination>>()
+  for line in release.lines.value {
+    if only is none or only == line.id { by_line[line.id] = line.combinations() }
+  }
+
+  by_line
+}
+
+// All but `id` and `last_release` are counts of lines.
+data ChapterReport is Json {
+  id: Text,
+  lines: Int,
+  unreachable: Int,
+  not_ready: Int,
+  flagged: Int,
+  last_release: Int?,
+}
+
+data ChapterList is Json { chapters: List<ChapterReport> }
+
+fn list_chapters(caller: SignedIn<Text>, request: Request, game: Str) -> ChapterList {
+  database.read(request, state => {
+    viewer = access.viewer_for(state, caller, game, :read_drafts)
+    chapters = state.chapters.all().under(game).keys().map(((_, id)) => {
+      lines = lines_of(state, viewer, id)
+      ChapterReport {
+        id,
+        lines: lines.size,
+        unreachable: lines.count(line => not line.is_reached()),
+        not_ready: lines.count(line => not line.is_ready()),
+        flagged: lines.count(line => not line.flagged().is_empty()),
+        last_release: access.last_release(state, viewer, id)?.0,
+      }
+    })
+
+    ChapterList { chapters }
+  })
+}
+
 type Status = unreachable | stale | incomplete | ready
 
 fn status_of(line: DraftLine) -> Status {
@@ -68,6 +118,7 @@ data LineReport is Json {
   status: Status,
   missing: List<Combination>,
   ambiguous: List<Combination>,
+  flagged: List<Combination>,
 }
 
 fn report_on(line: DraftLine) -> LineReport {
@@ -78,6 +129,7 @@ fn report_on(line: DraftLine) -> LineReport {
     status: status_of(line),
     missing: line.missing(),
     ambiguous: line.ambiguous(),
+    flagged: line.flagged(),
   }
 }
 
@@ -145,7 +197,12 @@ fn put_variants(
       fail error.conflict("that isn't the line's text now", code: "source_changed")
     }
 
-    translation = Frozen.of(Translation { source: new.source, variants: new.variants })
+    translation = Frozen.of(Translation {
+      source: new.source,
+      known: draft.combinations(),
+      variants: new.variants,
+    })
+
     state.translations.put((game, chapter, line), Private(game, translation))
     draft.translation = translation
     http.json_of(200, detail_of(draft, scripts.cast_of(state, translator)))

@@ -1,6 +1,6 @@
 import server/scenarios { Reply }
 import ./main { with_server }
-import ./studio { city, Studio, write_game }
+import ./studio { city, desert, longer_desert, Studio, translate_game, write_game }
 
 with scenarios
 
@@ -64,5 +64,56 @@ test "variants come back with a chapter that was deleted by mistake" {
     expect petra.writer.delete("{petra.game}/chapters/city").status() == 204
     petra.write("city", city)
     expect line(petra, "halt").text_at("status") == "ready"
+  })
+}
+
+fn city_report(studio: Studio) -> Text {
+  studio.reviewer.get("{studio.game}/chapters").json_at("chapters.0")
+}
+
+test "a change in an earlier chapter flags the lines that it affects, and leaves their table alone" {
+  with_server(() => {
+    petra = translate_game("petra")
+    expect petra.release().status() == 201
+    table = petra.fetch().body
+
+    petra.write("desert", longer_desert())
+    expect line(petra, "halt").json_at("flagged")
+      == `[{"speaker":"masculine","listeners":"masculine_plural"}]`
+    expect line(petra, "wait").json_at("flagged")
+      == `[{"speaker":"masculine","listeners":"feminine_dual"}]`
+    expect line(petra, "peace").json_at("flagged") == "[]"
+    expect city_report(petra)
+      == `{"id":"city","lines":3,"unreachable":0,"not_ready":2,"flagged":2,"last_release":1}`
+    expect petra.fetch().body == table
+
+    // The flags stay until the client has wording for them.
+    _ = petra.translate("halt", `[{"text":"قفوا!"}]`)
+    expect petra.translate("wait", `[{"text":"مهلاً."}]`).int_at("flagged.size") == 1
+    expect petra.release().status() == 201
+    expect city_report(petra)
+      == `{"id":"city","lines":3,"unreachable":0,"not_ready":0,"flagged":0,"last_release":2}`
+  })
+}
+
+test "a line that's added to a released chapter is flagged" {
+  with_server(() => {
+    petra = translate_game("petra")
+    expect petra.release().status() == 201
+    petra.write("city", city.replace("halt", "stop"))
+    expect line(petra, "stop").int_at("flagged.size") == 1
+  })
+}
+
+test "before a release, a flag ends when the line is translated again or the change is undone" {
+  with_server(() => {
+    petra = translate_game("petra")
+    petra.write("desert", longer_desert())
+    expect line(petra, "halt").int_at("flagged.size") == 1
+    expect petra.translate("halt", `[{"text":"قفوا!"}]`).json_at("flagged") == "[]"
+
+    expect line(petra, "wait").int_at("flagged.size") == 1
+    petra.write("desert", desert)
+    expect line(petra, "wait").json_at("flagged") == "[]"
   })
 }

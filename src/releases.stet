@@ -76,7 +76,7 @@ fn release(
       fail error.conflict("the draft has changed since it was read", code: "draft_changed")
     }
 
-    previous = latest(state, reviewer, chapter)
+    previous = access.last_release(state, reviewer, chapter)
     if previous is some((number, same)) and same.digest == digest {
       return http.json_of(200, summary_of(chapter, number, same))
     }
@@ -86,13 +86,6 @@ fn release(
     state.releases.insert((game, chapter, number), Private(game, released))
     http.json_of(201, summary_of(chapter, number, released))
   })
-}
-
-// Returns the chapter's last release, and its number.
-pub fn latest(state: State, viewer: Viewer, chapter: Str) -> (Int, Release)? {
-  last = state.releases.all().under((viewer.game(), chapter)).reversed().limit(1).to_list()
-  ((_, _, number), stored) = try last.first()
-  (number, viewer.release(stored))
 }
 
 data ReleaseList is Json { releases: List<Summary> }
@@ -127,7 +120,7 @@ fn show_release(
 
 fn show_latest(caller: SignedIn<Text>, request: Request, game: Str, chapter: Str) -> Response {
   (number, released) = database.read(request, state => {
-    error.found(latest(state, access.viewer_for(state, caller, game, :fetch), chapter))
+    error.found(access.last_release(state, access.viewer_for(state, caller, game, :fetch), chapter))
   })
 
   send_table(request, chapter, number, released)

@@ -22,16 +22,19 @@ fn Variant.covers(self, combination: Combination) -> Bool {
     and (@listeners?.has(combination.listeners) else true)
 }
 
-// `source` is the text that was translated, which the writers may have changed since.
-pub data Translation { source: Text, variants: Variants }
+// `source` is the text that was translated, which the writers may have changed since. `known` is
+// the combinations that could reach the line then.
+pub data Translation { source: Text, known: List<Combination>, variants: Variants }
 
-// A line as it stands, with the combinations that can reach it.
+// A line as it stands, with the combinations that can reach it. `released` is those that it has in
+// its chapter's last release, or none if the chapter has had no release.
 pub data DraftLine {
   id: Text,
   scene: Text,
   source: Text,
   needs: List<Need>,
   translation: Frozen<Translation>?,
+  released: List<Combination>?,
 }
 
 pub fn DraftLine.variants(self) -> [Variant] {
@@ -62,6 +65,22 @@ pub fn DraftLine.ambiguous(self) -> List<Combination> {
   @combinations().filter(each => @matches(each) > 1)
 }
 
+// The reachable combinations that are new since the chapter's last release. Before its first, it's
+// those that are new since the line was translated. A general variant may happen to cover one, but
+// nobody has yet checked that it suits.
+pub fn DraftLine.flagged(self) -> List<Combination> {
+  claim every each: Combination {
+    result.has(each)
+      == (is_needed(@needs, each) and match @released {
+        some(released) => not released.has(each)
+        none => @translation is some(translation) and not translation.known.has(each)
+      })
+  }
+
+  known = @released else @translation?.known else return []
+  @combinations().filter(each => not known.has(each))
+}
+
 // Whether the variants translate some other text than the line's.
 pub fn DraftLine.is_stale(self) -> Bool {
   @translation is some(translation) and translation.source != @source
@@ -79,6 +98,10 @@ pub fn DraftLine.is_ready(self) -> Bool {
 // A variant as it's released, with just the reachable combinations that select it.
 pub data FinishedVariant { combinations: List<Combination>, text: Text }
 pub data FinishedLine is Json { id: Text, variants: List<FinishedVariant> }
+
+pub fn FinishedLine.combinations(self) -> List<Combination> {
+  @variants.flat_map(variant => variant.combinations)
+}
 
 // Each reachable combination selects exactly one variant, and any other selects none.
 spec fn selects_one(finished: FinishedLine, needs: [Need]) -> Bool {

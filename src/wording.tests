@@ -8,7 +8,8 @@ fn line_with(needed: [Combination], variants: Str, source: Str = "Wait") -> Draf
     scene: "gate",
     source: "Wait",
     needs: needed.map(combination => Need { combination, example: 0 }),
-    translation: Frozen.of(Translation { source, variants: decoded }),
+    translation: Frozen.of(Translation { source, known: [to_him], variants: decoded }),
+    released: none,
   }
 }
 
@@ -41,4 +42,11 @@ test "variants for an earlier text aren't released" {
 
 test "a variant for no listeners covers nothing" {
   expect line_with([to_him], `[{"listeners":[],"text":"انتظر"}]`).missing() == [to_him]
+}
+
+test "a new combination is flagged, even if a variant covers it" {
+  line = line_with([to_him, to_her], `[{"text":"مهلاً"}]`)
+  expect line.is_ready() and line.flagged() == [to_her]
+  expect DraftLine { ..line, released: [to_her] }.flagged() == [to_him]
+  expect DraftLine { ..line, translation: none }.flagged().is_empty()
 }

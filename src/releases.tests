@@ -1,6 +1,10 @@
+import random
 import server/scenarios
+import ./grammar { all_combinations, Combination }
+import ./model
+import ./script { Chapter }
 import ./main { with_server }
-import ./studio { city, longer_desert, translate_game, write_game }
+import ./studio { city, longer_desert, open_studio, Studio, translate_game, write_game }
 
 with scenarios
 
@@ -72,5 +76,83 @@ test "each release stays as it was, whatever happens to its chapter" {
     expect petra.client.get("{petra.game}/chapters/city/releases/1").body == first
     listed = petra.client.get("{petra.game}/releases")
     expect listed.int_at("releases.size") == 1 and listed.int_at("releases.0.number") == 2
+  })
+}
+
+data Reported is Json { id: Text, missing: List<Combination>, flagged: List<Combination> }
+data Report is Json { lines: List<Reported> }
+data Fetched is Json { lines: List<FinishedLine> }
+
+fn label(chapter: Str, line: Str, combination: Combination) -> Text {
+  "{chapter}/{line}: {combination.speaker} to {combination.listeners}"
+}
+
+// Gives each line a variant for every combination, whose text is its label, and releases the
+// chapter. Returns the texts in its table, having checked that each is under its own combination.
+fn translate_and_release(studio: Studio, chapter: Str, lines: [Reported]) -> List<Text> {
+  path = "{studio.game}/chapters/{chapter}"
+  for line in lines.filter(line => not line.missing.is_empty()) {
+    variants = all_combinations.map(each => wording.Variant {
+      speaker: each.speaker,
+      listeners: [each.listeners],
+      text: label(chapter, line.id, each),
+    })
+
+    body = json.object().put("source", "Hello").put("variants", variants).finish()
+    expect studio.translator.put("{path}/lines/{line.id}/variants", body).status() == 200
+  }
+
+  approval = json.object().put("digest", studio.reviewer.get("{path}/draft").text_at("digest"))
+  expect studio.reviewer.post("{path}/releases", approval.finish()).status() is 200 | 201
+
+  table = json.decode<Fetched>(studio.client.get("{path}/table").body) catch e { panic("{e}") }
+  table.lines.flat_map(line => line.variants.map(variant => {
+    expect variant.combinations.map(each => label(chapter, line.id, each)) == [variant.text]
+    copy variant.text
+  }))
+}
+
+test "through any changes, tables have just what can be heard, and all that's new is flagged" {
+  set_time_limit(120s)
+  seed = each(0..12)
+  with_server(() => {
+    studio = open_studio("petra")
+    var rng = random.new(u64(seed)), players = model.any_cast(edit rng)
+    var chapters = Map<Text, Frozen<Chapter>>(), tables = Map<Text, List<Text>>()
+    expect studio.writer.put("{studio.game}/cast", json.encode(players)).status() == 204
+
+    for _ in 0..10 {
+      changed = model.chapter_ids[rng.below(3)]
+      match rng.below(6) {
+        0 => {
+          players = model.any_cast(edit rng)
+          expect studio.writer.put("{studio.game}/cast", json.encode(players)).status() == 204
+        }
+        1 if chapters.has(changed) => {
+          _ = chapters.swap_remove(changed)
+          expect studio.writer.delete("{studio.game}/chapters/{changed}").status() == 204
+        }
+        else => {
+          chapters[changed] = Frozen.of(model.any_chapter(edit rng))
+          studio.write(changed, json.encode(chapters[changed]))
+        }
+      }
+
+      all_heard = model.play_every_way(players, chapters)
+      for id, _ in chapters {
+        heard = all_heard.filter(each => each.starts_with("{id}/"))
+        reply = studio.translator.get("{studio.game}/chapters/{id}/lines")
+        lines = json.decode<Report>(reply.body).lines catch e { panic("{e}") }
+        if tables.get(id) is some(table) {
+          flagged = lines.flat_map(line => line.flagged.map(each => label(id, line.id, each)))
+          expect flagged.sorted() == heard.filter(each => not table.has(each))
+        }
+
+        if not heard.is_empty() {
+          tables[id] = translate_and_release(studio, id, lines).sorted()
+          expect tables[id] == heard
+        }
+      }
+    }
   })
 }

@@ -1,4 +1,7 @@
 import json
+import random
+import ./model
+import ./survey
 
 fn resolved(scenes: Str) -> Story {
   chapter = json.decode<Chapter>("\{\"scenes\":[{scenes}]}") catch e { panic("{e}") }
@@ -53,4 +56,27 @@ test "a speaker isn't their own listener, and nobody listens twice" {
   expect names_in(cast(), omar.companions) == ["layla"]
   expect omar.extras == Headcount { masculine: 1 }
   expect guard.condition.admits(0) and not omar.condition.admits(0)
+}
+
+test "the lines need just what's heard by playing the game in every way" (seed: u64) {
+  var rng = random.new(seed), chapters = Map<Text, Frozen<Chapter>>()
+  players = model.any_cast(edit rng)
+  for id in model.chapter_ids { chapters[id] = Frozen.of(model.any_chapter(edit rng)) }
+
+  surveys = survey.survey(resolve(players, chapters), 1_000_000)
+  var needed = List<Text>(), position = 0
+  for id, chapter in chapters {
+    for scene in chapter.scenes {
+      for at, step in scene.steps {
+        :line(line) = step else continue
+        for need in surveys[position].needs[at] {
+          needed.push("{id}/{line.id}: {need.combination.speaker} to {need.combination.listeners}")
+        }
+      }
+
+      position += 1
+    }
+  }
+
+  expect needed.sorted() == model.play_every_way(players, chapters)
 }

@@ -1,0 +1,170 @@
+// Makes up small games, and plays them in every way by the names in their scripts. The playing is
+// written from the rules in README.md, and shares no code with the service's search.
+import random
+import ./grammar { Casting }
+import ./script { Branch, Cast, Chapter, Character, Line, Name, Names, Scene, Step, Target }
+
+const companions: List<Name> = ["amal", "badr", "dana", "fadi"]
+const extras: List<Name> = ["guard", "seer"]
+pub const chapter_ids: List<Name> = ["one", "two", "three"]
+
+fn pick(edit rng: random.Rng, names: [Name]) -> Name { names[rng.below(names.size)] }
+
+// A name may come twice.
+fn pick_some(edit rng: random.Rng, names: [Name], count: Int) -> Names {
+  var picked = List<Name>()
+  for _ in 0..count { picked.push(pick(edit rng, names)) }
+  picked
+}
+
+// Most conditions are empty, so that most scenes are reached.
+fn any_condition(edit rng: random.Rng) -> Names {
+  count = if rng.below(4) == 0 { 1 + rng.below(2) } else { 0 }
+  pick_some(edit rng, companions, count)
+}
+
+pub fn any_cast(edit rng: random.Rng) -> Cast {
+  Cast {
+    companions: companions.map(id => Character { id, gender: Casting.all[rng.below(3)] }),
+    extras: extras.map(id => Character { id, gender: Casting.all[rng.below(3)] }),
+  }
+}
+
+fn any_line(edit rng: random.Rng, id: Name) -> Line {
+  (speaker_count, listener_count) = (1 + rng.below(2), rng.below(5))
+  listeners = pick_some(edit rng, companions + extras, listener_count)
+  Line {
+    id,
+    speakers: pick_some(edit rng, companions + extras, speaker_count),
+    listeners: if rng.below(2) == 0 { listeners } else { none },
+    present: any_condition(edit rng),
+    absent: any_condition(edit rng),
+    text: "Hello",
+  }
+}
+
+pub fn any_chapter(edit rng: random.Rng) -> Chapter {
+  scene_ids: List<Name> = ["a", "b", "c"]
+  var scenes = List<Scene>()
+  for id in scene_ids {
+    var scene = Scene { id }
+    for at in 0..rng.below(6) {
+      scene.steps.push(match rng.below(4) {
+        0 => Step.join(pick(edit rng, companions))
+        1 => Step.leave(pick(edit rng, companions))
+        else => Step.line(any_line(edit rng, "{id}{at}"))
+      })
+    }
+
+    for _ in 0..rng.below(4) {
+      to = if rng.below(3) == 0 {
+        Target.chapter(pick(edit rng, chapter_ids))
+      } else {
+        Target.scene(pick(edit rng, scene_ids))
+      }
+
+      scene.branches.push(Branch {
+        to,
+        present: any_condition(edit rng),
+        absent: any_condition(edit rng),
+      })
+    }
+
+    scenes.push(scene)
+  }
+
+  var openings = List<Names>()
+  for _ in 0..rng.below(3) {
+    size = rng.below(4)
+    openings.push(pick_some(edit rng, companions, size))
+  }
+
+  Chapter { openings, scenes }
+}
+
+// Returns all that can be heard, as in "one/a0: feminine to masculine_dual", in sorted order.
+pub fn play_every_way(cast: Cast, chapters: Map<Text, Frozen<Chapter>>) -> List<Text> {
+  var choices: List<Set<Text>> = [Set()]  // Each is the characters who are women.
+  for person in cast.companions + cast.extras {
+    as_woman = choices.map(women => women.union(Set<Text>.of([person.id])))
+    match person.gender {
+      :masculine => {}
+      :feminine => choices = as_woman
+      :chosen => choices += as_woman
+    }
+  }
+
+  var heard = Set<Text>()
+  for women in choices {
+    var play = Play { women }
+    for id, chapter in chapters {
+      for party in chapter.openings {
+        play.enter(chapters, id, chapter.scenes[0], party.map(name => "{name}"))
+      }
+    }
+
+    heard.add_all(play.heard)
+  }
+
+  heard.keys().sorted()
+}
+
+type Play { women: Set<Text>, visited: Set<Text> = Set(), heard: Set<Text> = Set() }
+
+fn holds(party: [Text], present: [Name], absent: [Name]) -> Bool {
+  present.all(name => party.has(name)) and not absent.any(name => party.has(name))
+}
+
+fn Play.enter(
+  edit self,
+  chapters: Map<Text, Frozen<Chapter>>,
+  chapter: Str,
+  scene: Scene,
+  arriving: [Text],
+) {
+  var party = Set.of(arriving).keys()
+  if not @visited.add("{chapter} {scene.id} {party.sorted()}") { return }
+
+  for step in scene.steps {
+    match step {
+      :join(name) => _ = party.push_unique(name)
+      :leave(name) => party.retain(each => each != name)
+      :line(line) => if holds(party, line.present, line.absent) { @say(chapter, line, party) }
+    }
+  }
+
+  for branch in scene.branches {
+    if not holds(party, branch.present, branch.absent) { continue }
+    match branch.to {
+      :scene(id) => for next in chapters[chapter].scenes {
+        if next.id == id { @enter(chapters, chapter, next, party) }
+      }
+      :chapter(id) => if chapters.get(id) is some(next) {
+        @enter(chapters, id, next.scenes[0], party)
+      }
+    }
+  }
+}
+
+fn Play.say(edit self, chapter: Str, line: Line, party: [Text]) {
+  on_stage = party + extras.map(name => "{name}")
+  for speaker in on_stage.filter(name => line.speakers.any(each => each == name)) {
+    listeners = on_stage.filter(
+      name => name != speaker and match line.listeners {
+        some(named) => named.any(each => each == name)
+        none => party.has(name)
+      }
+    )
+
+    gender = if listeners.all(name => @women.has(name)) { "feminine" } else { "masculine" }
+    audience = match listeners.size {
+      0 => "nobody"
+      1 => "{gender}_singular"
+      2 => "{gender}_dual"
+      else => "{gender}_plural"
+    }
+
+    voice = if @women.has(speaker) { "feminine" } else { "masculine" }
+    @heard.add("{chapter}/{line.id}: {voice} to {audience}")
+  }
+}

@@ -1,6 +1,8 @@
 // These tests run the real server on a simulated network, disk and clock.
-import server/scenarios { anonymous, day, wait }
-import ./studio { log_in, open_studio, sign_up }
+import server/access_test { Customer }
+import server/request_search
+import server/scenarios { TestClient, anonymous, day, wait }
+import ./studio { cast, city, hire, log_in, open_studio, sign_up, translate_game, write_game }
 
 pub fn with_server(scene: fn()) {
   scenarios.run(main, settings: ["ADMIN_NAME=admin", "ADMIN_PASSWORD=admin password"], scene)
@@ -57,5 +59,88 @@ test "someone who takes a removed member's name doesn't get their roles" {
     expect studio.writer.delete("/me").status() == 204
     expect sign_up("petra-writer").get("/games").int_at("games.size") == 0
     expect studio.admin.get("{studio.game}/team").int_at("team.size") == 3
+  })
+}
+
+// A customer is one game. The tests that use this find each route by themselves.
+fn set_up_customer(name: Str) -> Customer {
+  studio = write_game(name)
+  game = studio.game
+  for gender in ["chosen", "feminine"] {
+    expect studio.writer.put("{game}/cast", cast.replace("masculine", gender)).status() == 204
+  }
+
+  secret = city.replace("Halt!", "A secret of {name}")
+  studio.write("city", secret.replace(`{"scenes"`, `{"openings": [["omar", "layla"]], "scenes"`))
+  studio.write("{name}-ruins", secret.replace(`"steps": [`, `"steps": [{"leave": "nour"},`))
+  expect studio.writer.delete("{game}/chapters/desert").status() == 204
+  for line in ["halt", "wait", "peace"] {
+    _ = studio.translate(line, "[\{\"text\":\"A wording of {name}\"}]")
+  }
+
+  expect studio.release().status() == 201
+  expect studio.writer.get("{game}/chapters/city/scenes/gate/parties").status() == 200
+  expect studio.client.get("{game}/chapters/city/releases/1").status() == 200
+
+  spare = hire(studio.admin, game, "{name}-spare", "writer")
+  dismissal = studio.admin.new_request("PUT", "{game}/team/{name}-spare", `{"roles":[]}`)
+  chapter = "/games/:game/chapters/:chapter"
+  Customer {
+    people: [studio.writer, studio.translator, studio.reviewer, studio.client],
+    staff: [studio.admin],
+    staff_only: ["POST /games", "/games/:game/team/*"],
+    refused: [
+      (studio.writer, "POST PUT {chapter}/lines/* {chapter}/releases"),
+      (studio.translator, "POST PUT DELETE /games/:game/* except {chapter}/lines/*"),
+      (studio.reviewer, "PUT DELETE /games/:game/*"),
+      (studio.client, "POST PUT DELETE /games/:game/*"),
+      (
+        studio.client,
+        "GET /games/:game/* except /games/:game/releases {chapter}/releases/* {chapter}/table",
+      ),
+    ],
+    leavers: [(spare, dismissal)],
+  }
+}
+
+test "each route keeps games apart, and each role to its own work" {
+  set_time_limit(5m)
+  access_test.run(with_server, set_up_customer)
+}
+
+test "no sequence of requests breaks a rule" (seed: request_search.Seed) {
+  set_time_limit(5m)
+  request_search.run(with_server, seed, set_up_customer)
+}
+
+// Returns what `person` is sent by each read of a game, and of its chapters "city" and "ruins".
+fn seen_by(person: TestClient, game: Str) -> List<Text> {
+  var paths: List<Text> = ["/cast", "/team", "/chapters", "/releases"]
+  for chapter in ["city", "ruins"] {
+    for part in [
+      "", "/scenes/gate/parties", "/lines", "/lines/halt", "/draft", "/releases/1", "/table",
+    ] {
+      paths.push("/chapters/{chapter}{part}")
+    }
+  }
+
+  paths.map(path => {
+    reply = person.get(game + path)
+    "{path} {reply.status()} {reply.body}"
+  })
+}
+
+test "neither the client nor another game's team can tell that drafts have changed" {
+  with_server(() => {
+    (petra, jerash) = (translate_game("petra"), open_studio("jerash"))
+    expect petra.release().status() == 201
+    outsiders = [petra.client, jerash.writer, anonymous()]
+    before = outsiders.map(person => seen_by(person, petra.game))
+
+    petra.write("ruins", city)
+    petra.write("city", city.replace("halt", "stop"))
+    expect petra.translate("wait", `[{"text":"مهلاً."}]`).status() == 200
+    expect outsiders.map(person => seen_by(person, petra.game)) == before
+    expect seen_by(jerash.writer, petra.game) == seen_by(jerash.writer, "/games/none")
   })
 }

@@ -1,4 +1,5 @@
 import random
+import tasks
 import server/scenarios
 import ./grammar { all_combinations, Combination }
 import ./model
@@ -76,6 +77,59 @@ test "each release stays as it was, whatever happens to its chapter" {
     expect petra.client.get("{petra.game}/chapters/city/releases/1").body == first
     listed = petra.client.get("{petra.game}/releases")
     expect listed.int_at("releases.size") == 1 and listed.int_at("releases.0.number") == 2
+  })
+}
+
+test "when two reviewers approve one draft at once, it's released once" {
+  with_server(() => {
+    petra = translate_game("petra")
+    digest = petra.draft().text_at("digest")
+    replies = simulate(only: [], () => tasks.map_index(2, _ => petra.approve(digest)))
+    expect replies.map(reply => reply.status()).sorted() == [200, 201]
+    expect replies.all(reply => reply.int_at("number") == 1)
+  })
+}
+
+test "a release that races a writer and a translator has what was approved, or is refused" {
+  with_server(() => {
+    petra = translate_game("petra")
+    approved = petra.draft()
+    replies = simulate(only: [], () => tasks.map_index(3, i => match i {
+      0 => petra.writer.put("{petra.game}/chapters/desert", longer_desert())
+      1 => petra.translate("peace", `[{"text":"مرحباً."}]`)
+      else => petra.approve(approved.text_at("digest"))
+    }))
+
+    expect replies[0].status() == 204 and replies[1].status() == 200
+    flagged = petra.reviewer.get("{petra.game}/chapters").int_at("chapters.0.flagged")
+    if replies[2].status() == 201 {
+      expect petra.fetch().json_at("lines") == approved.json_at("lines") and flagged == 2
+    } else {
+      expect replies[2].status() == 409 and petra.fetch().status() == 404 and flagged == 2
+    }
+  })
+}
+
+test "whatever fails, an acknowledged release is kept, and a script never parts from its flags" {
+  set_time_limit(120s)
+  with_server(() => {
+    petra = translate_game("petra")
+    approved = petra.draft()
+    (released, rewritten) = simulate(() => {
+      first = petra.approve(approved.text_at("digest"))
+      (first, petra.writer.put("{petra.game}/chapters/desert", longer_desert()))
+    })
+
+    table = petra.fetch()
+    if released.end is :status(201) or table.status() != 404 {
+      expect table.int_at("number") == 1 and table.json_at("lines") == approved.json_at("lines")
+    }
+
+    is_longer =
+      petra.writer.get("{petra.game}/chapters/desert").int_at("scenes.1.branches.size") == 2
+    if rewritten.end is :status(204) { expect is_longer }
+    flagged = petra.reviewer.get("{petra.game}/chapters").int_at("chapters.0.flagged")
+    expect flagged == if is_longer { 2 } else { 0 }
   })
 }
 

@@ -1,6 +1,8 @@
 // The routes by which writers supply a game's script.
+import codec
 import error
 import json { Json }
+import sha256
 import server/http { Request, Response, SignedIn }
 import server/private_rows { Private }
 import server/verbs { Verbs }
@@ -66,7 +68,8 @@ fn put_cast(caller: SignedIn<Text>, request: Request, game: Str, cast: Cast) -> 
 fn show_chapter(caller: SignedIn<Text>, request: Request, game: Str, chapter: Str) -> Response {
   database.read(request, state => {
     viewer = access.viewer_for(state, caller, game, :read_drafts)
-    http.json_of(200, chapter_of(state, viewer, chapter).value)
+    written = chapter_of(state, viewer, chapter)
+    http.json_of(200, written).header("etag", version_of(written.value).etag())
   })
 }
 
@@ -77,12 +80,14 @@ fn put_chapter(
   chapter: Name,
   take script: Chapter,
 ) -> Response {
+  etag = request.compute(() => version_of(script).etag())
   sent = Frozen.of(script)
   database.write(request, caller, (state, tx) => {
     writer = access.writer_for(state, tx, game, :write_script)
+    check_version(request, state, writer, chapter)
     state.chapters.put((game, chapter), Private(game, sent))
     resurvey(edit state, writer)
-    http.empty(204)
+    http.empty(204).header("etag", etag)
   })
 }
 
@@ -90,11 +95,28 @@ fn delete_chapter(caller: SignedIn<Text>, request: Request, game: Str, chapter: 
   database.write(request, caller, (state, tx) => {
     writer = access.writer_for(state, tx, game, :write_script)
     _ = chapter_of(state, writer, chapter)
+    check_version(request, state, writer, chapter)
     state.chapters.remove((game, chapter))
     state.surveys.remove((game, chapter))
     resurvey(edit state, writer)
     http.empty(204)
   })
+}
+
+fn version_of(chapter: Chapter) -> http.Version {
+  http.Version { tag: codec.hex(sha256.sha256(json.encode(chapter))) }
+}
+
+// A writer who sends If-Match can't overwrite a colleague's change that they haven't seen.
+fn check_version(request: Request, state: State, writer: Viewer, chapter: Str) {
+  var current: http.Version? = none
+  if state.chapters.has((writer.game(), chapter)) {
+    current = version_of(chapter_of(state, writer, chapter).value)
+  }
+
+  if request.check_preconditions(current) is :precondition_failed {
+    fail error.new(412, "the chapter has changed since it was read", code: "chapter_changed")
+  }
 }
 
 // Brings the game's surveys up to date, or refuses its script. Every change to a script has to end

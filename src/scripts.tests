@@ -1,3 +1,4 @@
+import tasks
 import server/scenarios
 import ./main { with_server }
 import ./studio { cast, city, longer_desert, open_studio, sign_up, Studio, write_game }
@@ -57,5 +58,24 @@ test "a change that would leave a wrong name in the script saves nothing" {
     recast = petra.writer.put("{petra.game}/cast", cast.replace("nour", "rana"))
     expect recast.status() == 422 and recast.text_at("field") == "chapters.desert.nour"
     expect petra.writer.get("{petra.game}/cast").body == cast
+  })
+}
+
+test "of two writers who edit the version that they read, only one succeeds" {
+  with_server(() => {
+    petra = write_game("petra")
+    path = "{petra.game}/chapters/city"
+    careful = petra.writer.with_header("if-match", petra.writer.get(path).header("etag"))
+    replies = simulate(
+      only: [],
+      () => tasks.map_index(2, i => careful.put(path, city.replace("Halt!", "Halt {i}"))),
+    )
+    expect replies.map(reply => reply.status()).sorted() == [204, 412]
+    expect careful.delete(path).status() == 412
+
+    winner = if replies[0].status() == 204 { 0 } else { 1 }
+    saved = petra.writer.get(path)
+    expect saved.contains("Halt {winner}")
+      and saved.header("etag") == replies[winner].header("etag")
   })
 }

@@ -73,6 +73,17 @@ fn set_up_customer(name: Str) -> Customer {
   secret = city.replace("Halt!", "A secret of {name}")
   studio.write("city", secret.replace(`{"scenes"`, `{"openings": [["omar", "layla"]], "scenes"`))
   studio.write("{name}-ruins", secret.replace(`"steps": [`, `"steps": [{"leave": "nour"},`))
+  for extra in [
+    `"speakers": ["guard", "omar"], "present": ["omar"]`,
+    `"speakers": ["guard"], "absent": ["nour"]`,
+  ] {
+    varied = secret.replace(`"speakers": ["guard"]`, extra)
+    studio.write(
+      "{name}-ruins",
+      varied.replace(`{"scenes"`, `{"openings": [[], ["omar"]], "scenes"`),
+    )
+  }
+
   expect studio.writer.delete("{game}/chapters/desert").status() == 204
   for line in ["halt", "wait", "peace"] {
     _ = studio.translate(line, "[\{\"text\":\"A wording of {name}\"}]")

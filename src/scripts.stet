@@ -13,7 +13,7 @@ import ./state { database, State }
 import ./survey
 
 // Every change to a script follows the whole game again, while other changes wait. These keep that
-// to a fraction of a second.
+// under a second.
 const max_chapters = 500
 const max_script_size = 500_000
 const max_work = 30_000_000
@@ -21,14 +21,13 @@ const max_work = 30_000_000
 pub fn add_routes(edit router: http.Router<Text>) {
   router.read("GET /games/:game/cast", show_cast)
   router.read("GET /games/:game/chapters/:chapter", show_chapter)
-  router.write("DELETE /games/:game/chapters/:chapter", delete_chapter)
   router.read("GET /games/:game/chapters/:chapter/scenes/:scene/parties", list_parties)
-  router.with(http.Options { max_body: 4 << 20 }, group => {
-    // allow(mass-assignment): the writer is meant to set every field.
-    group.write("PUT /games/:game/cast", put_cast)
 
-    // allow(mass-assignment): the writer is meant to set every field.
+  // The largest script takes about half a second, which is too near the usual limit on a change.
+  router.with(http.Options { max_body: 8 << 20, cpu: 5s, memory: 512 << 20 }, group => {
+    group.write("PUT /games/:game/cast", put_cast)
     group.write("PUT /games/:game/chapters/:chapter", put_chapter)
+    group.write("DELETE /games/:game/chapters/:chapter", delete_chapter)
   })
 }
 
@@ -56,7 +55,21 @@ fn show_cast(caller: SignedIn<Text>, request: Request, game: Str) -> Cast {
   )
 }
 
-fn put_cast(caller: SignedIn<Text>, request: Request, game: Str, cast: Cast) -> Response {
+// Anyone can have an account, so this comes before a large body is parsed.
+fn refuse_all_but_writers(caller: SignedIn<Text>, game: Str) {
+  _ = access.viewer_for(database.state().value, caller, game, :write_script)
+}
+
+fn put_cast(
+  caller: SignedIn<Text>,
+  request: Request,
+  game: Str,
+  body: http.Later<Cast>,
+) -> Response {
+  refuse_all_but_writers(caller, game)
+
+  // allow(mass-assignment): the writer is meant to set every field.
+  cast = body.read()
   database.write(request, caller, (state, tx) => {
     writer = access.writer_for(state, tx, game, :write_script)
     state.casts.put(game, Private(game, cast))
@@ -78,10 +91,13 @@ fn put_chapter(
   request: Request,
   game: Str,
   chapter: Name,
-  take script: Chapter,
+  body: http.Later<Chapter>,
 ) -> Response {
-  etag = request.compute(() => version_of(script).etag())
-  sent = Frozen.of(script)
+  refuse_all_but_writers(caller, game)
+
+  // allow(mass-assignment): the writer is meant to set every field.
+  sent = Frozen.of(body.read())
+  etag = request.compute(() => version_of(sent.value).etag())
   database.write(request, caller, (state, tx) => {
     writer = access.writer_for(state, tx, game, :write_script)
     check_version(request, state, writer, chapter)

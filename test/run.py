@@ -1,0 +1,146 @@
+#!/usr/bin/env python3
+"""Runs the built server on real sockets and files, with games at the size limits."""
+import http.client
+import json
+import os
+import subprocess
+import time
+
+PASSWORD = "a long password"
+LONG_CHAPTERS = 124  # of 2,000 lines each, which is just within the limit on a script
+token = ""
+
+
+def start():
+    settings = dict(os.environ, ADMIN_NAME="admin", ADMIN_PASSWORD=PASSWORD)
+    started = subprocess.Popen([os.environ["PROGRAM"]], env=settings, stdout=subprocess.PIPE)
+    assert started.stdout.readline(), "the server didn't start"
+    return started
+
+
+def call(method, path, body=None, status=200):
+    connection = http.client.HTTPConnection("127.0.0.1", int(os.environ["PORT"]), timeout=60)
+    headers = {"content-type": "application/json"}
+    if token:
+        headers["authorization"] = f"Bearer {token}"
+    sent = body and json.dumps(body, ensure_ascii=False, separators=(",", ":")).encode()
+    began = time.monotonic()
+    connection.request(method, path, sent, headers)
+    reply = connection.getresponse()
+    text = reply.read()
+    connection.close()
+    if (took := time.monotonic() - began) > 0.1:
+        print(f"{took:.2f} s, {len(text)} bytes: {method} {path}")
+    assert reply.status == status, (method, path, reply.status, text[:300])
+    return json.loads(text) if text else None
+
+
+def add_game(companion_count):
+    game = "/games/" + call("POST", "/games", {"title": "Petra"}, 201)["id"]
+    call("PUT", f"{game}/team/admin", {"roles": ["writer", "translator", "reviewer"]})
+    genders = ["masculine", "feminine", "feminine", "chosen"]
+    call("PUT", f"{game}/cast", {
+        "companions": [{"id": f"c{i}", "gender": genders[i % 4]} for i in range(companion_count)],
+        "extras": [{"id": "seer", "gender": "chosen"}],
+    }, 204)
+    return game
+
+
+def lines(count, text="Hello"):
+    return [{"line": {"id": f"l{i}", "speakers": ["seer"], "text": text}} for i in range(count)]
+
+
+def camp(companion_count, then):
+    """A chapter in which any of the companions may join, before the chapter `then`."""
+    names = [f"c{i}" for i in range(companion_count)]
+    branches = [{"to": {"scene": name}} for name in names] + [{"to": {"chapter": then}}]
+    tents = [
+        {"id": name, "steps": [{"join": name}], "branches": [{"to": {"scene": "camp"}}]}
+        for name in names
+    ]
+    return {"openings": [[]], "scenes": [{"id": "camp", "branches": branches}] + tents}
+
+
+def release_the_largest_chapter():
+    game = add_game(4)
+    chapter = f"{game}/chapters/city"
+    source = "a" * 2_000
+    call("PUT", f"{game}/chapters/camp", camp(4, "city"), 204)
+    call("PUT", chapter, {"scenes": [{"id": "gate", "steps": lines(2_000, source)}]}, 204)
+
+    # 2,000 lines, each with 14 variants, come to nearly 8 MB of wording.
+    needs = call("GET", f"{chapter}/lines/l0")["needs"]
+    assert len(needs) == 14
+    variants = [
+        {"speaker": need["speaker"], "listeners": [need["listeners"]], "text": "ب" * 142}
+        for need in needs
+    ]
+    for i in range(2_000):
+        call("PUT", f"{chapter}/lines/l{i}/variants", {"source": source, "variants": variants})
+
+    assert all(line["status"] == "ready" for line in call("GET", f"{chapter}/lines")["lines"])
+    draft = call("GET", f"{chapter}/draft")
+    call("POST", f"{chapter}/releases", {"digest": draft["digest"]}, 201)
+
+    longest = [dict(variant, text="ب" * 2_000) for variant in variants]
+    call("PUT", f"{chapter}/lines/l0/variants", {"source": source, "variants": longest})
+    assert call("GET", f"{chapter}/draft", status=409)["error"] == "chapter_too_large"
+    return chapter, draft["lines"]
+
+
+def follow_the_most_parties():
+    game = add_game(64)
+    call("PUT", f"{game}/chapters/camp", camp(15, "city"), 204)
+    assert call("GET", f"{game}/chapters/camp/scenes/camp/parties?limit=1000")["total"] == 2**15
+    refusal = call("PUT", f"{game}/chapters/camp", camp(64, "city"), 422)
+    assert refusal["error"] == "too_many_parties"
+
+    # 1,024 parties each go on to every one of 1,400 scenes.
+    call("PUT", f"{game}/chapters/camp", camp(10, "city"), 204)
+    streets = [{"id": f"s{i}"} for i in range(1_400)]
+    gate = {"id": "gate", "branches": [{"to": {"scene": street["id"]}} for street in streets]}
+    call("PUT", f"{game}/chapters/city", {"scenes": [gate] + streets}, 204)
+    assert call("GET", f"{game}/chapters/city/scenes/s1399/parties")["total"] == 2**10
+
+
+def refuse_too_many_scenes_or_chapters():
+    game = add_game(1)
+    for count, status in [(500_001, 422), (499_000, 204)]:
+        scenes = [{"id": f"{i:x}"} for i in range(count)]
+        call("PUT", f"{game}/chapters/n0", {"scenes": scenes}, status)
+    assert len(call("GET", f"{game}/chapters/n0")["scenes"]) == 499_000
+    call("DELETE", f"{game}/chapters/n0", status=204)
+    for i in range(501):
+        call("PUT", f"{game}/chapters/n{i}", {"scenes": [{"id": "a"}]}, 204 if i < 500 else 422)
+
+
+def follow_the_longest_script():
+    game = add_game(6)
+    for i in range(LONG_CHAPTERS + 1):
+        scene = {"id": "road", "steps": lines(2_000), "branches": [{"to": {"chapter": f"n{i + 1}"}}]}
+        status = 204 if i < LONG_CHAPTERS else 422
+        refusal = call("PUT", f"{game}/chapters/n{i}", {"scenes": [scene]}, status)
+    assert refusal["error"] == "script_too_large"
+
+    # This one change gives every line of the game new combinations.
+    call("PUT", f"{game}/chapters/camp", camp(5, "n0"), 204)
+    chapters = call("GET", f"{game}/chapters")["chapters"]
+    assert sum(chapter["not_ready"] for chapter in chapters) == LONG_CHAPTERS * 2_000
+
+
+server = start()
+try:
+    token = call("POST", "/login", {"name": "admin", "password": PASSWORD})["token"]
+    released, table = release_the_largest_chapter()
+    follow_the_most_parties()
+    follow_the_longest_script()
+    refuse_too_many_scenes_or_chapters()
+
+    server.kill()
+    server.wait()
+    server = start()
+    assert call("GET", f"{released}/table")["lines"] == table
+    server.terminate()
+    assert server.wait(30) == 0, "the server didn't stop cleanly"
+finally:
+    server.kill()

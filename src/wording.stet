@@ -90,7 +90,9 @@ pub fn DraftLine.is_reached(self) -> Bool { not @needs.is_empty() }
 
 pub fn DraftLine.is_ready(self) -> Bool {
   // Only a reachable combination can hold a line back.
-  claim result == every need in @needs { @matches(need.combination) == 1 and not @is_stale() }
+  claim result == every need in @needs {
+    @matches(need.combination) == 1 and @translation?.source == @source
+  }
 
   not @is_reached() or (not @is_stale() and @missing().is_empty() and @ambiguous().is_empty())
 }
@@ -126,7 +128,7 @@ spec fn is_as_translated(finished: FinishedLine, line: DraftLine) -> Bool {
 pub fn finish(lines: [DraftLine]) -> List<FinishedLine>? {
   claim (result is not none) == every line in lines { line.is_ready() }
 
-  spec reachable = lines.filter(line => line.is_reached())
+  spec reachable = lines.filter(line => not line.needs.is_empty())
   claim if result is some(finished) {
     finished.size == reachable.size and every i, line in reachable {
       selects_one(finished[i], line.needs) and is_as_translated(finished[i], line)

@@ -20,3 +20,31 @@
 4. A released table never changes or disappears.
 5. What's released is the wording that the reviewer saw, for the source text as it is now.
 6. Only a game's team sees it, each does only their role's work, and a client never sees a draft.
+
+## Other rules
+- A flag marks a combination that isn't in the chapter's last release, and stays until the next.
+  Before the first release, it marks one that's new since the line was translated, and saving the
+  variants again clears it. An untranslated line of an unreleased chapter just has `missing` ones.
+- A flag also ends if its combination can no longer be reached.
+- A change to the cast or to a chapter is refused whole, with 422, if it would leave an unknown or
+  repeated id anywhere in the script, or an extra in a party or a condition. Scene and line ids only
+  have to be unique in their chapter.
+- A branch to a chapter that isn't written yet leads nowhere until it is.
+- Joining twice, or leaving while absent, changes nothing.
+- Variants are kept by chapter and line id, even once the line or the chapter is deleted, and apply
+  again if it comes back. They don't follow a line to another id or chapter.
+- Variants are refused with 409 if their `source` isn't the line's text now. Otherwise the last save
+  wins, as it does for the cast, and for a chapter that's sent without `If-Match`.
+- A text of only spaces or direction marks is refused. A variant needn't have Arabic letters.
+- A chapter with no reachable line can't be released.
+- Approving a draft that equals the last release returns that release with 200, and adds none.
+- A deleted chapter's releases can still be fetched. A game can't be deleted.
+- An admin sees a game's script and tables only by giving themselves a role. To someone with no
+  role, a game's routes give 404.
+- An id is 1 to 64 ASCII letters, digits, hyphens or underscores.
+- A game may have 64 companions, 500 chapters, and 500,000 parts (openings, scenes, steps, branches
+  and the names that they list). A chapter may have 2,000 lines in 8 MiB, and a list 100 names.
+- A line's text may take 2,000 bytes. It may have 14 variants of 4,000 bytes each, and a chapter is
+  released only if its reachable lines' variants come to at most 8,000,000 bytes.
+- A script is refused with `too_many_parties` if following it takes over 30 million steps. That
+  allows about 15 million pairs of a line and a party, or 1.5 million of a scene and a party.

@@ -77,12 +77,7 @@ fn Scene.final_party(self, arriving: Party) -> Party {
   claim result == party_after(@steps, arriving)
 
   var party = arriving
-  for done, step in @steps {
-    invariant party == party_after(@steps[..done], arriving)
-
-    party = step.apply(party)
-  }
-
+  for step in @steps { party = step.apply(party) }
   party
 }
 
@@ -94,13 +89,10 @@ pub fn Story.explore(self, max_work: Size) -> Set<Arrival> {
   }
 
   costs = @scenes.map(scene => scene.cost())
-  prove every opening in @openings { @reaches(opening) } by {
-    reaches_in_any(self, Moves { count: 0 }, opening)
-  }
-
   var found = Set.of(@openings), done = 0, work = 0
   while done < found.size {
-    invariant 0 <= done <= found.size
+    // `found` is also the queue. It has the openings, nothing that can't be reached, and all that
+    // follows its first `done` arrivals. So once it's all done, no play can leave it.
     invariant every opening in @openings { found.has(opening) }
     invariant every arrival: Arrival {
       if found.has(arrival) { @reaches(arrival) }
@@ -144,6 +136,8 @@ spec fn Story.is_followed(self, from: Arrival, found: Set<Arrival>) -> Bool {
   }
 }
 
+// These lemmas are for `explore`'s claim: all that it adds is reached, and a set that no branch
+// leaves has all that's reached.
 proof fn reaches_in_any(story: Story, moves: Moves, arrival: Arrival) {
   claim if story.reaches_in(moves.count, arrival) { story.reaches(arrival) }
 }

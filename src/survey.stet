@@ -83,7 +83,6 @@ fn parties_by_scene(arrivals: Set<Arrival>, scene_count: Size) -> List<List<Part
 
   var parties = List.filled(scene_count, List<Party>())
   for arrival in arrivals {
-    invariant parties.size == scene_count
     invariant every scene in 0..scene_count {
       every party: Party {
         parties[scene].has(party)

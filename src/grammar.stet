@@ -6,7 +6,7 @@ pub type Gender = masculine | feminine
 // A character's gender. With `chosen`, the player picks it, so both have to be allowed for.
 pub type Casting = masculine | feminine | chosen
 
-pub table Casting.allows(self, gender: Gender) -> Bool {
+table Casting.allows(self, gender: Gender) -> Bool {
   :masculine | :feminine  => false
   :feminine  | :masculine => false
   _          | _          => true
@@ -20,6 +20,28 @@ pub type Audience =
   | feminine_dual
   | masculine_plural
   | feminine_plural
+
+// The next two say what the grammar is, for claims. They don't call the code's tables, so that a
+// slip in one of those fails a proof.
+pub spec fn Casting.can_be(self, gender: Gender) -> Bool {
+  match self {
+    :masculine => gender is :masculine
+    :feminine => gender is :feminine
+    :chosen => true
+  }
+}
+
+spec fn Audience.describes(self, men: Int, women: Int) -> Bool {
+  match self {
+    :nobody => men + women == 0
+    :masculine_singular => men + women == 1 and men > 0
+    :feminine_singular => men + women == 1 and men == 0
+    :masculine_dual => men + women == 2 and men > 0
+    :feminine_dual => men + women == 2 and men == 0
+    :masculine_plural => men + women >= 3 and men > 0
+    :feminine_plural => men + women >= 3 and men == 0
+  }
+}
 
 // A group is feminine only if everyone in it is.
 table audience_of(men: Int, women: Int) -> Audience {
@@ -42,10 +64,8 @@ pub const all_combinations: List<Combination> =
 pub data Headcount { masculine: u16 = 0, feminine: u16 = 0, chosen: u16 = 0 }
 
 // Whether some choice of the genders that are up to the player makes the listeners this audience.
-pub spec fn Headcount.can_be(self, audience: Audience) -> Bool {
-  any men in 0..=Int(@chosen) {
-    audience_of(Int(@masculine) + men, Int(@feminine) + @chosen - men) == audience
-  }
+pub spec fn Audience.can_describe(self, men: Int, women: Int, chosen: Int) -> Bool {
+  any more_men in 0..=chosen { @describes(men + more_men, women + chosen - more_men) }
 }
 
 // A set of combinations, which is cheap enough to make for every line and party.
@@ -72,7 +92,10 @@ pub fn Combinations.add_speech(edit self, speaker: Casting, listeners: Headcount
   claim every each: Combination {
     @has(each)
       == ((old self).has(each)
-        or (speaker.allows(each.speaker) and listeners.can_be(each.listeners)))
+        or (speaker.can_be(each.speaker)
+          and each.listeners.can_describe(
+            listeners.masculine, listeners.feminine, listeners.chosen,
+          )))
   }
 
   // Any choice in between gives the same audience as choosing only men.

@@ -1,12 +1,17 @@
 // A game's scenes with their names resolved, and the search for the parties that can reach each.
 import ./grammar { Casting, Headcount }
 
-// A set of companions, with a bit for each.
+// A set of companions, with a bit for each place in the cast.
 pub type Party = u64
 
 pub data Condition { present: Party = 0, absent: Party = 0 }
 
 pub fn Condition.admits(self, party: Party) -> Bool {
+  // Everyone who has to be present is, and nobody who has to be absent is.
+  claim result == every place in 0..64 {
+    if has_bit(party, place) { not has_bit(@absent, place) } else { not has_bit(@present, place) }
+  }
+
   (party & @present) == @present and (party & @absent) == 0
 }
 
@@ -17,6 +22,15 @@ pub data Voice { condition: Condition, speaker: Casting, companions: Party, extr
 pub type Step = join(Party) | leave(Party) | line(List<Voice>)
 
 pub fn Step.apply(self, party: Party) -> Party {
+  // Nobody comes or goes but those whom the step names.
+  claim every place in 0..64 {
+    has_bit(result, place) == match self {
+      :join(joining) => has_bit(party, place) or has_bit(joining, place)
+      :leave(leaving) => has_bit(party, place) and not has_bit(leaving, place)
+      :line(_) => has_bit(party, place)
+    }
+  }
+
   match self {
     :join(companion) => party | companion
     :leave(companion) => party & ~companion

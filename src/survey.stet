@@ -8,7 +8,18 @@ pub data Need { combination: Combination, example: Party }
 // `needs` has a list for each of the scene's steps, which is empty unless it's a line.
 pub data SceneSurvey { parties: List<Party>, needs: List<List<Need>> }
 
+// How many of the companions in `group` are in the party, and among those whom the voice addresses.
+spec fn listeners_in(group: Party, voice: Voice, party: Party) -> Int {
+  range_list(0, 64).count(place => {
+    has_bit(group, place) and has_bit(party, place) and has_bit(voice.companions, place)
+  })
+}
+
 fn headcount(story: Story, voice: Voice, party: Party) -> Headcount {
+  claim result.masculine == voice.extras.masculine + listeners_in(story.men, voice, party)
+  claim result.feminine == voice.extras.feminine + listeners_in(story.women, voice, party)
+  claim result.chosen == voice.extras.chosen + listeners_in(~story.men & ~story.women, voice, party)
+
   listening = party & voice.companions
   Headcount {
     masculine: voice.extras.masculine + u16((listening & story.men).count_ones()),
@@ -20,8 +31,12 @@ fn headcount(story: Story, voice: Voice, party: Party) -> Headcount {
 spec fn is_said_as(story: Story, voices: [Voice], party: Party, combination: Combination) -> Bool {
   any voice in voices {
     voice.condition.admits(party)
-      and voice.speaker.allows(combination.speaker)
-      and headcount(story, voice, party).can_be(combination.listeners)
+      and voice.speaker.can_be(combination.speaker)
+      and combination.listeners.can_describe(
+        voice.extras.masculine + listeners_in(story.men, voice, party),
+        voice.extras.feminine + listeners_in(story.women, voice, party),
+        voice.extras.chosen + listeners_in(~story.men & ~story.women, voice, party),
+      )
   }
 }
 
@@ -45,7 +60,7 @@ pub spec fn is_reachable(story: Story, scene: Size, step: Int, combination: Comb
   }
 }
 
-pub fn is_needed(needs: [Need], combination: Combination) -> Bool {
+pub spec fn is_needed(needs: [Need], combination: Combination) -> Bool {
   needs.any(need => need.combination == combination)
 }
 

@@ -17,7 +17,15 @@ pub data Variant is Json {
 // That's one for each combination.
 pub type Variants = List<Variant> where it.size <= 14, "may have at most 14 variants"
 
+// Whether the variant was written for another speaker, or only for other listeners.
+spec fn Variant.rules_out(self, combination: Combination) -> Bool {
+  (@speaker is some(gender) and gender != combination.speaker)
+    or (@listeners is some(audiences) and every each in audiences { each != combination.listeners })
+}
+
 fn Variant.covers(self, combination: Combination) -> Bool {
+  claim result == not @rules_out(combination)
+
   (@speaker is none or @speaker == combination.speaker)
     and (@listeners?.has(combination.listeners) else true)
 }
@@ -44,6 +52,13 @@ pub fn DraftLine.variants(self) -> [Variant] {
 pub fn DraftLine.combinations(self) -> List<Combination> { @needs.map(need => need.combination) }
 
 fn DraftLine.matches(self, combination: Combination) -> Int {
+  claim result
+    == if @translation is some(translation) {
+      translation.variants.count(variant => not variant.rules_out(combination))
+    } else {
+      0
+    }
+
   @variants().count(variant => variant.covers(combination))
 }
 

@@ -60,6 +60,20 @@ pub spec fn is_reachable(story: Story, scene: Size, step: Int, combination: Comb
   }
 }
 
+// Whether some play comes to this step of this scene with the need's example as its party, and has
+// it said to that party in the need's combination.
+pub spec fn is_true_example(story: Story, scene: Size, step: Int, need: Need) -> Bool {
+  any party: Party {
+    story.reaches(Arrival { scene, party })
+      and leads_to_example(story, story.scenes[scene].steps, step, party, need)
+  }
+}
+
+spec fn leads_to_example(story: Story, steps: [Step], at: Int, party: Party, need: Need) -> Bool {
+  hears(story, steps, at, party, need.combination)
+    and need.example == party_after(steps[..at], party)
+}
+
 pub spec fn is_needed(needs: [Need], combination: Combination) -> Bool {
   needs.any(need => need.combination == combination)
 }
@@ -75,6 +89,23 @@ pub fn survey(story: Story, max_work: Size) -> List<SceneSurvey> {
             is_needed(needs, each) == is_reachable(story, scene, step, each)
           }
         }
+    }
+  }
+
+  // A translator is never shown a party that can't be there, or that wouldn't hear it that way.
+  claim if succeeds {
+    every scene, found in result {
+      every step, needs in found.needs {
+        every need in needs { is_true_example(story, scene, step, need) }
+      }
+    }
+  }
+
+  claim if succeeds {
+    every scene, found in result {
+      every party: Party {
+        found.parties.has(party) == story.reaches(Arrival { scene, party })
+      }
     }
   }
 
@@ -119,6 +150,12 @@ fn needs_of_scene(story: Story, steps: [Step], arriving: [Party]) -> List<List<N
     }
   }
 
+  claim every at, needs in result {
+    every need in needs {
+      any party in arriving { leads_to_example(story, steps, at, party, need) }
+    }
+  }
+
   var parties = copy arriving, found = List<List<Need>>()
   for done, step in steps {
     invariant parties == arriving.map(party => party_after(steps[..done], party))
@@ -138,6 +175,10 @@ fn needs_of_scene(story: Story, steps: [Step], arriving: [Party]) -> List<List<N
 fn needs_of_line(story: Story, voices: [Voice], parties: [Party]) -> List<Need> {
   claim every each: Combination {
     is_needed(result, each) == any party in parties { is_said_as(story, voices, party, each) }
+  }
+
+  claim every need in result {
+    parties.has(need.example) and is_said_as(story, voices, need.example, need.combination)
   }
 
   spoken = parties.map(party => combinations_for(story, voices, party))

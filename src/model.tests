@@ -23,9 +23,20 @@ fn any_condition(edit rng: random.Rng) -> Names {
   pick_some(edit rng, companions, count)
 }
 
+// Companions whom the made-up chapters never name. The player chooses none of their genders, since
+// each choice doubles the playing.
+pub fn bystanders(edit rng: random.Rng, count: Size) -> List<Character> {
+  List.filled_by(count, i => Character { id: "c{i}", gender: Casting.all[rng.below(2)] })
+}
+
+// The four companions who take part may be anywhere in a cast of up to 64.
 pub fn any_cast(edit rng: random.Rng) -> Cast {
+  bystander_count = [0, rng.below(60), 60, 60][rng.below(4)]
+  var everyone = companions.map(id => Character { id, gender: Casting.all[rng.below(3)] })
+  everyone += bystanders(edit rng, bystander_count)
+  rng.shuffle(edit everyone)
   Cast {
-    companions: companions.map(id => Character { id, gender: Casting.all[rng.below(3)] }),
+    companions: everyone,
     extras: extras.map(id => Character { id, gender: Casting.all[rng.below(3)] }),
   }
 }
@@ -84,6 +95,13 @@ pub fn any_chapter(edit rng: random.Rng) -> Chapter {
 
 // Returns all that can be heard, as in "one/a0: feminine to masculine_dual", in sorted order.
 pub fn play_every_way(cast: Cast, chapters: Map<Text, Frozen<Chapter>>) -> List<Text> {
+  Set.of(hearings(cast, chapters).map(hearing => hearing.what)).keys().sorted()
+}
+
+// `what` is as above, and `party` has the names of the companions who were there, in sorted order.
+pub data Hearing { what: Text, party: List<Text> }
+
+pub fn hearings(cast: Cast, chapters: Map<Text, Frozen<Chapter>>) -> Set<Hearing> {
   var choices: List<Set<Text>> = [Set()]  // Each is the characters who are women.
   for person in cast.companions + cast.extras {
     as_woman = choices.map(women => women.union(Set<Text>.of([person.id])))
@@ -94,7 +112,7 @@ pub fn play_every_way(cast: Cast, chapters: Map<Text, Frozen<Chapter>>) -> List<
     }
   }
 
-  var heard = Set<Text>()
+  var heard = Set<Hearing>()
   for women in choices {
     var play = Play { women }
     for id, chapter in chapters {
@@ -106,10 +124,10 @@ pub fn play_every_way(cast: Cast, chapters: Map<Text, Frozen<Chapter>>) -> List<
     heard.add_all(play.heard)
   }
 
-  heard.keys().sorted()
+  heard
 }
 
-type Play { women: Set<Text>, visited: Set<Text> = Set(), heard: Set<Text> = Set() }
+type Play { women: Set<Text>, visited: Set<Text> = Set(), heard: Set<Hearing> = Set() }
 
 fn holds(party: [Text], present: [Name], absent: [Name]) -> Bool {
   present.all(name => party.has(name)) and not absent.any(name => party.has(name))
@@ -165,6 +183,9 @@ fn Play.say(edit self, chapter: Str, line: Line, party: [Text]) {
     }
 
     voice = if @women.has(speaker) { "feminine" } else { "masculine" }
-    @heard.add("{chapter}/{line.id}: {voice} to {audience}")
+    @heard.add(Hearing {
+      what: "{chapter}/{line.id}: {voice} to {audience}",
+      party: party.sorted(),
+    })
   }
 }

@@ -58,19 +58,24 @@ test "a speaker isn't their own listener, and nobody listens twice" {
   expect guard.condition.admits(0) and not omar.condition.admits(0)
 }
 
-test "the lines need just what's heard by playing the game in every way" (seed: u64) {
-  var rng = random.new(seed), chapters = Map<Text, Frozen<Chapter>>()
-  players = model.any_cast(edit rng)
-  for id in model.chapter_ids { chapters[id] = Frozen.of(model.any_chapter(edit rng)) }
-
+// Expects the lines to need just what the model hears, each with a party that the model heard it
+// with. Returns those needs.
+fn compare_with_model(players: Cast, chapters: Map<Text, Frozen<Chapter>>) -> List<Text> {
   surveys = survey.survey(resolve(players, chapters), 1_000_000)
+  hearings = model.hearings(players, chapters)
   var needed = List<Text>(), position = 0
   for id, chapter in chapters {
     for scene in chapter.scenes {
       for at, step in scene.steps {
         :line(line) = step else continue
         for need in surveys[position].needs[at] {
-          needed.push("{id}/{line.id}: {need.combination.speaker} to {need.combination.listeners}")
+          what = "{id}/{line.id}: {need.combination.speaker} to {need.combination.listeners}"
+          expect hearings.has(model.Hearing {
+            what,
+            party: names_in(players, need.example).sorted(),
+          })
+
+          needed.push(what)
         }
       }
 
@@ -79,4 +84,50 @@ test "the lines need just what's heard by playing the game in every way" (seed: 
   }
 
   expect needed.sorted() == model.play_every_way(players, chapters)
+  needed
+}
+
+test "the lines need just what's heard by playing the game in every way" (seed: u64) {
+  var rng = random.new(seed), chapters = Map<Text, Frozen<Chapter>>()
+  players = model.any_cast(edit rng)
+  for id in model.chapter_ids { chapters[id] = Frozen.of(model.any_chapter(edit rng)) }
+  _ = compare_with_model(players, chapters)
+}
+
+// Rana joins, speaks, listens, opens and closes a branch, and leaves.
+const ranas_chapter = """
+  \{"scenes": [
+    \{"id": "road", "steps": [
+        \{"line": \{"id": "early", "speakers": ["rana"], "text": "Hi"}},
+        \{"line": \{"id": "alone", "speakers": ["guard"], "absent": ["rana"], "text": "Hi"}},
+        \{"join": "rana"},
+        \{"line": \{"id": "says", "speakers": ["rana"], "text": "Hi"}},
+        \{"line": \{"id": "all", "speakers": ["guard"], "present": ["rana"], "text": "Hi"}},
+        \{"line": \{"id": "named", "speakers": ["guard"], "listeners": ["rana"], "text": "Hi"}}],
+      "branches": [
+        \{"to": \{"scene": "inn"}, "present": ["rana"]},
+        \{"to": \{"scene": "cave"}, "absent": ["rana"]}]},
+    \{"id": "inn", "steps": [
+      \{"leave": "rana"},
+      \{"line": \{"id": "gone", "speakers": ["guard", "rana"], "text": "Hi"}}]},
+    \{"id": "cave", "steps": [\{"line": \{"id": "shut", "speakers": ["guard"], "text": "Hi"}}]}]}
+  """
+
+test "a companion counts the same at each place in a full cast, alone or with all the others" {
+  chapter = json.decode<Chapter>(ranas_chapter) catch e { panic("{e}") }
+  var rng = random.new(1)
+  others = model.bystanders(edit rng, 63)
+  for gender in Casting.all {
+    for opening in [List<Name>(), others.map(each => each.id)] {
+      chapters = Map<Text, Frozen<Chapter>>.of_pairs([
+        ("one", Frozen.of(Chapter { ..chapter, openings: [opening] })),
+      ])
+      for place in 0..64 {
+        var companions = copy others
+        companions.insert(place, script.Character { id: "rana", gender })
+        needed = compare_with_model(Cast { ..cast(), companions }, chapters)
+        expect needed.any(what => what.starts_with("one/gone"))
+      }
+    }
+  }
 }

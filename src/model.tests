@@ -17,6 +17,11 @@ fn pick_some(edit rng: random.Rng, names: [Name], count: Int) -> Names {
   picked
 }
 
+pub fn any_party(edit rng: random.Rng) -> Names {
+  size = rng.below(4)
+  pick_some(edit rng, companions, size)
+}
+
 // Most conditions are empty, so that most scenes are reached.
 fn any_condition(edit rng: random.Rng) -> Names {
   count = if rng.below(4) == 0 { 1 + rng.below(2) } else { 0 }
@@ -85,11 +90,7 @@ pub fn any_chapter(edit rng: random.Rng) -> Chapter {
   }
 
   var openings = List<Names>()
-  for _ in 0..rng.below(3) {
-    size = rng.below(4)
-    openings.push(pick_some(edit rng, companions, size))
-  }
-
+  for _ in 0..rng.below(3) { openings.push(any_party(edit rng)) }
   Chapter { openings, scenes }
 }
 

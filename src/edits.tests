@@ -1,0 +1,311 @@
+// Makes a long series of edits to a made-up game, and after each, compares the server with a plain
+// model of the rules in README.md and NOTES.md. The model calls none of the service's code.
+import json { Json }
+import random
+import server/scenarios
+import ./grammar { all_combinations, Audience, Combination, Gender }
+import ./main { with_server }
+import ./model
+import ./script { Cast, Chapter, Line }
+import ./studio { open_studio, Studio }
+import ./wording { FinishedLine, Variant }
+
+with scenarios
+
+// What a translator last saved for a line, and what could reach the line then.
+data Saved { source: Text, variants: List<Variant>, needed: List<Combination> }
+
+// A table has the text of each line and combination, under a key such as "one/a0: feminine to
+// nobody".
+type Table = Map<Text, Text>
+
+type Model {
+  cast: Cast,
+  chapters: Map<Text, Frozen<Chapter>> = Map(),
+  heard: Set<Text> = Set(),
+  saved: Map<(Text, Text), Saved> = Map(),
+  releases: Map<Text, List<Table>> = Map(),
+}
+
+data Report is Json {
+  id: Text,
+  source: Text,
+  status: Text,
+  missing: List<Combination>,
+  ambiguous: List<Combination>,
+  flagged: List<Combination>,
+}
+
+fn label(chapter: Str, line: Str, combination: Combination) -> Text {
+  "{chapter}/{line}: {combination.speaker} to {combination.listeners}"
+}
+
+fn Model.lines(self, chapter: Str) -> List<Line> {
+  steps = @chapters[chapter].scenes.flat_map(scene => scene.steps)
+  steps.filter_map(step => if step is :line(line) { line } else { none })
+}
+
+fn Model.needed(self, chapter: Str, line: Line) -> List<Combination> {
+  all_combinations.filter(each => @heard.has(label(chapter, line.id, each)))
+}
+
+// The texts that were saved for this line and combination.
+fn Model.texts(self, chapter: Str, line: Line, combination: Combination) -> List<Text> {
+  saved = @saved.get((chapter, line.id)) else return []
+  var texts = List<Text>()
+  for variant in saved.variants {
+    for speaker in Gender.all.filter(each => each == (variant.speaker else each)) {
+      for listeners in Audience.all.filter(each => variant.listeners?.has(each) != false) {
+        if combination == Combination { speaker, listeners } { texts.push(variant.text) }
+      }
+    }
+  }
+
+  texts
+}
+
+fn Model.report(self, chapter: Str, line: Line) -> Report {
+  needed = @needed(chapter, line)
+  saved = @saved.get((chapter, line.id))
+  missing = needed.filter(each => @texts(chapter, line, each).is_empty())
+  ambiguous = needed.filter(each => @texts(chapter, line, each).size > 1)
+  flagged = needed.filter(each => match @releases.get(chapter) {
+    some(tables) => not tables[tables.size - 1].has(label(chapter, line.id, each))
+    none => saved is some(earlier) and not earlier.needed.has(each)
+  })
+
+  var status: Text = "ready"
+  if not (missing + ambiguous).is_empty() { status = "incomplete" }
+  if saved is some(earlier) and earlier.source != line.text { status = "stale" }
+  if needed.is_empty() { status = "unreachable" }
+  Report { id: line.id, source: line.text, status, missing, ambiguous, flagged }
+}
+
+fn Model.reports(self, chapter: Str) -> List<Report> {
+  @lines(chapter).map(line => @report(chapter, line))
+}
+
+// Returns none if the chapter can't be released.
+fn Model.draft(self, chapter: Str) -> Table? {
+  var table = Table()
+  for line in @lines(chapter) {
+    for each in @needed(chapter, line) {
+      if @report(chapter, line).status != "ready" { return none }
+      table[label(chapter, line.id, each)] = @texts(chapter, line, each)[0]
+    }
+  }
+
+  if table.is_empty() { none } else { table }
+}
+
+// The server beside its model. `met` names the situations that have come up so far.
+type Series { studio: Studio, rng: random.Rng, model: Model, met: Set<Text> = Set() }
+
+fn Series.path(self, chapter: Str) -> Text { "{@studio.game}/chapters/{chapter}" }
+
+fn Series.replay(edit self) {
+  @model.heard = Set.of(model.play_every_way(@model.cast, @model.chapters))
+}
+
+fn Series.recast(edit self) {
+  @model.cast = model.any_cast(edit @rng)
+  expect @studio.writer.put("{@studio.game}/cast", json.encode(@model.cast)).status() == 204
+  @replay()
+}
+
+fn Series.write(edit self, chapter: Str, take script: Chapter) {
+  @studio.write(chapter, json.encode(script))
+  @model.chapters[chapter] = Frozen.of(script)
+  @replay()
+}
+
+fn Series.delete(edit self, chapter: Str) {
+  expect @studio.writer.delete(@path(chapter)).status() == 204
+  _ = @model.chapters.swap_remove(chapter)
+  @replay()
+}
+
+// With only two texts, a line often goes back to the one that was translated.
+fn Series.reword(edit self, chapter: Str) {
+  var script = copy @model.chapters[chapter].value
+  for edit scene in script.scenes {
+    for edit step in scene.steps {
+      if edit step is :line(line) and @rng.below(3) == 0 {
+        line.text = if line.text == "Hello" { "Halt" } else { "Hello" }
+      }
+    }
+  }
+
+  @write(chapter, script)
+}
+
+fn Series.add_opening(edit self, chapter: Str) {
+  var script = copy @model.chapters[chapter].value
+  script.openings.push(model.any_party(edit @rng))
+  @write(chapter, script)
+}
+
+// Each has a text of its own, and may leave out its speaker, its listeners or both.
+fn Series.any_variant(edit self) -> Variant {
+  listeners = List.filled_by(@rng.below(5), _ => Audience.all[@rng.below(7)])
+  Variant {
+    speaker: if @rng.below(2) == 0 { Gender.all[@rng.below(2)] } else { none },
+    listeners: if @rng.below(3) == 0 { none } else { listeners },
+    text: "wording {@rng.below(1_000_000)}",
+  }
+}
+
+fn Series.save(edit self, chapter: Str, line: Line, variants: [Variant]) {
+  path = "{@path(chapter)}/lines/{line.id}/variants"
+  body = json.object().put("source", line.text).put("variants", variants).finish()
+  reply = @studio.translator.put(path, body)
+  needed = @model.needed(chapter, line)
+  @model.saved[(chapter, line.id)] = Saved { source: line.text, variants, needed }
+  expect json.decode<Report>(reply.body) == @model.report(chapter, line)
+}
+
+// Leaves gaps and overlaps in about half of the lines.
+fn Series.translate_carelessly(edit self, chapter: Str) {
+  for line in copy @model.lines(chapter) {
+    if @rng.below(2) == 0 {
+      variants = List.filled_by(@rng.below(4), _ => @any_variant())
+      @save(chapter, line, variants)
+    }
+  }
+}
+
+// Gives each line that isn't ready one variant at random, and then just what that one leaves out.
+fn Series.translate_fully(edit self, chapter: Str) {
+  for line in copy @model.lines(chapter) {
+    if @model.report(chapter, line).status is "ready" | "unreachable" { continue }
+    var variants: List<Variant> = [@any_variant()]
+    @save(chapter, line, variants)
+    for gap in @model.report(chapter, line).missing {
+      variants.push(Variant { ..@any_variant(), speaker: gap.speaker, listeners: [gap.listeners] })
+    }
+
+    // If the first suits nobody, the line may need the room for 14 others.
+    if variants.size > 14 { _ = variants.remove(0) }
+    @save(chapter, line, variants)
+    expect @model.report(chapter, line).status == "ready"
+  }
+}
+
+fn Series.release(edit self, chapter: Str) {
+  draft = @studio.reviewer.get("{@path(chapter)}/draft")
+  digest = if draft.status() == 200 { draft.text_at("digest") } else { "" }
+  reply =
+    @studio.reviewer.post("{@path(chapter)}/releases", json.object().put("digest", digest).finish())
+  table = @model.draft(chapter) else {
+    expect draft.status() == 409 and reply.status() == 409
+    @met.add("a refused release")
+    return
+  }
+
+  expect table_in(chapter, draft.body) == table
+  edit tables = @model.releases.get_or_insert(chapter, [])
+  if reply.status() == 200 {
+    expect tables.last() == table
+  } else {
+    expect reply.status() == 201
+    tables.push(table)
+  }
+
+  expect reply.int_at("number") == tables.size
+}
+
+data Fetched is Json { lines: List<FinishedLine> }
+
+fn table_in(chapter: Str, body: Str) -> Table {
+  var table = Table()
+  for line in json.decode<Fetched>(body).lines {
+    for variant in line.variants {
+      for each in variant.combinations {
+        expect table.put(label(chapter, line.id, each), variant.text) is none
+      }
+    }
+  }
+
+  table
+}
+
+data Listed is Json { lines: List<Report> }
+
+fn Series.compare(edit self) {
+  for chapter in @model.chapters.keys() {
+    listed = @studio.translator.get("{@path(chapter)}/lines")
+    expect json.decode<Listed>(listed.body).lines == @model.reports(chapter)
+    @note_situations(chapter)
+  }
+
+  for chapter, tables in @model.releases {
+    last = @studio.client.get("{@path(chapter)}/table")
+    expect table_in(chapter, last.body) == tables.last()
+    at = @rng.below(tables.size)
+    earlier = @studio.client.get("{@path(chapter)}/releases/{at + 1}")
+    expect table_in(chapter, earlier.body) == tables[at]
+  }
+}
+
+fn Series.note_situations(edit self, chapter: Str) {
+  for report in @model.reports(chapter) {
+    @met.add(report.status)
+    if not report.ambiguous.is_empty() { @met.add("an overlap") }
+    if report.flagged.is_empty() { continue }
+    if report.status == "ready" { @met.add("a flag that a general variant covers") }
+    is_released = @model.releases.has(chapter)
+    @met.add(if is_released { "a flag after a release" } else { "a flag before any release" })
+  }
+}
+
+// Nothing is released in the first third of the steps.
+fn run_series(seed: u64, steps: Size) -> List<Text> {
+  var series = Series {
+    studio: open_studio("petra"),
+    rng: random.new(seed),
+    model: Model { cast: Cast {} },
+  }
+
+  series.recast()
+  for step in 0..steps {
+    chapter = model.chapter_ids[series.rng.below(3)]
+    action = if series.model.chapters.has(chapter) { series.rng.below(12) } else { 0 }
+    match action {
+      0 => {
+        script = model.any_chapter(edit series.rng)
+        series.write(chapter, script)
+      }
+      1 => series.delete(chapter)
+      2 => series.recast()
+      3 => series.reword(chapter)
+      4 | 5 => series.add_opening(chapter)
+      6 | 7 => series.translate_carelessly(chapter)
+      8..=10 => series.translate_fully(chapter)
+      else => {}
+    }
+
+    if action >= 9 and step >= steps / 3 { series.release(chapter) }
+    series.compare()
+  }
+
+  series.met.keys().sorted()
+}
+
+test "reports and tables agree with the model through gaps, overlaps, rewording and releases" {
+  set_time_limit(120s)
+  seed = each(0..6)
+  with_server(() => {
+    // A series that stopped meeting one of these would pass without testing it.
+    expect run_series(u64(seed), 120) == [
+      "a flag after a release",
+      "a flag before any release",
+      "a flag that a general variant covers",
+      "a refused release",
+      "an overlap",
+      "incomplete",
+      "ready",
+      "stale",
+      "unreachable",
+    ]
+  })
+}

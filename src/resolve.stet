@@ -1,6 +1,7 @@
 // Turns a script into a Story, by looking up each of its names.
 import ./grammar { Casting, Headcount }
-import ./script { Cast, Chapter, Line, Name }
+import ./meaning { extras_hearing, first_scene, has_members, lines_called }
+import ./script { Cast, Chapter, Chapters, Line, Name }
 import ./story { Arrival, Branch, Condition, Party, Scene, Step, Story, Voice }
 
 pub table FaultKind   | reason: Literal {
@@ -15,15 +16,11 @@ pub table FaultKind   | reason: Literal {
 // `chapter` is none for a fault in the cast.
 pub data Fault { kind: FaultKind, name: Text, chapter: Text? = none }
 
-// The Story has the chapters' scenes in order, and each scene's steps in order.
-pub fn resolve(cast: Cast, chapters: Map<Text, Frozen<Chapter>>) -> Story {
-  roster = Roster.of(cast)
-  var first_scenes = Map<Text, Size>(), scene_count = 0
-  for id, chapter in chapters {
-    first_scenes[id] = scene_count
-    scene_count += chapter.scenes.size
-  }
+pub fn resolve(cast: Cast, chapters: Chapters) -> Story {
+  claim if succeeds { meaning.is_story_of(result, cast, chapters) }
 
+  roster = Roster.of(cast)
+  first_scenes = first_scenes_of(chapters)
   var story = Story {
     men: companions_of(cast, :masculine),
     women: companions_of(cast, :feminine),
@@ -31,9 +28,22 @@ pub fn resolve(cast: Cast, chapters: Map<Text, Frozen<Chapter>>) -> Story {
     openings: [],
   }
 
-  for id, chapter in chapters {
-    add_chapter(edit story, roster, first_scenes, chapter.value) catch fault {
-      fail Fault { ..fault, chapter: id }
+  for at, entry in chapters.entry_list() {
+    invariant story.scenes.size == first_scene(chapters, at)
+    invariant every done in 0..at { meaning.has_chapter(story, cast, chapters, done) }
+    invariant every opening in story.openings {
+      meaning.is_written_opening(opening, cast, chapters)
+    }
+
+    add_chapter(
+      edit story,
+      roster,
+      first_scenes,
+      entry.value.value,
+      proof_only(chapters),
+      proof_only(at),
+    ) catch fault {
+      fail Fault { ..fault, chapter: entry.key }
     }
   }
 
@@ -42,6 +52,11 @@ pub fn resolve(cast: Cast, chapters: Map<Text, Frozen<Chapter>>) -> Story {
 
 // The ids of a party's companions, in the order of the cast.
 pub fn names_in(cast: Cast, party: Party) -> List<Text> {
+  claim every name: Text {
+    result.has(name)
+      == any place, each in cast.companions { each.id == name and has_bit(party, place) }
+  }
+
   var names = List<Text>()
   for place, companion in cast.companions {
     if (party & bit_of(place)) != 0 { names.push(companion.id) }
@@ -53,51 +68,89 @@ pub fn names_in(cast: Cast, party: Party) -> List<Text> {
 fn bit_of(place: Size) -> Party { u64(1) << place }
 
 fn companions_of(cast: Cast, gender: Casting) -> Party {
+  claim meaning.has_all_cast_as(result, cast, gender)
+
   var party: Party = 0
   for place, companion in cast.companions {
+    invariant every each in 0..64 {
+      has_bit(party, each) == (each < place and cast.companions[each].gender == gender)
+    }
+
     if companion.gender == gender { party |= bit_of(place) }
   }
 
   party
 }
 
-fn add_chapter(edit story: Story, roster: Roster, first_scenes: Map<Text, Size>, chapter: Chapter) {
+spec fn are_first_scenes(first_scenes: Map<Text, Size>, chapters: Chapters) -> Bool {
+  (every id, _ in first_scenes { chapters.has(id) }) and every at, entry in chapters.entry_list() {
+    first_scenes.get(entry.key) is some(first) and first == first_scene(chapters, at)
+  }
+}
+
+fn first_scenes_of(chapters: Chapters) -> Map<Text, Size> {
+  claim are_first_scenes(result, chapters)
+
+  var first_scenes = Map<Text, Size>(), scene_count = 0
+  for at, entry in chapters.entry_list() {
+    invariant scene_count == first_scene(chapters, at)
+    invariant every id, _ in first_scenes { chapters.has(id) }
+    invariant every done in 0..at {
+      first_scenes.get(chapters.entry_list()[done].key) is some(first)
+        and first == first_scene(chapters, done)
+    }
+
+    first_scenes[entry.key] = scene_count
+    scene_count += entry.value.scenes.size
+  }
+
+  first_scenes
+}
+
+// `chapter` is the one at `at` among the `chapters`.
+fn add_chapter(
+  edit story: Story,
+  roster: Roster,
+  first_scenes: Map<Text, Size>,
+  chapter: Chapter,
+  chapters: ProofOnly<Chapters>,
+  at: ProofOnly<Size>,
+) {
+  proved require at < chapters.size and chapters.entry_list()[at].value.value == chapter
+  proved require are_first_scenes(first_scenes, chapters)
+    and story.scenes.size == first_scene(chapters, at)
+  claim if succeeds {
+    (old story.scenes).is_prefix_of(story.scenes)
+      and (old story.openings).is_prefix_of(story.openings)
+      and story.scenes.size == old story.scenes.size + chapter.scenes.size
+      and meaning.has_chapter(story, roster.cast, chapters, at)
+      and every opening in story.openings[old story.openings.size..] {
+        meaning.is_written_opening(opening, roster.cast, chapters)
+      }
+  }
+
   first = story.scenes.size
   for opening in chapter.openings {
     story.openings.push(Arrival { scene: first, party: roster.party(opening) })
   }
 
   var scenes = Map<Text, Size>(), line_ids = Set<Text>()
-  for at, scene in chapter.scenes {
+  for position, scene in chapter.scenes {
+    invariant every id, to in scenes {
+      chapter.scenes.get(to - first) is some(named) and named.id == id
+    }
+
     if scenes.has(scene.id) { fail Fault { kind: :duplicate_scene, name: scene.id } }
-    scenes[scene.id] = first + at
+    scenes[scene.id] = first + position
   }
 
-  for scene in chapter.scenes {
-    var steps = List<Step>(), branches = List<Branch>()
-    for step in scene.steps {
-      match step {
-        :join(name) => steps.push(:join(roster.companion(name)))
-        :leave(name) => steps.push(:leave(roster.companion(name)))
-        :line(line) => {
-          if not line_ids.add(line.id) { fail Fault { kind: :duplicate_line, name: line.id } }
-          steps.push(:line(roster.voices(line)))
-        }
-      }
+  for done, scene in chapter.scenes {
+    invariant every id: Text {
+      Int(line_ids.has(id)) == chapter.scenes[..done].sum(each => lines_called(id, each.steps))
     }
 
-    for branch in scene.branches {
-      condition = roster.condition(branch.present, branch.absent)
-      to = match branch.to {
-        :scene(name) => scenes.get(name) else fail Fault { kind: :unknown_scene, name }
-
-        // A chapter may lead to one that isn't written yet.
-        :chapter(name) => first_scenes.get(name) else continue
-      }
-
-      branches.push(Branch { condition, to })
-    }
-
+    steps = roster.steps(scene.steps, edit line_ids)
+    branches = roster.branches(scene.branches, scenes, first_scenes, chapters, at)
     story.scenes.push(Scene { steps, branches })
   }
 }
@@ -105,36 +158,74 @@ fn add_chapter(edit story: Story, roster: Roster, first_scenes: Map<Text, Size>,
 // An extra's `bit` is 0.
 data Person { gender: Casting, bit: Party }
 
-type Roster { people: Map<Text, Person> = Map() }
-
-fn Roster.of(cast: Cast) -> Roster {
-  var roster = Roster {}
-  for place, each in cast.companions {
-    roster.add(each.id, Person { gender: each.gender, bit: bit_of(place) })
+type Roster { people: Map<Text, Person>, cast: ProofOnly<Cast> }
+  claim every place, each in @cast.companions {
+    @people.get(each.id) == Person { gender: each.gender, bit: u64(1) << place }
+  }
+  claim every each in @cast.extras {
+    @people.get(each.id) == Person { gender: each.gender, bit: 0 }
+  }
+  claim every name, _ in @people {
+    @cast.companions.any(each => each.id == name) or @cast.extras.any(each => each.id == name)
+  }
+  claim every j in 0..@cast.extras.size {
+    every i in 0..j { @cast.extras[i].id != @cast.extras[j].id }
   }
 
-  for each in cast.extras { roster.add(each.id, Person { gender: each.gender, bit: 0 }) }
-  roster
+fn Roster.of(cast: Cast) -> Roster {
+  claim if succeeds { result.cast == cast }
+
+  var people = Map<Text, Person>()
+  for place, each in cast.companions {
+    add_person(edit people, each.id, Person { gender: each.gender, bit: bit_of(place) })
+  }
+
+  for each in cast.extras {
+    add_person(edit people, each.id, Person { gender: each.gender, bit: 0 })
+  }
+
+  Roster { people, cast: proof_only(cast) }
 }
 
-fn Roster.add(edit self, name: Str, person: Person) {
-  if @people.has(name) { fail Fault { kind: :duplicate_character, name } }
-  @people[name] = person
+fn add_person(edit people: Map<Text, Person>, name: Str, person: Person) {
+  if people.has(name) { fail Fault { kind: :duplicate_character, name } }
+  people[name] = person
 }
 
-fn Roster.person(self, name: Str) -> Person {
+fn Roster.person(self, name: Name) -> Person {
+  claim if succeeds { has_members(result.bit, @cast, [name]) }
+  claim if succeeds {
+    (if result.bit == 0 { @cast.extras } else { @cast.companions }).has(script.Character {
+      id: name,
+      gender: result.gender,
+    })
+  }
+
+  claim if succeeds and result.bit != 0 {
+    every each in @cast.extras { each.id != name }
+  }
+
   @people.get(name) else fail Fault { kind: :unknown_character, name }
 }
 
-fn Roster.companion(self, name: Str) -> Party {
+fn Roster.companion(self, name: Name) -> Party {
+  claim if succeeds { has_members(result, @cast, [name]) }
+
   bit = @person(name).bit
   if bit == 0 { fail Fault { kind: :not_a_companion, name } }
   bit
 }
 
 fn Roster.party(self, names: [Name]) -> Party {
+  claim if succeeds { has_members(result, @cast, names) }
+
   var party: Party = 0
-  for name in names { party |= @companion(name) }
+  for done, name in names {
+    invariant has_members(party, @cast, names[..done])
+
+    party |= @companion(name)
+  }
+
   party
 }
 
@@ -142,31 +233,130 @@ fn Roster.condition(self, present: [Name], absent: [Name]) -> Condition {
   Condition { present: @party(present), absent: @party(absent) }
 }
 
-fn Roster.voices(self, line: Line) -> List<Voice> {
-  condition = @condition(line.present, line.absent)
-
-  // Someone who is named twice listens once.
-  var listeners = Set<Str>(), companions = Party.max_value(), extras = Headcount {}
-  if line.listeners is some(names) {
-    companions = 0
-    for name in names {
-      listener = @person(name)
-      companions |= listener.bit
-      if listeners.add(name) and listener.bit == 0 { count_of(edit extras, listener.gender) += 1 }
+// `line_ids` has those of the chapter's earlier lines.
+fn Roster.steps(self, written: [script.Step], edit line_ids: Set<Text>) -> List<Step> {
+  claim if succeeds { meaning.are_steps_of(result, @cast, written) }
+  claim if succeeds {
+    every id: Text {
+      Int(line_ids.has(id)) == Int((old line_ids).has(id)) + lines_called(id, written)
     }
+  }
+
+  var steps = List<Step>()
+  for done, step in written {
+    invariant every id: Text {
+      Int(line_ids.has(id)) == Int((old line_ids).has(id)) + lines_called(id, written[..done])
+    }
+
+    match step {
+      :join(name) => steps.push(:join(@companion(name)))
+      :leave(name) => steps.push(:leave(@companion(name)))
+      :line(line) => {
+        if not line_ids.add(line.id) { fail Fault { kind: :duplicate_line, name: line.id } }
+        steps.push(:line(@voices(line)))
+      }
+    }
+  }
+
+  steps
+}
+
+fn Roster.branches(
+  self,
+  written: [script.Branch],
+  scenes: Map<Text, Size>,
+  first_scenes: Map<Text, Size>,
+  chapters: ProofOnly<Chapters>,
+  at: ProofOnly<Size>,
+) -> List<Branch> {
+  proved require are_first_scenes(first_scenes, chapters)
+  proved require at < chapters.size and every id, to in scenes {
+    chapters.entry_list()[at].value.scenes.get(to - first_scene(chapters, at)) is some(named)
+      and named.id == id
+  }
+
+  claim if succeeds {
+    meaning.are_branches_of(result, @cast, chapters, at, written)
+  }
+
+  var branches = List<Branch>()
+  for done, branch in written {
+    invariant meaning.are_branches_of(branches, @cast, chapters, at, written[..done])
+
+    condition = @condition(branch.present, branch.absent)
+    to = match branch.to {
+      :scene(name) => scenes.get(name) else fail Fault { kind: :unknown_scene, name }
+
+      // A chapter may lead to one that isn't written yet.
+      :chapter(name) => first_scenes.get(name) else continue
+    }
+
+    branches.push(Branch { condition, to })
+  }
+
+  branches
+}
+
+// No character has this name.
+const nobody = ""
+
+spec fn is_count_of(extras: Headcount, cast: Cast, names: [Name], speaker: Str) -> Bool {
+  extras.masculine == extras_hearing(cast, names, speaker, :masculine)
+    and extras.feminine == extras_hearing(cast, names, speaker, :feminine)
+    and extras.chosen == extras_hearing(cast, names, speaker, :chosen)
+}
+
+// Returns the companions among these names, and how many extras. Someone who is named twice listens
+// once.
+fn Roster.listeners(self, names: [Name]) -> (Party, Headcount) {
+  claim if succeeds {
+    has_members(result.0, @cast, names) and is_count_of(result.1, @cast, names, nobody)
+  }
+
+  var seen = Set<Str>(), companions: Party = 0, extras = Headcount {}
+  for done, name in names {
+    invariant has_members(companions, @cast, names[..done])
+      and is_count_of(extras, @cast, names[..done], nobody)
+    invariant every each: Name { seen.has(each) == names[..done].has(each) }
+
+    listener = @person(name)
+    companions |= listener.bit
+    if seen.add(name) and listener.bit == 0 { count_of(edit extras, listener.gender) += 1 }
+  }
+
+  (companions, extras)
+}
+
+fn Roster.voices(self, line: Line) -> List<Voice> {
+  claim if succeeds { meaning.are_voices_of(result, @cast, line) }
+
+  condition = @condition(line.present, line.absent)
+  (companions, extras) = if line.listeners is some(names) {
+    @listeners(names)
+  } else {
+    (Party.max_value(), Headcount {})
   }
 
   line.speakers.map(name => {
     speaker = @person(name)
-    var other_extras = extras
-    if speaker.bit == 0 and listeners.has(name) { count_of(edit other_extras, speaker.gender) -= 1 }
     Voice {
       condition: Condition { ..condition, present: condition.present | speaker.bit },
       speaker: speaker.gender,
       companions: companions & ~speaker.bit,
-      extras: other_extras,
+      extras: if line.listeners is some(names) { @without(extras, names, name) } else { extras },
     }
   })
+}
+
+// Takes the speaker out of the count of the extras who have these names.
+fn Roster.without(self, extras: Headcount, names: [Name], name: Name) -> Headcount {
+  proved require is_count_of(extras, @cast, names, nobody)
+  claim if succeeds { is_count_of(result, @cast, names, name) }
+
+  speaker = @person(name)
+  var others = extras
+  if speaker.bit == 0 and names.has(name) { count_of(edit others, speaker.gender) -= 1 }
+  others
 }
 
 fn count_of(edit headcount: Headcount, gender: Casting) -> edit u16 {

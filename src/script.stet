@@ -55,6 +55,9 @@ pub data Chapter is Json { openings: List<Names> = [], scenes: List<Scene> }
   where not scenes.is_empty(), "needs a scene",
     line_count(scenes) <= max_lines_per_chapter, "may have at most 2,000 lines"
 
+// A game's chapters, by id.
+pub type Chapters = Map<Text, Frozen<Chapter>>
+
 fn line_count(scenes: [Scene]) -> Int {
   scenes.sum(scene => scene.steps.count(step => step is :line(_)))
 }

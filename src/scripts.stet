@@ -7,10 +7,12 @@ import server/http { Request, Response, SignedIn }
 import server/private_rows { Private }
 import server/verbs { Verbs }
 import ./access { Viewer }
+import ./findings { Findings }
+import ./integrity
 import ./resolve { Fault }
-import ./script { Cast, Chapter, Name }
+import ./script { Cast, Chapter, Chapters, Name }
 import ./state { database, State }
-import ./survey
+import ./story { Story, TooManyParties }
 
 // Every change to a script follows the whole game again, while other changes wait. These keep that
 // under a second.
@@ -43,7 +45,7 @@ pub fn chapter_of(state: State, viewer: Viewer, chapter: Str) -> Frozen<Chapter>
 }
 
 // Returns a survey for each of the scenes of a chapter that exists.
-pub fn surveys_of(state: State, viewer: Viewer, chapter: Str) -> Frozen<List<survey.SceneSurvey>> {
+pub fn surveys_of(state: State, viewer: Viewer, chapter: Str) -> Findings {
   stored = state.surveys.get((viewer.game(), chapter)) else panic("every chapter has been surveyed")
   viewer.draft(stored)
 }
@@ -135,17 +137,17 @@ fn check_version(request: Request, state: State, writer: Viewer, chapter: Str) {
   }
 }
 
-// Brings the game's surveys up to date, or refuses its script. Every change to a script has to end
-// with this. It covers all of the chapters, since a party carries over from one to the next.
+// Brings the game's surveys up to date, or refuses its script. It covers all of the chapters, since
+// a party carries over from one to the next.
 fn resurvey(edit state: State, writer: Viewer) {
-  game = writer.game()
-  var chapters = Map<Text, Frozen<Chapter>>(), size = 0
-  for ((_, id), stored) in state.chapters.all().under(game).to_list() {
-    chapter = writer.draft(stored)
-    chapters[id] = chapter
-    size += chapter.value.size()
+  claim if succeeds { integrity.is_surveyed(state, writer.game()) }
+  claim identical(state, State { ..old state, surveys: state.surveys })
+  claim every key: (Text, Text) {
+    key.0 == writer.game() or identical(state.surveys.row(key), (old state).surveys.row(key))
   }
 
+  chapters = chapters_of(state, writer)
+  size = chapters.values().sum(chapter => chapter.value.size())
   if chapters.size > max_chapters or size > max_script_size {
     fail error.new(
       422,
@@ -155,16 +157,63 @@ fn resurvey(edit state: State, writer: Viewer) {
   }
 
   cast = cast_of(state, writer)
-  story = resolve.resolve(cast, chapters) catch fault { fail refusal(fault) }
-  surveys = survey.survey(story, max_work) catch _ {
-    fail error.new(422, "the script has too many parties to follow", code: "too_many_parties")
+  found = findings.follow(cast, chapters, max_work) catch e {
+    match e {
+      Fault(fault) => fail refusal(fault)
+      TooManyParties(_) => {
+        fail error.new(422, "the script has too many parties to follow", code: "too_many_parties")
+      }
+    }
   }
 
-  var first = 0
-  for id, chapter in chapters {
-    fresh = Private(game, Frozen.of(copy surveys[first..first + chapter.scenes.size]))
+  save_findings(edit state, writer.game(), chapters, found)
+  prove every story: Story {
+    if findings.are_findings_of(found, story, cast, chapters) {
+      integrity.is_surveyed_as(state, writer.game(), chapters, story)
+    }
+  }
+}
+
+fn chapters_of(state: State, viewer: Viewer) -> Chapters {
+  claim if succeeds { integrity.are_stored_chapters(result, state, viewer.game()) }
+
+  rows = state.chapters.all().under(viewer.game()).to_list()
+  prove every id: Text {
+    if state.chapters.row((viewer.game(), id)) is not none {
+      any row in rows { row.0.1 == id }
+    }
+  }
+
+  var chapters = Chapters()
+  for done, ((_, id), stored) in rows {
+    invariant every i in 0..done { chapters.has(rows[i].0.1) }
+    invariant every each: Text {
+      if chapters.has(each) {
+        chapters.get(each) == integrity.inside(state.chapters.row((viewer.game(), each)))
+      }
+    }
+
+    chapters[id] = viewer.draft(stored)
+  }
+
+  chapters
+}
+
+// A chapter whose findings haven't changed isn't written again.
+fn save_findings(edit state: State, game: Str, chapters: Chapters, found: [Findings]) {
+  require found.size == chapters.size
+  claim every at, entry in chapters.entry_list() {
+    integrity.inside(state.surveys.row((game, entry.key))) == found[at]
+  }
+
+  claim identical(state, State { ..old state, surveys: state.surveys })
+  claim every key: (Text, Text) {
+    key.0 == game or identical(state.surveys.row(key), (old state).surveys.row(key))
+  }
+
+  for at, id in chapters.keys() {
+    fresh = Private(game, found[at])
     if state.surveys.get((game, id)) != fresh { state.surveys.put((game, id), fresh) }
-    first += chapter.scenes.size
   }
 }
 

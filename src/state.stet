@@ -2,6 +2,7 @@
 import server/private_rows { Private }
 import server/saved_state { Tx }
 import server/store
+import ./integrity
 import ./script { Cast, Chapter }
 import ./survey { SceneSurvey }
 import ./wording { FinishedLine, Translation }
@@ -108,5 +109,11 @@ pub State is saved_state.Stored {
     releases_stay = releases.all_old_rows(before.releases, _ => false)
     kept_releases_stay = tx.keeps_rule("a release is never changed or removed", releases_stay)
     proved require kept_releases_stay
+
+    // Testing this would mean following the script twice, so it's only proved. package.stet keeps
+    // any change but a test's from skipping the proof.
+    if not tx.skips_proof {
+      proved require integrity.findings_follow_scripts(before, after)
+    }
   }
 }

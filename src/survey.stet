@@ -78,35 +78,29 @@ pub spec fn is_needed(needs: [Need], combination: Combination) -> Bool {
   needs.any(need => need.combination == combination)
 }
 
+// Whether `found` is all true of this scene, and leaves nothing out.
+pub spec fn is_survey_of(found: SceneSurvey, story: Story, scene: Int) -> Bool {
+  0 <= scene < story.scenes.size
+    and found.needs.size == story.scenes[scene].steps.size
+    and (every party: Party {
+      found.parties.has(party) == story.reaches(Arrival { scene, party })
+    })
+    and every step, needs in found.needs { are_needs_of(needs, story, scene, step) }
+}
+
+// No reachable combination is left out, and no other is asked for. A translator is never shown a
+// party that can't be there, or that wouldn't hear the line that way.
+spec fn are_needs_of(needs: [Need], story: Story, scene: Size, step: Int) -> Bool {
+  (every each: Combination {
+    is_needed(needs, each) == is_reachable(story, scene, step, each)
+  }) and every need in needs { is_true_example(story, scene, step, need) }
+}
+
 // Returns a survey for each of the story's scenes. It fails as `Story.explore` does.
 pub fn survey(story: Story, max_work: Size) -> List<SceneSurvey> {
-  // No reachable combination is left out, and no other is asked for.
   claim if succeeds {
-    result.size == story.scenes.size and every scene in 0..result.size {
-      result[scene].needs.size == story.scenes[scene].steps.size
-        and every step, needs in result[scene].needs {
-          every each: Combination {
-            is_needed(needs, each) == is_reachable(story, scene, step, each)
-          }
-        }
-    }
-  }
-
-  // A translator is never shown a party that can't be there, or that wouldn't hear it that way.
-  claim if succeeds {
-    every scene, found in result {
-      every step, needs in found.needs {
-        every need in needs { is_true_example(story, scene, step, need) }
-      }
-    }
-  }
-
-  claim if succeeds {
-    every scene, found in result {
-      every party: Party {
-        found.parties.has(party) == story.reaches(Arrival { scene, party })
-      }
-    }
+    result.size == story.scenes.size
+      and every scene, found in result { is_survey_of(found, story, scene) }
   }
 
   arriving = parties_by_scene(story.explore(max_work), story.scenes.size)

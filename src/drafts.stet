@@ -7,6 +7,8 @@ import server/private_rows { Private }
 import server/verbs { Verbs }
 import ./access { Viewer }
 import ./grammar { Audience, Combination, Gender }
+import ./integrity { has_scene, inside, is_line_at, is_stored_line }
+import ./meaning { lines_called }
 import ./resolve
 import ./script { Cast, Source }
 import ./scripts
@@ -26,12 +28,59 @@ pub fn add_routes(edit router: http.Router<Text>) {
 
 // Returns the chapter's lines in order, or with `only`, any that has that id.
 pub fn lines_of(state: State, viewer: Viewer, chapter: Str, only: Str? = none) -> List<DraftLine> {
+  claim if succeeds {
+    every line in result { is_stored_line(line, state, viewer.game(), chapter) }
+  }
+
+  claim if succeeds {
+    match only {
+      some(id) => every line in result { line.id == id }
+      none => integrity.are_stored_lines(result, state, viewer.game(), chapter)
+    }
+  }
+
   written = scripts.chapter_of(state, viewer, chapter)
   surveys = scripts.surveys_of(state, viewer, chapter)
   released = released_combinations(state, viewer, chapter, only)
   var lines = List<DraftLine>()
   for scene_at, scene in written.scenes {
+    invariant every line in lines {
+      is_stored_line(line, state, viewer.game(), chapter) and (only is none or only == line.id)
+    }
+
+    invariant if only is none {
+      every done in 0..scene_at { has_scene(lines, written.value, surveys, done) }
+    }
+
+    invariant if only is none {
+      every id: Text {
+        lines.count(line => line.id == id)
+          == written.scenes[..scene_at].sum(each => lines_called(id, each.steps))
+      }
+    }
+
+    spec earlier = lines
     for step_at, step in scene.steps {
+      invariant earlier.is_prefix_of(lines)
+      invariant every line in lines {
+        is_stored_line(line, state, viewer.game(), chapter) and (only is none or only == line.id)
+      }
+
+      invariant if only is none {
+        every done in 0..step_at {
+          if scene.steps[done] is :line(_) {
+            any line in lines { is_line_at(line, written.value, surveys, scene_at, done) }
+          }
+        }
+      }
+
+      invariant if only is none {
+        every id: Text {
+          lines.count(line => line.id == id)
+            == earlier.count(line => line.id == id) + lines_called(id, scene.steps[..step_at])
+        }
+      }
+
       :line(line) = step else continue
       if only is some(id) and id != line.id { continue }
       lines.push(DraftLine {

@@ -1,11 +1,12 @@
 // What has to be true between a game's stored rows. Nothing here runs: `State.rules` has it proved
 // of every change, so a route that forgets one of these can't be released.
 import server/private_rows { Private }
-import ./findings { belongs_to }
-import ./meaning { is_story_of }
-import ./script { Cast, Chapters }
+import ./findings { belongs_to, Findings }
+import ./meaning { is_story_of, lines_called }
+import ./script { Cast, Chapter, Chapters }
 import ./state { State }
 import ./story { Story }
+import ./wording { DraftLine, FinishedLine, Translation }
 
 // Any text that code can hold. A proof's own texts have no limit, and a table can't look those up.
 type Key = Text where it.size <= Size.max_items()
@@ -48,5 +49,65 @@ pub spec fn findings_follow_scripts(before: State, after: State) -> Bool {
         after.chapters.row((game, id)) == before.chapters.row((game, id))
           and after.surveys.row((game, id)) == before.surveys.row((game, id))
       })
+  }
+}
+
+// Whether `line` has the id, the text and the needs of this step of this scene.
+pub spec fn is_line_at(
+  line: DraftLine,
+  written: Chapter,
+  found: Findings,
+  scene: Int,
+  step: Int,
+) -> Bool {
+  written.scenes.get(scene)?.steps.get(step) is some(:line(at))
+    and line.id == at.id
+    and line.source == at.text
+    and found.value.get(scene)?.needs.get(step) == line.needs
+}
+
+// Whether `line` is one of the chapter's, with its own findings and its own variants.
+pub spec fn is_stored_line(line: DraftLine, state: State, game: Key, chapter: Key) -> Bool {
+  inside(state.chapters.row((game, chapter))) is some(written)
+    and inside(state.surveys.row((game, chapter))) is some(found)
+    and line.translation == inside(state.translations.row((game, chapter, line.id)))
+    and any scene, each in written.scenes {
+      any step in 0..each.steps.size { is_line_at(line, written.value, found, scene, step) }
+    }
+}
+
+// Whether `lines` has each of the chapter's lines once, and no others.
+pub spec fn are_stored_lines(lines: [DraftLine], state: State, game: Key, chapter: Key) -> Bool {
+  inside(state.chapters.row((game, chapter))) is some(written)
+    and inside(state.surveys.row((game, chapter))) is some(found)
+    and (every line in lines { is_stored_line(line, state, game, chapter) })
+    and (every scene in 0..written.scenes.size { has_scene(lines, written.value, found, scene) })
+    and every id: Text {
+      lines.count(line => line.id == id)
+        == written.scenes.sum(scene => lines_called(id, scene.steps))
+    }
+}
+
+pub spec fn has_scene(lines: [DraftLine], written: Chapter, found: Findings, scene: Int) -> Bool {
+  written.scenes.get(scene) is some(at) and every step, each in at.steps {
+    if each is :line(_) {
+      any line in lines { is_line_at(line, written, found, scene, step) }
+    }
+  }
+}
+
+pub spec fn is_finished(finished: [FinishedLine], state: State, game: Key, chapter: Key) -> Bool {
+  any lines: List<DraftLine> {
+    are_stored_lines(lines, state, game, chapter) and wording.is_wording_for(finished, lines)
+  }
+}
+
+// A new release is the finished wording of its chapter, as the change found it. The change doesn't
+// edit the chapter, its findings or its variants.
+pub spec fn releases_are_finished(before: State, after: State) -> Bool {
+  every key: (Text, Text, Int) {
+    after.releases.row(key) == before.releases.row(key)
+      or (inside(after.releases.row(key)) is some(release)
+        and is_finished(release.lines.value, before, key.0, key.1))
   }
 }

@@ -9,6 +9,7 @@ import server/private_rows { Private }
 import server/verbs { Verbs }
 import ./access { Viewer }
 import ./drafts
+import ./integrity
 import ./state { database, Release, State }
 import ./wording { FinishedLine }
 
@@ -27,7 +28,12 @@ pub fn add_routes(edit router: http.Router<Text>) {
 data Draft is Json { digest: Text, lines: List<FinishedLine> }
 
 fn draft_of(state: State, viewer: Viewer, chapter: Str) -> Draft {
-  reached = drafts.lines_of(state, viewer, chapter).filter(line => line.is_reached())
+  claim if succeeds {
+    integrity.is_finished(result.lines, state, viewer.game(), chapter)
+  }
+
+  all = drafts.lines_of(state, viewer, chapter)
+  reached = all.filter(line => line.is_reached())
   if reached.is_empty() {
     fail error.conflict("no play reaches any of the chapter's lines", code: "nothing_to_release")
   }
@@ -39,7 +45,7 @@ fn draft_of(state: State, viewer: Viewer, chapter: Str) -> Draft {
     )
   }
 
-  lines = wording.finish(reached) else {
+  lines = wording.finish(all) else {
     count = reached.count(line => not line.is_ready())
     fail error.conflict("lines that aren't ready: {count}", code: "not_ready")
   }

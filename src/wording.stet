@@ -139,16 +139,18 @@ spec fn is_as_translated(finished: FinishedLine, line: DraftLine) -> Bool {
     }
 }
 
+// Whether `finished` has just the reachable lines, in order, each as above.
+pub spec fn is_wording_for(finished: [FinishedLine], lines: [DraftLine]) -> Bool {
+  reachable = lines.filter(line => not line.needs.is_empty())
+  finished.size == reachable.size and every i, line in reachable {
+    selects_one(finished[i], line.needs) and is_as_translated(finished[i], line)
+  }
+}
+
 // Returns the wording of a chapter's reachable lines, or none unless all of them are ready.
 pub fn finish(lines: [DraftLine]) -> List<FinishedLine>? {
   claim (result is not none) == every line in lines { line.is_ready() }
-
-  spec reachable = lines.filter(line => not line.needs.is_empty())
-  claim if result is some(finished) {
-    finished.size == reachable.size and every i, line in reachable {
-      selects_one(finished[i], line.needs) and is_as_translated(finished[i], line)
-    }
-  }
+  claim if result is some(finished) { is_wording_for(finished, lines) }
 
   if not lines.all(line => line.is_ready()) { return none }
   lines.filter(line => line.is_reached()).map(line => line.finished())

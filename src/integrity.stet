@@ -2,10 +2,12 @@
 // of every change, so a route that forgets one of these can't be released.
 import server/private_rows { Private }
 import ./findings { belongs_to, Findings }
-import ./meaning { is_story_of, lines_called }
+import ./grammar { Combination }
+import ./meaning { first_scene, is_story_of, lines_called }
 import ./script { Cast, Chapter, Chapters }
 import ./state { State }
 import ./story { Story }
+import ./survey { is_reachable }
 import ./wording { DraftLine, FinishedLine, Translation }
 
 // Any text that code can hold. A proof's own texts have no limit, and a table can't look those up.
@@ -109,5 +111,74 @@ pub spec fn releases_are_finished(before: State, after: State) -> Bool {
     after.releases.row(key) == before.releases.row(key)
       or (inside(after.releases.row(key)) is some(release)
         and is_finished(release.lines.value, before, key.0, key.1))
+  }
+}
+
+// The lemmas below put the rules together.
+
+spec fn are_all_surveyed(state: State) -> Bool {
+  every key: (Text, Text) {
+    if state.chapters.row(key) is not none { is_surveyed(state, key.0) }
+  }
+}
+
+// With the next lemma, this shows that every saved state has findings that belong to its scripts.
+pub proof fn starts_surveyed() { claim are_all_surveyed(State {}) }
+
+pub proof fn stays_surveyed(before: State, after: State) {
+  require are_all_surveyed(before), findings_follow_scripts(before, after)
+  claim are_all_surveyed(after)
+
+  prove every game: Text {
+    every chapters: Chapters {
+      every story: Story {
+        if is_surveyed_as(before, game, chapters, story) { is_surveyed(after, game) }
+      }
+    }
+  } by {
+    prove is_surveyed(after, game) or is_surveyed_as(after, game, chapters, story)
+  }
+}
+
+// A player never meets a line with no wording, or with two. If some play of the stored script has a
+// line said in some combination, then the chapter's finished wording has that line once, and the
+// combination selects one of its variants.
+pub proof fn every_player_has_wording(
+  state: State,
+  game: Text,
+  chapters: Chapters,
+  story: Story,
+  at: Size,
+  scene: Size,
+  step: Size,
+  heard: Combination,
+  table: List<FinishedLine>,
+) {
+  require is_surveyed_as(state, game, chapters, story), at < chapters.size
+
+  spec entry = chapters.entry_list()[at]
+
+  require is_finished(table, state, game, entry.key)
+  require scene < entry.value.scenes.size, step < entry.value.scenes[scene].steps.size
+
+  claim if is_reachable(story, first_scene(chapters, at) + scene, step, heard) {
+    entry.value.scenes[scene].steps[step] is :line(line)
+      and wording.has_one_wording(table, line.id, heard)
+  }
+
+  if entry.value.scenes[scene].steps[step] is :line(line)
+      and is_reachable(story, first_scene(chapters, at) + scene, step, heard)
+      and inside(state.surveys.row((game, entry.key))) is some(found) {
+    prove meaning.has_distinct_lines(entry.value.value)
+    prove found.value.get(scene)?.needs.get(step) is some(needs) and survey.is_needed(needs, heard)
+    prove every lines: List<DraftLine> {
+      if are_stored_lines(lines, state, game, entry.key) and wording.is_wording_for(table, lines) {
+        wording.has_one_wording(table, line.id, heard)
+      }
+    } by {
+      prove has_scene(lines, entry.value.value, found, scene)
+      prove any each in lines { is_line_at(each, entry.value.value, found, scene, step) }
+      wording.words_each_need(table, lines, line.id, heard)
+    }
   }
 }

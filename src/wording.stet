@@ -181,3 +181,26 @@ fn DraftLine.finished(self) -> FinishedLine {
 
   FinishedLine { id: @id, variants }
 }
+
+// Whether the table has this line once, and the combination selects one of its variants.
+pub spec fn has_one_wording(table: [FinishedLine], id: Str, heard: Combination) -> Bool {
+  table.count(line => line.id == id) == 1 and any line in table {
+    line.id == id and line.variants.count(variant => variant.combinations.has(heard)) == 1
+  }
+}
+
+pub proof fn words_each_need(
+  table: [FinishedLine],
+  lines: [DraftLine],
+  id: Text,
+  heard: Combination,
+) {
+  require is_wording_for(table, lines), lines.count(line => line.id == id) <= 1
+  require any line in lines { line.id == id and is_needed(line.needs, heard) }
+  claim has_one_wording(table, id, heard)
+
+  spec reachable = lines.filter(line => not line.needs.is_empty())
+  prove any line in reachable { line.id == id and is_needed(line.needs, heard) }
+  prove reachable.count(line => line.id == id) == 1
+  prove table.count(line => line.id == id) == reachable.count(line => line.id == id)
+}

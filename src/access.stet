@@ -3,6 +3,7 @@ import error
 import server/http { SignedIn }
 import server/private_rows { Private, Reader }
 import server/saved_state { Tx }
+import ./integrity { inside, is_last_number }
 import ./state { Release, Role, State }
 
 pub type Action = read_drafts | write_script | translate | release | fetch
@@ -85,6 +86,11 @@ fn Viewer.open<T>(self, stored: Private<T>) -> read T {
 
 // Returns the chapter's last release, and its number.
 pub fn last_release(state: State, viewer: Viewer, chapter: Str) -> (Int, Release)? {
+  claim is_last_number(result?.0, state, viewer.game(), chapter)
+  claim if result is some((number, release)) {
+    inside(state.releases.row((viewer.game(), chapter, number))) == release
+  }
+
   last = state.releases.all().under((viewer.game(), chapter)).reversed().limit(1).to_list()
   ((_, _, number), stored) = try last.first()
   (number, viewer.release(stored))

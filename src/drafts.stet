@@ -7,7 +7,9 @@ import server/private_rows { Private }
 import server/verbs { Verbs }
 import ./access { Viewer }
 import ./grammar { Audience, Combination, Gender }
-import ./integrity { has_scene, inside, is_line_at, is_stored_line }
+import ./integrity {
+  has_scene, inside, is_last_number, is_line_at, is_released_as, is_stored_line, knows_last_release,
+}
 import ./meaning { lines_called }
 import ./resolve
 import ./script { Cast, Source }
@@ -33,6 +35,10 @@ pub fn lines_of(state: State, viewer: Viewer, chapter: Str, only: Str? = none) -
   }
 
   claim if succeeds {
+    every line in result { knows_last_release(line, state, viewer.game(), chapter) }
+  }
+
+  claim if succeeds {
     match only {
       some(id) => every line in result { line.id == id }
       none => integrity.are_stored_lines(result, state, viewer.game(), chapter)
@@ -44,6 +50,7 @@ pub fn lines_of(state: State, viewer: Viewer, chapter: Str, only: Str? = none) -
   released = released_combinations(state, viewer, chapter, only)
   var lines = List<DraftLine>()
   for scene_at, scene in written.scenes {
+    invariant every line in lines { knows_last_release(line, state, viewer.game(), chapter) }
     invariant every line in lines {
       is_stored_line(line, state, viewer.game(), chapter) and (only is none or only == line.id)
     }
@@ -62,6 +69,7 @@ pub fn lines_of(state: State, viewer: Viewer, chapter: Str, only: Str? = none) -
     spec earlier = lines
     for step_at, step in scene.steps {
       invariant earlier.is_prefix_of(lines)
+      invariant every line in lines { knows_last_release(line, state, viewer.game(), chapter) }
       invariant every line in lines {
         is_stored_line(line, state, viewer.game(), chapter) and (only is none or only == line.id)
       }
@@ -113,9 +121,28 @@ fn released_combinations(
   chapter: Str,
   only: Str?,
 ) -> Map<Text, List<Combination>>? {
+  claim if result is none { is_last_number(none, state, viewer.game(), chapter) }
+  claim if result is some(by_line) {
+    any number: Int {
+      is_last_number(number, state, viewer.game(), chapter)
+        and inside(state.releases.row((viewer.game(), chapter, number))) is some(release)
+        and every id: Text {
+          if only is none or only == id {
+            is_released_as(by_line.get(id) else [], id, release.lines.value)
+          }
+        }
+    }
+  }
+
   (_, release) = try access.last_release(state, viewer, chapter)
   var by_line = Map<Text, List<Combination>>()
-  for line in release.lines.value {
+  for done, line in release.lines.value {
+    invariant every id: Text {
+      if only is none or only == id {
+        is_released_as(by_line.get(id) else [], id, release.lines.value[..done])
+      }
+    }
+
     if only is none or only == line.id { by_line[line.id] = line.combinations() }
   }
 

@@ -114,6 +114,49 @@ pub spec fn releases_are_finished(before: State, after: State) -> Bool {
   }
 }
 
+// Saved variants record the line's text and its reachable combinations as they are then. Otherwise
+// a later change to either could go unflagged. They're replaced, but never removed.
+pub spec fn translations_are_current(before: State, after: State) -> Bool {
+  every key: (Text, Text, Text) {
+    after.translations.row(key) == before.translations.row(key)
+      or (inside(after.translations.row(key)) is some(saved) and any line: DraftLine {
+        line.id == key.2
+          and is_stored_line(line, before, key.0, key.1)
+          and translates(saved.value, line)
+      })
+  }
+}
+
+spec fn translates(saved: Translation, line: DraftLine) -> Bool {
+  saved.source == line.source and saved.known == line.needs.map(need => need.combination)
+}
+
+// Whether the chapter has no release, if `number` is none, or else none that's later than that one.
+pub spec fn is_last_number(number: Int?, state: State, game: Key, chapter: Key) -> Bool {
+  every other: Int {
+    if state.releases.row((game, chapter, other)) is not none {
+      number is some(last) and other <= last
+    }
+  }
+}
+
+// Whether `released` is the combinations that this table has for the line.
+pub spec fn is_released_as(released: [Combination], id: Str, table: [FinishedLine]) -> Bool {
+  (released.is_empty() and every line in table { line.id != id }) or any line in table {
+    line.id == id and released == line.variants.flat_map(variant => variant.combinations)
+  }
+}
+
+// Whether the line's flags are judged by its chapter's last release, if there is one.
+pub spec fn knows_last_release(line: DraftLine, state: State, game: Key, chapter: Key) -> Bool {
+  released = line.released else return is_last_number(none, state, game, chapter)
+  any number: Int {
+    is_last_number(number, state, game, chapter)
+      and inside(state.releases.row((game, chapter, number))) is some(release)
+      and is_released_as(released, line.id, release.lines.value)
+  }
+}
+
 // The lemmas below put the rules together.
 
 spec fn are_all_surveyed(state: State) -> Bool {

@@ -114,6 +114,7 @@ pub State is saved_state.Stored {
     // any change but a test's from skipping the proof.
     if not tx.skips_proof {
       proved require integrity.findings_follow_scripts(before, after)
+      proved require integrity.translations_are_current(before, after)
       proved require integrity.releases_are_finished(before, after)
     }
   }

@@ -150,7 +150,7 @@ fn released_combinations(
 }
 
 // All but `id` and `last_release` are counts of lines.
-data ChapterReport is Json {
+pub data ChapterReport is Json {
   id: Text,
   lines: Int,
   unreachable: Int,
@@ -159,35 +159,37 @@ data ChapterReport is Json {
   last_release: Int?,
 }
 
-data ChapterList is Json { chapters: List<ChapterReport> }
+pub data ChapterList is Json { chapters: List<ChapterReport> }
 
 fn list_chapters(caller: SignedIn<Text>, request: Request, game: Str) -> ChapterList {
-  database.read(request, state => {
-    viewer = access.viewer_for(state, caller, game, :read_drafts)
-    chapters = state.chapters.all().under(game).keys().map(((_, id)) => {
-      lines = lines_of(state, viewer, id)
-      ChapterReport {
-        id,
-        lines: lines.size,
-        unreachable: lines.count(line => not line.is_reached()),
-        not_ready: lines.count(line => not line.is_ready()),
-        flagged: lines.count(line => not line.flagged().is_empty()),
-        last_release: access.last_release(state, viewer, id)?.0,
-      }
-    })
-
-    ChapterList { chapters }
-  })
+  database.read(request, state => read_chapters(state, caller, game))
 }
 
-type Status = unreachable | stale | incomplete | ready
+pub fn read_chapters(state: State, caller: SignedIn<Text>, game: Str) -> ChapterList {
+  viewer = access.viewer_for(state, caller, game, :read_drafts)
+  chapters = state.chapters.all().under(game).keys().map(((_, id)) => {
+    lines = lines_of(state, viewer, id)
+    ChapterReport {
+      id,
+      lines: lines.size,
+      unreachable: lines.count(line => not line.is_reached()),
+      not_ready: lines.count(line => not line.is_ready()),
+      flagged: lines.count(line => not line.flagged().is_empty()),
+      last_release: access.last_release(state, viewer, id)?.0,
+    }
+  })
+
+  ChapterList { chapters }
+}
+
+pub type Status = unreachable | stale | incomplete | ready
 
 fn status_of(line: DraftLine) -> Status {
   if not line.is_reached() { return :unreachable }
   if line.is_ready() { :ready } else if line.is_stale() { :stale } else { :incomplete }
 }
 
-data LineReport is Json {
+pub data LineReport is Json {
   id: Text,
   scene: Text,
   source: Text,
@@ -209,18 +211,20 @@ fn report_on(line: DraftLine) -> LineReport {
   }
 }
 
-data LineList is Json { lines: List<LineReport> }
+pub data LineList is Json { lines: List<LineReport> }
 
 fn list_lines(caller: SignedIn<Text>, request: Request, game: Str, chapter: Str) -> LineList {
-  database.read(request, state => {
-    viewer = access.viewer_for(state, caller, game, :read_drafts)
-    LineList { lines: lines_of(state, viewer, chapter).map(line => report_on(line)) }
-  })
+  database.read(request, state => read_lines(state, caller, game, chapter))
 }
 
-data NeedView is Json { speaker: Gender, listeners: Audience, example_party: List<Text> }
+pub fn read_lines(state: State, caller: SignedIn<Text>, game: Str, chapter: Str) -> LineList {
+  viewer = access.viewer_for(state, caller, game, :read_drafts)
+  LineList { lines: lines_of(state, viewer, chapter).map(line => report_on(line)) }
+}
 
-data LineDetail is Json {
+pub data NeedView is Json { speaker: Gender, listeners: Audience, example_party: List<Text> }
+
+pub data LineDetail is Json {
   report: format.Flat<LineReport>,
   needs: List<NeedView>,
   translated_source: Text?,
@@ -249,10 +253,18 @@ fn show_line(
   chapter: Str,
   line: Str,
 ) -> LineDetail {
-  database.read(request, state => {
-    viewer = access.viewer_for(state, caller, game, :read_drafts)
-    detail_of(line_of(state, viewer, chapter, line), scripts.cast_of(state, viewer))
-  })
+  database.read(request, state => read_line(state, caller, game, chapter, line))
+}
+
+pub fn read_line(
+  state: State,
+  caller: SignedIn<Text>,
+  game: Str,
+  chapter: Str,
+  line: Str,
+) -> LineDetail {
+  viewer = access.viewer_for(state, caller, game, :read_drafts)
+  detail_of(line_of(state, viewer, chapter, line), scripts.cast_of(state, viewer))
 }
 
 // The translator says which text they translated, since a writer may have changed it meanwhile.

@@ -13,6 +13,7 @@ import ./access
 import ./accounts
 import ./drafts
 import ./games
+import ./privacy
 import ./releases
 import ./scripts
 import ./state { admin_role, database }

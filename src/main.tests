@@ -124,7 +124,8 @@ test "no sequence of requests breaks a rule" (seed: request_search.Seed) {
   request_search.run(with_server, seed, set_up_customer)
 }
 
-// Returns what `person` is sent by each read of a game, and of its chapters "city" and "ruins".
+// Returns what `person` is sent by each read of a game, and of its chapters "city" and "ruins", and
+// by each write to those.
 fn seen_by(person: TestClient, game: Str) -> List<Text> {
   var paths: List<Text> = ["/cast", "/team", "/chapters", "/releases"]
   for chapter in ["city", "ruins"] {
@@ -135,10 +136,21 @@ fn seen_by(person: TestClient, game: Str) -> List<Text> {
     }
   }
 
-  paths.map(path => {
-    reply = person.get(game + path)
-    "{path} {reply.status()} {reply.body}"
-  })
+  var replies = paths.map(path => (path, person.get(game + path)))
+  replies.push(("/cast", person.put("{game}/cast", "\{}")))
+  for chapter in ["city", "ruins"] {
+    for (method, part, body) in [
+      ("PUT", "", city[..]),
+      ("DELETE", "", ""),
+      ("PUT", "/lines/halt/variants", `{"source":"Halt!","variants":[]}`),
+      ("POST", "/releases", `{"digest":""}`),
+    ] {
+      path = "/chapters/{chapter}{part}"
+      replies.push((path, person.with_header("if-match", "*").call(method, game + path, body)))
+    }
+  }
+
+  replies.map(((path, reply)) => "{path} {reply.status()} {reply.body}")
 }
 
 test "neither the client nor another game's team can tell that drafts have changed" {

@@ -25,7 +25,7 @@ pub fn add_routes(edit router: http.Router<Text>) {
 }
 
 // The table that a release would have now. `digest` is a hash of its lines.
-data Draft is Json { digest: Text, lines: List<FinishedLine> }
+pub data Draft is Json { digest: Text, lines: List<FinishedLine> }
 
 fn draft_of(state: State, viewer: Viewer, chapter: Str) -> Draft {
   claim if succeeds {
@@ -54,15 +54,17 @@ fn draft_of(state: State, viewer: Viewer, chapter: Str) -> Draft {
 }
 
 fn show_draft(caller: SignedIn<Text>, request: Request, game: Str, chapter: Str) -> Draft {
-  database.read(request, state => {
-    draft_of(state, access.viewer_for(state, caller, game, :read_drafts), chapter)
-  })
+  database.read(request, state => read_draft(state, caller, game, chapter))
+}
+
+pub fn read_draft(state: State, caller: SignedIn<Text>, game: Str, chapter: Str) -> Draft {
+  draft_of(state, access.viewer_for(state, caller, game, :read_drafts), chapter)
 }
 
 // The reviewer names the draft that they read, so that a later edit isn't released unseen.
 data Approval is Json { digest: Text }
 
-data Summary is Json { chapter: Text, number: Int, released_at: Moment, digest: Text }
+pub data Summary is Json { chapter: Text, number: Int, released_at: Moment, digest: Text }
 
 fn summary_of(chapter: Str, number: Int, released: Release) -> Summary {
   Summary { chapter, number, released_at: released.at, digest: released.digest }
@@ -94,19 +96,21 @@ fn release(
   })
 }
 
-data ReleaseList is Json { releases: List<Summary> }
+pub data ReleaseList is Json { releases: List<Summary> }
 
 // Lists the last release of each chapter.
 fn list_releases(caller: SignedIn<Text>, request: Request, game: Str) -> ReleaseList {
-  database.read(request, state => {
-    viewer = access.viewer_for(state, caller, game, :fetch)
-    var by_chapter = Map<Text, Summary>()
-    for ((_, chapter, number), stored) in state.releases.all().under(game).to_list() {
-      by_chapter[chapter] = summary_of(chapter, number, viewer.release(stored))
-    }
+  database.read(request, state => read_releases(state, caller, game))
+}
 
-    ReleaseList { releases: by_chapter.values() }
-  })
+pub fn read_releases(state: State, caller: SignedIn<Text>, game: Str) -> ReleaseList {
+  viewer = access.viewer_for(state, caller, game, :fetch)
+  var by_chapter = Map<Text, Summary>()
+  for ((_, chapter, number), stored) in state.releases.all().under(game).to_list() {
+    by_chapter[chapter] = summary_of(chapter, number, viewer.release(stored))
+  }
+
+  ReleaseList { releases: by_chapter.values() }
 }
 
 fn show_release(
@@ -116,20 +120,33 @@ fn show_release(
   chapter: Str,
   number: Int,
 ) -> Response {
-  released = database.read(request, state => {
-    viewer = access.viewer_for(state, caller, game, :fetch)
-    viewer.release(error.found(state.releases.get((game, chapter, number))))
-  })
-
+  released = database.read(request, state => read_release(state, caller, game, chapter, number))
   send_table(request, chapter, number, released)
 }
 
-fn show_latest(caller: SignedIn<Text>, request: Request, game: Str, chapter: Str) -> Response {
-  (number, released) = database.read(request, state => {
-    error.found(access.last_release(state, access.viewer_for(state, caller, game, :fetch), chapter))
-  })
+pub fn read_release(
+  state: State,
+  caller: SignedIn<Text>,
+  game: Str,
+  chapter: Str,
+  number: Int,
+) -> Release {
+  viewer = access.viewer_for(state, caller, game, :fetch)
+  viewer.release(error.found(state.releases.get((game, chapter, number))))
+}
 
+fn show_latest(caller: SignedIn<Text>, request: Request, game: Str, chapter: Str) -> Response {
+  (number, released) = database.read(request, state => read_latest(state, caller, game, chapter))
   send_table(request, chapter, number, released)
+}
+
+pub fn read_latest(
+  state: State,
+  caller: SignedIn<Text>,
+  game: Str,
+  chapter: Str,
+) -> (Int, Release) {
+  error.found(access.last_release(state, access.viewer_for(state, caller, game, :fetch), chapter))
 }
 
 data DialogueTable is Json { summary: format.Flat<Summary>, lines: Frozen<List<FinishedLine>> }

@@ -51,10 +51,11 @@ pub fn surveys_of(state: State, viewer: Viewer, chapter: Str) -> Findings {
 }
 
 fn show_cast(caller: SignedIn<Text>, request: Request, game: Str) -> Cast {
-  database.read(
-    request,
-    state => cast_of(state, access.viewer_for(state, caller, game, :read_drafts)),
-  )
+  database.read(request, state => read_cast(state, caller, game))
+}
+
+pub fn read_cast(state: State, caller: SignedIn<Text>, game: Str) -> Cast {
+  cast_of(state, access.viewer_for(state, caller, game, :read_drafts))
 }
 
 // Anyone can have an account, so this comes before a large body is parsed.
@@ -81,11 +82,13 @@ fn put_cast(
 }
 
 fn show_chapter(caller: SignedIn<Text>, request: Request, game: Str, chapter: Str) -> Response {
-  database.read(request, state => {
-    viewer = access.viewer_for(state, caller, game, :read_drafts)
-    written = chapter_of(state, viewer, chapter)
-    http.json_of(200, written).header("etag", version_of(written.value).etag())
-  })
+  database.read(request, state => read_chapter(state, caller, game, chapter))
+}
+
+pub fn read_chapter(state: State, caller: SignedIn<Text>, game: Str, chapter: Str) -> Response {
+  viewer = access.viewer_for(state, caller, game, :read_drafts)
+  written = chapter_of(state, viewer, chapter)
+  http.json_of(200, written).header("etag", version_of(written.value).etag())
 }
 
 fn put_chapter(
@@ -224,9 +227,9 @@ fn refusal(fault: Fault) -> error.Error {
   error.with_field(refused, "{place}.{fault.name}")
 }
 
-type PageSize = Int where 1 <= it <= 1_000
-data PartyPage is http.Query { from: Size = 0, limit: PageSize = 200 }
-data Parties is Json { total: Int, parties: List<List<Text>> }
+pub type PageSize = Int where 1 <= it <= 1_000
+pub data PartyPage is http.Query { from: Size = 0, limit: PageSize = 200 }
+pub data Parties is Json { total: Int, parties: List<List<Text>> }
 
 // Lists the parties that can be present as a scene begins.
 fn list_parties(
@@ -237,13 +240,22 @@ fn list_parties(
   scene: Str,
   page: PartyPage,
 ) -> Parties {
-  database.read(request, state => {
-    viewer = access.viewer_for(state, caller, game, :read_drafts)
-    at = error.found(chapter_of(state, viewer, chapter).scenes.find_where(each => each.id == scene))
-    surveys = surveys_of(state, viewer, chapter)
-    all = surveys.value[at].parties
-    shown = all[min(page.from, all.size)..].first_items(page.limit)
-    cast = cast_of(state, viewer)
-    Parties { total: all.size, parties: shown.map(party => resolve.names_in(cast, party)) }
-  })
+  database.read(request, state => read_parties(state, caller, game, chapter, scene, page))
+}
+
+pub fn read_parties(
+  state: State,
+  caller: SignedIn<Text>,
+  game: Str,
+  chapter: Str,
+  scene: Str,
+  page: PartyPage,
+) -> Parties {
+  viewer = access.viewer_for(state, caller, game, :read_drafts)
+  at = error.found(chapter_of(state, viewer, chapter).scenes.find_where(each => each.id == scene))
+  surveys = surveys_of(state, viewer, chapter)
+  all = surveys.value[at].parties
+  shown = all[min(page.from, all.size)..].first_items(page.limit)
+  cast = cast_of(state, viewer)
+  Parties { total: all.size, parties: shown.map(party => resolve.names_in(cast, party)) }
 }

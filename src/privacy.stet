@@ -1,0 +1,100 @@
+// Proves that a game's GET routes tell nobody about work that they may not see, even by a count or
+// a refusal. Nothing calls this code.
+import error
+import server/http { Response, SignedIn }
+import ./drafts { ChapterList, LineDetail, LineList }
+import ./releases { Draft, ReleaseList }
+import ./script { Cast }
+import ./scripts { Parties, PartyPage }
+import ./state { Release, State }
+
+// Each GET route that a game's team can call. Add a case for each new one.
+pub type Route =
+  | cast
+  | chapter
+  | parties
+  | chapters
+  | lines
+  | line
+  | draft
+  | releases
+  | release
+  | latest
+
+// A route uses just the parameters that its path and query have.
+pub data Get {
+  route: Route,
+  game: Text,
+  chapter: Text,
+  scene: Text,
+  line: Text,
+  number: Int,
+  page: PartyPage,
+}
+
+type Reply =
+  | cast(Cast)
+  | chapter(Response)
+  | parties(Parties)
+  | chapters(ChapterList)
+  | lines(LineList)
+  | line(LineDetail)
+  | draft(Draft)
+  | releases(ReleaseList)
+  | release(Release)
+  | latest((Int, Release))
+  | refused(error.Error)
+
+fn reply_to(state: State, caller: SignedIn<Text>, get: Get) -> Reply {
+  Get { route, game, chapter, scene, line, number, page } = get
+  match route {
+    :cast => Reply.cast(scripts.read_cast(state, caller, game))
+    :chapter => Reply.chapter(scripts.read_chapter(state, caller, game, chapter))
+    :parties => Reply.parties(scripts.read_parties(state, caller, game, chapter, scene, page))
+    :chapters => Reply.chapters(drafts.read_chapters(state, caller, game))
+    :lines => Reply.lines(drafts.read_lines(state, caller, game, chapter))
+    :line => Reply.line(drafts.read_line(state, caller, game, chapter, line))
+    :draft => Reply.draft(releases.read_draft(state, caller, game, chapter))
+    :releases => Reply.releases(releases.read_releases(state, caller, game))
+    :release => Reply.release(releases.read_release(state, caller, game, chapter, number))
+    :latest => Reply.latest(releases.read_latest(state, caller, game, chapter))
+  } catch refusal {
+    Reply.refused(refusal)
+  }
+}
+
+// A client gets the same reply whatever the casts, chapters, findings and variants are.
+pub fn client_learns_nothing_of_drafts(
+  state: State,
+  take other: State,
+  caller: SignedIn<Text>,
+  get: Get,
+) -> ProofOnly<Bool> fails nothing {
+  claim result
+
+  seat = state.seats.get((caller.id, get.game)) else return proof_only(true)
+  if seat.roles.any(role => role is not :client) { return proof_only(true) }
+
+  reply = reply_to(state, caller, get)
+  other_reply =
+    reply_to(State { ..other, seats: copy state.seats, releases: copy state.releases }, caller, get)
+  proof_only(identical(reply, other_reply))
+}
+
+// Someone who isn't on the team gets the same reply whatever is stored, even if there's no such
+// game.
+pub fn stranger_learns_nothing(
+  state: State,
+  other: State,
+  caller: SignedIn<Text>,
+  get: Get,
+) -> ProofOnly<Bool> fails nothing {
+  claim result
+
+  key = (caller.id, get.game)
+  if state.seats.has(key) or other.seats.has(key) { return proof_only(true) }
+
+  reply = reply_to(state, caller, get)
+  other_reply = reply_to(other, caller, get)
+  proof_only(identical(reply, other_reply))
+}

@@ -2,7 +2,7 @@
 // model of the rules in README.md and NOTES.md. The model calls none of the service's code.
 import json { Json }
 import random
-import server/scenarios
+import server/scenarios { Reply }
 import ./grammar { all_combinations, Audience, Combination, Gender }
 import ./main { with_server }
 import ./model
@@ -98,8 +98,15 @@ fn Model.draft(self, chapter: Str) -> Table? {
   if table.is_empty() { none } else { table }
 }
 
-// The server beside its model. `met` names the situations that have come up so far.
-type Series { studio: Studio, rng: random.Rng, model: Model, met: Set<Text> = Set() }
+// The server beside its model. `seen` has each draft that the reviewer has read, by its digest, and
+// `met` names the situations that have come up so far.
+type Series {
+  studio: Studio,
+  rng: random.Rng,
+  model: Model,
+  seen: Map<Text, Table> = Map(),
+  met: Set<Text> = Set(),
+}
 
 fn Series.path(self, chapter: Str) -> Text { "{@studio.game}/chapters/{chapter}" }
 
@@ -191,18 +198,30 @@ fn Series.translate_fully(edit self, chapter: Str) {
   }
 }
 
+fn Series.approve(self, chapter: Str, digest: Str) -> Reply {
+  @studio.reviewer.post("{@path(chapter)}/releases", json.object().put("digest", digest).finish())
+}
+
 fn Series.release(edit self, chapter: Str) {
+  wording = @model.draft(chapter)
+  for digest, table in @seen {
+    if wording != table {
+      expect @approve(chapter, digest).status() == 409
+      if wording is not none { @met.add("an approval of another draft") }
+    }
+  }
+
   draft = @studio.reviewer.get("{@path(chapter)}/draft")
   digest = if draft.status() == 200 { draft.text_at("digest") } else { "" }
-  reply =
-    @studio.reviewer.post("{@path(chapter)}/releases", json.object().put("digest", digest).finish())
-  table = @model.draft(chapter) else {
+  reply = @approve(chapter, digest)
+  table = wording else {
     expect draft.status() == 409 and reply.status() == 409
     @met.add("a refused release")
     return
   }
 
   expect table_in(chapter, draft.body) == table
+  @seen[digest] = table
   edit tables = @model.releases.get_or_insert(chapter, [])
   if reply.status() == 200 {
     expect tables.last() == table
@@ -301,6 +320,7 @@ test "reports and tables agree with the model through gaps, overlaps, rewording 
       "a flag before any release",
       "a flag that a general variant covers",
       "a refused release",
+      "an approval of another draft",
       "an overlap",
       "incomplete",
       "ready",

@@ -50,8 +50,10 @@ fn draft_of(state: State, viewer: Viewer, chapter: Str) -> Draft {
     fail error.conflict("lines that aren't ready: {count}", code: "not_ready")
   }
 
-  Draft { digest: codec.hex(sha256.sha256(json.encode(lines))), lines }
+  Draft { digest: digest_of(lines), lines }
 }
+
+fn digest_of(lines: List<FinishedLine>) -> Text { codec.hex(sha256.sha256(json.encode(lines))) }
 
 fn show_draft(caller: SignedIn<Text>, request: Request, game: Str, chapter: Str) -> Draft {
   database.read(request, state => read_draft(state, caller, game, chapter))
@@ -77,6 +79,11 @@ fn release(
   chapter: Str,
   approval: Approval,
 ) -> Response {
+  // What's saved is the wording whose digest the reviewer sent.
+  claim before Private<Release>.new(_, saved) {
+    saved.digest == approval.digest and digest_of(saved.lines.value) == approval.digest
+  }
+
   database.write(request, caller, (state, tx) => {
     reviewer = access.writer_for(state, tx, game, :release)
     Draft { digest, lines } = draft_of(state, reviewer, chapter)

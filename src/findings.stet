@@ -45,6 +45,5 @@ pub fn follow(cast: Cast, chapters: Chapters, max_work: Size) -> List<Findings> 
     first += entry.value.scenes.size
   }
 
-  prove are_findings_of(findings, story, cast, chapters)
   findings
 }

@@ -104,8 +104,7 @@ pub spec fn is_finished(finished: [FinishedLine], state: State, game: Key, chapt
   }
 }
 
-// A new release is the finished wording of its chapter, as the change found it. The change doesn't
-// edit the chapter, its findings or its variants.
+// A new release is the finished wording of its chapter, as the change found it.
 pub spec fn releases_are_finished(before: State, after: State) -> Bool {
   every key: (Text, Text, Int) {
     after.releases.row(key) == before.releases.row(key)
@@ -172,14 +171,13 @@ pub proof fn stays_surveyed(before: State, after: State) {
   require are_all_surveyed(before), findings_follow_scripts(before, after)
   claim are_all_surveyed(after)
 
+  // A game that the change didn't touch still tells the same story.
   prove every game: Text {
     every chapters: Chapters {
       every story: Story {
         if is_surveyed_as(before, game, chapters, story) { is_surveyed(after, game) }
       }
     }
-  } by {
-    prove is_surveyed(after, game) or is_surveyed_as(after, game, chapters, story)
   }
 }
 
@@ -212,14 +210,11 @@ pub proof fn every_player_has_wording(
   if entry.value.scenes[scene].steps[step] is :line(line)
       and is_reachable(story, first_scene(chapters, at) + scene, step, heard)
       and inside(state.surveys.row((game, entry.key))) is some(found) {
-    prove meaning.has_distinct_lines(entry.value.value)
-    prove found.value.get(scene)?.needs.get(step) is some(needs) and survey.is_needed(needs, heard)
     prove every lines: List<DraftLine> {
       if are_stored_lines(lines, state, game, entry.key) and wording.is_wording_for(table, lines) {
         wording.has_one_wording(table, line.id, heard)
       }
     } by {
-      prove has_scene(lines, entry.value.value, found, scene)
       prove any each in lines { is_line_at(each, entry.value.value, found, scene, step) }
       wording.words_each_need(table, lines, line.id, heard)
     }

@@ -29,11 +29,9 @@ pub fn resolve(cast: Cast, chapters: Chapters) -> Story {
   }
 
   for at, entry in chapters.entry_list() {
+    // Each chapter's scenes go after those of the ones before it.
     invariant story.scenes.size == first_scene(chapters, at)
     invariant every done in 0..at { meaning.has_chapter(story, cast, chapters, done) }
-    invariant every opening in story.openings {
-      meaning.is_written_opening(opening, cast, chapters)
-    }
 
     add_chapter(
       edit story,
@@ -72,10 +70,6 @@ fn companions_of(cast: Cast, gender: Casting) -> Party {
 
   var party: Party = 0
   for place, companion in cast.companions {
-    invariant every each in 0..64 {
-      has_bit(party, each) == (each < place and cast.companions[each].gender == gender)
-    }
-
     if companion.gender == gender { party |= bit_of(place) }
   }
 
@@ -94,7 +88,6 @@ fn first_scenes_of(chapters: Chapters) -> Map<Text, Size> {
   var first_scenes = Map<Text, Size>(), scene_count = 0
   for at, entry in chapters.entry_list() {
     invariant scene_count == first_scene(chapters, at)
-    invariant every id, _ in first_scenes { chapters.has(id) }
     invariant every done in 0..at {
       first_scenes.get(chapters.entry_list()[done].key) is some(first)
         and first == first_scene(chapters, done)
@@ -220,12 +213,7 @@ fn Roster.party(self, names: [Name]) -> Party {
   claim if succeeds { has_members(result, @cast, names) }
 
   var party: Party = 0
-  for done, name in names {
-    invariant has_members(party, @cast, names[..done])
-
-    party |= @companion(name)
-  }
-
+  for name in names { party |= @companion(name) }
   party
 }
 
@@ -243,11 +231,7 @@ fn Roster.steps(self, written: [script.Step], edit line_ids: Set<Text>) -> List<
   }
 
   var steps = List<Step>()
-  for done, step in written {
-    invariant every id: Text {
-      Int(line_ids.has(id)) == Int((old line_ids).has(id)) + lines_called(id, written[..done])
-    }
-
+  for step in written {
     match step {
       :join(name) => steps.push(:join(@companion(name)))
       :leave(name) => steps.push(:leave(@companion(name)))

@@ -110,8 +110,8 @@ pub State is saved_state.Stored {
     kept_releases_stay = tx.keeps_rule("a release is never changed or removed", releases_stay)
     proved require kept_releases_stay
 
-    // Testing this would mean following the script twice, so it's only proved. package.stet keeps
-    // any change but a test's from skipping the proof.
+    // Testing these would mean following the script and wording the chapter twice, so they're only
+    // proved. package.stet keeps any change but a test's from skipping the proof.
     if not tx.skips_proof {
       proved require integrity.findings_follow_scripts(before, after)
       proved require integrity.translations_are_current(before, after)

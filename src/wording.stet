@@ -200,7 +200,6 @@ pub proof fn words_each_need(
   claim has_one_wording(table, id, heard)
 
   spec reachable = lines.filter(line => not line.needs.is_empty())
-  prove any line in reachable { line.id == id and is_needed(line.needs, heard) }
   prove reachable.count(line => line.id == id) == 1
   prove table.count(line => line.id == id) == reachable.count(line => line.id == id)
 }

@@ -290,11 +290,15 @@ spec fn is_count_of(extras: Headcount, cast: Cast, names: [Name], speaker: Str) 
     and extras.chosen == extras_hearing(cast, names, speaker, :chosen)
 }
 
-// Returns the companions among these names, and how many extras. Someone who is named twice listens
-// once.
-fn Roster.listeners(self, names: [Name]) -> (Party, Headcount) {
+// Those whom a line names as its listeners, the speaker included.
+data Listeners { names: Set<Str>, companions: Party, extras: Headcount }
+
+// Someone who is named twice listens once.
+fn Roster.listeners(self, names: [Name]) -> Listeners {
   claim if succeeds {
-    has_members(result.0, @cast, names) and is_count_of(result.1, @cast, names, nobody)
+    has_members(result.companions, @cast, names)
+      and is_count_of(result.extras, @cast, names, nobody)
+      and every each: Name { result.names.has(each) == names.has(each) }
   }
 
   var seen = Set<Str>(), companions: Party = 0, extras = Headcount {}
@@ -308,39 +312,28 @@ fn Roster.listeners(self, names: [Name]) -> (Party, Headcount) {
     if seen.add(name) and listener.bit == 0 { count_of(edit extras, listener.gender) += 1 }
   }
 
-  (companions, extras)
+  Listeners { names: seen, companions, extras }
 }
 
 fn Roster.voices(self, line: Line) -> List<Voice> {
   claim if succeeds { meaning.are_voices_of(result, @cast, line) }
 
   condition = @condition(line.present, line.absent)
-  (companions, extras) = if line.listeners is some(names) {
-    @listeners(names)
-  } else {
-    (Party.max_value(), Headcount {})
-  }
-
+  named = if line.listeners is some(names) { names[..] } else { [] }
+  listeners = @listeners(named)
+  companions = if line.listeners is none { Party.max_value() } else { listeners.companions }
   line.speakers.map(name => {
     speaker = @person(name)
+    var extras = listeners.extras
+    if speaker.bit == 0 and listeners.names.has(name) { count_of(edit extras, speaker.gender) -= 1 }
+    prove is_count_of(extras, @cast, named, name)
     Voice {
       condition: Condition { ..condition, present: condition.present | speaker.bit },
       speaker: speaker.gender,
       companions: companions & ~speaker.bit,
-      extras: if line.listeners is some(names) { @without(extras, names, name) } else { extras },
+      extras,
     }
   })
-}
-
-// Takes the speaker out of the count of the extras who have these names.
-fn Roster.without(self, extras: Headcount, names: [Name], name: Name) -> Headcount {
-  proved require is_count_of(extras, @cast, names, nobody)
-  claim if succeeds { is_count_of(result, @cast, names, name) }
-
-  speaker = @person(name)
-  var others = extras
-  if speaker.bit == 0 and names.has(name) { count_of(edit others, speaker.gender) -= 1 }
-  others
 }
 
 fn count_of(edit headcount: Headcount, gender: Casting) -> edit u16 {

@@ -128,12 +128,29 @@ def follow_the_longest_script():
     assert sum(chapter["not_ready"] for chapter in chapters) == LONG_CHAPTERS * 2_000
 
 
+def follow_the_most_crowded_lines():
+    game = add_game(0)
+    names = [f"{i:064}" for i in range(200)]
+    extras = [{"id": name, "gender": "feminine"} for name in names]
+    call("PUT", f"{game}/cast", {"extras": extras}, 204)
+
+    # Lines with 100 speakers and 100 listeners each, up to the limit on a script.
+    crowd = {"speakers": names[:100], "listeners": names[100:], "text": "Hello"}
+    scene = {"id": "market", "steps": [{"line": dict(crowd, id=f"l{i}")} for i in range(600)]}
+    for i in range(4):
+        call("PUT", f"{game}/chapters/n{i}", {"openings": [[]], "scenes": [scene]}, 204)
+    assert call("GET", f"{game}/chapters/n3/lines/l599")["needs"] == [
+        {"speaker": "feminine", "listeners": "feminine_plural", "example_party": []}
+    ]
+
+
 server = start()
 try:
     token = call("POST", "/login", {"name": "admin", "password": PASSWORD})["token"]
     released, table = release_the_largest_chapter()
     follow_the_most_parties()
     follow_the_longest_script()
+    follow_the_most_crowded_lines()
     refuse_too_many_scenes_or_chapters()
 
     server.kill()

@@ -88,25 +88,50 @@ A refusal has an `error` code and a `message`, and often the `field` that's wron
 size limits.
 
 ## What's proved, and what's only tested
+The numbers are those of the rules in NOTES.md. What a script means is written out in
+src/meaning.stet, and what the stored rows must say in src/integrity.stet.
+
 Proved, for every input:
-- For any script that it accepts, the search finds exactly the combinations that some play, of any
-  length, can bring to each line. The parts of a play are only tested: looking up names, joining and
-  leaving, conditions, counting listeners, and the table of grammatical forms. So are the limit on
-  its work, and storing its findings with the right lines.
-- Given those findings, a chapter's wording is finished if and only if each reachable combination
+- **The search (1, 2).** For any script that it accepts, it finds exactly the parties and the
+  combinations that some play, of any length, can bring to each scene and line. That includes looking
+  up names, joining and leaving, conditions, counting listeners and the grammatical forms, for all
+  64 companions. Each example party can really be at its line, and hear it in that combination.
+- **The wording (1, 2, 5).** A chapter's wording is finished if and only if each reachable combination
   has exactly one variant, written for the line's present text. In that wording, each reachable
   combination selects exactly one variant, which was written for it, and any other selects none.
-  Whether one variant suits one combination is only tested, as are the routes that save and send it.
-- The missing, ambiguous and flagged combinations are exactly the reachable ones that have no
-  variant, that have several, and that are new. Looking up the earlier release is only tested.
-- No route changes or removes a release. Only a game's writers change its script, only its
-  translators its variants, and only its reviewers add a release.
-- A stored script, variant or release is opened only for a member of its game's team, and only a
-  release for someone who is just its client.
+- **The reports (2, 3).** The missing, ambiguous and flagged combinations are exactly the reachable
+  ones that have no variant, that have several, and that are new since the chapter's last release,
+  or before its first, since the line was translated.
+- **The approval (5).** The route that releases saves only wording that has the reviewer's digest.
+- **Who sees what (6).** A stored script, variant or release is opened only for a member of its
+  game's team, and only a release for someone who is just its client. What a client gets from the
+  game's GET routes doesn't depend on any draft, even in a count or a refusal, and what a stranger
+  gets doesn't depend on anything in the game.
 
-Checked at every change: only an admin adds a game or gives a role.
+Proved of every route, including any that's added later:
+- **(1, 2, 3)** After a change to a game's script, the stored findings are those of that script.
+- **(1, 5)** A new release is the finished wording for its chapter's stored lines, findings and
+  variants. So whatever a play of that script can hear has exactly one variant in it.
+- **(3, 5)** Saved variants record their line's text and reachable combinations as they are then.
+- **(4)** No release is changed or removed.
+- **(6)** Only a game's writers change its script, only its translators its variants, and only its
+  reviewers add a release.
 
-Tested: made-up games are played in every way by a separate, plain model, and the server's tables
-and flags have to agree with it through a series of edits. Other tests cover the reviewer's digest,
-each route as each role, races, crashes and a failing disk. test/run.py runs the built server at its
-size limits.
+Checked at every change: the last two of those again, and that only an admin adds a game or gives a
+role. The first three aren't checked as the server runs, and old rows aren't examined again.
+
+Where the proofs stop. These are only tested:
+- That a valid script, variant or approval is accepted, and the limits on size and work.
+- Turning a line's report or a release into the reply that's sent, with its status and its counts.
+- That different wording has a different digest.
+- Signing in, and that each handler passes on its real caller.
+- That a refused write, or a route outside src/privacy.stet's list, tells an outsider nothing. The
+  list leaves out `GET /games` and the admin's routes. Nothing checks how long a reply takes.
+
+The proofs take the library's word for how the store keeps and walks its rows.
+
+In the tests, a separate, plain model plays made-up games with casts of up to 64, in every way. The
+search and its example parties have to agree with it, as do the server's reports and tables through
+long series of edits, with general variants, gaps, overlaps, stale lines, flags and old digests.
+Other tests cover each route as each role, races, crashes and a failing disk. test/run.py runs the
+built server at its size limits.

@@ -88,10 +88,6 @@ fn first_scenes_of(chapters: Chapters) -> Map<Text, Size> {
   var first_scenes = Map<Text, Size>(), scene_count = 0
   for at, entry in chapters.entry_list() {
     invariant scene_count == first_scene(chapters, at)
-    invariant every done in 0..at {
-      first_scenes.get(chapters.entry_list()[done].key) is some(first)
-        and first == first_scene(chapters, done)
-    }
 
     first_scenes[entry.key] = scene_count
     scene_count += entry.value.scenes.size

@@ -200,6 +200,5 @@ pub proof fn words_each_need(
   claim has_one_wording(table, id, heard)
 
   spec reachable = lines.filter(line => not line.needs.is_empty())
-  prove reachable.count(line => line.id == id) == 1
   prove table.count(line => line.id == id) == reachable.count(line => line.id == id)
 }

@@ -117,3 +117,28 @@ test "before a release, a flag ends when the line is translated again or the cha
     expect line(petra, "wait").json_at("flagged") == "[]"
   })
 }
+
+test "a combination that comes back is flagged, if its line was translated without it meanwhile" {
+  with_server(() => {
+    petra = translate_game("petra")
+    petra.write("desert", longer_desert())
+    _ = petra.translate("halt", `[{"text":"قفوا!"}]`)
+    both = `[{"listeners":["feminine_singular"],"text":"انتظري هنا."},`
+      + `{"listeners":["feminine_dual"],"text":"انتظرا هنا."}]`
+    _ = petra.translate("wait", both)
+    expect petra.release().status() == 201
+
+    // While only one woman can hear it, the line changes, and is translated just for her.
+    petra.write("desert", desert)
+    petra.write("city", city.replace("Wait here.", "Run!"))
+    _ = petra.translate("wait", each(`[{"text":"اركضي!"}]`, both.replace("انتظري هنا.", "اركضي!")))
+
+    petra.write("desert", longer_desert())
+    expect line(petra, "wait").json_at("flagged")
+      == `[{"speaker":"masculine","listeners":"feminine_dual"}]`
+    expect line(petra, "halt").json_at("flagged") == "[]"
+
+    expect petra.release().status() == 201
+    expect line(petra, "wait").json_at("flagged") == "[]"
+  })
+}

@@ -15,7 +15,7 @@ import ./resolve
 import ./script { Cast, Source }
 import ./scripts
 import ./state { database, State }
-import ./wording { DraftLine, Translation, Variant, Variants }
+import ./wording { DraftLine, FinishedVariant, Translation, Variant, Variants }
 
 pub fn add_routes(edit router: http.Router<Text>) {
   router.read("GET /games/:game/chapters", list_chapters)
@@ -47,7 +47,7 @@ pub fn lines_of(state: State, viewer: Viewer, chapter: Str, only: Str? = none) -
 
   written = scripts.chapter_of(state, viewer, chapter)
   surveys = scripts.surveys_of(state, viewer, chapter)
-  released = released_combinations(state, viewer, chapter, only)
+  released = released_variants(state, viewer, chapter, only)
   var lines = List<DraftLine>()
   for scene_at, scene in written.scenes {
     invariant every line in lines { knows_last_release(line, state, viewer.game(), chapter) }
@@ -114,13 +114,13 @@ fn translation_of(state: State, viewer: Viewer, chapter: Str, line: Str) -> Froz
   viewer.draft(stored)
 }
 
-// Returns the combinations of each line in the chapter's last release, if it has had one.
-fn released_combinations(
+// Returns the variants of each line in the chapter's last release, if it has had one.
+fn released_variants(
   state: State,
   viewer: Viewer,
   chapter: Str,
   only: Str?,
-) -> Map<Text, List<Combination>>? {
+) -> Map<Text, List<FinishedVariant>>? {
   claim if result is none { is_last_number(none, state, viewer.game(), chapter) }
   claim if result is some(by_line) {
     any number: Int {
@@ -135,7 +135,7 @@ fn released_combinations(
   }
 
   (_, release) = try access.last_release(state, viewer, chapter)
-  var by_line = Map<Text, List<Combination>>()
+  var by_line = Map<Text, List<FinishedVariant>>()
   for done, line in release.lines.value {
     invariant every id: Text {
       if only is none or only == id {
@@ -143,7 +143,7 @@ fn released_combinations(
       }
     }
 
-    if only is none or only == line.id { by_line[line.id] = line.combinations() }
+    if only is none or only == line.id { by_line[line.id] = line.variants }
   }
 
   by_line

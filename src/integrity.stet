@@ -8,7 +8,7 @@ import ./script { Cast, Chapter, Chapters }
 import ./state { State }
 import ./story { Story }
 import ./survey { is_reachable }
-import ./wording { DraftLine, FinishedLine, Translation }
+import ./wording { DraftLine, FinishedLine, FinishedVariant, Translation }
 
 // Any text that code can hold. A proof's own texts have no limit, and a table can't look those up.
 type Key = Text where it.size <= Size.max_items()
@@ -139,11 +139,10 @@ pub spec fn is_last_number(number: Int?, state: State, game: Key, chapter: Key) 
   }
 }
 
-// Whether `released` is the combinations that this table has for the line.
-pub spec fn is_released_as(released: [Combination], id: Str, table: [FinishedLine]) -> Bool {
-  (released.is_empty() and every line in table { line.id != id }) or any line in table {
-    line.id == id and released == line.variants.flat_map(variant => variant.combinations)
-  }
+// Whether `released` is the variants that this table has for the line.
+pub spec fn is_released_as(released: [FinishedVariant], id: Str, table: [FinishedLine]) -> Bool {
+  (released.is_empty() and every line in table { line.id != id })
+    or any line in table { line.id == id and released == line.variants }
 }
 
 // Whether the line's flags are judged by its chapter's last release, if there is one.

@@ -34,15 +34,15 @@ fn Variant.covers(self, combination: Combination) -> Bool {
 // the combinations that could reach the line then.
 pub data Translation { source: Text, known: List<Combination>, variants: Variants }
 
-// A line as it stands, with the combinations that can reach it. `released` is those that it has in
-// its chapter's last release, or none if the chapter has had no release.
+// A line as it stands, with the combinations that can reach it. `released` is its variants in its
+// chapter's last release, or none if the chapter has had no release.
 pub data DraftLine {
   id: Text,
   scene: Text,
   source: Text,
   needs: List<Need>,
   translation: Frozen<Translation>?,
-  released: List<Combination>?,
+  released: List<FinishedVariant>?,
 }
 
 pub fn DraftLine.variants(self) -> [Variant] {
@@ -87,13 +87,41 @@ pub fn DraftLine.flagged(self) -> List<Combination> {
   claim every each: Combination {
     result.has(each)
       == (is_needed(@needs, each) and match @released {
-        some(released) => not released.has(each)
+        some(released) => not is_in(released, each)
         none => @translation is some(translation) and not translation.known.has(each)
       })
   }
 
-  known = @released else @translation?.known else return []
+  // Without a flag, nobody is given words that no one chose for them. Either the translator knew of
+  // them, or a reviewer released the line for them just as it's worded now.
+  claim every each: Combination {
+    if is_needed(@needs, each) and not result.has(each) and @translation is some(translation) {
+      translation.known.has(each)
+        or (@released is some(released) and is_in(released, each) and @is_worded_as(released))
+    }
+  }
+
+  in_release = @released.map(variants => variants.flat_map(variant => variant.combinations))
+  known = in_release else @translation?.known else return []
   @combinations().filter(each => not known.has(each))
+}
+
+// Whether everyone who was given these variants would still get the same words.
+fn DraftLine.is_worded_as(self, released: [FinishedVariant]) -> Bool {
+  claim result == every variant in released {
+    every each in variant.combinations {
+      @matches(each) == 1 and any written in @variants() {
+        not written.rules_out(each) and written.text == variant.text
+      }
+    }
+  }
+
+  released.all(variant => variant.combinations.all(each => @selects(each, variant.text)))
+}
+
+fn DraftLine.selects(self, combination: Combination, text: Str) -> Bool {
+  @matches(combination) == 1
+    and @variants().any(variant => variant.covers(combination) and variant.text == text)
 }
 
 // Whether the variants translate some other text than the line's.
@@ -116,8 +144,8 @@ pub fn DraftLine.is_ready(self) -> Bool {
 pub data FinishedVariant { combinations: List<Combination>, text: Text }
 pub data FinishedLine is Json { id: Text, variants: List<FinishedVariant> }
 
-pub fn FinishedLine.combinations(self) -> List<Combination> {
-  @variants.flat_map(variant => variant.combinations)
+fn is_in(variants: [FinishedVariant], combination: Combination) -> Bool {
+  variants.any(variant => variant.combinations.has(combination))
 }
 
 // Each reachable combination selects exactly one variant, and any other selects none.

@@ -47,6 +47,7 @@ test "a variant for no listeners covers nothing" {
 test "a new combination is flagged, even if a variant covers it" {
   line = line_with([to_him, to_her], `[{"text":"مهلاً"}]`)
   expect line.is_ready() and line.flagged() == [to_her]
-  expect DraftLine { ..line, released: [to_her] }.flagged() == [to_him]
+  hers = FinishedVariant { combinations: [to_her], text: "مهلاً" }
+  expect DraftLine { ..line, released: [hers] }.flagged() == [to_him]
   expect DraftLine { ..line, translation: none }.flagged().is_empty()
 }

@@ -23,8 +23,9 @@
 
 ## Other rules
 - A flag marks a combination that isn't in the chapter's last release, and stays until the next.
-  Before the first release, it marks one that's new since the line was translated, and saving the
-  variants again clears it. An untranslated line of an unreleased chapter just has `missing` ones.
+- A flag also marks a combination that's new since the line was translated, unless the last release
+  has it and the line is still worded as it is there. Saving the variants again clears that one.
+  An untranslated line of an unreleased chapter just has `missing` ones.
 - A flag also ends if its combination can no longer be reached.
 - A change to the cast or to a chapter is refused whole, with 422, if it would leave an unknown or
   repeated id anywhere in the script, or an extra in a party or a condition. Scene and line ids only

@@ -100,8 +100,9 @@ Proved, for every input:
   has exactly one variant, written for the line's present text. In that wording, each reachable
   combination selects exactly one variant, which was written for it, and any other selects none.
 - **The reports (2, 3).** The missing, ambiguous and flagged combinations are exactly the reachable
-  ones that have no variant, that have several, and that are new since the chapter's last release,
-  or before its first, since the line was translated.
+  ones that have no variant, that have several, and that NOTES.md calls new. On a translated line,
+  one goes unflagged only if it was reachable when the variants were saved, or is in the last
+  release with the line worded as it is now.
 - **The approval (5).** The route that releases saves only wording that has the reviewer's digest.
 - **Who sees what (6).** A stored script, variant or release is opened only for a member of its
   game's team, and only a release for someone who is just its client. What a client gets from the

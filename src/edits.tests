@@ -64,15 +64,28 @@ fn Model.texts(self, chapter: Str, line: Line, combination: Combination) -> List
   texts
 }
 
+// The text that this line and combination have in the chapter's last release.
+fn Model.released(self, chapter: Str, line: Str, combination: Combination) -> Text? {
+  tables = try @releases.get(chapter)
+  tables[tables.size - 1].get(label(chapter, line, combination))
+}
+
 fn Model.report(self, chapter: Str, line: Line) -> Report {
   needed = @needed(chapter, line)
   saved = @saved.get((chapter, line.id))
   missing = needed.filter(each => @texts(chapter, line, each).is_empty())
   ambiguous = needed.filter(each => @texts(chapter, line, each).size > 1)
-  flagged = needed.filter(each => match @releases.get(chapter) {
-    some(tables) => not tables[tables.size - 1].has(label(chapter, line.id, each))
-    none => saved is some(earlier) and not earlier.needed.has(each)
-  })
+  unseen = needed.filter(each => saved is some(earlier) and not earlier.needed.has(each))
+  var flagged = copy unseen
+  if @releases.has(chapter) {
+    is_reworded = all_combinations.any(each => {
+      @released(chapter, line.id, each) is some(text) and @texts(chapter, line, each) != [text]
+    })
+
+    flagged = needed.filter(each => {
+      @released(chapter, line.id, each) is none or (is_reworded and unseen.has(each))
+    })
+  }
 
   var status: Text = "ready"
   if not (missing + ambiguous).is_empty() { status = "incomplete" }
@@ -115,7 +128,12 @@ fn Series.replay(edit self) {
 }
 
 fn Series.recast(edit self) {
-  @model.cast = model.any_cast(edit @rng)
+  cast = model.any_cast(edit @rng)
+  @set_cast(cast)
+}
+
+fn Series.set_cast(edit self, take cast: Cast) {
+  @model.cast = cast
   expect @studio.writer.put("{@studio.game}/cast", json.encode(@model.cast)).status() == 204
   @replay()
 }
@@ -198,6 +216,14 @@ fn Series.translate_fully(edit self, chapter: Str) {
   }
 }
 
+// Has the chapter translated for another cast, and then brings this one back.
+fn Series.translate_during_recast(edit self, chapter: Str) {
+  original = copy @model.cast
+  @recast()
+  @translate_carelessly(chapter)
+  @set_cast(original)
+}
+
 fn Series.approve(self, chapter: Str, digest: Str) -> Reply {
   @studio.reviewer.post("{@path(chapter)}/releases", json.object().put("digest", digest).finish())
 }
@@ -272,6 +298,10 @@ fn Series.note_situations(edit self, chapter: Str) {
     if not report.ambiguous.is_empty() { @met.add("an overlap") }
     if report.flagged.is_empty() { continue }
     if report.status == "ready" { @met.add("a flag that a general variant covers") }
+    if report.flagged.any(each => @model.released(chapter, report.id, each) is not none) {
+      @met.add("a flag that has come back")
+    }
+
     is_released = @model.releases.has(chapter)
     @met.add(if is_released { "a flag after a release" } else { "a flag before any release" })
   }
@@ -307,6 +337,18 @@ fn run_series(seed: u64, steps: Size) -> List<Text> {
     series.compare()
   }
 
+  // Chance alone seldom has a released combination go, and come back after a translation.
+  for _ in 0..3 {
+    for chapter in model.chapter_ids {
+      script = model.any_chapter(edit series.rng)
+      series.write(chapter, script)
+      series.translate_fully(chapter)
+      series.release(chapter)
+      series.translate_during_recast(chapter)
+      series.compare()
+    }
+  }
+
   series.met.keys().sorted()
 }
 
@@ -319,6 +361,7 @@ test "reports and tables agree with the model through gaps, overlaps, rewording 
       "a flag after a release",
       "a flag before any release",
       "a flag that a general variant covers",
+      "a flag that has come back",
       "a refused release",
       "an approval of another draft",
       "an overlap",

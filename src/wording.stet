@@ -80,15 +80,16 @@ pub fn DraftLine.ambiguous(self) -> List<Combination> {
   @combinations().filter(each => @matches(each) > 1)
 }
 
-// The reachable combinations that are new since the chapter's last release. Before its first, it's
-// those that are new since the line was translated. A general variant may happen to cover one, but
-// nobody has yet checked that it suits.
+// The reachable combinations that are new since the chapter's last release, or new since the line
+// was translated, unless that wording has been released. A general variant may happen to cover one,
+// but nobody has yet checked that it suits.
 pub fn DraftLine.flagged(self) -> List<Combination> {
   claim every each: Combination {
     result.has(each)
       == (is_needed(@needs, each) and match @released {
-        some(released) => not is_in(released, each)
-        none => @translation is some(translation) and not translation.known.has(each)
+        some(released) if not is_in(released, each) => true
+        some(released) if @is_worded_as(released) => false
+        else => @translation is some(translation) and not translation.known.has(each)
       })
   }
 
@@ -101,9 +102,12 @@ pub fn DraftLine.flagged(self) -> List<Combination> {
     }
   }
 
-  in_release = @released.map(variants => variants.flat_map(variant => variant.combinations))
-  known = in_release else @translation?.known else return []
-  @combinations().filter(each => not known.has(each))
+  @combinations().filter(each => {
+    is_new_to_translator = @translation is some(translation) and not translation.known.has(each)
+    released = @released else return is_new_to_translator
+    released.all(variant => not variant.combinations.has(each))
+      or (is_new_to_translator and not @is_worded_as(released))
+  })
 }
 
 // Whether everyone who was given these variants would still get the same words.
@@ -144,7 +148,7 @@ pub fn DraftLine.is_ready(self) -> Bool {
 pub data FinishedVariant { combinations: List<Combination>, text: Text }
 pub data FinishedLine is Json { id: Text, variants: List<FinishedVariant> }
 
-fn is_in(variants: [FinishedVariant], combination: Combination) -> Bool {
+spec fn is_in(variants: [FinishedVariant], combination: Combination) -> Bool {
   variants.any(variant => variant.combinations.has(combination))
 }
 

@@ -62,6 +62,15 @@ test "someone who takes a removed member's name doesn't get their roles" {
   })
 }
 
+test "an email address isn't taken as a name, since nothing here could confirm it" {
+  with_server(() => {
+    login = `{"name":"layla@example.com","password":"a long password"}`
+    refused = anonymous().post("/join", login)
+    expect refused.status() == 400 and refused.text_at("error") == "bad_name"
+    expect anonymous().post("/login", login).status() == 401
+  })
+}
+
 // A customer is one game. The tests that use this find each route by themselves.
 fn set_up_customer(name: Str) -> Customer {
   studio = write_game(name)

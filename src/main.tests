@@ -1,7 +1,8 @@
 // These tests run the real server on a simulated network, disk and clock.
+import json
 import server/access_test { Customer }
 import server/request_search
-import server/scenarios { TestClient, anonymous, day, wait }
+import server/scenarios { TestClient, anonymous, as_user, day, wait }
 import ./studio { cast, city, hire, log_in, open_studio, sign_up, translate_game, write_game }
 
 pub fn with_server(scene: fn()) {
@@ -68,6 +69,43 @@ test "an email address isn't taken as a name, since nothing here could confirm i
     refused = anonymous().post("/join", login)
     expect refused.status() == 400 and refused.text_at("error") == "bad_name"
     expect anonymous().post("/login", login).status() == 401
+  })
+}
+
+// These mean something in a path, an address or right-to-left text.
+const name_parts: List<Text> = [
+  "a",
+  "B",
+  "ليلى",
+  " ",
+  "@",
+  ".",
+  "/",
+  "\\",
+  "%2F",
+  "?",
+  "#",
+  "+",
+  ";",
+  "\u{200f}",
+]
+
+type NamePart = Int where 0 <= it < name_parts.size
+
+test "whoever can join can be put on a team, and taken off it" (parts: [NamePart; 3]) {
+  name = "x" + parts.map(part => name_parts[part]).join("")
+  with_server(() => {
+    login = json.object().put("name", name).put("password", "a long password").finish()
+    joined = anonymous().post("/join", login)
+    if joined.status() == 400 and joined.text_at("error") == "bad_name" { return }
+
+    (admin, member) = (log_in("admin"), as_user("member").with_login(joined))
+    game = admin.post("/games", `{"title":"Petra"}`).text_at("id")
+    seat = "/games/{game}/team/{name.percent_encode()}"
+    expect admin.put(seat, `{"roles":["writer"]}`).status() == 200
+    expect member.get("/games/{game}/cast").status() == 200
+    expect admin.put(seat, `{"roles":[]}`).status() == 200
+    expect member.get("/games/{game}/cast").status() == 404
   })
 }
 

@@ -42,6 +42,8 @@
 - A deleted chapter's releases can still be fetched. A game can't be deleted.
 - An admin sees a game's script and tables only by giving themselves a role. To someone with no
   role, a game's routes give 404.
+- Nobody can join under an email address, which is any name with an @ after its first character.
+  An older account with such a name can't be given a role, so its owner has to join again.
 - An id is 1 to 64 ASCII letters, digits, hyphens or underscores.
 - A game may have 64 companions, 500 chapters, and 500,000 parts (openings, scenes, steps, branches
   and the names that they list). A chapter may have 2,000 lines in 8 MiB, and a list 100 names.

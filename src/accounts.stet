@@ -1,4 +1,5 @@
 // Signing up, logging in and leaving.
+import error
 import server/account
 import server/http { Anyone, NoLimit, Request, Response, SignedIn }
 import server/members
@@ -21,7 +22,16 @@ pub fn add_routes(edit router: http.Router<Text>) {
 // Anyone may join, since an account can do nothing until an admin gives it a role in a game.
 // server/members limits the rate of these two itself.
 fn join(_: Anyone<NoLimit>, request: Request) -> Response {
-  members.sign_up_by_name(request, database)
+  login = members.login_in(request, "name")
+  members.sign_up_and_log_in(request, login, database, (_, joined) => {
+    // Anyone can type a colleague's address, and this service sends no mail to confirm it.
+    member = joined.to_member()
+    if member.unconfirmed {
+      fail error.new(400, "a name can't be an email address", code: "bad_name")
+    }
+
+    member.to_response()
+  })
 }
 
 fn log_in(_: Anyone<NoLimit>, request: Request) -> Response {

@@ -69,6 +69,8 @@ test "an email address isn't taken as a name, since nothing here could confirm i
     refused = anonymous().post("/join", login)
     expect refused.status() == 400 and refused.text_at("error") == "bad_name"
     expect anonymous().post("/login", login).status() == 401
+    expect anonymous().post("/join", login.replace("layla@example.com", "ليلى حداد")).status()
+      == 200
   })
 }
 

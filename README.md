@@ -126,8 +126,9 @@ Where the proofs stop. These are only tested:
 - Turning a line's report or a release into the reply that's sent, with its status and its counts.
 - That different wording has a different digest.
 - Signing in, and that each handler passes on its real caller.
-- That a refused write, or a route outside src/privacy.stet's list, tells an outsider nothing. The
-  list leaves out `GET /games` and the admin's routes. Nothing checks how long a reply takes.
+- That each GET handler sends only what its function in src/privacy.stet's list returns. The list
+  is proved to have every route that only reads, but for `GET /games`, `/healthz` and the admin's.
+- That those, or a refused write, tell an outsider nothing. Nothing checks how long a reply takes.
 
 The proofs take the library's word for how the store keeps and walks its rows.
 

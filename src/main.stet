@@ -22,6 +22,14 @@ import ./state { admin_role, database }
 claim never uses private_rows.read_as except [access.viewer_for, access.writer_for]
 
 fn add_routes(edit router: http.Router<Text>) {
+  // No read is left out of privacy.stet's proofs, but for these two and the admin's.
+  claim before http.Router.adds(_, route, _) {
+    route.writes
+      or route.entry is :staff
+      or route.text is "GET /games" | "GET /healthz"
+      or any listed: privacy.Route { listed.text == route.text }
+  }
+
   accounts.add_routes(edit router)
   games.add_routes(edit router)
   scripts.add_routes(edit router)

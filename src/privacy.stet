@@ -8,18 +8,19 @@ import ./script { Cast }
 import ./scripts { Parties, PartyPage }
 import ./state { Release, State }
 
-// Each GET route that a game's team can call. Add a case for each new one.
-pub type Route =
-  | cast
-  | chapter
-  | parties
-  | chapters
-  | lines
-  | line
-  | draft
-  | releases
-  | release
-  | latest
+// Each GET route that a game's team can call. A claim in main.stet keeps this list complete.
+pub table Route | text: Str {
+  cast          | "GET /games/:game/cast"
+  chapter       | "GET /games/:game/chapters/:chapter"
+  parties       | "GET /games/:game/chapters/:chapter/scenes/:scene/parties"
+  chapters      | "GET /games/:game/chapters"
+  lines         | "GET /games/:game/chapters/:chapter/lines"
+  line          | "GET /games/:game/chapters/:chapter/lines/:line"
+  draft         | "GET /games/:game/chapters/:chapter/draft"
+  releases      | "GET /games/:game/releases"
+  release       | "GET /games/:game/chapters/:chapter/releases/:number"
+  latest        | "GET /games/:game/chapters/:chapter/table"
+}
 
 // A route uses just the parameters that its path and query have.
 pub data Get {

@@ -99,6 +99,7 @@ Proved, for every input:
 - **The wording (1, 2, 5).** A chapter's wording is finished if and only if each reachable combination
   has exactly one variant, written for the line's present text. In that wording, each reachable
   combination selects exactly one variant, which was written for it, and any other selects none.
+  A variant that nobody can hear is left out.
 - **The reports (2, 3).** The missing, ambiguous and flagged combinations are exactly the reachable
   ones that have no variant, that have several, and that NOTES.md calls new. On a translated line,
   one goes unflagged only if it was reachable when the variants were saved, or is in the last

@@ -160,12 +160,13 @@ spec fn selects_one(finished: FinishedLine, needs: [Need]) -> Bool {
   }
 }
 
-// Nobody hears words that were written for someone else, or for another text.
+// Nobody hears words that were written for someone else, or for another text. Words that nobody
+// hears stay a draft.
 spec fn is_as_translated(finished: FinishedLine, line: DraftLine) -> Bool {
   finished.id == line.id
     and line.translation?.source == line.source
     and every variant in finished.variants {
-      any written in line.variants() {
+      not variant.combinations.is_empty() and any written in line.variants() {
         written.text == variant.text and every each in variant.combinations { written.covers(each) }
       }
     }

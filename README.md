@@ -113,7 +113,8 @@ Proved, for every input:
 Proved of every route, including any that's added later:
 - **(1, 2, 3)** After a change to a game's script, the stored findings are those of that script.
 - **(1, 5)** A new release is the finished wording for its chapter's stored lines, findings and
-  variants. So whatever a play of that script can hear has exactly one variant in it.
+  variants. So whatever a play of that script can hear has exactly one variant in it. It's numbered
+  after all of the chapter's earlier releases.
 - **(3, 5)** Saved variants record their line's text and reachable combinations as they are then.
 - **(4)** No release is changed or removed.
 - **(6)** Only a game's writers change its script, only its translators its variants, and only its

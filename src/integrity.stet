@@ -113,6 +113,15 @@ pub spec fn releases_are_finished(before: State, after: State) -> Bool {
   }
 }
 
+// A new release comes after all of its chapter's others. Otherwise the client would go on fetching
+// an older table.
+pub spec fn releases_come_last(before: State, after: State) -> Bool {
+  every key: (Text, Text, Int) {
+    after.releases.row(key) == before.releases.row(key)
+      or is_last_number(key.2, before, key.0, key.1)
+  }
+}
+
 // Saved variants record the line's text and its reachable combinations as they are then. Otherwise
 // a later change to either could go unflagged. They're replaced, but never removed.
 pub spec fn translations_are_current(before: State, after: State) -> Bool {

@@ -116,6 +116,7 @@ pub State is saved_state.Stored {
       proved require integrity.findings_follow_scripts(before, after)
       proved require integrity.translations_are_current(before, after)
       proved require integrity.releases_are_finished(before, after)
+      proved require integrity.releases_come_last(before, after)
     }
   }
 }

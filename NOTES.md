@@ -11,7 +11,17 @@
   `nobody`, since a missing line would be worse than a spare one. A writer can prevent that with a
   condition on the line.
 - **Should a flag hold up a release?** Here it doesn't, if a variant already covers the new
-  combination. The reviewer sees the flag and decides.
+  combination. The reviewer sees the flag in the line's report, though not in the draft, and decides.
+- **Should a save clear a flag that its translator never saw?** Here it does, if a scene changed
+  while they had the line open, unless the combination is also new since a release. Or else a save
+  could name the combinations that it's for, and get 409 if there are more.
+- **How large is the largest game?** The limit on work, below, allows about 49,000 lines if any 3 of
+  12 companions can hear each, but only 10,000 with any 3 of 20. A higher one would make every
+  game's saves wait longer for each change to a script.
+- **May the last admin delete their account?** Here they may. Then no role can be given or taken
+  away until the server is restarted with an `ADMIN_NAME` that it has never had. It could be refused.
+- **Is a text of only control characters or vowel marks wording?** Here it is, and can be released.
+  A variant could be made to have a letter, a digit or a punctuation mark.
 
 ## Rules that must always hold
 1. In a released chapter, every combination that a player can reach selects exactly one variant.

@@ -1,6 +1,8 @@
 import server/scenarios { Reply }
 import ./main { with_server }
-import ./studio { city, desert, longer_desert, Studio, translate_game, write_game }
+import ./studio {
+  city, desert, longer_desert, Studio, translate_game, write_game, write_small_game,
+}
 
 with scenarios
 
@@ -140,5 +142,21 @@ test "a combination that comes back is flagged, if its line was translated witho
 
     expect petra.release().status() == 201
     expect line(petra, "wait").json_at("flagged") == "[]"
+  })
+}
+
+const to_two = `[{"speaker":"masculine","listeners":"masculine_dual"}]`
+
+test "a late save doesn't clear a flag that its translator never saw" {
+  with_server(() => {
+    petra = write_small_game()
+    expect petra.save_halt(`[{"text":"قفي"}]`).status() == 200
+    petra.add_omar()
+    expect petra.halt().json_at("flagged") == to_two
+
+    late = petra.save_halt(`[{"text":"قفي!"}]`)
+    expect petra.halt().json_at("flagged") == to_two
+    expect late.status() == 409 and late.text_at("error") == "revision_needed"
+    expect petra.halt().json_at("variants") == `[{"text":"قفي"}]`
   })
 }

@@ -104,3 +104,30 @@ pub fn Studio.approve(self, digest: Str) -> Reply {
 pub fn Studio.release(self) -> Reply { @approve(@draft().text_at("digest")) }
 
 pub fn Studio.fetch(self) -> Reply { @client.get("{@game}/chapters/city/table") }
+
+// A smaller game, whose only chapter is "one". In it the guard says "Halt!" to the party.
+pub const small_cast = `{"companions":[{"id":"layla","gender":"feminine"},`
+  + `{"id":"omar","gender":"masculine"}],"extras":[{"id":"guard","gender":"masculine"}]}`
+
+pub const layla_alone = """
+  \{"openings": [["layla"]], "scenes": [\{"id": "gate", "steps": [
+    \{"line": \{"id": "halt", "speakers": ["guard"], "text": "Halt!"}}]}]}
+  """
+
+pub fn write_small_game() -> Studio {
+  studio = open_studio("petra")
+  expect studio.writer.put("{studio.game}/cast", small_cast).status() == 204
+  studio.write("one", layla_alone)
+  studio
+}
+
+pub fn Studio.add_omar(self) {
+  @write("one", layla_alone.replace(`["layla"]`, `["layla"], ["layla", "omar"]`))
+}
+
+pub fn Studio.halt(self) -> Reply { @translator.get("{@game}/chapters/one/lines/halt") }
+
+pub fn Studio.save_halt(self, variants: Str) -> Reply {
+  body = "\{\"source\":\"Halt!\",\"variants\":{variants}}"
+  @translator.put("{@game}/chapters/one/lines/halt/variants", body)
+}

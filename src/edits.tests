@@ -15,6 +15,12 @@ with scenarios
 // What a translator last saved for a line, and what could reach the line then.
 data Saved { source: Text, variants: List<Variant>, needed: List<Combination> }
 
+// All that a line's revision stands for.
+data Shown { source: Text, needed: List<Combination>, variants: List<Variant> }
+
+// A line as a translator once read it.
+data Reading { revision: Text, shown: Shown }
+
 // A table has the text of each line and combination, under a key such as "one/a0: feminine to
 // nobody".
 type Table = Map<Text, Text>
@@ -47,6 +53,21 @@ fn Model.lines(self, chapter: Str) -> List<Line> {
 
 fn Model.needed(self, chapter: Str, line: Line) -> List<Combination> {
   all_combinations.filter(each => @heard.has(label(chapter, line.id, each)))
+}
+
+fn Model.shown(self, chapter: Str, line: Line) -> Shown {
+  variants = @saved.get((chapter, line.id))?.variants else []
+  Shown { source: line.text, needed: @needed(chapter, line), variants }
+}
+
+// Why a save of variants for this text is refused, if it is. `seen` is what its revision stood for.
+fn Model.refusal(self, chapter: Str, line: Line, source: Str, seen: Shown?) -> Text? {
+  if source != line.text { return "source_changed" }
+  match seen {
+    some(shown) if shown != @shown(chapter, line) => "line_changed"
+    none if not @report(chapter, line).flagged.is_empty() => "revision_needed"
+    else => none
+  }
 }
 
 // The texts that were saved for this line and combination.
@@ -112,12 +133,14 @@ fn Model.draft(self, chapter: Str) -> Table? {
 }
 
 // The server beside its model. `seen` has each draft that the reviewer has read, by its digest, and
-// `met` names the situations that have come up so far.
+// `readings` each state in which a line has been read. `met` names the situations that have come
+// up.
 type Series {
   studio: Studio,
   rng: random.Rng,
   model: Model,
   seen: Map<Text, Table> = Map(),
+  readings: Map<(Text, Text), List<Reading>> = Map(),
   met: Set<Text> = Set(),
 }
 
@@ -180,13 +203,55 @@ fn Series.any_variant(edit self) -> Variant {
   }
 }
 
+// Two readings of a line have the same revision just when they showed the same.
+fn Series.note_reading(edit self, chapter: Str, line: Line, revision: Str) {
+  reading = Reading { revision, shown: @model.shown(chapter, line) }
+  edit earlier = @readings.get_or_insert((chapter, line.id), [])
+  expect earlier.all(each => (each.revision == revision) == (each.shown == reading.shown))
+  earlier.push_unique(reading)
+}
+
+// Saves as a translator who has just read the line.
 fn Series.save(edit self, chapter: Str, line: Line, variants: [Variant]) {
-  path = "{@path(chapter)}/lines/{line.id}/variants"
-  body = json.object().put("source", line.text).put("variants", variants).finish()
-  reply = @studio.translator.put(path, body)
+  opened = @studio.translator.get("{@path(chapter)}/lines/{line.id}")
+  reading = Reading { revision: opened.text_at("revision"), shown: @model.shown(chapter, line) }
+  @note_reading(chapter, line, reading.revision)
+  @send(chapter, line, variants, reading)
+}
+
+fn Series.send(edit self, chapter: Str, line: Line, variants: [Variant], reading: Reading?) {
+  source = reading?.shown.source else line.text
+  var body = json.object().put("source", source).put("variants", variants)
+  if reading is some(read) { body = body.put("revision", read.revision) }
+  reply = @studio.translator.put("{@path(chapter)}/lines/{line.id}/variants", body.finish())
+  if @model.refusal(chapter, line, source, reading?.shown) is some(code) {
+    expect reply.status() == 409 and reply.text_at("error") == code
+    @met.add(code)
+    return
+  }
+
+  flagged = @model.report(chapter, line).flagged
   needed = @model.needed(chapter, line)
   @model.saved[(chapter, line.id)] = Saved { source: line.text, variants, needed }
-  expect json.decode<Report>(reply.body) == @model.report(chapter, line)
+  report = json.decode<Report>(reply.body)
+  expect report == @model.report(chapter, line)
+  @note_reading(chapter, line, reply.text_at("revision"))
+
+  // Whatever the rule on revisions is, no flag goes from a combination that wasn't shown.
+  for cleared in flagged.filter(each => not report.flagged.has(each)) {
+    expect reading?.shown.needed.has(cleared) == true
+    @met.add("a flag that a save cleared")
+  }
+}
+
+// Saves each line as a translator who read it at some earlier time, or who names no revision.
+fn Series.translate_late(edit self, chapter: Str) {
+  for line in copy @model.lines(chapter) {
+    earlier = copy @readings[(chapter, line.id)]
+    reading = earlier.get(@rng.below(earlier.size + 1))
+    variants = List.filled_by(@rng.below(3), _ => @any_variant())
+    @send(chapter, line, variants, reading)
+  }
 }
 
 // Leaves gaps and overlaps in about half of the lines.
@@ -280,6 +345,10 @@ fn Series.compare(edit self) {
   for chapter in @model.chapters.keys() {
     listed = @studio.translator.get("{@path(chapter)}/lines")
     expect json.decode<Listed>(listed.body).lines == @model.reports(chapter)
+    for at, line in copy @model.lines(chapter) {
+      @note_reading(chapter, line, listed.text_at("lines.{at}.revision"))
+    }
+
     @note_situations(chapter)
   }
 
@@ -335,6 +404,10 @@ fn run_series(seed: u64, steps: Size) -> List<Text> {
 
     if action >= 9 and step >= steps / 3 { series.release(chapter) }
     series.compare()
+    if 2 <= action <= 6 and series.rng.below(2) == 0 {
+      series.translate_late(chapter)
+      series.compare()
+    }
   }
 
   // Chance alone seldom has a released combination go, and come back after a translation.
@@ -352,7 +425,7 @@ fn run_series(seed: u64, steps: Size) -> List<Text> {
   series.met.keys().sorted()
 }
 
-test "reports and tables agree with the model through gaps, overlaps, rewording and releases" {
+test "reports and tables agree with the model through gaps, rewording, late saves and releases" {
   set_time_limit(120s)
   seed = each(0..6)
   with_server(() => {
@@ -361,12 +434,16 @@ test "reports and tables agree with the model through gaps, overlaps, rewording 
       "a flag after a release",
       "a flag before any release",
       "a flag that a general variant covers",
+      "a flag that a save cleared",
       "a flag that has come back",
       "a refused release",
       "an approval of another draft",
       "an overlap",
       "incomplete",
+      "line_changed",
       "ready",
+      "revision_needed",
+      "source_changed",
       "stale",
       "unreachable",
     ]

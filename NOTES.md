@@ -12,9 +12,6 @@
   condition on the line.
 - **Should a flag hold up a release?** Here it doesn't, if a variant already covers the new
   combination. The reviewer sees the flag in the line's report, though not in the draft, and decides.
-- **Should a save clear a flag that its translator never saw?** Here it does, if a scene changed
-  while they had the line open, unless the combination is also new since a release. Or else a save
-  could name the combinations that it's for, and get 409 if there are more.
 - **How large is the largest game?** The limit on work, below, allows about 49,000 lines if any 3 of
   12 companions can hear each, but only 10,000 with any 3 of 20. A higher one would make every
   game's saves wait longer for each change to a script.
@@ -30,6 +27,9 @@
 4. A released table never changes or disappears.
 5. What's released is the wording that the reviewer saw, for the source text as it is now.
 6. Only a game's team sees it, each does only their role's work, and a client never sees a draft.
+7. A save never clears the flag on a combination that its translator wasn't shown.
+8. A save that names a revision never overwrites a change that its sender hasn't seen, even when
+   two arrive at once.
 
 ## Other rules
 - A flag marks a combination that isn't in the chapter's last release, and stays until the next.
@@ -44,8 +44,13 @@
 - Joining twice, or leaving while absent, changes nothing.
 - Variants are kept by chapter and line id, even once the line or the chapter is deleted, and apply
   again if it comes back. They don't follow a line to another id or chapter.
-- Variants are refused with 409 if their `source` isn't the line's text now. Otherwise the last save
-  wins, as it does for the cast, and for a chapter that's sent without `If-Match`.
+- A line's `revision` stands for its text, its reachable combinations and its variants, and nothing
+  else. So saving the same variants again keeps it, and undoing a change brings the old one back.
+- Variants are refused with 409: `source_changed` if their `source` isn't the line's text now, or
+  else `line_changed` if their `revision` isn't the line's now, or `revision_needed` if they have
+  none and the line has a flag.
+- The last save wins for an unflagged line that's saved without a `revision`, for the cast, and for
+  a chapter that's sent without `If-Match`.
 - A text of only spaces or direction marks is refused. A variant needn't have Arabic letters.
 - A chapter with no reachable line can't be released.
 - Approving a draft that equals the last release returns that release with 200, and adds none.

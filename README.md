@@ -57,7 +57,8 @@ api GET $game/chapters/one/table
 - **A variant** may name a `speaker` and a list of `listeners`. What it leaves out, it suits any of.
 - **A line's report** lists the reachable combinations that are `missing` a variant, `ambiguous`
   between several, or `flagged` as new. Its `status` is `ready`, `incomplete`, `unreachable`, or
-  `stale` if its text has changed since it was translated.
+  `stale` if its text has changed since it was translated. Its `revision` changes with the line's
+  text, its reachable combinations and its variants.
 - **A released table** has each reachable line's variants, and the `combinations` that select each.
 
 ## Routes
@@ -79,7 +80,7 @@ admin gives it roles in a game. Below, "drafts" means a writer, a translator or 
 | `GET /scenes/:scene/parties` | drafts | The parties that can begin the scene, paged by `from` and `limit` |
 | `GET /lines` | drafts | Each line's report |
 | `GET /lines/:line` | drafts | The same, with its variants, and a party for each combination that it needs |
-| `PUT /lines/:line/variants` | translator | Replaces the variants. `source` is the text that they translate |
+| `PUT /lines/:line/variants` | translator | Replaces the variants. `source` is the text that they translate, and `revision` the one that was read, which a flagged line needs |
 | `GET /draft` | drafts | The table that would be released and its `digest`, or 409 if it isn't ready |
 | `POST /releases` | reviewer | Releases the draft that has this `digest` |
 | `GET /table`, `GET /releases/:number` | team | The last table, or an earlier one. They honor `If-None-Match` |

@@ -1,7 +1,9 @@
 // The routes by which translators see what each line needs, and draft its variants.
+import codec
 import error
 import format
 import json { Json }
+import sha256
 import server/http { Request, Response, SignedIn }
 import server/private_rows { Private }
 import server/verbs { Verbs }
@@ -189,10 +191,25 @@ fn status_of(line: DraftLine) -> Status {
   if line.is_ready() { :ready } else if line.is_stale() { :stale } else { :incomplete }
 }
 
+// What a translator goes by in wording a line. It leaves out the example parties and the flags,
+// which a new party with the same grammar or a release would change.
+data Revised is Json { source: Text, combinations: List<Combination>, variants: List<Variant> }
+
+fn revision_of(line: DraftLine) -> Text {
+  revised = Revised {
+    source: line.source,
+    combinations: line.combinations(),
+    variants: line.variants(),
+  }
+
+  codec.hex(sha256.sha256(json.encode(revised)))
+}
+
 pub data LineReport is Json {
   id: Text,
   scene: Text,
   source: Text,
+  revision: Text,
   status: Status,
   missing: List<Combination>,
   ambiguous: List<Combination>,
@@ -204,6 +221,7 @@ fn report_on(line: DraftLine) -> LineReport {
     id: line.id,
     scene: line.scene,
     source: line.source,
+    revision: revision_of(line),
     status: status_of(line),
     missing: line.missing(),
     ambiguous: line.ambiguous(),
@@ -267,8 +285,23 @@ pub fn read_line(
   detail_of(line_of(state, viewer, chapter, line), scripts.cast_of(state, viewer))
 }
 
-// The translator says which text they translated, since a writer may have changed it meanwhile.
-data NewVariants is Json { source: Source, variants: Variants }
+// The translator says which text they translated, and which revision of the line they read, since
+// a writer or another translator may have changed it meanwhile.
+data NewVariants is Json { source: Source, revision: Text? = none, variants: Variants }
+
+fn refuse_late_save(new: NewVariants, line: DraftLine) {
+  if new.source != line.source {
+    fail error.conflict("that isn't the line's text now", code: "source_changed")
+  }
+
+  if new.revision is some(revision) and revision != revision_of(line) {
+    fail error.conflict("the line has changed since it was read", code: "line_changed")
+  }
+
+  if new.revision is none and not line.flagged().is_empty() {
+    fail error.conflict("the line has a flag, so send its revision", code: "revision_needed")
+  }
+}
 
 fn put_variants(
   caller: SignedIn<Text>,
@@ -279,11 +312,17 @@ fn put_variants(
   new: NewVariants,
 ) -> Response {
   database.write(request, caller, (state, tx) => {
+    // A save names the revision that the line has in this same change, or else has no flag to
+    // clear.
+    claim before Private<Frozen<Translation>>.new(_, _) {
+      last line_of(chapter: chapter, line: line) returned found
+        and (new.revision == revision_of(found)
+          or (new.revision is none and found.flagged().is_empty()))
+    }
+
     translator = access.writer_for(state, tx, game, :translate)
     var draft = line_of(state, translator, chapter, line)
-    if new.source != draft.source {
-      fail error.conflict("that isn't the line's text now", code: "source_changed")
-    }
+    refuse_late_save(new, draft)
 
     translation = Frozen.of(Translation {
       source: new.source,

@@ -1,7 +1,9 @@
-import server/scenarios { Reply }
+import tasks
+import server/scenarios { Reply, start }
 import ./main { with_server }
 import ./studio {
-  city, desert, longer_desert, Studio, translate_game, write_game, write_small_game,
+  city, desert, hire, layla_alone, small_cast, longer_desert, Studio, translate_game, write_game,
+  write_small_game,
 }
 
 with scenarios
@@ -150,13 +152,95 @@ const to_two = `[{"speaker":"masculine","listeners":"masculine_dual"}]`
 test "a late save doesn't clear a flag that its translator never saw" {
   with_server(() => {
     petra = write_small_game()
-    expect petra.save_halt(`[{"text":"قفي"}]`).status() == 200
+    for_layla = petra.save_halt(`[{"text":"قفي"}]`).text_at("revision")
     petra.add_omar()
-    expect petra.halt().json_at("flagged") == to_two
+    opened = petra.halt()
+    expect opened.json_at("flagged") == to_two and opened.text_at("revision") != for_layla
 
-    late = petra.save_halt(`[{"text":"قفي!"}]`)
-    expect petra.halt().json_at("flagged") == to_two
-    expect late.status() == 409 and late.text_at("error") == "revision_needed"
-    expect petra.halt().json_at("variants") == `[{"text":"قفي"}]`
+    late = petra.save_halt(`[{"text":"قفي!"}]`, for_layla)
+    expect late.status() == 409 and late.text_at("error") == "line_changed"
+    blind = petra.save_halt(`[{"text":"قفي!"}]`)
+    expect blind.status() == 409 and blind.text_at("error") == "revision_needed"
+    expect petra.halt().body == opened.body and opened.json_at("variants") == `[{"text":"قفي"}]`
+
+    both = `[{"listeners":["feminine_singular"],"text":"قفي!"},`
+      + `{"listeners":["masculine_dual"],"text":"قفا!"}]`
+    saved = petra.save_halt(both, opened.text_at("revision"))
+    expect saved.text_at("status") == "ready" and saved.json_at("flagged") == "[]"
+  })
+}
+
+test "of two translators who save the revision that they read, only one succeeds" {
+  with_server(() => {
+    petra = write_small_game()
+    desks = [
+      petra,
+      Studio { ..petra, translator: hire(petra.admin, petra.game, "rana", "translator") },
+    ]
+    revisions = desks.map(desk => desk.halt().text_at("revision"))
+    wordings = [`[{"text":"قفي!"}]`, `[{"text":"توقفي!"}]`]
+    replies = simulate(
+      only: [],
+      () => tasks.map_index(2, i => desks[i].save_halt(wordings[i], revisions[i])),
+    )
+
+    expect replies.map(reply => reply.status()).sorted() == [200, 409]
+    winner = if replies[0].status() == 200 { 0 } else { 1 }
+    expect replies[1 - winner].text_at("error") == "line_changed"
+    expect petra.halt().json_at("variants") == wordings[winner]
+  })
+}
+
+test "a save that races a new listener is refused, or leaves that listener flagged" {
+  with_server(() => {
+    petra = write_small_game()
+    revision = petra.save_halt(`[{"text":"قفي"}]`).text_at("revision")
+    named: Text? = if each(true, false) { revision } else { none }
+    (saved, _) = simulate(
+      only: [],
+      () => tasks.all(() => petra.save_halt(`[{"text":"قفي!"}]`, named), () => petra.add_omar()),
+    )
+
+    expect saved.status() is 200 | 409 and petra.halt().json_at("flagged") == to_two
+    expect petra.halt().text_at("variants.0.text")
+      == if saved.status() == 200 { "قفي!" } else { "قفي" }
+  })
+}
+
+test "a revision outlasts a release, another line, a party with the same grammar and a restart" {
+  with_server(() => {
+    petra = write_small_game()
+    revision = petra.save_halt(`[{"text":"قفي!"}]`).text_at("revision")
+    expect petra.release_one().status() == 201
+
+    with_hala =
+      small_cast.replace(`"companions":[`, `"companions":[{"id":"hala","gender":"feminine"},`)
+    expect petra.writer.put("{petra.game}/cast", with_hala).status() == 204
+    script = layla_alone
+      .replace(`["layla"]`, `["hala"], ["layla"]`)
+      .replace(
+        `"Halt!"}}`,
+        `"Halt!"}}, {"line": {"id": "go", "speakers": ["guard"], "text": "Go."}}`,
+      )
+    petra.write("one", script)
+    start([])
+    expect petra.halt().text_at("revision") == revision
+    listed = petra.translator.get("{petra.game}/chapters/one/lines")
+    expect listed.int_at("lines.size") == 2 and listed.text_at("lines.0.revision") == revision
+
+    petra.write("one", script.replace("Halt!", "Stop!"))
+    refused = petra.save_halt(`[{"text":"قفي!"}]`, revision)
+    expect refused.status() == 409 and refused.text_at("error") == "source_changed"
+  })
+}
+
+test "saving the same variants clears a flag, and keeps the revision" {
+  with_server(() => {
+    petra = write_small_game()
+    expect petra.save_halt(`[{"text":"قفوا!"}]`).status() == 200
+    petra.add_omar()
+    revision = petra.halt().text_at("revision")
+    saved = petra.save_halt(`[{"text":"قفوا!"}]`, revision)
+    expect saved.json_at("flagged") == "[]" and saved.text_at("revision") == revision
   })
 }

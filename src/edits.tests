@@ -248,7 +248,7 @@ fn Series.send(edit self, chapter: Str, line: Line, variants: [Variant], reading
 fn Series.translate_late(edit self, chapter: Str) {
   for line in copy @model.lines(chapter) {
     earlier = copy @readings[(chapter, line.id)]
-    reading = earlier.get(@rng.below(earlier.size + 1))
+    reading = if @rng.below(2) == 0 { @rng.choice(earlier) } else { none }
     variants = List.filled_by(@rng.below(3), _ => @any_variant())
     @send(chapter, line, variants, reading)
   }

@@ -133,7 +133,13 @@ test "whatever fails, an acknowledged release is kept, and a script never parts 
   })
 }
 
-data Reported is Json { id: Text, missing: List<Combination>, flagged: List<Combination> }
+data Reported is Json {
+  id: Text,
+  revision: Text,
+  missing: List<Combination>,
+  flagged: List<Combination>,
+}
+
 data Report is Json { lines: List<Reported> }
 data Fetched is Json { lines: List<FinishedLine> }
 
@@ -152,7 +158,8 @@ fn translate_and_release(studio: Studio, chapter: Str, lines: [Reported]) -> Lis
       text: label(chapter, line.id, each),
     })
 
-    body = json.object().put("source", "Hello").put("variants", variants).finish()
+    seen = json.object().put("source", "Hello").put("revision", line.revision)
+    body = seen.put("variants", variants).finish()
     expect studio.translator.put("{path}/lines/{line.id}/variants", body).status() == 200
   }
 

@@ -79,11 +79,12 @@ pub fn Studio.write(self, chapter: Str, script: Str) {
   expect @writer.put("{@game}/chapters/{chapter}", script).status() == 204
 }
 
-// Saves variants for one of the city's lines, as a translation of its present text.
+// Saves variants for one of the city's lines, as a translator who has just read it.
 pub fn Studio.translate(self, line: Str, variants: Str) -> Reply {
   path = "{@game}/chapters/city/lines/{line}"
-  source = @translator.get(path).json_at("source")
-  @translator.put("{path}/variants", "\{\"source\":{source},\"variants\":{variants}}")
+  opened = @translator.get(path)
+  seen = "\"source\":{opened.json_at("source")},\"revision\":{opened.json_at("revision")}"
+  @translator.put("{path}/variants", "\{{seen},\"variants\":{variants}}")
 }
 
 // Returns that game, with all that the city needs translated.
@@ -127,7 +128,14 @@ pub fn Studio.add_omar(self) {
 
 pub fn Studio.halt(self) -> Reply { @translator.get("{@game}/chapters/one/lines/halt") }
 
-pub fn Studio.save_halt(self, variants: Str) -> Reply {
-  body = "\{\"source\":\"Halt!\",\"variants\":{variants}}"
+pub fn Studio.save_halt(self, variants: Str, revision: Str? = none) -> Reply {
+  named = if revision is some(seen) { "\"revision\":\"{seen}\"," } else { "" }
+  body = "\{\"source\":\"Halt!\",{named}\"variants\":{variants}}"
   @translator.put("{@game}/chapters/one/lines/halt/variants", body)
+}
+
+pub fn Studio.release_one(self) -> Reply {
+  path = "{@game}/chapters/one"
+  digest = @reviewer.get("{path}/draft").json_at("digest")
+  @reviewer.post("{path}/releases", "\{\"digest\":{digest}}")
 }

@@ -1,7 +1,9 @@
 import tasks
 import server/scenarios
 import ./main { with_server }
-import ./studio { cast, city, longer_desert, open_studio, sign_up, Studio, write_game }
+import ./studio {
+  cast, city, longer_desert, open_studio, sign_up, small_cast, Studio, write_game, write_small_game,
+}
 
 with scenarios
 
@@ -77,5 +79,20 @@ test "of two writers who edit the version that they read, only one succeeds" {
     saved = petra.writer.get(path)
     expect saved.contains("Halt {winner}")
       and saved.header("etag") == replies[winner].header("etag")
+  })
+}
+
+fn cast_with(id: Str, gender: Str) -> Text {
+  small_cast.replace(`}],"extras"`, "},\{\"id\":\"{id}\",\"gender\":\"{gender}\"}],\"extras\"")
+}
+
+test "a writer who sends If-Match doesn't overwrite a colleague's cast" {
+  with_server(() => {
+    petra = write_small_game()
+    path = "{petra.game}/cast"
+    careful = petra.writer.with_header("if-match", `"an older cast"`)
+    refused = careful.put(path, cast_with("sami", "masculine"))
+    expect refused.status() == 412 and refused.text_at("error") == "cast_changed"
+    expect petra.writer.get(path).body == small_cast
   })
 }

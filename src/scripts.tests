@@ -2,7 +2,8 @@ import tasks
 import server/scenarios
 import ./main { with_server }
 import ./studio {
-  cast, city, longer_desert, open_studio, sign_up, small_cast, Studio, write_game, write_small_game,
+  cast, city, layla_alone, longer_desert, open_studio, sign_up, small_cast, Studio, write_game,
+  write_small_game,
 }
 
 with scenarios
@@ -94,5 +95,43 @@ test "a writer who sends If-Match doesn't overwrite a colleague's cast" {
     refused = careful.put(path, cast_with("sami", "masculine"))
     expect refused.status() == 412 and refused.text_at("error") == "cast_changed"
     expect petra.writer.get(path).body == small_cast
+  })
+}
+
+// Each way to change a script, as the method and the path in a game, with two bodies for it.
+fn script_writes() -> List<(Text, Text, List<Text>)> {
+  [
+    ("PUT", "/cast", [cast_with("hala", "feminine"), small_cast]),
+    ("PUT", "/chapters/one", [layla_alone.replace("Halt!", "Stop!"), layla_alone]),
+    ("DELETE", "/chapters/one", ["", ""]),
+  ]
+}
+
+type Pick = Int where 0 <= it < 12
+
+test "a write with If-Match works just if what its sender read is still there" (
+  steps: [(Pick, Pick, Pick); 8],
+) {
+  with_server(() => {
+    petra = write_small_game()
+    var readings = Map<Text, List<(Text, Text)>>()
+    for (which, wording, age) in steps {
+      (method, part, bodies) = script_writes()[which % 3]
+      path = petra.game + part
+      if petra.writer.get(path).status() == 404 { petra.write("one", layla_alone) }
+
+      now = petra.writer.get(path)
+      edit earlier = readings.get_or_insert(part, [])
+      earlier.push((now.header("etag"), now.body))
+      (etag, seen) = earlier[age % earlier.size]
+      reply = petra.writer.with_header("if-match", etag).call(method, path, bodies[wording % 2])
+      after = petra.writer.get(path)
+      if seen != now.body {
+        expect reply.status() == 412 and after.body == now.body
+      } else {
+        expect reply.status() == 204
+        if method == "PUT" { expect reply.header("etag") == after.header("etag") }
+      }
+    }
   })
 }

@@ -28,8 +28,8 @@
 5. What's released is the wording that the reviewer saw, for the source text as it is now.
 6. Only a game's team sees it, each does only their role's work, and a client never sees a draft.
 7. A save never clears the flag on a combination that its translator wasn't shown.
-8. A save that names a revision never overwrites a change that its sender hasn't seen, even when
-   two arrive at once.
+8. A save that names a revision or an ETag never overwrites a change that its sender hasn't seen,
+   even when two arrive at once.
 
 ## Other rules
 - A flag marks a combination that isn't in the chapter's last release, and stays until the next.
@@ -49,8 +49,9 @@
 - Variants are refused with 409: `source_changed` if their `source` isn't the line's text now, or
   else `line_changed` if their `revision` isn't the line's now, or `revision_needed` if they have
   none and the line has a flag.
-- The last save wins for an unflagged line that's saved without a `revision`, for the cast, and for
-  a chapter that's sent without `If-Match`.
+- A cast or a chapter whose `If-Match` doesn't match gets 412, `cast_changed` or `chapter_changed`.
+  A new game's empty cast has an ETag too.
+- Without `If-Match`, the last save wins, as it does for an unflagged line without a `revision`.
 - A text of only spaces or direction marks is refused. A variant needn't have Arabic letters.
 - A chapter with no reachable line can't be released.
 - Approving a draft that equals the last release returns that release with 200, and adds none.

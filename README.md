@@ -72,7 +72,7 @@ admin gives it roles in a game. Below, "drafts" means a writer, a translator or 
 | `GET /games` | signed in | Lists the caller's games, or all of them for an admin |
 | **Under `/games/:game`** | | |
 | `GET /team`, `PUT /team/:name` | admin | `roles`: `writer`, `translator`, `reviewer`, `client`. None removes the member |
-| `GET /cast`, `PUT /cast` | drafts, writer | The cast |
+| `GET /cast`, `PUT /cast` | drafts, writer | The cast. A write may send its ETag in `If-Match` |
 | `GET /chapters` | drafts | How many lines in each chapter are flagged, not ready or unreachable |
 | `GET /releases` | team | Each chapter's last release |
 | **Under `/games/:game/chapters/:chapter`** | | |

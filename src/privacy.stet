@@ -4,7 +4,6 @@ import error
 import server/http { Response, SignedIn }
 import ./drafts { ChapterList, LineDetail, LineList }
 import ./releases { Draft, ReleaseList }
-import ./script { Cast }
 import ./scripts { Parties, PartyPage }
 import ./state { Release, State }
 
@@ -34,7 +33,7 @@ pub data Get {
 }
 
 type Reply =
-  | cast(Cast)
+  | cast(Response)
   | chapter(Response)
   | parties(Parties)
   | chapters(ChapterList)

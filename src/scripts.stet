@@ -50,12 +50,13 @@ pub fn surveys_of(state: State, viewer: Viewer, chapter: Str) -> Findings {
   viewer.draft(stored)
 }
 
-fn show_cast(caller: SignedIn<Text>, request: Request, game: Str) -> Cast {
+fn show_cast(caller: SignedIn<Text>, request: Request, game: Str) -> Response {
   database.read(request, state => read_cast(state, caller, game))
 }
 
-pub fn read_cast(state: State, caller: SignedIn<Text>, game: Str) -> Cast {
-  cast_of(state, access.viewer_for(state, caller, game, :read_drafts))
+pub fn read_cast(state: State, caller: SignedIn<Text>, game: Str) -> Response {
+  cast = cast_of(state, access.viewer_for(state, caller, game, :read_drafts))
+  http.json_of(200, cast).header("etag", version_of(cast).etag())
 }
 
 // Anyone can have an account, so this comes before a large body is parsed.
@@ -73,11 +74,13 @@ fn put_cast(
 
   // allow(mass-assignment): the writer is meant to set every field.
   cast = body.read()
+  etag = request.compute(() => version_of(cast).etag())
   database.write(request, caller, (state, tx) => {
     writer = access.writer_for(state, tx, game, :write_script)
+    check_cast_version(request, state, writer)
     state.casts.put(game, Private(game, cast))
     resurvey(edit state, writer)
-    http.empty(204)
+    http.empty(204).header("etag", etag)
   })
 }
 
@@ -105,7 +108,7 @@ fn put_chapter(
   etag = request.compute(() => version_of(sent.value).etag())
   database.write(request, caller, (state, tx) => {
     writer = access.writer_for(state, tx, game, :write_script)
-    check_version(request, state, writer, chapter)
+    check_chapter_version(request, state, writer, chapter)
     state.chapters.put((game, chapter), Private(game, sent))
     resurvey(edit state, writer)
     http.empty(204).header("etag", etag)
@@ -116,7 +119,7 @@ fn delete_chapter(caller: SignedIn<Text>, request: Request, game: Str, chapter: 
   database.write(request, caller, (state, tx) => {
     writer = access.writer_for(state, tx, game, :write_script)
     _ = chapter_of(state, writer, chapter)
-    check_version(request, state, writer, chapter)
+    check_chapter_version(request, state, writer, chapter)
     state.chapters.remove((game, chapter))
     state.surveys.remove((game, chapter))
     resurvey(edit state, writer)
@@ -124,12 +127,19 @@ fn delete_chapter(caller: SignedIn<Text>, request: Request, game: Str, chapter: 
   })
 }
 
-fn version_of(chapter: Chapter) -> http.Version {
-  http.Version { tag: codec.hex(sha256.sha256(json.encode(chapter))) }
+fn version_of<T: Json>(written: T) -> http.Version {
+  http.Version { tag: codec.hex(sha256.sha256(json.encode(written))) }
 }
 
-// A writer who sends If-Match can't overwrite a colleague's change that they haven't seen.
-fn check_version(request: Request, state: State, writer: Viewer, chapter: Str) {
+// With these two, a writer who sends If-Match can't overwrite a change that they haven't seen.
+fn check_cast_version(request: Request, state: State, writer: Viewer) {
+  if request.header("if-match") is none { return }
+  if request.check_preconditions(version_of(cast_of(state, writer))) is :precondition_failed {
+    fail error.new(412, "the cast has changed since it was read", code: "cast_changed")
+  }
+}
+
+fn check_chapter_version(request: Request, state: State, writer: Viewer, chapter: Str) {
   var current: http.Version? = none
   if state.chapters.has((writer.game(), chapter)) {
     current = version_of(chapter_of(state, writer, chapter).value)

@@ -91,10 +91,29 @@ test "a writer who sends If-Match doesn't overwrite a colleague's cast" {
   with_server(() => {
     petra = write_small_game()
     path = "{petra.game}/cast"
-    careful = petra.writer.with_header("if-match", `"an older cast"`)
+    first = petra.writer.get(path).header("etag")
+    careful = petra.writer.with_header("if-match", first)
+    saved = careful.put(path, cast_with("hala", "feminine"))
+    expect saved.status() == 204 and saved.header("etag") != first
+
     refused = careful.put(path, cast_with("sami", "masculine"))
     expect refused.status() == 412 and refused.text_at("error") == "cast_changed"
-    expect petra.writer.get(path).body == small_cast
+    expect petra.writer.get(path).body == cast_with("hala", "feminine")
+
+    // Without the header, the last save wins.
+    expect petra.writer.put(path, small_cast).header("etag") == first
+  })
+}
+
+test "of two writers who fill in a new game's cast at once, only one succeeds" {
+  with_server(() => {
+    petra = open_studio("petra")
+    path = "{petra.game}/cast"
+    careful = petra.writer.with_header("if-match", petra.writer.get(path).header("etag"))
+    casts = [cast, small_cast]
+    replies = simulate(only: [], () => tasks.map_index(2, i => careful.put(path, casts[i])))
+    expect replies.map(reply => reply.status()).sorted() == [204, 412]
+    expect petra.writer.get(path).body == casts[if replies[0].status() == 204 { 0 } else { 1 }]
   })
 }
 

@@ -1,0 +1,24 @@
+import server/scenarios { start }
+import ./main { with_server }
+import ./studio
+
+with scenarios
+
+// Restarts the server with another admin.
+fn add_admin(name: Str) {
+  start(["ADMIN_NAME={name}", "ADMIN_PASSWORD={name} password"])
+}
+
+test "the last admin can't leave, but may once there's another" {
+  with_server(() => {
+    first = studio.log_in("admin")
+    refused = first.delete("/me")
+    expect refused.status() == 409 and refused.text_at("error") == "last_admin"
+    expect first.post("/games", `{"title":"Petra"}`).status() == 201
+
+    add_admin("second")
+    expect first.delete("/me").status() == 204
+    expect first.get("/games").status() == 401
+    expect studio.log_in("second").delete("/me").text_at("error") == "last_admin"
+  })
+}

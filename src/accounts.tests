@@ -1,4 +1,5 @@
-import server/scenarios { start }
+import tasks
+import server/scenarios { start, TestClient }
 import ./main { with_server }
 import ./studio
 
@@ -20,5 +21,23 @@ test "the last admin can't leave, but may once there's another" {
     expect first.delete("/me").status() == 204
     expect first.get("/games").status() == 401
     expect studio.log_in("second").delete("/me").text_at("error") == "last_admin"
+  })
+}
+
+test "however many admins leave at once, just one stays" {
+  count = each(1..=3)
+  with_server(() => {
+    var admins: List<TestClient> = [studio.log_in("admin")]
+    member = studio.sign_up("ann")
+    for i in 1..count {
+      add_admin("admin{i}")
+      admins.push(studio.log_in("admin{i}"))
+    }
+
+    everyone = admins + [member]
+    replies = simulate(only: [], () => tasks.map(everyone, person => person.delete("/me")))
+    stayed = everyone.filter(person => person.post("/games", `{"title":"Petra"}`).status() == 201)
+    expect stayed.size == 1
+    expect replies.map(reply => reply.status()).sorted() == List.filled(count, 204) + [409]
   })
 }

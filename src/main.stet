@@ -21,6 +21,9 @@ import ./state { admin_role, database }
 // With the claims in access.stet, this keeps a game's rows from anyone who isn't on its team.
 claim never uses private_rows.read_as except [access.viewer_for, access.writer_for]
 
+// That would remove an account without `State.rules`, which keeps the studio an admin.
+claim never uses members.delete_account
+
 fn add_routes(edit router: http.Router<Text>) {
   // No read is left out of privacy.stet's proofs, but for these two and the admin's.
   claim before http.Router.adds(_, route, _) {

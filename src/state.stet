@@ -1,4 +1,5 @@
 // The stored data, and the rules that every change to it has to follow.
+import server/members { Members }
 import server/private_rows { Private }
 import server/saved_state { Tx }
 import server/store
@@ -9,6 +10,16 @@ import ./wording { FinishedLine, Translation }
 
 // The account role of the studio's admin, who adds games and chooses their teams.
 pub const admin_role = 1
+
+// Anyone can join, so this reads a page at a time, and stops at the first admin.
+pub fn has_admin(accounts: Members) -> Bool {
+  var cursor: Text = ""
+  loop {
+    page = accounts.list(cursor, limit: 100)
+    if page.items.any(member => member.role >= admin_role) { return true }
+    cursor = page.next else return false
+  }
+}
 
 pub type Title = Text where not it.is_blank() and it.char_count() <= 200
 pub data Game { title: Title }
@@ -66,6 +77,11 @@ pub State is saved_state.Stored {
     State { games, seats, casts, chapters, surveys, translations, releases } = after
     user = copy tx.user_id
     is_admin = tx.role >= admin_role
+
+    // Only an admin's own change can end their account or their role.
+    is_still_admin = tx.members.get(user) is some(member) and member.role >= admin_role
+    admin_remains = not is_admin or is_still_admin or has_admin(tx.members)
+    tx.guard_rule("the studio keeps an admin", admin_remains)
 
     admin_adds_games = games.all_changes(before.games, (_, _, _) => is_admin)
     tx.guard_rule("only an admin changes the games", admin_adds_games)

@@ -15,8 +15,6 @@
 - **How large is the largest game?** The limit on work, below, allows about 49,000 lines if any 3 of
   12 companions can hear each, but only 10,000 with any 3 of 20. A higher one would make every
   game's saves wait longer for each change to a script.
-- **May the last admin delete their account?** Here they may. Then no role can be given or taken
-  away until the server is restarted with an `ADMIN_NAME` that it has never had. It could be refused.
 - **Is a text of only control characters or vowel marks wording?** Here it is, and can be released.
   A variant could be made to have a letter, a digit or a punctuation mark.
 
@@ -30,6 +28,7 @@
 7. A save never clears the flag on a combination that its translator wasn't shown.
 8. A save that names a revision or an ETag never overwrites a change that its sender hasn't seen,
    even when two arrive at once.
+9. Deleting accounts never leaves the studio without an admin.
 
 ## Other rules
 - A flag marks a combination that isn't in the chapter's last release, and stays until the next.
@@ -58,6 +57,8 @@
 - A deleted chapter's releases can still be fetched. A game can't be deleted.
 - An admin sees a game's script and tables only by giving themselves a role. To someone with no
   role, a game's routes give 404.
+- The last admin's `DELETE /me` gets 409 `last_admin`, after any check of their password. Restarting
+  with a new `ADMIN_NAME` adds another admin, and then either may leave.
 - Nobody can join under an email address, which is any name with an @ after its first character.
   An older account with such a name can't be given a role, so its owner has to join again.
 - An id is 1 to 64 ASCII letters, digits, hyphens or underscores.

@@ -63,8 +63,9 @@ api GET $game/chapters/one/table
 
 ## Routes
 `POST /join` and `POST /login` take a `name` and a `password`, and return a bearer `token`.
-`POST /logout` ends its session, and `DELETE /me` its account. An account can do nothing until an
-admin gives it roles in a game. Below, "drafts" means a writer, a translator or a reviewer.
+`POST /logout` ends its session, and `DELETE /me` its account, unless that's the last admin's. An
+account can do nothing until an admin gives it roles in a game. Below, "drafts" means a writer, a
+translator or a reviewer.
 
 | Route | Who | What |
 |-|-|-|

@@ -4,7 +4,7 @@ import server/account
 import server/http { Anyone, NoLimit, Request, Response, SignedIn }
 import server/members
 import server/verbs { Verbs }
-import ./state { database, State }
+import ./state { admin_role, database, has_admin, State }
 
 pub fn add_routes(edit router: http.Router<Text>) {
   router.write("POST /logout", log_out)
@@ -45,5 +45,14 @@ fn log_out(caller: SignedIn<Text>, request: Request) -> Response {
 // Ten minutes after logging in, a member has to send their password to do this.
 fn leave(caller: SignedIn<Text>, request: Request) -> Response {
   password = account.password_if_sent(request)
-  members.delete_account(request, caller, password, database, password_grace: 600s)
+  members.confirm_caller(request, caller, password, database, grace: 600s)
+  database.write(request, caller, (_, tx) => {
+    tx.allow_when_full()
+    members.remove_account(edit tx, caller.id, members.as_self(), database)
+    if tx.role >= admin_role and not has_admin(tx.members) {
+      fail error.conflict("the studio would be left with no admin", code: "last_admin")
+    }
+
+    http.empty(204)
+  })
 }

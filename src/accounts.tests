@@ -1,5 +1,5 @@
 import tasks
-import server/scenarios { start, TestClient }
+import server/scenarios { hour, wait, start, TestClient }
 import ./main { with_server }
 import ./studio
 
@@ -39,5 +39,19 @@ test "however many admins leave at once, just one stays" {
     stayed = everyone.filter(person => person.post("/games", `{"title":"Petra"}`).status() == 201)
     expect stayed.size == 1
     expect replies.map(reply => reply.status()).sorted() == List.filled(count, 204) + [409]
+  })
+}
+
+test "an admin may leave though the other joined after many members" {
+  with_server(() => {
+    for i in 0..120 {
+      wait(hour)  // Joining has a limit on its rate.
+      _ = studio.sign_up("member{i}")
+    }
+
+    first = studio.log_in("admin")
+    expect first.delete("/me").status() == 409
+    add_admin("second")
+    expect first.delete("/me").status() == 204
   })
 }

@@ -244,3 +244,18 @@ test "saving the same variants clears a flag, and keeps the revision" {
     expect saved.json_at("flagged") == "[]" and saved.text_at("revision") == revision
   })
 }
+
+test "a variant has to show something" {
+  with_server(() => {
+    petra = write_small_game()
+    for text in ["قِفْ", "…", "؟", "٣", "♪"] {
+      expect petra.save_halt("[\{\"text\":\"{text}\"}]").status() == 200
+    }
+
+    for text in [`\u0000`, `\u064e`, `\u064e\u200f\u0007`] {
+      refused = petra.save_halt("[\{\"text\":\"قفي\"},\{\"text\":\"{text}\"}]")
+      expect refused.status() == 400 and refused.text_at("field") == "variants[1].text"
+      expect petra.halt().json_at("variants") == `[{"text":"♪"}]`
+    }
+  })
+}

@@ -19,6 +19,15 @@ test "only an admin adds a game" {
   })
 }
 
+test "a title has to show something" {
+  with_server(() => {
+    admin = log_in("admin")
+    expect admin.post("/games", `{"title":"\u200f"}`).status() == 400
+    expect admin.post("/games", `{"title":"\u200fالبتراء"}`).status() == 201
+    expect admin.get("/games").int_at("games.size") == 1
+  })
+}
+
 test "an old session needs the password to delete the account" {
   with_server(() => {
     ann = sign_up("ann")

@@ -4,7 +4,7 @@ import server/private_rows { Private }
 import ./findings { belongs_to, Findings }
 import ./grammar { Combination }
 import ./meaning { first_scene, is_story_of, lines_called }
-import ./script { Cast, Chapter, Chapters }
+import ./script { Cast, Chapter, Chapters, is_visible }
 import ./state { State }
 import ./story { Story }
 import ./survey { is_reachable }
@@ -123,7 +123,8 @@ pub spec fn releases_come_last(before: State, after: State) -> Bool {
 }
 
 // Saved variants record the line's text and its reachable combinations as they are then. Otherwise
-// a later change to either could go unflagged. They're replaced, but never removed.
+// a later change to either could go unflagged. They're replaced, but never removed, and each new
+// one shows something.
 pub spec fn translations_are_current(before: State, after: State) -> Bool {
   every key: (Text, Text, Text) {
     after.translations.row(key) == before.translations.row(key)
@@ -136,7 +137,9 @@ pub spec fn translations_are_current(before: State, after: State) -> Bool {
 }
 
 spec fn translates(saved: Translation, line: DraftLine) -> Bool {
-  saved.source == line.source and saved.known == line.needs.map(need => need.combination)
+  saved.source == line.source
+    and saved.known == line.needs.map(need => need.combination)
+    and every variant in saved.variants { is_visible(variant.text) }
 }
 
 // Whether the chapter has no release, if `number` is none, or else none that's later than that one.

@@ -23,6 +23,19 @@ pub fn has_words(text: Str) -> Bool {
   not unicode.trim_where(text, c => c.is_space() or unicode.is_default_ignorable(c)).is_empty()
 }
 
+// Unicode counts these as letters or symbols, but they're drawn as empty space: a braille cell with
+// no dots, two blank hieroglyphs and a musical note with no head.
+const blank_glyphs = ['\u{2800}', '\u{13441}', '\u{13442}', '\u{1d159}']
+
+// Whether the text has a visible letter, number, punctuation mark or symbol, in any script.
+pub fn is_visible(text: Str) -> Bool {
+  text.chars.any(c => {
+    unicode.category(c).label[0] is 'L' | 'N' | 'P' | 'S'
+      and not unicode.is_default_ignorable(c)
+      and not blank_glyphs.has(c)
+  })
+}
+
 pub type Names = List<Name> where it.size <= 100, "may have at most 100 names"
 
 pub data Character { id: Name, gender: Casting }

@@ -28,3 +28,29 @@ test "spaces and direction marks aren't words" {
   expect Source.of("\u{200f}أهلاً") is not none and Source.of("…") is not none
   expect Source.of(each("", " \n", "\u{200f}", "\u{a0}\u{61c}\u{202b}")) is none
 }
+
+test "a letter, a number, a punctuation mark or a symbol is visible, and nothing else is" {
+  unseen = each(
+    "",
+    " \n",
+    "\u{0}",
+    "\u{7f}\u{85}",
+    "\u{64e}\u{651}",
+    "\u{903}",
+    "\u{20dd}",
+    "\u{200f}",
+    "\u{600}",
+    "\u{a0}\u{2028}",
+    "\u{fe0f}",
+    "\u{e000}",
+    "\u{ffff}",
+    "\u{115f}\u{3164}\u{ffa0}",
+    "\u{2800}",
+    "\u{1d159}",
+  )
+
+  expect not is_visible(unseen)
+  for seen in ["ق", "a", "ـ", "中", "٣", "½", "Ⅳ", "…", "؟", "_", "♪", "+", "﷼", "🙂", "⠁"] {
+    expect is_visible(unseen + seen + unseen)
+  }
+}

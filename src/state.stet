@@ -4,7 +4,7 @@ import server/private_rows { Private }
 import server/saved_state { Tx }
 import server/store
 import ./integrity
-import ./script { Cast, Chapter }
+import ./script { Cast, Chapter, is_visible }
 import ./survey { SceneSurvey }
 import ./wording { FinishedLine, Translation }
 
@@ -85,6 +85,10 @@ pub State is saved_state.Stored {
 
     admin_adds_games = games.all_changes(before.games, (_, _, _) => is_admin)
     tx.guard_rule("only an admin changes the games", admin_adds_games)
+
+    titles_show = games.all_new_values(before.games, game => game.title, title => is_visible(title))
+    kept_titles_show = tx.keeps_rule("a new title shows something", titles_show)
+    proved require kept_titles_show
 
     admin_sets_roles = seats.all_changes(before.seats, ((member, _), _, seat) => {
       is_admin or (member == user and seat is none)

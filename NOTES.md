@@ -15,8 +15,6 @@
 - **How large is the largest game?** The limit on work, below, allows about 49,000 lines if any 3 of
   12 companions can hear each, but only 10,000 with any 3 of 20. A higher one would make every
   game's saves wait longer for each change to a script.
-- **Is a text of only control characters or vowel marks wording?** Here it is, and can be released.
-  A variant could be made to have a letter, a digit or a punctuation mark.
 
 ## Rules that must always hold
 1. In a released chapter, every combination that a player can reach selects exactly one variant.
@@ -51,7 +49,10 @@
 - A cast or a chapter whose `If-Match` doesn't match gets 412, `cast_changed` or `chapter_changed`.
   A new game's empty cast has an ETag too.
 - Without `If-Match`, the last save wins, as it does for an unflagged line without a `revision`.
-- A text of only spaces or direction marks is refused. A variant needn't have Arabic letters.
+- A new title, and each variant of a save, needs a visible letter, number, punctuation mark or symbol
+  in any script, or gets 400. Blank ones, such as a Hangul filler or U+2800, don't count. Text that
+  was saved earlier is served, and can be released, as it is.
+- A line's own text is refused if it has only spaces or direction marks.
 - A chapter with no reachable line can't be released.
 - Approving a draft that equals the last release returns that release with 200, and adds none.
 - A deleted chapter's releases can still be fetched. A game can't be deleted.

@@ -14,7 +14,7 @@ import ./integrity {
 }
 import ./meaning { lines_called }
 import ./resolve
-import ./script { Cast, Source }
+import ./script { Cast, is_visible, Source }
 import ./scripts
 import ./state { database, State }
 import ./wording { DraftLine, FinishedVariant, Translation, Variant, Variants }
@@ -289,6 +289,13 @@ pub fn read_line(
 // a writer or another translator may have changed it meanwhile.
 data NewVariants is Json { source: Source, revision: Text? = none, variants: Variants }
 
+// This isn't in a variant's type, since those that are already stored needn't meet it.
+fn refuse_invisible(variants: [Variant]) {
+  at = variants.find_where(variant => not is_visible(variant.text)) else return
+  refused = error.bad_request("needs a letter, a number, a punctuation mark or a symbol")
+  fail error.with_field(refused, "variants[{at}].text")
+}
+
 fn refuse_late_save(new: NewVariants, line: DraftLine) {
   if new.source != line.source {
     fail error.conflict("that isn't the line's text now", code: "source_changed")
@@ -320,6 +327,7 @@ fn put_variants(
           or (new.revision is none and found.flagged().is_empty()))
     }
 
+    refuse_invisible(new.variants)
     translator = access.writer_for(state, tx, game, :translate)
     var draft = line_of(state, translator, chapter, line)
     refuse_late_save(new, draft)

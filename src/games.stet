@@ -3,6 +3,7 @@ import error
 import json { Json }
 import server/http { Created, MaybeStaff, Reply, Request, Response, Staff }
 import server/verbs { Verbs }
+import ./script { is_visible }
 import ./state { database, Game, Role, Seat, Title }
 
 pub fn add_routes(edit router: http.Router<Text>) {
@@ -12,7 +13,11 @@ pub fn add_routes(edit router: http.Router<Text>) {
   router.write("PUT /games/:game/team/:name", set_roles)
 }
 
-data NewGame is Json { title: Title }
+// Titles that are already stored needn't meet this.
+type NewTitle = Title
+  where is_visible(it), "needs a letter, a number, a punctuation mark or a symbol"
+
+data NewGame is Json { title: NewTitle }
 
 // `roles` are the caller's own.
 data GameView is Json { id: Text, title: Text, roles: List<Role> }

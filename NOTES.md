@@ -67,5 +67,6 @@
   and the names that they list). A chapter may have 2,000 lines in 8 MiB, and a list 100 names.
 - A line's text may take 2,000 bytes. It may have 14 variants of 4,000 bytes each, and a chapter is
   released only if its reachable lines' variants come to at most 8,000,000 bytes.
+- Every write may use 5 s of processor time, as a change to a script may.
 - A script is refused with `too_many_parties` if following it takes over 30 million steps. That
   allows about 15 million pairs of a line and a party, or 1.5 million of a scene and a party.

@@ -6,7 +6,7 @@ import server/members
 import server/verbs { Verbs }
 import ./state { admin_role, database, has_admin, State }
 
-pub fn add_routes(edit router: http.Router<Text>) {
+pub fn add_writes(edit router: http.Router<Text>) {
   router.write("POST /logout", log_out)
 
   // These hash a password, so they get a longer time limit.

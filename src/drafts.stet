@@ -19,11 +19,13 @@ import ./scripts
 import ./state { database, State }
 import ./wording { DraftLine, FinishedVariant, Translation, Variant, Variants }
 
-pub fn add_routes(edit router: http.Router<Text>) {
+pub fn add_reads(edit router: http.Router<Text>) {
   router.read("GET /games/:game/chapters", list_chapters)
   router.read("GET /games/:game/chapters/:chapter/lines", list_lines)
   router.read("GET /games/:game/chapters/:chapter/lines/:line", show_line)
+}
 
+pub fn add_writes(edit router: http.Router<Text>) {
   // This allows for the longest variants, with every letter escaped.
   router.with(http.Options { max_body: 512 << 10 }, group => {
     group.write("PUT /games/:game/chapters/:chapter/lines/:line/variants", put_variants)

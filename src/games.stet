@@ -6,10 +6,13 @@ import server/verbs { Verbs }
 import ./script { is_visible }
 import ./state { database, Game, Role, Seat, Title }
 
-pub fn add_routes(edit router: http.Router<Text>) {
-  router.write("POST /games", add_game)
+pub fn add_reads(edit router: http.Router<Text>) {
   router.read("GET /games", list_games)
   router.read("GET /games/:game/team", list_team)
+}
+
+pub fn add_writes(edit router: http.Router<Text>) {
+  router.write("POST /games", add_game)
   router.write("PUT /games/:game/team/:name", set_roles)
 }
 

@@ -24,6 +24,10 @@ claim never uses private_rows.read_as except [access.viewer_for, access.writer_f
 // That would remove an account without `State.rules`, which keeps the studio an admin.
 claim never uses members.delete_account
 
+// Any write may be the one that has to rewrite the store's log. So they all get as much processor
+// time as the largest change to a script, though most need very little of it.
+const write_options = http.Options { cpu: 5s }
+
 fn add_routes(edit router: http.Router<Text>) {
   // No read is left out of privacy.stet's proofs, but for these two and the admin's.
   claim before http.Router.adds(_, route, _) {
@@ -33,11 +37,24 @@ fn add_routes(edit router: http.Router<Text>) {
       or any listed: privacy.Route { listed.text == route.text }
   }
 
-  accounts.add_routes(edit router)
-  games.add_routes(edit router)
-  scripts.add_routes(edit router)
-  drafts.add_routes(edit router)
-  releases.add_routes(edit router)
+  add_reads(edit router)
+  router.with(write_options, group => {
+    accounts.add_writes(edit group)
+    games.add_writes(edit group)
+    scripts.add_writes(edit group)
+    drafts.add_writes(edit group)
+    releases.add_writes(edit group)
+  })
+}
+
+fn add_reads(edit router: http.Router<Text>) {
+  // A write here would go without `write_options`.
+  claim before http.Router.adds(_, route, _) { not route.writes }
+
+  games.add_reads(edit router)
+  scripts.add_reads(edit router)
+  drafts.add_reads(edit router)
+  releases.add_reads(edit router)
   router.health("/healthz", () => true)
 }
 

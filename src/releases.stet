@@ -16,12 +16,15 @@ import ./wording { FinishedLine }
 // A table is saved in one change, and sent in one reply.
 const max_wording_bytes = 8_000_000
 
-pub fn add_routes(edit router: http.Router<Text>) {
+pub fn add_reads(edit router: http.Router<Text>) {
   router.read("GET /games/:game/chapters/:chapter/draft", show_draft)
-  router.write("POST /games/:game/chapters/:chapter/releases", release)
   router.read("GET /games/:game/releases", list_releases)
   router.read("GET /games/:game/chapters/:chapter/releases/:number", show_release)
   router.read("GET /games/:game/chapters/:chapter/table", show_latest)
+}
+
+pub fn add_writes(edit router: http.Router<Text>) {
+  router.write("POST /games/:game/chapters/:chapter/releases", release)
 }
 
 // The table that a release would have now. `digest` is a hash of its lines.

@@ -20,13 +20,14 @@ const max_chapters = 500
 const max_script_size = 500_000
 const max_work = 30_000_000
 
-pub fn add_routes(edit router: http.Router<Text>) {
+pub fn add_reads(edit router: http.Router<Text>) {
   router.read("GET /games/:game/cast", show_cast)
   router.read("GET /games/:game/chapters/:chapter", show_chapter)
   router.read("GET /games/:game/chapters/:chapter/scenes/:scene/parties", list_parties)
+}
 
-  // The largest script takes about half a second, which is too near the usual limit on a change.
-  router.with(http.Options { max_body: 8 << 20, cpu: 5s, memory: 512 << 20 }, group => {
+pub fn add_writes(edit router: http.Router<Text>) {
+  router.with(http.Options { max_body: 8 << 20, memory: 512 << 20 }, group => {
     group.write("PUT /games/:game/cast", put_cast)
     group.write("PUT /games/:game/chapters/:chapter", put_chapter)
     group.write("DELETE /games/:game/chapters/:chapter", delete_chapter)

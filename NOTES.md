@@ -10,8 +10,6 @@
 - **Is a line said when none of its listeners is there?** Here it is, and it needs wording for
   `nobody`, since a missing line would be worse than a spare one. A writer can prevent that with a
   condition on the line.
-- **Should a flag hold up a release?** Here it doesn't, if a variant already covers the new
-  combination. The reviewer sees the flag in the line's report, though not in the draft, and decides.
 - **How large is the largest game?** The limit on work, below, allows about 49,000 lines if any 3 of
   12 companions can hear each, but only 10,000 with any 3 of 20. A higher one would make every
   game's saves wait longer for each change to a script.
@@ -34,6 +32,8 @@
   has it and the line is still worded as it is there. Saving the variants again clears that one.
   An untranslated line of an unreleased chapter just has `missing` ones.
 - A flag also ends if its combination can no longer be reached.
+- A flag doesn't hold up a release, but the draft shows it to the reviewer. Flags are no part of the
+  digest or of a released table.
 - A change to the cast or to a chapter is refused whole, with 422, if it would leave an unknown or
   repeated id anywhere in the script, or an extra in a party or a condition. Scene and line ids only
   have to be unique in their chapter.

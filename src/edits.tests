@@ -8,7 +8,7 @@ import ./main { with_server }
 import ./model
 import ./script { Cast, Chapter, Line }
 import ./studio { open_studio, Studio }
-import ./wording { FinishedLine, Variant }
+import ./wording { FinishedLine, Flag, Variant }
 
 with scenarios
 
@@ -312,6 +312,10 @@ fn Series.release(edit self, chapter: Str) {
   }
 
   expect table_in(chapter, draft.body) == table
+  flags = @model.reports(chapter).filter(report => not report.flagged.is_empty())
+  expect json.decode<Flags>(draft.body).flagged
+    == flags.map(report => Flag { id: report.id, combinations: report.flagged })
+  if not flags.is_empty() { @met.add("a draft with flags") }
   @seen[digest] = table
   edit tables = @model.releases.get_or_insert(chapter, [])
   if reply.status() == 200 {
@@ -324,6 +328,7 @@ fn Series.release(edit self, chapter: Str) {
   expect reply.int_at("number") == tables.size
 }
 
+data Flags is Json { flagged: List<Flag> }
 data Fetched is Json { lines: List<FinishedLine> }
 
 fn table_in(chapter: Str, body: Str) -> Table {
@@ -431,6 +436,7 @@ test "reports and tables agree with the model through gaps, rewording, late save
   with_server(() => {
     // A series that stopped meeting one of these would pass without testing it.
     expect run_series(u64(seed), 120) == [
+      "a draft with flags",
       "a flag after a release",
       "a flag before any release",
       "a flag that a general variant covers",

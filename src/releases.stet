@@ -11,7 +11,7 @@ import ./access { Viewer }
 import ./drafts
 import ./integrity
 import ./state { database, Release, State }
-import ./wording { FinishedLine }
+import ./wording { FinishedLine, Flag }
 
 // A table is saved in one change, and sent in one reply.
 const max_wording_bytes = 8_000_000
@@ -27,8 +27,9 @@ pub fn add_writes(edit router: http.Router<Text>) {
   router.write("POST /games/:game/chapters/:chapter/releases", release)
 }
 
-// The table that a release would have now. `digest` is a hash of its lines.
-pub data Draft is Json { digest: Text, lines: List<FinishedLine> }
+// The table that a release would have now. `digest` is a hash of its lines. A flag doesn't hold up
+// a release, so the reviewer is shown each one.
+pub data Draft is Json { digest: Text, lines: List<FinishedLine>, flagged: List<Flag> }
 
 fn draft_of(state: State, viewer: Viewer, chapter: Str) -> Draft {
   claim if succeeds {
@@ -53,7 +54,7 @@ fn draft_of(state: State, viewer: Viewer, chapter: Str) -> Draft {
     fail error.conflict("lines that aren't ready: {count}", code: "not_ready")
   }
 
-  Draft { digest: digest_of(lines), lines }
+  Draft { digest: digest_of(lines), lines, flagged: wording.flags_of(all) }
 }
 
 fn digest_of(lines: List<FinishedLine>) -> Text { codec.hex(sha256.sha256(json.encode(lines))) }
@@ -89,7 +90,7 @@ fn release(
 
   database.write(request, caller, (state, tx) => {
     reviewer = access.writer_for(state, tx, game, :release)
-    Draft { digest, lines } = draft_of(state, reviewer, chapter)
+    Draft { digest, lines, .. } = draft_of(state, reviewer, chapter)
     if digest != approval.digest {
       fail error.conflict("the draft has changed since it was read", code: "draft_changed")
     }

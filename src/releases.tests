@@ -5,7 +5,9 @@ import ./grammar { all_combinations, Combination }
 import ./model
 import ./script { Chapter }
 import ./main { with_server }
-import ./studio { city, longer_desert, open_studio, Studio, translate_game, write_game }
+import ./studio {
+  city, longer_desert, open_studio, Studio, translate_game, write_game, write_small_game,
+}
 
 with scenarios
 
@@ -59,6 +61,27 @@ test "an edit that the reviewer hasn't read isn't released" {
     expect petra.translate("halt", `[{"text":"توقفا!"}]`).text_at("status") == "ready"
     expect petra.approve(digest).text_at("error") == "draft_changed"
     expect petra.fetch().status() == 404
+  })
+}
+
+test "the draft shows the reviewer its flags, which don't hold up a release" {
+  with_server(() => {
+    petra = write_small_game()
+    path = "{petra.game}/chapters/one"
+    expect petra.save_halt(`[{"text":"قفي!"}]`).status() == 200
+    expect petra.reviewer.get("{path}/draft").json_at("flagged") == "[]"
+    expect petra.release_one().status() == 201
+
+    petra.add_omar()
+    flagged = petra.reviewer.get("{path}/draft")
+    expect flagged.json_at("flagged")
+      == `[{"id":"halt","combinations":[{"speaker":"masculine","listeners":"masculine_dual"}]}]`
+    expect petra.release_one().status() == 201
+    expect not petra.client.get("{path}/table").contains("flagged")
+
+    released = petra.reviewer.get("{path}/draft")
+    expect released.json_at("flagged") == "[]"
+      and released.text_at("digest") == flagged.text_at("digest")
   })
 }
 

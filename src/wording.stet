@@ -110,6 +110,15 @@ pub fn DraftLine.flagged(self) -> List<Combination> {
   })
 }
 
+pub data Flag is Json { id: Text, combinations: List<Combination> }
+
+// Returns the flags of those lines that have any, in order.
+pub fn flags_of(lines: [DraftLine]) -> List<Flag> {
+  lines
+    .map(line => Flag { id: line.id, combinations: line.flagged() })
+    .filter(flag => not flag.combinations.is_empty())
+}
+
 // Whether everyone who was given these variants would still get the same words.
 fn DraftLine.is_worded_as(self, released: [FinishedVariant]) -> Bool {
   claim result == every variant in released {

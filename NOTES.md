@@ -1,18 +1,7 @@
 # Notes
 
 ## Open questions about the spec
-- **What is a "combination of speaker and listeners"?** Here it's grammatical: the speaker's gender,
-  and the listeners' number and gender. A mixed group counts as masculine, as in standard Arabic.
-  So two parties that call for the same grammar share one variant, whoever is in them.
-- **Does anything but the party decide which way a scene goes?** Here a branch can only ask who is
-  present or absent, and the player may take any branch that's open. If a game closes a path by a
-  quest or an item, the script has to say so with separate scenes, or that path counts as reachable.
-- **Is a line said when none of its listeners is there?** Here it is, and it needs wording for
-  `nobody`, since a missing line would be worse than a spare one. A writer can prevent that with a
-  condition on the line.
-- **How large is the largest game?** The limit on work, below, allows about 49,000 lines if any 3 of
-  12 companions can hear each, but only 10,000 with any 3 of 20. A higher one would make every
-  game's saves wait longer for each change to a script.
+None.
 
 ## Rules that must always hold
 1. In a released chapter, every combination that a player can reach selects exactly one variant.
@@ -27,6 +16,11 @@
 9. Deleting accounts never leaves the studio without an admin.
 
 ## Other rules
+- A combination is grammatical: the speaker's gender, and the listeners' number and gender. A mixed
+  group is masculine. Two parties that call for the same grammar share one variant.
+- A line is said even if none of its listeners is there, and then needs wording for `nobody`.
+- A branch asks only who is present or absent, and the player may take any that's open. A path that
+  a quest or an item closes counts as reachable, unless the script says so with separate scenes.
 - A flag marks a combination that isn't in the chapter's last release, and stays until the next.
 - A flag also marks a combination that's new since the line was translated, unless the last release
   has it and the line is still worded as it is there. Saving the variants again clears that one.
@@ -57,7 +51,8 @@
 - Approving a draft that equals the last release returns that release with 200, and adds none.
 - A deleted chapter's releases can still be fetched. A game can't be deleted.
 - An admin sees a game's script and tables only by giving themselves a role. To someone with no
-  role, a game's routes give 404.
+  role, a game's routes give 404, except for its team's. Those give 403 to anyone signed in who
+  isn't an admin, whether or not the game exists.
 - The last admin's `DELETE /me` gets 409 `last_admin`, after any check of their password. Restarting
   with a new `ADMIN_NAME` adds another admin, and then either may leave.
 - Nobody can join under an email address, which is any name with an @ after its first character.
@@ -65,8 +60,13 @@
 - An id is 1 to 64 ASCII letters, digits, hyphens or underscores.
 - A game may have 64 companions, 500 chapters, and 500,000 parts (openings, scenes, steps, branches
   and the names that they list). A chapter may have 2,000 lines in 8 MiB, and a list 100 names.
+- A chapter is read back with its defaults written out, so one near 8 MiB may be too large to send
+  again as it came.
+- A variant may repeat a listener.
 - A line's text may take 2,000 bytes. It may have 14 variants of 4,000 bytes each, and a chapter is
   released only if its reachable lines' variants come to at most 8,000,000 bytes.
 - Every write may use 5 s of processor time, as a change to a script may.
 - A script is refused with `too_many_parties` if following it takes over 30 million steps. That
-  allows about 15 million pairs of a line and a party, or 1.5 million of a scene and a party.
+  allows about 15 million pairs of a line and a party, or 1.5 million of a scene and a party. So a
+  game may have about 49,000 lines if any 3 of 12 companions can hear each, or 10,000 with 3 of 20.
+- The rules on the data in src/integrity.stet aren't checked as the server runs. The owner accepts it.

@@ -52,6 +52,9 @@ test "an admin changes a member's roles, or takes them off the team" {
     studio = open_studio("petra")
     seat = "{studio.game}/team/petra-writer"
     expect studio.writer.put(seat, `{"roles":["reviewer"]}`).status() == 403
+    stranger = sign_up("stranger")
+    expect stranger.get("{studio.game}/team").status() == 403
+    expect stranger.put("/games/none/team/stranger", `{"roles":[]}`).status() == 403
     expect studio.admin.put("{studio.game}/team/nobody", `{"roles":[]}`).status() == 404
     expect studio.admin.put("/games/none/team/petra-writer", `{"roles":[]}`).status() == 404
 

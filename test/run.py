@@ -18,11 +18,13 @@ def start():
     return started
 
 
-def call(method, path, body=None, status=200):
+def call(method, path, body=None, status=200, if_match=None):
     connection = http.client.HTTPConnection("127.0.0.1", int(os.environ["PORT"]), timeout=60)
     headers = {"content-type": "application/json"}
     if token:
         headers["authorization"] = f"Bearer {token}"
+    if if_match:
+        headers["if-match"] = if_match
     sent = body and json.dumps(body, ensure_ascii=False, separators=(",", ":")).encode()
     began = time.monotonic()
     connection.request(method, path, sent, headers)
@@ -66,6 +68,12 @@ def release_the_largest_chapter():
     chapter = f"{game}/chapters/city"
     source = "a" * 2_000
     call("PUT", f"{game}/chapters/camp", camp(4, "city"), 204)
+
+    # After a release of some other line, each of these is flagged in every combination.
+    first = {"line": {"id": "first", "speakers": ["seer"], "text": "Hello"}}
+    call("PUT", chapter, {"scenes": [{"id": "gate", "steps": [first]}]}, 204)
+    call("PUT", f"{chapter}/lines/first/variants", {"source": "Hello", "variants": [{"text": "ب"}]})
+    call("POST", f"{chapter}/releases", {"digest": call("GET", f"{chapter}/draft")["digest"]}, 201)
     call("PUT", chapter, {"scenes": [{"id": "gate", "steps": lines(2_000, source)}]}, 204)
 
     # 2,000 lines, each with 14 variants, come to nearly 8 MB of wording.
@@ -75,17 +83,28 @@ def release_the_largest_chapter():
         {"speaker": need["speaker"], "listeners": [need["listeners"]], "text": "ب" * 142}
         for need in needs
     ]
-    for i in range(2_000):
-        call("PUT", f"{chapter}/lines/l{i}/variants", {"source": source, "variants": variants})
+    for line in call("GET", f"{chapter}/lines")["lines"]:
+        save = {"source": source, "revision": line["revision"], "variants": variants}
+        call("PUT", f"{chapter}/lines/{line['id']}/variants", save)
 
     assert all(line["status"] == "ready" for line in call("GET", f"{chapter}/lines")["lines"])
     draft = call("GET", f"{chapter}/draft")
+    assert [len(flag["combinations"]) for flag in draft["flagged"]] == [14] * 2_000
     call("POST", f"{chapter}/releases", {"digest": draft["digest"]}, 201)
 
     longest = [dict(variant, text="ب" * 2_000) for variant in variants]
     call("PUT", f"{chapter}/lines/l0/variants", {"source": source, "variants": longest})
     assert call("GET", f"{chapter}/draft", status=409)["error"] == "chapter_too_large"
     return chapter, draft["lines"]
+
+
+def save_the_largest_cast():
+    path = f"{add_game(0)}/cast"
+    cast = {"companions": [], "extras": [{"id": f"e{i}", "gender": "chosen"} for i in range(240_000)]}
+    call("PUT", path, cast, 204)
+    call("PUT", path, cast, 204, if_match="*")
+    assert call("PUT", path, cast, 412, if_match='"another"')["error"] == "cast_changed"
+    assert call("GET", path) == cast
 
 
 def follow_the_most_parties():
@@ -148,6 +167,7 @@ server = start()
 try:
     token = call("POST", "/login", {"name": "admin", "password": PASSWORD})["token"]
     released, table = release_the_largest_chapter()
+    save_the_largest_cast()
     follow_the_most_parties()
     follow_the_longest_script()
     follow_the_most_crowded_lines()

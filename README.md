@@ -107,6 +107,8 @@ Proved, for every input:
   one goes unflagged only if it was reachable when the variants were saved, or is in the last
   release with the line worded as it is now.
 - **The approval (5).** The route that releases saves only wording that has the reviewer's digest.
+- **Late saves (7, 8).** The route that saves variants does so only if it was sent the revision that
+  the line has in that same change, or was sent none and the line has no flag.
 - **Who sees what (6).** A stored script, variant or release is opened only for a member of its
   game's team, and only a release for someone who is just its client. What a client gets from the
   game's GET routes doesn't depend on any draft, even in a count or a refusal, and what a stranger
@@ -117,18 +119,25 @@ Proved of every route, including any that's added later:
 - **(1, 5)** A new release is the finished wording for its chapter's stored lines, findings and
   variants. So whatever a play of that script can hear has exactly one variant in it. It's numbered
   after all of the chapter's earlier releases.
-- **(3, 5)** Saved variants record their line's text and reachable combinations as they are then.
+- **(3, 5)** Saved variants record their line's text and reachable combinations as they are then,
+  and each new one has a visible character.
+- A new game's title has a visible character.
 - **(4)** No release is changed or removed.
 - **(6)** Only a game's writers change its script, only its translators its variants, and only its
   reviewers add a release.
 
-Checked at every change: the last two of those again, and that only an admin adds a game or gives a
-role. The first three aren't checked as the server runs, and old rows aren't examined again.
+Checked at every change: the last three of those again, that only an admin adds a game or gives a
+role, and that an admin's change leaves the studio an admin (9). The first three aren't checked as
+the server runs, and old rows aren't examined again.
 
 Where the proofs stop. These are only tested:
 - That a valid script, variant or approval is accepted, and the limits on size and work.
-- Turning a line's report or a release into the reply that's sent, with its status and its counts.
-- That different wording has a different digest.
+- Turning a line's report, a draft's flags or a release into the reply that's sent, with its status
+  and its counts.
+- That different wording has a different digest, and that a revision differs just when its line's
+  text, combinations or variants do (7, 8).
+- That a cast or a chapter isn't saved if its `If-Match` doesn't match (8).
+- Which characters count as visible.
 - Signing in, and that each handler passes on its real caller.
 - That each GET handler sends only what its function in src/privacy.stet's list returns. The list
   is proved to have every route that only reads, but for `GET /games`, `/healthz` and the admin's.
@@ -138,6 +147,6 @@ The proofs take the library's word for how the store keeps and walks its rows.
 
 In the tests, a separate, plain model plays made-up games with casts of up to 64, in every way. The
 search and its example parties have to agree with it, as do the server's reports and tables through
-long series of edits, with general variants, gaps, overlaps, stale lines, flags and old digests.
-Other tests cover each route as each role, races, crashes and a failing disk. test/run.py runs the
-built server at its size limits.
+long series of edits, with general variants, gaps, overlaps, stale lines, flags, late saves and
+old digests. Other tests cover each route as each role, races, crashes and a failing disk.
+test/run.py runs the built server at its size limits.

@@ -14,13 +14,20 @@ None.
 8. A save that names a revision or an ETag never overwrites a change that its sender hasn't seen,
    even when two arrive at once.
 9. Deleting accounts never leaves the studio without an admin.
+10. A line needs a combination exactly when one real play can hear it so. One play's facts are never
+    mixed with another's party.
+11. A fact that no condition asks about never changes a report, a revision, a list of parties or a
+    digest.
 
 ## Other rules
 - A combination is grammatical: the speaker's gender, and the listeners' number and gender. A mixed
   group is masculine. Two parties that call for the same grammar share one variant.
 - A line is said even if none of its listeners is there, and then needs wording for `nobody`.
-- A branch asks only who is present or absent, and the player may take any that's open. A path that
-  a quest or an item closes counts as reachable, unless the script says so with separate scenes.
+- A condition asks only who is present or absent, which facts are set or clear, and how large the
+  party is. One that can never hold is accepted. The player may take any branch that's open.
+- A party's size only closes a branch or skips a line. It never stops a `join` or an opening.
+- A fact may have a character's id, and has nothing to do with them. It never appears in a party, and
+  a scene lists and counts each party once, however many ways its facts can stand.
 - A flag marks a combination that isn't in the chapter's last release, and stays until the next.
 - A flag also marks a combination that's new since the line was translated, unless the last release
   has it and the line is still worded as it is there. Saving the variants again clears that one.
@@ -29,10 +36,10 @@ None.
 - A flag doesn't hold up a release, but the draft shows it to the reviewer. Flags are no part of the
   digest or of a released table.
 - A change to the cast or to a chapter is refused whole, with 422, if it would leave an unknown or
-  repeated id anywhere in the script, or an extra in a party or a condition. Scene and line ids only
-  have to be unique in their chapter.
+  repeated id anywhere in the script, or an extra in a party or a condition. For a fact, that's
+  `unknown_fact` or `duplicate_fact`. Scene and line ids only have to be unique in their chapter.
 - A branch to a chapter that isn't written yet leads nowhere until it is.
-- Joining twice, or leaving while absent, changes nothing.
+- Joining twice, leaving while absent, setting a set fact or clearing a clear one changes nothing.
 - Variants are kept by chapter and line id, even once the line or the chapter is deleted, and apply
   again if it comes back. They don't follow a line to another id or chapter.
 - A line's `revision` stands for its text, its reachable combinations and its variants, and nothing
@@ -58,10 +65,13 @@ None.
 - Nobody can join under an email address, which is any name with an @ after its first character.
   An older account with such a name can't be given a role, so its owner has to join again.
 - An id is 1 to 64 ASCII letters, digits, hyphens or underscores.
-- A game may have 64 companions, 500 chapters, and 500,000 parts (openings, scenes, steps, branches
-  and the names that they list). A chapter may have 2,000 lines in 8 MiB, and a list 100 names.
+- A game may have 64 companions, 64 facts, 500 chapters, and 500,000 parts (openings, scenes, steps,
+  branches and the characters and facts that they list). A chapter may have 2,000 lines in 8 MiB, and
+  a list 100 names.
+- `min_party` and `max_party` are whole numbers from 0 to 64. Anything else, even null, gets 400.
 - A chapter is read back with its defaults written out, so one near 8 MiB may be too large to send
-  again as it came.
+  again as it came. But an empty `facts`, `if_set` or `if_clear` is left out, as is a `min_party` or
+  a `max_party` that wasn't sent, so a script that uses none of them keeps its ETag.
 - A variant may repeat a listener.
 - A line's text may take 2,000 bytes. It may have 14 variants of 4,000 bytes each, and a chapter is
   released only if its reachable lines' variants come to at most 8,000,000 bytes.
@@ -69,4 +79,7 @@ None.
 - A script is refused with `too_many_parties` if following it takes over 30 million steps. That
   allows about 15 million pairs of a line and a party, or 1.5 million of a scene and a party. So a
   game may have about 49,000 lines if any 3 of 12 companions can hear each, or 10,000 with 3 of 20.
+- Toward that limit, a party counts at a scene once for each way that it can arrive with the facts
+  that matter there. A fact matters only if a condition asks about it in that scene, or in one that
+  branches lead on to, whether or not they're open.
 - The rules on the data in src/integrity.stet aren't checked as the server runs. The owner accepts it.

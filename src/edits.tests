@@ -415,14 +415,21 @@ fn run_series(seed: u64, steps: Size) -> List<Text> {
     }
   }
 
-  // Chance alone seldom has a released combination go, and come back after a translation.
-  for _ in 0..3 {
+  // Chance alone seldom has a released combination go, and come back after a translation. It may
+  // not reword a translated line either. So this goes on until both have come up.
+  for round in 0..12 {
+    if round >= 3 and series.met.has("a flag that has come back") and series.met.has("stale") {
+      break
+    }
+
     for chapter in model.chapter_ids {
       script = model.any_chapter(edit series.rng)
       series.write(chapter, script)
       series.translate_fully(chapter)
       series.release(chapter)
       series.translate_during_recast(chapter)
+      series.compare()
+      series.reword(chapter)
       series.compare()
     }
   }

@@ -1,7 +1,7 @@
 // What a script's names mean: when a Story is a true copy of a cast and its chapters. Nothing here
 // runs. `resolve` is proved to make such a Story.
 import ./grammar { Casting }
-import ./script { Cast, Chapter, Chapters, Character, Line, Name, Target }
+import ./script { Cast, Chapter, Chapters, Character, Circumstances, Line, Name, Target }
 import ./story { Arrival, Branch, Condition, Party, Scene, Step, Story, Voice }
 
 // Whether the party is just those companions who have one of these names.
@@ -22,8 +22,12 @@ pub spec fn is_condition_of(
   cast: Cast,
   present: [Name],
   absent: [Name],
+  circumstances: Circumstances,
 ) -> Bool {
-  has_members(condition.present, cast, present) and has_members(condition.absent, cast, absent)
+  has_members(condition.present, cast, present)
+    and has_members(condition.absent, cast, absent)
+    and condition.min_party == (circumstances.min_party else 0)
+    and condition.max_party == (circumstances.max_party else 64)
 }
 
 // An extra listens only if the line names them, and never to themselves.
@@ -35,7 +39,13 @@ pub spec fn is_voice_of(voice: Voice, cast: Cast, line: Line, speaker: Name) -> 
   character = Character { id: speaker, gender: voice.speaker }
   named = line.listeners else []
   (cast.companions.has(character) or cast.extras.has(character))
-    and is_condition_of(voice.condition, cast, line.present + [speaker], line.absent)
+    and is_condition_of(
+      voice.condition,
+      cast,
+      line.present + [speaker],
+      line.absent,
+      line.circumstances.value,
+    )
     and voice.extras.masculine == extras_hearing(cast, named, speaker, :masculine)
     and voice.extras.feminine == extras_hearing(cast, named, speaker, :feminine)
     and voice.extras.chosen == extras_hearing(cast, named, speaker, :chosen)
@@ -86,8 +96,9 @@ pub spec fn is_branch_of(
   at: Int,
   written: script.Branch,
 ) -> Bool {
-  is_condition_of(branch.condition, cast, written.present, written.absent)
-    and is_target(branch.to, chapters, at, written.to)
+  is_condition_of(
+    branch.condition, cast, written.present, written.absent, written.circumstances.value,
+  ) and is_target(branch.to, chapters, at, written.to)
 }
 
 // No branch is made up, and only those to a chapter that isn't written are left out.

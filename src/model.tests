@@ -1,8 +1,11 @@
 // Makes up small games, and plays them in every way by the names in their scripts. The playing is
 // written from the rules in README.md, and shares no code with the service's search.
+import format { Flat }
 import random
 import ./grammar { Casting }
-import ./script { Branch, Cast, Chapter, Character, Line, Name, Names, Scene, Step, Target }
+import ./script {
+  Branch, Cast, Chapter, Character, Circumstances, Line, Name, Names, Scene, Step, Target,
+}
 
 const companions: List<Name> = ["amal", "badr", "dana", "fadi"]
 const extras: List<Name> = ["guard", "seer"]
@@ -26,6 +29,13 @@ pub fn any_party(edit rng: random.Rng) -> Names {
 fn any_condition(edit rng: random.Rng) -> Names {
   count = if rng.below(4) == 0 { 1 + rng.below(2) } else { 0 }
   pick_some(edit rng, companions, count)
+}
+
+fn any_circumstances(edit rng: random.Rng) -> Flat<Circumstances> {
+  var circumstances = Circumstances {}
+  if rng.below(8) == 0 { circumstances.min_party = rng.below(4) }
+  if rng.below(8) == 0 { circumstances.max_party = rng.below(4) }
+  Flat(circumstances)
 }
 
 // Companions whom the made-up chapters never name. The player chooses none of their genders, since
@@ -55,6 +65,7 @@ fn any_line(edit rng: random.Rng, id: Name) -> Line {
     listeners: if rng.below(2) == 0 { listeners } else { none },
     present: any_condition(edit rng),
     absent: any_condition(edit rng),
+    circumstances: any_circumstances(edit rng),
     text: "Hello",
   }
 }
@@ -83,6 +94,7 @@ pub fn any_chapter(edit rng: random.Rng) -> Chapter {
         to,
         present: any_condition(edit rng),
         absent: any_condition(edit rng),
+        circumstances: any_circumstances(edit rng),
       })
     }
 
@@ -130,7 +142,9 @@ pub fn hearings(cast: Cast, chapters: Map<Text, Frozen<Chapter>>) -> Set<Hearing
 
 type Play { women: Set<Text>, visited: Set<Text> = Set(), heard: Set<Hearing> = Set() }
 
-fn holds(party: [Text], present: [Name], absent: [Name]) -> Bool {
+fn holds(party: [Text], present: [Name], absent: [Name], circumstances: Circumstances) -> Bool {
+  if circumstances.min_party is some(fewest) and party.size < fewest { return false }
+  if circumstances.max_party is some(most) and party.size > most { return false }
   present.all(name => party.has(name)) and not absent.any(name => party.has(name))
 }
 
@@ -148,12 +162,14 @@ fn Play.enter(
     match step {
       :join(name) => _ = party.push_unique(name)
       :leave(name) => party.retain(each => each != name)
-      :line(line) => if holds(party, line.present, line.absent) { @say(chapter, line, party) }
+      :line(line) => if holds(party, line.present, line.absent, line.circumstances.value) {
+        @say(chapter, line, party)
+      }
     }
   }
 
   for branch in scene.branches {
-    if not holds(party, branch.present, branch.absent) { continue }
+    if not holds(party, branch.present, branch.absent, branch.circumstances.value) { continue }
     match branch.to {
       :scene(id) => for next in chapters[chapter].scenes {
         if next.id == id { @enter(chapters, chapter, next, party) }

@@ -1,7 +1,7 @@
 // Turns a script into a Story, by looking up each of its names.
 import ./grammar { Casting, Headcount }
 import ./meaning { extras_hearing, first_scene, has_members, lines_called }
-import ./script { Cast, Chapter, Chapters, Line, Name }
+import ./script { Cast, Chapter, Chapters, Circumstances, Line, Name }
 import ./story { Arrival, Branch, Condition, Party, Scene, Step, Story, Voice }
 
 pub table FaultKind   | reason: Literal {
@@ -213,8 +213,18 @@ fn Roster.party(self, names: [Name]) -> Party {
   party
 }
 
-fn Roster.condition(self, present: [Name], absent: [Name]) -> Condition {
-  Condition { present: @party(present), absent: @party(absent) }
+fn Roster.condition(
+  self,
+  present: [Name],
+  absent: [Name],
+  circumstances: Circumstances,
+) -> Condition {
+  Condition {
+    present: @party(present),
+    absent: @party(absent),
+    min_party: u8(circumstances.min_party else 0),
+    max_party: u8(circumstances.max_party else script.max_companions),
+  }
 }
 
 // `line_ids` has those of the chapter's earlier lines.
@@ -263,7 +273,7 @@ fn Roster.branches(
   for done, branch in written {
     invariant meaning.are_branches_of(branches, @cast, chapters, at, written[..done])
 
-    condition = @condition(branch.present, branch.absent)
+    condition = @condition(branch.present, branch.absent, branch.circumstances.value)
     to = match branch.to {
       :scene(name) => scenes.get(name) else fail Fault { kind: :unknown_scene, name }
 
@@ -314,7 +324,7 @@ fn Roster.listeners(self, names: [Name]) -> Listeners {
 fn Roster.voices(self, line: Line) -> List<Voice> {
   claim if succeeds { meaning.are_voices_of(result, @cast, line) }
 
-  condition = @condition(line.present, line.absent)
+  condition = @condition(line.present, line.absent, line.circumstances.value)
   named = if line.listeners is some(names) { names[..] } else { [] }
   listeners = @listeners(named)
   companions = if line.listeners is none { Party.max_value() } else { listeners.companions }

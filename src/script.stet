@@ -1,10 +1,11 @@
 // A game's script, as writers send it and as it's stored.
+import format { Flat }
 import json { Json }
 import unicode
 import ./grammar { Casting }
 
 // A party has a bit for each companion.
-const max_companions = 64
+pub const max_companions = 64
 const max_lines_per_chapter = 2_000
 
 const name_bytes = ascii_set_where(c => c is 'a'..='z' | 'A'..='Z' | '0'..='9' | '_' | '-')
@@ -44,6 +45,17 @@ pub data Character { id: Name, gender: Casting }
 pub data Cast is Json { companions: List<Character> = [], extras: List<Character> = [] }
   where companions.size <= max_companions, "may have at most 64 companions"
 
+pub type PartySize = Int where 0 <= it <= max_companions
+
+// What a line or a branch asks for, beside who is present and absent.
+pub data Circumstances { min_party: PartySize? = none, max_party: PartySize? = none }
+
+// A script that uses none of these has to keep the JSON, and so the ETag, that it had before them.
+pub Circumstances is Json {
+  omits_defaults = true
+  null_is_none = false
+}
+
 // Any of the `speakers` who is present may say the line, to the other `listeners` who are present.
 // Those are the whole party unless they're given.
 pub data Line {
@@ -52,6 +64,7 @@ pub data Line {
   listeners: Names? = none,
   present: Names = [],
   absent: Names = [],
+  circumstances: Flat<Circumstances> = Flat(Circumstances {}),
   text: Source,
 } where not speakers.is_empty(), "needs a speaker"
 
@@ -60,7 +73,13 @@ pub type Step = join(Name) | leave(Name) | line(Line)
 // A scene of the same chapter, or the first scene of any chapter.
 pub type Target = scene(Name) | chapter(Name)
 
-pub data Branch { to: Target, present: Names = [], absent: Names = [] }
+pub data Branch {
+  to: Target,
+  present: Names = [],
+  absent: Names = [],
+  circumstances: Flat<Circumstances> = Flat(Circumstances {}),
+}
+
 pub data Scene { id: Name, steps: List<Step> = [], branches: List<Branch> = [] }
 
 // `openings` are the parties with which a play may begin at the first scene.

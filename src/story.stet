@@ -4,15 +4,18 @@ import ./grammar { Casting, Headcount }
 // A set of companions, with a bit for each place in the cast.
 pub type Party = u64
 
-pub data Condition { present: Party = 0, absent: Party = 0 }
+pub data Condition { present: Party = 0, absent: Party = 0, min_party: u8 = 0, max_party: u8 = 64 }
 
 pub fn Condition.admits(self, party: Party) -> Bool {
-  // Everyone who has to be present is, and nobody who has to be absent is.
-  claim result == every place in 0..64 {
-    if has_bit(party, place) { not has_bit(@absent, place) } else { not has_bit(@present, place) }
-  }
+  // Everyone who has to be present is, nobody who has to be absent is, and the size is in range.
+  claim result
+    == ((every place in 0..64 {
+      if has_bit(party, place) { not has_bit(@absent, place) } else { not has_bit(@present, place) }
+    }) and @min_party <= range_list(0, 64).count(place => has_bit(party, place)) <= @max_party)
 
-  (party & @present) == @present and (party & @absent) == 0
+  (party & @present) == @present
+    and (party & @absent) == 0
+    and @min_party <= party.count_ones() <= @max_party
 }
 
 // One speaker's way of saying a line. It's heard by the `extras`, and by those of the `companions`

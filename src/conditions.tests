@@ -1,13 +1,14 @@
 // Tests conditions on the party's size and on story facts, through the server.
 import json { Json }
-import server/scenarios { Reply }
+import server/scenarios { kill, Reply, start }
 import ./main { with_server }
 import ./studio { layla_alone, open_studio, small_cast, Studio, write_small_game }
 
 with scenarios
 
 const cast = `{"companions":[{"id":"layla","gender":"feminine"},{"id":"hala","gender":"feminine"},`
-  + `{"id":"omar","gender":"masculine"}],"extras":[{"id":"guard","gender":"masculine"}]}`
+  + `{"id":"omar","gender":"masculine"}],"extras":[{"id":"guard","gender":"masculine"}],`
+  + `"facts":["spared"]}`
 
 fn new_game(players: Str = cast) -> Studio {
   studio = open_studio("petra")
@@ -131,6 +132,143 @@ test "a party's size is a whole number from 0 to 64" {
   })
 }
 
+const spare = `{"set":"spared"}`
+const if_spared = `"if_set":["spared"]`
+const unless_spared = `"if_clear":["spared"]`
+
+// Omar is spared and joins, or he isn't. With `has_exile`, he may also be spared and sent away.
+fn duel(has_exile: Bool = false) -> Text {
+  onward = go("two", kind: "chapter")
+  var branches: List<Text> = [go("mercy"), onward]
+  var endings: List<Text> = [scene("mercy", [spare, `{"join":"omar"}`], [onward])]
+  if has_exile {
+    branches.push(go("exile"))
+    endings.push(scene("exile", [spare], [onward]))
+  }
+
+  chapter([scene("duel", [], branches)] + endings)
+}
+
+fn write_duel() -> Studio {
+  studio = new_game()
+  studio.write("one", duel())
+  feast = scene("feast", [say("thanks", if_spared), say("mourn", unless_spared)])
+  studio.write("two", chapter([feast], openings: ""))
+  studio
+}
+
+test "one play's facts are never mixed with another's party" {
+  with_server(() => {
+    petra = write_duel()
+    expect needs(petra, "two", "thanks") == "masculine_dual"
+    expect report(petra, "two", "thanks").json_at("needs.0.example_party") == `["layla","omar"]`
+    expect needs(petra, "two", "mourn") == "feminine_singular"
+  })
+}
+
+// Words each of the feast's lines for just what it needs, and releases them.
+fn release_feast(studio: Studio) {
+  path = "{studio.game}/chapters/two"
+  for (line, listeners) in [("thanks", "masculine_dual"), ("mourn", "feminine_singular")] {
+    body =
+      "\{\"source\":\"Hello\",\"variants\":[\{\"listeners\":[\"{listeners}\"],\"text\":\"أهلاً\"}]}"
+    expect studio.translator.put("{path}/lines/{line}/variants", body).text_at("status") == "ready"
+  }
+
+  digest = studio.reviewer.get("{path}/draft").json_at("digest")
+  expect studio.reviewer.post("{path}/releases", "\{\"digest\":{digest}}").status() == 201
+}
+
+test "setting a fact in one chapter flags a line in another, and leaves its release alone" {
+  with_server(() => {
+    petra = write_duel()
+    release_feast(petra)
+    path = "{petra.game}/chapters/two/table"
+    released = petra.client.get(path).body
+    (thanks, mourn) = (report(petra, "two", "thanks"), report(petra, "two", "mourn"))
+
+    petra.write("one", duel(has_exile: true))
+    for _ in 0..2 {
+      changed = report(petra, "two", "thanks")
+      expect changed.text_at("revision") != thanks.text_at("revision")
+      expect changed.json_at("missing")
+        == `[{"speaker":"masculine","listeners":"feminine_singular"}]`
+      expect changed.json_at("flagged") == changed.json_at("missing")
+      expect report(petra, "two", "mourn").body == mourn.body and mourn.json_at("flagged") == "[]"
+      expect parties(petra, "two", "feast").body
+        == `{"total":2,"parties":[["layla"],["layla","omar"]]}`
+      expect petra.client.get(path).body == released
+
+      kill()
+      start([])
+    }
+  })
+}
+
+fn with_facts(count: Size) -> Text {
+  cast.replace(`["spared"]`, json.encode(List.filled_by(count, i => "f{i}")))
+}
+
+test "a fact has to be declared, once, and a refusal changes nothing" {
+  with_server(() => {
+    petra = write_duel()
+    release_feast(petra)
+    petra.write("one", duel(has_exile: true))
+    reads = ["cast", "chapters/one", "chapters/two/lines", "chapters/two/table"]
+    before = reads.map(path => petra.writer.get("{petra.game}/{path}").body)
+    expect before[0] == cast
+
+    twice = cast.replace(`"spared"`, `"spared","spared"`)
+    for (path, body, code, field) in [
+      ("cast", with_facts(0), "unknown_fact", "chapters.one.spared"),
+      ("cast", twice, "duplicate_fact", "cast.spared"),
+      (
+        "chapters/one",
+        duel().replace(spare, `{"set":"omar"}`),
+        "unknown_fact",
+        "chapters.one.omar",
+      ),
+      (
+        "chapters/one",
+        duel().replace(spare, `{"join":"spared"}`),
+        "unknown_character",
+        "chapters.one.spared",
+      ),
+      (
+        "chapters/one",
+        duel().replace(spare, say("hi", `"if_set":["omar"]`)),
+        "unknown_fact",
+        "chapters.one.omar",
+      ),
+    ] {
+      refused = petra.writer.put("{petra.game}/{path}", body)
+      expect refused.status() == 422
+      expect refused.text_at("error") == code and refused.text_at("field") == field
+    }
+
+    expect petra.writer.put("{petra.game}/cast", with_facts(65)).status() == 400
+    expect reads.map(path => petra.writer.get("{petra.game}/{path}").body) == before
+  })
+}
+
+test "a line's condition is judged at its step, and a branch's after its scene's steps" {
+  with_server(() => {
+    petra = new_game()
+    gate = scene(
+      "gate",
+      [say("again", if_spared), spare, say("now", if_spared), `{"join":"omar"}`],
+      [go("gate"), go("cell", unless_spared), go("yard", if_spared)],
+    )
+
+    yard = scene("yard", [`{"clear":"spared"}`, say("late", if_spared)])
+    petra.write("one", chapter([gate, scene("cell", [say("locked")]), yard]))
+    expect needs(petra, "one", "again") == "masculine_dual"
+    expect needs(petra, "one", "now") == "feminine_singular masculine_dual"
+    expect needs(petra, "one", "locked") == "unreachable"
+    expect needs(petra, "one", "late") == "unreachable"
+  })
+}
+
 // These are the replies of the last build that had neither facts nor sizes.
 test "a script that uses neither reads back as it always has, with the same ETag" {
   with_server(() => {
@@ -151,5 +289,11 @@ test "a script that uses neither reads back as it always has, with the same ETag
         + `"branches":[{"to":{"scene":"gate"},"present":[],"absent":[]}]}]}`
     expect one.header("etag")
       == `"4751e4e3477bb122ceef50d7aba8e34c0cb1b2a9a08318ae24412a98b2f2d06a"`
+
+    // An empty list of facts is the same as none.
+    no_facts = small_cast.replace("]}", `],"facts":[]}`)
+    expect petra.writer.put("{petra.game}/cast", no_facts).header("etag") == players.header("etag")
+    no_conditions = one.body.replace(`"absent":[]`, `"absent":[],"if_set":[],"if_clear":[]`)
+    expect put(petra, "one", no_conditions).header("etag") == one.header("etag")
   })
 }

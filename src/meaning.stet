@@ -2,12 +2,19 @@
 // runs. `resolve` is proved to make such a Story.
 import ./grammar { Casting }
 import ./script { Cast, Chapter, Chapters, Character, Circumstances, Line, Name, Target }
-import ./story { Arrival, Branch, Condition, Party, Scene, Step, Story, Voice }
+import ./story { Arrival, Branch, Condition, Facts, Party, Scene, Step, Story, Voice }
 
 // Whether the party is just those companions who have one of these names.
 pub spec fn has_members(party: Party, cast: Cast, names: [Name]) -> Bool {
   every place in 0..64 {
     has_bit(party, place) == (cast.companions.get(place) is some(each) and names.has(each.id))
+  }
+}
+
+// Whether the facts are just those that have one of these names.
+pub spec fn has_facts(facts: Facts, cast: Cast, names: [Name]) -> Bool {
+  every place in 0..64 {
+    has_bit(facts, place) == (cast.plot.value.facts.get(place) is some(id) and names.has(id))
   }
 }
 
@@ -26,6 +33,8 @@ pub spec fn is_condition_of(
 ) -> Bool {
   has_members(condition.present, cast, present)
     and has_members(condition.absent, cast, absent)
+    and has_facts(condition.if_set, cast, circumstances.if_set)
+    and has_facts(condition.if_clear, cast, circumstances.if_clear)
     and condition.min_party == (circumstances.min_party else 0)
     and condition.max_party == (circumstances.max_party else 64)
 }
@@ -64,6 +73,8 @@ pub spec fn is_step_of(step: Step, cast: Cast, written: script.Step) -> Bool {
   match written {
     :join(name) => step is :join(joining) and has_members(joining, cast, [name])
     :leave(name) => step is :leave(leaving) and has_members(leaving, cast, [name])
+    :set(name) => step is :set(facts) and has_facts(facts, cast, [name])
+    :clear(name) => step is :clear(facts) and has_facts(facts, cast, [name])
     :line(line) => step is :line(voices) and are_voices_of(voices, cast, line)
   }
 }
@@ -129,6 +140,7 @@ pub spec fn is_scene_of(
     and are_branches_of(scene.branches, cast, chapters, at, written.branches)
 }
 
+// Every play begins with all facts clear.
 pub spec fn is_opening_of(
   opening: Arrival,
   cast: Cast,
@@ -136,7 +148,9 @@ pub spec fn is_opening_of(
   at: Int,
   names: [Name],
 ) -> Bool {
-  opening.scene == first_scene(chapters, at) and has_members(opening.party, cast, names)
+  opening.scene == first_scene(chapters, at)
+    and has_members(opening.situation.party, cast, names)
+    and opening.situation.facts == 0
 }
 
 pub spec fn lines_called(id: Str, steps: [script.Step]) -> Int {

@@ -4,11 +4,14 @@ import format { Flat }
 import random
 import ./grammar { Casting }
 import ./script {
-  Branch, Cast, Chapter, Character, Circumstances, Line, Name, Names, Scene, Step, Target,
+  Branch, Cast, Chapter, Character, Circumstances, Line, Name, Names, Plot, Scene, Step, Target,
 }
 
 const companions: List<Name> = ["amal", "badr", "dana", "fadi"]
 const extras: List<Name> = ["guard", "seer"]
+
+// One fact has a companion's id.
+const facts: List<Name> = ["spared", "paid", "amal"]
 pub const chapter_ids: List<Name> = ["one", "two", "three"]
 
 fn pick(edit rng: random.Rng, names: [Name]) -> Name { names[rng.below(names.size)] }
@@ -31,8 +34,15 @@ fn any_condition(edit rng: random.Rng) -> Names {
   pick_some(edit rng, companions, count)
 }
 
+fn any_facts(edit rng: random.Rng) -> Names {
+  count = if rng.below(4) == 0 { 2 } else { 1 }
+  pick_some(edit rng, facts, count)
+}
+
 fn any_circumstances(edit rng: random.Rng) -> Flat<Circumstances> {
   var circumstances = Circumstances {}
+  if rng.below(5) == 0 { circumstances.if_set = any_facts(edit rng) }
+  if rng.below(5) == 0 { circumstances.if_clear = any_facts(edit rng) }
   if rng.below(8) == 0 { circumstances.min_party = rng.below(4) }
   if rng.below(8) == 0 { circumstances.max_party = rng.below(4) }
   Flat(circumstances)
@@ -44,15 +54,19 @@ pub fn bystanders(edit rng: random.Rng, count: Size) -> List<Character> {
   List.filled_by(count, i => Character { id: "c{i}", gender: Casting.all[rng.below(2)] })
 }
 
-// The four companions who take part may be anywhere in a cast of up to 64.
+// The four companions who take part may be anywhere in a cast of up to 64, and so may the facts.
 pub fn any_cast(edit rng: random.Rng) -> Cast {
   bystander_count = [0, rng.below(60), 60, 60][rng.below(4)]
   var everyone = companions.map(id => Character { id, gender: Casting.all[rng.below(3)] })
   everyone += bystanders(edit rng, bystander_count)
   rng.shuffle(edit everyone)
+  unused: List<Name> = List.filled_by([0, 61][rng.below(2)], i => "f{i}")
+  var declared = facts + unused
+  rng.shuffle(edit declared)
   Cast {
     companions: everyone,
     extras: extras.map(id => Character { id, gender: Casting.all[rng.below(3)] }),
+    plot: Flat(Plot { facts: declared }),
   }
 }
 
@@ -75,10 +89,12 @@ pub fn any_chapter(edit rng: random.Rng) -> Chapter {
   var scenes = List<Scene>()
   for id in scene_ids {
     var scene = Scene { id }
-    for at in 0..rng.below(6) {
-      scene.steps.push(match rng.below(4) {
-        0 => Step.join(pick(edit rng, companions))
-        1 => Step.leave(pick(edit rng, companions))
+    for at in 0..rng.below(9) {
+      scene.steps.push(match rng.below(11) {
+        0 | 1 => Step.join(pick(edit rng, companions))
+        2 | 3 => Step.leave(pick(edit rng, companions))
+        4 | 5 => Step.set(pick(edit rng, facts))
+        6 => Step.clear(pick(edit rng, facts))
         else => Step.line(any_line(edit rng, "{id}{at}"))
       })
     }
@@ -108,13 +124,24 @@ pub fn any_chapter(edit rng: random.Rng) -> Chapter {
 
 // Returns all that can be heard, as in "one/a0: feminine to masculine_dual", in sorted order.
 pub fn play_every_way(cast: Cast, chapters: Map<Text, Frozen<Chapter>>) -> List<Text> {
-  Set.of(hearings(cast, chapters).map(hearing => hearing.what)).keys().sorted()
+  Set.of(play(cast, chapters).heard.map(hearing => hearing.what)).keys().sorted()
 }
 
 // `what` is as above, and `party` has the names of the companions who were there, in sorted order.
 pub data Hearing { what: Text, party: List<Text> }
 
-pub fn hearings(cast: Cast, chapters: Map<Text, Frozen<Chapter>>) -> Set<Hearing> {
+// A play at the start of a scene. Both lists are sorted.
+pub data Visit { chapter: Text, scene: Text, party: List<Text>, facts: List<Text> }
+
+// All that can happen in a game.
+pub data Plays { heard: Set<Hearing> = Set(), visited: Set<Visit> = Set() }
+
+pub fn Plays.parties_at(self, chapter: Str, scene: Str) -> List<List<Text>> {
+  visits = @visited.filter(visit => visit.chapter == chapter and visit.scene == scene)
+  Set.of(visits.map(visit => visit.party)).keys().sorted()
+}
+
+pub fn play(cast: Cast, chapters: Map<Text, Frozen<Chapter>>) -> Plays {
   var choices: List<Set<Text>> = [Set()]  // Each is the characters who are women.
   for person in cast.companions + cast.extras {
     as_woman = choices.map(women => women.union(Set<Text>.of([person.id])))
@@ -125,26 +152,35 @@ pub fn hearings(cast: Cast, chapters: Map<Text, Frozen<Chapter>>) -> Set<Hearing
     }
   }
 
-  var heard = Set<Hearing>()
+  var plays = Plays {}
   for women in choices {
-    var play = Play { women }
+    var one = Play { women }
     for id, chapter in chapters {
       for party in chapter.openings {
-        play.enter(chapters, id, chapter.scenes[0], party.map(name => "{name}"))
+        one.enter(chapters, id, chapter.scenes[0], party.map(name => "{name}"), [])
       }
     }
 
-    heard.add_all(play.heard)
+    plays.heard.add_all(one.heard)
+    plays.visited.add_all(one.visited)
   }
 
-  heard
+  plays
 }
 
-type Play { women: Set<Text>, visited: Set<Text> = Set(), heard: Set<Hearing> = Set() }
+type Play { women: Set<Text>, visited: Set<Visit> = Set(), heard: Set<Hearing> = Set() }
 
-fn holds(party: [Text], present: [Name], absent: [Name], circumstances: Circumstances) -> Bool {
+fn holds(
+  party: [Text],
+  set: [Text],
+  present: [Name],
+  absent: [Name],
+  circumstances: Circumstances,
+) -> Bool {
   if circumstances.min_party is some(fewest) and party.size < fewest { return false }
   if circumstances.max_party is some(most) and party.size > most { return false }
+  if circumstances.if_set.any(fact => not set.has(fact)) { return false }
+  if circumstances.if_clear.any(fact => set.has(fact)) { return false }
   present.all(name => party.has(name)) and not absent.any(name => party.has(name))
 }
 
@@ -154,28 +190,32 @@ fn Play.enter(
   chapter: Str,
   scene: Scene,
   arriving: [Text],
+  already_set: [Text],
 ) {
-  var party = Set.of(arriving).keys()
-  if not @visited.add("{chapter} {scene.id} {party.sorted()}") { return }
+  var party = Set.of(arriving).keys(), set = copy already_set
+  visit = Visit { chapter, scene: scene.id, party: party.sorted(), facts: set.sorted() }
+  if not @visited.add(visit) { return }
 
   for step in scene.steps {
     match step {
       :join(name) => _ = party.push_unique(name)
       :leave(name) => party.retain(each => each != name)
-      :line(line) => if holds(party, line.present, line.absent, line.circumstances.value) {
+      :set(fact) => _ = set.push_unique(fact)
+      :clear(fact) => set.retain(each => each != fact)
+      :line(line) => if holds(party, set, line.present, line.absent, line.circumstances.value) {
         @say(chapter, line, party)
       }
     }
   }
 
   for branch in scene.branches {
-    if not holds(party, branch.present, branch.absent, branch.circumstances.value) { continue }
+    if not holds(party, set, branch.present, branch.absent, branch.circumstances.value) { continue }
     match branch.to {
       :scene(id) => for next in chapters[chapter].scenes {
-        if next.id == id { @enter(chapters, chapter, next, party) }
+        if next.id == id { @enter(chapters, chapter, next, party, set) }
       }
       :chapter(id) => if chapters.get(id) is some(next) {
-        @enter(chapters, id, next.scenes[0], party)
+        @enter(chapters, id, next.scenes[0], party, set)
       }
     }
   }

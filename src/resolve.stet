@@ -1,14 +1,16 @@
 // Turns a script into a Story, by looking up each of its names.
 import ./grammar { Casting, Headcount }
-import ./meaning { extras_hearing, first_scene, has_members, lines_called }
+import ./meaning { extras_hearing, first_scene, has_facts, has_members, lines_called }
 import ./script { Cast, Chapter, Chapters, Circumstances, Line, Name }
-import ./story { Arrival, Branch, Condition, Party, Scene, Step, Story, Voice }
+import ./story { Arrival, Branch, Condition, Facts, Party, Scene, Situation, Step, Story, Voice }
 
 pub table FaultKind   | reason: Literal {
   duplicate_character | "is in the cast twice"
+  duplicate_fact      | "is among the cast's facts twice"
   duplicate_scene     | "is the id of two scenes"
   duplicate_line      | "is the id of two lines"
   unknown_character   | "isn't in the cast"
+  unknown_fact        | "isn't one of the cast's facts"
   unknown_scene       | "isn't one of its scenes"
   not_a_companion     | "is an extra, and is never in the party"
 }
@@ -63,7 +65,7 @@ pub fn names_in(cast: Cast, party: Party) -> List<Text> {
   names
 }
 
-fn bit_of(place: Size) -> Party { u64(1) << place }
+fn bit_of(place: Size) -> u64 { u64(1) << place }
 
 fn companions_of(cast: Cast, gender: Casting) -> Party {
   claim meaning.has_all_cast_as(result, cast, gender)
@@ -120,7 +122,8 @@ fn add_chapter(
 
   first = story.scenes.size
   for opening in chapter.openings {
-    story.openings.push(Arrival { scene: first, party: roster.party(opening) })
+    situation = Situation { party: roster.party(opening) }
+    story.openings.push(Arrival { scene: first, situation })
   }
 
   var scenes = Map<Text, Size>(), line_ids = Set<Text>()
@@ -147,7 +150,7 @@ fn add_chapter(
 // An extra's `bit` is 0.
 data Person { gender: Casting, bit: Party }
 
-type Roster { people: Map<Text, Person>, cast: ProofOnly<Cast> }
+type Roster { people: Map<Text, Person>, fact_bits: Map<Text, Facts>, cast: ProofOnly<Cast> }
   claim every place, each in @cast.companions {
     @people.get(each.id) == Person { gender: each.gender, bit: u64(1) << place }
   }
@@ -160,6 +163,25 @@ type Roster { people: Map<Text, Person>, cast: ProofOnly<Cast> }
   claim every j in 0..@cast.extras.size {
     every i in 0..j { @cast.extras[i].id != @cast.extras[j].id }
   }
+  claim are_fact_bits(@fact_bits, @cast.plot.value.facts)
+
+spec fn are_fact_bits(bits: Map<Text, Facts>, names: [Name]) -> Bool {
+  names.size <= 64
+    and (every place, name in names { bits.get(name) == u64(1) << place })
+    and every name, _ in bits { names.any(each => each == name) }
+}
+
+fn fact_bits_of(names: script.FactNames) -> Map<Text, Facts> {
+  claim if succeeds { are_fact_bits(result, names) }
+
+  var bits = Map<Text, Facts>()
+  for place, name in names {
+    if bits.has(name) { fail Fault { kind: :duplicate_fact, name } }
+    bits[name] = bit_of(place)
+  }
+
+  bits
+}
 
 fn Roster.of(cast: Cast) -> Roster {
   claim if succeeds { result.cast == cast }
@@ -173,7 +195,7 @@ fn Roster.of(cast: Cast) -> Roster {
     add_person(edit people, each.id, Person { gender: each.gender, bit: 0 })
   }
 
-  Roster { people, cast: proof_only(cast) }
+  Roster { people, fact_bits: fact_bits_of(cast.plot.value.facts), cast: proof_only(cast) }
 }
 
 fn add_person(edit people: Map<Text, Person>, name: Str, person: Person) {
@@ -213,6 +235,20 @@ fn Roster.party(self, names: [Name]) -> Party {
   party
 }
 
+fn Roster.fact(self, name: Name) -> Facts {
+  claim if succeeds { has_facts(result, @cast, [name]) }
+
+  @fact_bits.get(name) else fail Fault { kind: :unknown_fact, name }
+}
+
+fn Roster.facts(self, names: [Name]) -> Facts {
+  claim if succeeds { has_facts(result, @cast, names) }
+
+  var facts: Facts = 0
+  for name in names { facts |= @fact(name) }
+  facts
+}
+
 fn Roster.condition(
   self,
   present: [Name],
@@ -222,6 +258,8 @@ fn Roster.condition(
   Condition {
     present: @party(present),
     absent: @party(absent),
+    if_set: @facts(circumstances.if_set),
+    if_clear: @facts(circumstances.if_clear),
     min_party: u8(circumstances.min_party else 0),
     max_party: u8(circumstances.max_party else script.max_companions),
   }
@@ -241,6 +279,8 @@ fn Roster.steps(self, written: [script.Step], edit line_ids: Set<Text>) -> List<
     match step {
       :join(name) => steps.push(:join(@companion(name)))
       :leave(name) => steps.push(:leave(@companion(name)))
+      :set(name) => steps.push(:set(@fact(name)))
+      :clear(name) => steps.push(:clear(@fact(name)))
       :line(line) => {
         if not line_ids.add(line.id) { fail Fault { kind: :duplicate_line, name: line.id } }
         steps.push(:line(@voices(line)))

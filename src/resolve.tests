@@ -28,6 +28,7 @@ test "a name that's wrong is reported with its chapter" {
   expect fault_in(`{"id":"a","branches":[{"to":{"scene":"b"}}]}`) == "one: unknown_scene b"
   expect fault_in(`{"id":"a","steps":[{"join":"zaid"}]}`) == "one: unknown_character zaid"
   expect fault_in(`{"id":"a","steps":[{"leave":"guard"}]}`) == "one: not_a_companion guard"
+  expect fault_in(`{"id":"a","steps":[{"clear":"omar"}]}`) == "one: unknown_fact omar"
 
   line = `{"line":{"id":"hi","speakers":["omar"],"text":"Hi"}}`
   expect fault_in("\{\"id\":\"a\",\"steps\":[{line}]},\{\"id\":\"b\",\"steps\":[{line}]}")
@@ -46,6 +47,8 @@ test "a branch to a chapter that isn't written leads nowhere, but its condition 
   expect resolved(`{"id":"a","branches":[{"to":{"chapter":"two"}}]}`).scenes[0].branches.is_empty()
   expect fault_in(`{"id":"a","branches":[{"to":{"chapter":"two"},"absent":["zaid"]}]}`)
     == "one: unknown_character zaid"
+  expect fault_in(`{"id":"a","branches":[{"to":{"chapter":"two"},"if_clear":["spared"]}]}`)
+    == "one: unknown_fact spared"
 }
 
 test "a speaker isn't their own listener, and nobody listens twice" {
@@ -55,22 +58,25 @@ test "a speaker isn't their own listener, and nobody listens twice" {
   expect names_in(cast(), guard.companions) == ["layla", "omar"] and guard.extras == Headcount {}
   expect names_in(cast(), omar.companions) == ["layla"]
   expect omar.extras == Headcount { masculine: 1 }
-  expect guard.condition.admits(0) and not omar.condition.admits(0)
+  empty = Situation { party: 0 }
+  expect guard.condition.admits(empty) and not omar.condition.admits(empty)
 }
 
 // Expects the lines to need just what the model hears, each with a party that the model heard it
-// with. Returns those needs.
+// with, and each scene to list just the model's parties. Returns those needs.
 fn compare_with_model(players: Cast, chapters: Map<Text, Frozen<Chapter>>) -> List<Text> {
   surveys = survey.survey(resolve(players, chapters), 1_000_000)
-  hearings = model.hearings(players, chapters)
+  plays = model.play(players, chapters)
   var needed = List<Text>(), position = 0
   for id, chapter in chapters {
     for scene in chapter.scenes {
+      listed = surveys[position].parties.map(party => names_in(players, party).sorted())
+      expect listed.sorted() == plays.parties_at(id, scene.id)
       for at, step in scene.steps {
         :line(line) = step else continue
         for need in surveys[position].needs[at] {
           what = "{id}/{line.id}: {need.combination.speaker} to {need.combination.listeners}"
-          expect hearings.has(model.Hearing {
+          expect plays.heard.has(model.Hearing {
             what,
             party: names_in(players, need.example).sorted(),
           })

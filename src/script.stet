@@ -4,13 +4,14 @@ import json { Json }
 import unicode
 import ./grammar { Casting }
 
-// A party has a bit for each companion.
+// The search has a bit for each companion, and one for each fact.
 pub const max_companions = 64
+const max_facts = 64
 const max_lines_per_chapter = 2_000
 
 const name_bytes = ascii_set_where(c => c is 'a'..='z' | 'A'..='Z' | '0'..='9' | '_' | '-')
 
-// The id of a character, a chapter, a scene or a line.
+// The id of a character, a fact, a chapter, a scene or a line.
 pub type Name = Text
   where 1 <= it.size <= 64 and it.bytes.all(byte => name_bytes.has(byte)),
     "must be 1 to 64 ASCII letters, digits, hyphens or underscores"
@@ -41,14 +42,30 @@ pub type Names = List<Name> where it.size <= 100, "may have at most 100 names"
 
 pub data Character { id: Name, gender: Casting }
 
+pub type FactNames = List<Name> where it.size <= max_facts, "may have at most 64 facts"
+
+// The facts that scenes set and clear, and that conditions ask about.
+pub data Plot { facts: FactNames = [] }
+
+// A cast with no facts has to keep the JSON, and so the ETag, that it had before them.
+pub Plot is Json { omits_defaults = true }
+
 // Companions join and leave the party. An extra is present for any line that names them.
-pub data Cast is Json { companions: List<Character> = [], extras: List<Character> = [] }
-  where companions.size <= max_companions, "may have at most 64 companions"
+pub data Cast is Json {
+  companions: List<Character> = [],
+  extras: List<Character> = [],
+  plot: Flat<Plot> = Flat(Plot {}),
+} where companions.size <= max_companions, "may have at most 64 companions"
 
 pub type PartySize = Int where 0 <= it <= max_companions
 
 // What a line or a branch asks for, beside who is present and absent.
-pub data Circumstances { min_party: PartySize? = none, max_party: PartySize? = none }
+pub data Circumstances {
+  if_set: Names = [],
+  if_clear: Names = [],
+  min_party: PartySize? = none,
+  max_party: PartySize? = none,
+}
 
 // A script that uses none of these has to keep the JSON, and so the ETag, that it had before them.
 pub Circumstances is Json {
@@ -68,7 +85,7 @@ pub data Line {
   text: Source,
 } where not speakers.is_empty(), "needs a speaker"
 
-pub type Step = join(Name) | leave(Name) | line(Line)
+pub type Step = join(Name) | leave(Name) | line(Line) | set(Name) | clear(Name)
 
 // A scene of the same chapter, or the first scene of any chapter.
 pub type Target = scene(Name) | chapter(Name)
@@ -94,16 +111,21 @@ fn line_count(scenes: [Scene]) -> Int {
   scenes.sum(scene => scene.steps.count(step => step is :line(_)))
 }
 
+fn Circumstances.size(self) -> Int { @if_set.size + @if_clear.size }
+
 // Counts the chapter's openings, scenes, steps and branches, and the names that they list.
 pub fn Chapter.size(self) -> Int {
   var size = @openings.sum(party => 1 + party.size)
   for scene in @scenes {
     size += 1 + scene.steps.size
-    size += scene.branches.sum(branch => 1 + branch.present.size + branch.absent.size)
+    for branch in scene.branches {
+      size += 1 + branch.present.size + branch.absent.size + branch.circumstances.value.size()
+    }
+
     for step in scene.steps {
       :line(line) = step else continue
       size += line.speakers.size + (line.listeners?.size else 0)
-      size += line.present.size + line.absent.size
+      size += line.present.size + line.absent.size + line.circumstances.value.size()
     }
   }
 

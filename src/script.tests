@@ -19,6 +19,29 @@ test "a chapter has at most 2,000 lines, and a cast 64 companions" {
   expect (json.try_decode<Cast>("\{\"companions\":[{companions}]}") is none) == (count == 65)
 }
 
+test "a cast has at most 64 facts, and a condition lists at most 100" {
+  extra = each(0, 1)
+  facts = json.encode(List.filled(64 + extra, "spared"))
+  expect (json.try_decode<Cast>("\{\"facts\":{facts}}") is none) == (extra == 1)
+
+  listed = "\"{each("if_set", "if_clear")}\":{json.encode(List.filled(100 + extra, "spared"))}"
+  line = `{"id":"hi","speakers":["omar"],"text":"Hi",` + listed + "}"
+  expect is_chapter(with_lines(line, 1)) == (extra == 0)
+}
+
+test "setting, clearing and each fact that a condition lists count as parts" {
+  asks = `"if_set":["a","b"],"if_clear":["c"],"min_party":1`
+  line = `{"line":{"id":"hi","speakers":["omar"],"text":"Hi",` + asks + "}}"
+  scene = `{"id":"gate","steps":[{"set":"a"},{"clear":"a"},`
+    + line
+    + `],"branches":[{"to":{"scene":"gate"},`
+    + asks
+    + "}]}"
+
+  // A scene, three steps, a speaker, a branch and six facts.
+  expect json.decode<Chapter>("\{\"scenes\":[{scene}]}").size() == 12
+}
+
 test "a name can be a part of a path" {
   expect Name.of("Gate_2-a") is not none
   expect Name.of(each("", "..", "a/b", "a b", "a".repeat(65))) is none

@@ -1,68 +1,103 @@
-// A game's scenes with their names resolved, and the search for the parties that can reach each.
+// A game's scenes with their names resolved, and the search for the situations that can reach each.
 import ./grammar { Casting, Headcount }
 
 // A set of companions, with a bit for each place in the cast.
 pub type Party = u64
 
-pub data Condition { present: Party = 0, absent: Party = 0, min_party: u8 = 0, max_party: u8 = 64 }
+// A set of facts, with a bit for each place in the cast's list of them.
+pub type Facts = u64
 
-pub fn Condition.admits(self, party: Party) -> Bool {
-  // Everyone who has to be present is, nobody who has to be absent is, and the size is in range.
+// Who is in the party, and which facts are set, at one moment of one play.
+pub data Situation { party: Party, facts: Facts = 0 }
+
+pub data Condition {
+  present: Party = 0,
+  absent: Party = 0,
+  if_set: Facts = 0,
+  if_clear: Facts = 0,
+  min_party: u8 = 0,
+  max_party: u8 = 64,
+}
+
+// Whether the set has all that's wanted, and nothing that's unwanted.
+fn fits(set: u64, wanted: u64, unwanted: u64) -> Bool {
+  claim result == every place in 0..64 {
+    if has_bit(set, place) { not has_bit(unwanted, place) } else { not has_bit(wanted, place) }
+  }
+
+  (set & wanted) == wanted and (set & unwanted) == 0
+}
+
+pub fn Condition.admits(self, situation: Situation) -> Bool {
   claim result
-    == ((every place in 0..64 {
-      if has_bit(party, place) { not has_bit(@absent, place) } else { not has_bit(@present, place) }
-    }) and @min_party <= range_list(0, 64).count(place => has_bit(party, place)) <= @max_party)
+    == (fits(situation.party, @present, @absent)
+      and fits(situation.facts, @if_set, @if_clear)
+      and @min_party
+        <= range_list(0, 64).count(place => has_bit(situation.party, place))
+        <= @max_party)
 
-  (party & @present) == @present
-    and (party & @absent) == 0
-    and @min_party <= party.count_ones() <= @max_party
+  fits(situation.party, @present, @absent)
+    and fits(situation.facts, @if_set, @if_clear)
+    and @min_party <= situation.party.count_ones() <= @max_party
 }
 
 // One speaker's way of saying a line. It's heard by the `extras`, and by those of the `companions`
 // who are in the party.
 pub data Voice { condition: Condition, speaker: Casting, companions: Party, extras: Headcount }
 
-pub type Step = join(Party) | leave(Party) | line(List<Voice>)
+pub type Step = join(Party) | leave(Party) | set(Facts) | clear(Facts) | line(List<Voice>)
 
-pub fn Step.apply(self, party: Party) -> Party {
-  // Nobody comes or goes but those whom the step names.
+pub fn Step.apply(self, before: Situation) -> Situation {
+  // Nobody comes or goes but those whom the step names, and no other fact changes.
   claim every place in 0..64 {
-    has_bit(result, place) == match self {
-      :join(joining) => has_bit(party, place) or has_bit(joining, place)
-      :leave(leaving) => has_bit(party, place) and not has_bit(leaving, place)
-      :line(_) => has_bit(party, place)
+    has_bit(result.party, place) == match self {
+      :join(joining) => has_bit(before.party, place) or has_bit(joining, place)
+      :leave(leaving) => has_bit(before.party, place) and not has_bit(leaving, place)
+      :set(_) | :clear(_) | :line(_) => has_bit(before.party, place)
+    }
+  }
+
+  claim every place in 0..64 {
+    has_bit(result.facts, place) == match self {
+      :set(facts) => has_bit(before.facts, place) or has_bit(facts, place)
+      :clear(facts) => has_bit(before.facts, place) and not has_bit(facts, place)
+      :join(_) | :leave(_) | :line(_) => has_bit(before.facts, place)
     }
   }
 
   match self {
-    :join(companion) => party | companion
-    :leave(companion) => party & ~companion
-    :line(_) => party
+    :join(companion) => Situation { ..before, party: before.party | companion }
+    :leave(companion) => Situation { ..before, party: before.party & ~companion }
+    :set(fact) => Situation { ..before, facts: before.facts | fact }
+    :clear(fact) => Situation { ..before, facts: before.facts & ~fact }
+    :line(_) => before
   }
 }
 
 // `to` is a position in `Story.scenes`.
 pub data Branch { condition: Condition, to: Size }
 
-// After a scene's steps, the player may take any branch that admits the party.
+// After a scene's steps, the player may take any branch that admits the situation.
 pub data Scene { steps: List<Step>, branches: List<Branch> }
 
-// A party at the start of a scene.
-pub data Arrival { scene: Size, party: Party }
+// A situation at the start of a scene.
+pub data Arrival { scene: Size, situation: Situation }
 
 // A play begins at one of the `openings`. The two parties are the companions of those castings, and
 // the gender of any other is chosen.
 pub data Story { men: Party, women: Party, scenes: List<Scene>, openings: List<Arrival> }
 
-pub spec fn party_after(steps: [Step], party: Party) -> Party {
-  last = steps.last() else return party
-  last.apply(party_after(steps[..steps.size - 1], party))
+pub spec fn situation_after(steps: [Step], start: Situation) -> Situation {
+  last = steps.last() else return start
+  last.apply(situation_after(steps[..steps.size - 1], start))
 }
 
 spec fn Story.leads(self, from: Arrival, to: Arrival) -> Bool {
   @scenes.get(from.scene) is some(scene)
-    and to.party == party_after(scene.steps, from.party)
-    and any branch in scene.branches { branch.to == to.scene and branch.condition.admits(to.party) }
+    and to.situation == situation_after(scene.steps, from.situation)
+    and any branch in scene.branches {
+      branch.to == to.scene and branch.condition.admits(to.situation)
+    }
 }
 
 spec data Moves { count: Int }
@@ -74,7 +109,7 @@ spec fn Story.reaches_in(self, moves: Int, arrival: Arrival) -> Bool {
   any from: Arrival { @reaches_in(moves - 1, from) and @leads(from, arrival) }
 }
 
-// Whether some play, of any length, brings this party to this scene.
+// Whether some play, of any length, brings this situation to this scene.
 pub spec fn Story.reaches(self, arrival: Arrival) -> Bool {
   any moves: Moves { @reaches_in(moves.count, arrival) }
 }
@@ -84,22 +119,22 @@ pub data TooManyParties {}
 // Following a branch is a lookup in a hash table, which takes about this many steps' time.
 const branch_cost = 10
 
-// The work of taking one party through the scene, counting that of its lines.
+// The work of taking one arrival through the scene, counting that of its lines.
 fn Scene.cost(self) -> Int {
   voices = @steps.sum(step => if step is :line(voices) { voices.size } else { 0 })
   @steps.size + voices + (@branches.size + 1) * branch_cost
 }
 
-fn Scene.final_party(self, arriving: Party) -> Party {
-  claim result == party_after(@steps, arriving)
+fn Scene.final_situation(self, arriving: Situation) -> Situation {
+  claim result == situation_after(@steps, arriving)
 
-  var party = arriving
-  for step in @steps { party = step.apply(party) }
-  party
+  var situation = arriving
+  for step in @steps { situation = step.apply(situation) }
+  situation
 }
 
-// Returns every arrival that a play can reach, nearest first. The parties can double with each
-// companion, so it fails once their scenes' costs add up to more than `max_work`.
+// Returns every arrival that a play can reach, nearest first. They can double with each companion
+// and each fact, so it fails once their scenes' costs add up to more than `max_work`.
 pub fn Story.explore(self, max_work: Size) -> Set<Arrival> {
   claim if succeeds {
     every arrival: Arrival { result.has(arrival) == @reaches(arrival) }
@@ -141,9 +176,9 @@ fn Story.follow(self, from: Arrival, edit found: Set<Arrival>) {
   claim (old found).keys().is_prefix_of(found.keys())
 
   scene = @scenes[from.scene]
-  party = scene.final_party(from.party)
+  situation = scene.final_situation(from.situation)
   for branch in scene.branches {
-    if branch.condition.admits(party) { found.add(Arrival { scene: branch.to, party }) }
+    if branch.condition.admits(situation) { found.add(Arrival { scene: branch.to, situation }) }
   }
 }
 

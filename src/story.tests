@@ -4,12 +4,17 @@ const omar: Party = 2
 fn open_to(to: Size) -> Branch { Branch { condition: Condition {}, to } }
 
 fn story_of(scenes: [Scene]) -> Story {
-  Story { men: omar, women: layla, scenes, openings: [Arrival { scene: 0, party: 0 }] }
+  Story {
+    men: omar,
+    women: layla,
+    scenes,
+    openings: [Arrival { scene: 0, situation: Situation { party: 0 } }],
+  }
 }
 
 fn parties_at(story: Story, scene: Size) -> List<Party> {
   story.explore(10_000)
-    .filter_map(each => if each.scene == scene { each.party } else { none })
+    .filter_map(each => if each.scene == scene { each.situation.party } else { none })
     .sorted()
 }
 

@@ -1,6 +1,6 @@
 // Finds the combinations that each line of a story needs wording for.
 import ./grammar { all_combinations, Combination, Combinations, Headcount }
-import ./story { Arrival, Party, party_after, Step, Story, Voice }
+import ./story { Arrival, Party, Situation, situation_after, Step, Story, Voice }
 
 // `example` is a party that's present when the line is said in this combination.
 pub data Need { combination: Combination, example: Party }
@@ -28,62 +28,80 @@ fn headcount(story: Story, voice: Voice, party: Party) -> Headcount {
   }
 }
 
-spec fn is_said_as(story: Story, voices: [Voice], party: Party, combination: Combination) -> Bool {
+spec fn is_said_as(
+  story: Story,
+  voices: [Voice],
+  situation: Situation,
+  combination: Combination,
+) -> Bool {
   any voice in voices {
-    voice.condition.admits(party)
+    voice.condition.admits(situation)
       and voice.speaker.can_be(combination.speaker)
       and combination.listeners.can_describe(
-        voice.extras.masculine + listeners_in(story.men, voice, party),
-        voice.extras.feminine + listeners_in(story.women, voice, party),
-        voice.extras.chosen + listeners_in(~story.men & ~story.women, voice, party),
+        voice.extras.masculine + listeners_in(story.men, voice, situation.party),
+        voice.extras.feminine + listeners_in(story.women, voice, situation.party),
+        voice.extras.chosen + listeners_in(~story.men & ~story.women, voice, situation.party),
       )
   }
 }
 
-// Whether a party that begins these steps hears the one at `at` said in this combination.
+// Whether a play that begins these steps like this hears the one at `at` said in this combination.
 spec fn hears(
   story: Story,
   steps: [Step],
   at: Int,
-  party: Party,
+  start: Situation,
   combination: Combination,
 ) -> Bool {
   steps.get(at) is some(:line(voices))
-    and is_said_as(story, voices, party_after(steps[..at], party), combination)
+    and is_said_as(story, voices, situation_after(steps[..at], start), combination)
 }
 
 // Whether some play comes to this step of this scene, and has it said in this combination.
 pub spec fn is_reachable(story: Story, scene: Size, step: Int, combination: Combination) -> Bool {
-  any party: Party {
-    story.reaches(Arrival { scene, party })
-      and hears(story, story.scenes[scene].steps, step, party, combination)
+  any situation: Situation {
+    story.reaches(Arrival { scene, situation })
+      and hears(story, story.scenes[scene].steps, step, situation, combination)
   }
 }
 
 // Whether some play comes to this step of this scene with the need's example as its party, and has
 // it said to that party in the need's combination.
 pub spec fn is_true_example(story: Story, scene: Size, step: Int, need: Need) -> Bool {
-  any party: Party {
-    story.reaches(Arrival { scene, party })
-      and leads_to_example(story, story.scenes[scene].steps, step, party, need)
+  any situation: Situation {
+    story.reaches(Arrival { scene, situation })
+      and leads_to_example(story, story.scenes[scene].steps, step, situation, need)
   }
 }
 
-spec fn leads_to_example(story: Story, steps: [Step], at: Int, party: Party, need: Need) -> Bool {
-  hears(story, steps, at, party, need.combination)
-    and need.example == party_after(steps[..at], party)
+spec fn leads_to_example(
+  story: Story,
+  steps: [Step],
+  at: Int,
+  start: Situation,
+  need: Need,
+) -> Bool {
+  hears(story, steps, at, start, need.combination)
+    and need.example == situation_after(steps[..at], start).party
+}
+
+// Whether some play brings this party to this scene, however its facts stand.
+spec fn brings(story: Story, scene: Size, party: Party) -> Bool {
+  any situation: Situation {
+    story.reaches(Arrival { scene, situation }) and situation.party == party
+  }
 }
 
 pub spec fn is_needed(needs: [Need], combination: Combination) -> Bool {
   needs.any(need => need.combination == combination)
 }
 
-// Whether `found` is all true of this scene, and leaves nothing out.
+// Whether `found` is all true of this scene, leaves nothing out, and has no party twice.
 pub spec fn is_survey_of(found: SceneSurvey, story: Story, scene: Int) -> Bool {
   0 <= scene < story.scenes.size
     and found.needs.size == story.scenes[scene].steps.size
     and (every party: Party {
-      found.parties.has(party) == story.reaches(Arrival { scene, party })
+      found.parties.count(each => each == party) == Int(brings(story, scene, party))
     })
     and every step, needs in found.needs { are_needs_of(needs, story, scene, step) }
 }
@@ -103,62 +121,72 @@ pub fn survey(story: Story, max_work: Size) -> List<SceneSurvey> {
       and every scene, found in result { is_survey_of(found, story, scene) }
   }
 
-  arriving = parties_by_scene(story.explore(max_work), story.scenes.size)
+  arriving = situations_by_scene(story.explore(max_work), story.scenes.size)
   var surveys = List<SceneSurvey>()
-  for scene, parties in arriving {
-    needs = needs_of_scene(story, story.scenes[scene].steps, parties)
-    surveys.push(SceneSurvey { parties, needs })
+  for scene, situations in arriving {
+    needs = needs_of_scene(story, story.scenes[scene].steps, situations)
+    surveys.push(SceneSurvey { parties: parties_in(situations), needs })
   }
 
   surveys
 }
 
-fn parties_by_scene(arrivals: Set<Arrival>, scene_count: Size) -> List<List<Party>> {
+fn situations_by_scene(arrivals: Set<Arrival>, scene_count: Size) -> List<List<Situation>> {
   claim result.size == scene_count
   claim every scene in 0..scene_count {
-    every party: Party {
-      result[scene].has(party) == arrivals.has(Arrival { scene, party })
+    every situation: Situation {
+      result[scene].has(situation) == arrivals.has(Arrival { scene, situation })
     }
   }
 
-  var parties = List.filled(scene_count, List<Party>())
+  var situations = List.filled(scene_count, List<Situation>())
   for arrival in arrivals {
     invariant every scene in 0..scene_count {
-      every party: Party {
-        parties[scene].has(party)
-          == (arrivals.has(Arrival { scene, party }) and not _rest.has(Arrival { scene, party }))
+      every situation: Situation {
+        situations[scene].has(situation)
+          == (arrivals.has(Arrival { scene, situation })
+            and not _rest.has(Arrival { scene, situation }))
       }
     }
 
-    parties[arrival.scene].push(arrival.party)
+    situations[arrival.scene].push(arrival.situation)
   }
 
-  parties
+  situations
 }
 
-fn needs_of_scene(story: Story, steps: [Step], arriving: [Party]) -> List<List<Need>> {
+// Returns each party once, in the order in which they first come.
+fn parties_in(situations: [Situation]) -> List<Party> {
+  claim every party: Party {
+    result.count(each => each == party) == Int(situations.any(each => each.party == party))
+  }
+
+  Set.of(situations.map(each => each.party)).keys()
+}
+
+fn needs_of_scene(story: Story, steps: [Step], arriving: [Situation]) -> List<List<Need>> {
   claim result.size == steps.size
   claim every at, needs in result {
     every each: Combination {
-      is_needed(needs, each) == any party in arriving { hears(story, steps, at, party, each) }
+      is_needed(needs, each) == any start in arriving { hears(story, steps, at, start, each) }
     }
   }
 
   claim every at, needs in result {
     every need in needs {
-      any party in arriving { leads_to_example(story, steps, at, party, need) }
+      any start in arriving { leads_to_example(story, steps, at, start, need) }
     }
   }
 
-  var parties = copy arriving, found = List<List<Need>>()
+  var situations = copy arriving, found = List<List<Need>>()
   for done, step in steps {
-    invariant parties == arriving.map(party => party_after(steps[..done], party))
+    invariant situations == arriving.map(start => situation_after(steps[..done], start))
 
     match step {
-      :line(voices) => found.push(needs_of_line(story, voices, parties))
-      :join(_) | :leave(_) => {
+      :line(voices) => found.push(needs_of_line(story, voices, situations))
+      :join(_) | :leave(_) | :set(_) | :clear(_) => {
         found.push([])
-        parties = parties.map(party => step.apply(party))
+        situations = situations.map(situation => step.apply(situation))
       }
     }
   }
@@ -166,29 +194,34 @@ fn needs_of_scene(story: Story, steps: [Step], arriving: [Party]) -> List<List<N
   found
 }
 
-fn needs_of_line(story: Story, voices: [Voice], parties: [Party]) -> List<Need> {
+fn needs_of_line(story: Story, voices: [Voice], situations: [Situation]) -> List<Need> {
   claim every each: Combination {
-    is_needed(result, each) == any party in parties { is_said_as(story, voices, party, each) }
+    is_needed(result, each)
+      == any situation in situations { is_said_as(story, voices, situation, each) }
   }
 
   claim every need in result {
-    parties.has(need.example) and is_said_as(story, voices, need.example, need.combination)
+    any situation in situations {
+      situation.party == need.example and is_said_as(story, voices, situation, need.combination)
+    }
   }
 
-  spoken = parties.map(party => combinations_for(story, voices, party))
+  spoken = situations.map(situation => combinations_for(story, voices, situation))
   all_combinations.filter_map(combination => {
     at = try spoken.find_where(found => found.has(combination))
-    Need { combination, example: parties[at] }
+    Need { combination, example: situations[at].party }
   })
 }
 
-fn combinations_for(story: Story, voices: [Voice], party: Party) -> Combinations {
-  claim every each: Combination { result.has(each) == is_said_as(story, voices, party, each) }
+fn combinations_for(story: Story, voices: [Voice], situation: Situation) -> Combinations {
+  claim every each: Combination {
+    result.has(each) == is_said_as(story, voices, situation, each)
+  }
 
   var found = Combinations()
   for voice in voices {
-    if voice.condition.admits(party) {
-      found.add_speech(voice.speaker, headcount(story, voice, party))
+    if voice.condition.admits(situation) {
+      found.add_speech(voice.speaker, headcount(story, voice, situation.party))
     }
   }
 

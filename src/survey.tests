@@ -20,7 +20,7 @@ fn audiences(steps: [Step], openings: [Party]) -> List<Text> {
     men: omar,
     women: layla,
     scenes: [Scene { steps, branches: [] }],
-    openings: openings.map(party => Arrival { scene: 0, party }),
+    openings: openings.map(party => Arrival { scene: 0, situation: Situation { party } }),
   }
 
   survey(story, 1_000)[0].needs.map(needs => {

@@ -269,6 +269,68 @@ test "a line's condition is judged at its step, and a branch's after its scene's
   })
 }
 
+// One of six chapters of ten quests. A quest may set its own fact, and its last scene asks about
+// that. The first quest's middle scene also has the steps `first`, and the last ends with `last`.
+fn quests(number: Int, first: [Text] = [], last: [Text] = []) -> Text {
+  var scenes = List<Text>()
+  for i in number * 10..number * 10 + 10 {
+    var middle: List<Text> = ["\{\"set\":\"f{i}\"}"]
+    var ending: List<Text> = [say("done{i}", "\"if_set\":[\"f{i}\"]")]
+    if i == 0 { middle.extend(first) }
+    if i == 59 { ending.extend(last) }
+
+    next = if i % 10 == 9 { go("n{number + 1}", kind: "chapter") } else { go("first{i + 1}") }
+    scenes += [
+      scene("first{i}", [], [go("last{i}"), go("middle{i}")]),
+      scene("middle{i}", middle, [go("last{i}")]),
+      scene("last{i}", ending, [next]),
+    ]
+  }
+
+  chapter(scenes, if number == 0 { `["layla"]` } else { "" })
+}
+
+fn write_quests() -> Studio {
+  studio = new_game(with_facts(60))
+  for number in 0..6 { studio.write("n{number}", quests(number)) }
+  studio
+}
+
+test "sixty quests in a row are forgotten as they end, with nothing cleared" {
+  with_server(() => {
+    petra = write_quests()
+    for i in 0..60 {
+      expect needs(petra, "n{i / 10}", "done{i}") == "feminine_singular"
+      for part in ["first", "middle", "last"] {
+        expect parties(petra, "n{i / 10}", "{part}{i}").int_at("total") == 1
+      }
+    }
+  })
+}
+
+test "a fact is remembered, with its party, for a line that's sixty quests away" {
+  with_server(() => {
+    petra = write_quests()
+    petra.write("n0", quests(0, first: [`{"join":"omar"}`]))
+    petra.write("n5", quests(5, last: [say("epilogue", `"if_set":["f0"]`)]))
+    expect needs(petra, "n5", "epilogue") == "masculine_dual"
+    for i in 1..60 {
+      expect needs(petra, "n{i / 10}", "done{i}") == "feminine_singular masculine_dual"
+    }
+  })
+}
+
+test "a script in which sixty facts matter at once is refused, and not guessed at" {
+  set_time_limit(120s)
+  with_server(() => {
+    petra = write_quests()
+    all_done = "\"if_set\":{json.encode(List.filled_by(60, i => "f{i}"))}"
+    refused = put(petra, "n5", quests(5, last: [say("epilogue", all_done)]))
+    expect refused.status() == 422 and refused.text_at("error") == "too_many_parties"
+    expect report(petra, "n5", "epilogue").status() == 404
+  })
+}
+
 // These are the replies of the last build that had neither facts nor sizes.
 test "a script that uses neither reads back as it always has, with the same ETag" {
   with_server(() => {

@@ -1,3 +1,4 @@
+import format { Flat }
 import json
 import random
 import ./model
@@ -98,6 +99,38 @@ test "the lines need just what's heard by playing the game in every way" (seed: 
   players = model.any_cast(edit rng)
   for id in model.chapter_ids { chapters[id] = Frozen.of(model.any_chapter(edit rng)) }
   _ = compare_with_model(players, chapters)
+}
+
+// This compares the order of the parties and the choice of each example too.
+test "a fact that no condition asks about changes nothing that's found" (seed: u64) {
+  var rng = random.new(seed), chapters = Map<Text, Frozen<Chapter>>()
+  var players = model.any_cast(edit rng)
+  for id in model.chapter_ids { chapters[id] = Frozen.of(model.any_chapter(edit rng)) }
+  before = found_in(players, chapters)
+
+  // It takes the place of a fact that the made-up chapters never name, and moves the others.
+  declared: List<Name> = ["idle"] + players.plot.value.facts.filter(fact => fact != "f0")
+  players.plot = Flat(script.Plot { facts: declared })
+  for id in model.chapter_ids {
+    var chapter = copy chapters[id].value
+    for edit scene in chapter.scenes {
+      for _ in 0..rng.below(3) {
+        step = if rng.below(2) == 0 { script.Step.set("idle") } else { script.Step.clear("idle") }
+        scene.steps.insert(rng.below(scene.steps.size + 1), step)
+      }
+    }
+
+    chapters[id] = Frozen.of(chapter)
+  }
+
+  expect found_in(players, chapters) == before
+}
+
+// Returns each scene's parties, and the needs of those of its steps that have any.
+fn found_in(players: Cast, chapters: Chapters) -> List<survey.SceneSurvey> {
+  survey.survey(resolve(players, chapters), 1_000_000).map(found => {
+    survey.SceneSurvey { ..found, needs: found.needs.filter(needs => not needs.is_empty()) }
+  })
 }
 
 // Rana joins, speaks, listens, opens and closes a branch, and leaves.

@@ -41,6 +41,8 @@ pub fn Condition.admits(self, situation: Situation) -> Bool {
     and @min_party <= situation.party.count_ones() <= @max_party
 }
 
+pub fn Condition.asked(self) -> Facts { @if_set | @if_clear }
+
 // One speaker's way of saying a line. It's heard by the `extras`, and by those of the `companions`
 // who are in the party.
 pub data Voice { condition: Condition, speaker: Casting, companions: Party, extras: Headcount }
@@ -82,6 +84,15 @@ pub data Scene { steps: List<Step>, branches: List<Branch> }
 
 // A situation at the start of a scene.
 pub data Arrival { scene: Size, situation: Situation }
+
+// Clears the facts that don't matter at its scene, so that arrivals which differ only in those are
+// followed once.
+fn Arrival.forget(self, matter: [Facts]) -> Arrival {
+  Arrival {
+    ..self,
+    situation: Situation { ..@situation, facts: @situation.facts & matter[@scene] },
+  }
+}
 
 // A play begins at one of the `openings`. The two parties are the companions of those castings, and
 // the gender of any other is chosen.
@@ -133,15 +144,16 @@ fn Scene.final_situation(self, arriving: Situation) -> Situation {
   situation
 }
 
-// Returns every arrival that a play can reach, nearest first. They can double with each companion
-// and each fact, so it fails once their scenes' costs add up to more than `max_work`.
-pub fn Story.explore(self, max_work: Size) -> Set<Arrival> {
+// Returns every arrival that a play can reach, nearest first, with only the facts that `matter` at
+// its scene. They can double with each companion and each of those facts, so it fails once their
+// scenes' costs add up to more than `max_work`.
+pub fn Story.explore(self, matter: [Facts], max_work: Size) -> Set<Arrival> {
   claim if succeeds {
     every arrival: Arrival { result.has(arrival) == @reaches(arrival) }
   }
 
   costs = @scenes.map(scene => scene.cost())
-  var found = Set.of(@openings), done = 0, work = 0
+  var found = Set.of(@openings.map(opening => opening.forget(matter))), done = 0, work = 0
   while done < found.size {
     // `found` is also the queue. It has the openings, nothing that can't be reached, and all that
     // follows its first `done` arrivals. So once it's all done, no play can leave it.
@@ -162,7 +174,7 @@ pub fn Story.explore(self, max_work: Size) -> Set<Arrival> {
       reaches_next(self, from, to)
     }
 
-    @follow(from, edit found)
+    @follow(from, matter, edit found)
     done += 1
   }
 
@@ -171,14 +183,16 @@ pub fn Story.explore(self, max_work: Size) -> Set<Arrival> {
 }
 
 // Adds the arrivals that come straight after `from`.
-fn Story.follow(self, from: Arrival, edit found: Set<Arrival>) {
+fn Story.follow(self, from: Arrival, matter: [Facts], edit found: Set<Arrival>) {
   claim every to: Arrival { found.has(to) == ((old found).has(to) or @leads(from, to)) }
   claim (old found).keys().is_prefix_of(found.keys())
 
   scene = @scenes[from.scene]
   situation = scene.final_situation(from.situation)
   for branch in scene.branches {
-    if branch.condition.admits(situation) { found.add(Arrival { scene: branch.to, situation }) }
+    if branch.condition.admits(situation) {
+      found.add(Arrival { scene: branch.to, situation }.forget(matter))
+    }
   }
 }
 

@@ -1,3 +1,5 @@
+import ./relevance
+
 const layla: Party = 1
 const omar: Party = 2
 
@@ -12,8 +14,12 @@ fn story_of(scenes: [Scene]) -> Story {
   }
 }
 
+fn explored(story: Story, max_work: Size) -> Set<Arrival> {
+  story.explore(relevance.facts_that_matter(story.scenes), max_work)
+}
+
 fn parties_at(story: Story, scene: Size) -> List<Party> {
-  story.explore(10_000)
+  explored(story, 10_000)
     .filter_map(each => if each.scene == scene { each.situation.party } else { none })
     .sorted()
 }
@@ -55,6 +61,6 @@ test "a camp where anyone may join has every party, until that's too much work" 
   }
 
   story = story_of(scenes)
-  expect story.explore(1_000_000).count(each => each.scene == 0) == 128
-  expect story.explore(1_000) fails TooManyParties {}
+  expect explored(story, 1_000_000).count(each => each.scene == 0) == 128
+  expect explored(story, 1_000) fails TooManyParties {}
 }

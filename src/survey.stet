@@ -1,5 +1,6 @@
 // Finds the combinations that each line of a story needs wording for.
 import ./grammar { all_combinations, Combination, Combinations, Headcount }
+import ./relevance
 import ./story { Arrival, Party, Situation, situation_after, Step, Story, Voice }
 
 // `example` is a party that's present when the line is said in this combination.
@@ -121,7 +122,8 @@ pub fn survey(story: Story, max_work: Size) -> List<SceneSurvey> {
       and every scene, found in result { is_survey_of(found, story, scene) }
   }
 
-  arriving = situations_by_scene(story.explore(max_work), story.scenes.size)
+  matter = relevance.facts_that_matter(story.scenes)
+  arriving = situations_by_scene(story.explore(matter, max_work), story.scenes.size)
   var surveys = List<SceneSurvey>()
   for scene, situations in arriving {
     needs = needs_of_scene(story, story.scenes[scene].steps, situations)

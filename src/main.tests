@@ -3,7 +3,7 @@ import json
 import server/access_test { Customer }
 import server/request_search
 import server/scenarios { TestClient, anonymous, as_user, day, wait }
-import ./studio { cast, city, hire, log_in, open_studio, sign_up, translate_game, write_game }
+import ./studio { cast, city, desert, hire, log_in, open_studio, sign_up, translate_game }
 
 pub fn with_server(scene: fn()) {
   scenarios.run(main, settings: ["ADMIN_NAME=admin", "ADMIN_PASSWORD=admin password"], scene)
@@ -123,13 +123,64 @@ test "whoever can join can be put on a team, and taken off it" (parts: [NamePart
   })
 }
 
+// The access test makes up a step of each kind, and has only a few guesses at a name for it. The
+// word "cast" is among its first, so that's a companion and a fact here. If it stops guessing that,
+// `stet test` says that a case of `steps` wasn't tested.
+const guessable_cast = cast.replace(
+  `}],"extras"`,
+  `},{"id":"cast","gender":"feminine"}],"facts":["cast","spared"],"extras"`,
+)
+
+const every_kind_of_step: List<Text> = [
+  `{"join":"layla"}`,
+  `{"leave":"nour"}`,
+  `{"set":"spared"}`,
+  `{"clear":"spared"}`,
+  `{"line":{"id":"hail","speakers":["omar"],"present":["omar"],"absent":["nour"],`
+    + `"if_set":["cast"],"if_clear":["spared"],"min_party":1,"max_party":2,"text":"Hail!"}}`,
+]
+
+fn chapter_with(steps: Str) -> Text { `{"scenes":[{"id":"gate","steps":[` + steps + "]}]}" }
+
+// This doesn't depend on any guess, and fails if a kind of step can't be saved.
+test "only the game's writer saves a chapter, whatever kind of step it has" {
+  with_server(() => {
+    (petra, jerash) = (open_studio("petra"), open_studio("jerash"))
+    expect petra.writer.put("{petra.game}/cast", guessable_cast).status() == 204
+    path = "{petra.game}/chapters/ruins"
+    others = [
+      petra.translator,
+      petra.reviewer,
+      petra.client,
+      petra.admin,
+      jerash.writer,
+      anonymous(),
+    ]
+    for step in every_kind_of_step {
+      before = petra.writer.get(path).body
+      expect others.map(person => person.put(path, chapter_with(step)).status())
+        == [403, 403, 403, 404, 404, 401]
+      expect petra.writer.get(path).body == before
+
+      petra.write("ruins", chapter_with(step))
+      expect petra.writer.get(path).json_at("scenes.0.steps.0") == step
+    }
+  })
+}
+
 // A customer is one game. The tests that use this find each route by themselves.
 fn set_up_customer(name: Str) -> Customer {
-  studio = write_game(name)
+  studio = open_studio(name)
   game = studio.game
+  expect studio.writer.put("{game}/cast", guessable_cast).status() == 204
+  studio.write("desert", desert)
+  studio.write("city", city)
   for gender in ["chosen", "feminine"] {
-    expect studio.writer.put("{game}/cast", cast.replace("masculine", gender)).status() == 204
+    recast = guessable_cast.replace("masculine", gender)
+    expect studio.writer.put("{game}/cast", recast).status() == 204
   }
+
+  studio.write("{name}-ruins", chapter_with(every_kind_of_step.join(",")))
 
   secret = city.replace("Halt!", "A secret of {name}")
   studio.write("city", secret.replace(`{"scenes"`, `{"openings": [["omar", "layla"]], "scenes"`))

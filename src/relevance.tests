@@ -1,4 +1,4 @@
-import ./story { Branch, Step }
+import ./story { Branch, Condition }
 
 type Position = Int where 0 <= it < 8
 

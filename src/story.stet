@@ -28,17 +28,24 @@ fn fits(set: u64, wanted: u64, unwanted: u64) -> Bool {
   (set & wanted) == wanted and (set & unwanted) == 0
 }
 
+fn size_of(party: Party) -> Int {
+  claim result == range_list(0, 64).count(place => has_bit(party, place))
+
+  party.count_ones()
+}
+
 pub fn Condition.admits(self, situation: Situation) -> Bool {
+  // Everyone who has to be present is, and nobody who has to be absent is. The same goes for the
+  // facts, and the party's size is in range.
   claim result
-    == (fits(situation.party, @present, @absent)
-      and fits(situation.facts, @if_set, @if_clear)
-      and @min_party
-        <= range_list(0, 64).count(place => has_bit(situation.party, place))
-        <= @max_party)
+    == ((every place in 0..64 {
+      not has_bit(if has_bit(situation.party, place) { @absent } else { @present }, place)
+        and not has_bit(if has_bit(situation.facts, place) { @if_clear } else { @if_set }, place)
+    }) and @min_party <= size_of(situation.party) <= @max_party)
 
   fits(situation.party, @present, @absent)
     and fits(situation.facts, @if_set, @if_clear)
-    and @min_party <= situation.party.count_ones() <= @max_party
+    and @min_party <= size_of(situation.party) <= @max_party
 }
 
 pub fn Condition.asked(self) -> Facts { @if_set | @if_clear }
@@ -84,15 +91,6 @@ pub data Scene { steps: List<Step>, branches: List<Branch> }
 
 // A situation at the start of a scene.
 pub data Arrival { scene: Size, situation: Situation }
-
-// Clears the facts that don't matter at its scene, so that arrivals which differ only in those are
-// followed once.
-fn Arrival.forget(self, matter: [Facts]) -> Arrival {
-  Arrival {
-    ..self,
-    situation: Situation { ..@situation, facts: @situation.facts & matter[@scene] },
-  }
-}
 
 // A play begins at one of the `openings`. The two parties are the companions of those castings, and
 // the gender of any other is chosen.
@@ -144,62 +142,185 @@ fn Scene.final_situation(self, arriving: Situation) -> Situation {
   situation
 }
 
+// Whether each of the `part` is among the `whole`.
+pub spec fn is_within(part: Facts, whole: Facts) -> Bool {
+  every place in 0..64 {
+    if has_bit(part, place) { has_bit(whole, place) }
+  }
+}
+
+pub spec fn Condition.asks_only(self, facts: Facts) -> Bool {
+  is_within(@if_set, facts) and is_within(@if_clear, facts)
+}
+
+pub spec fn Step.asks_only(self, facts: Facts) -> Bool {
+  :line(voices) = self else return true
+  every voice in voices { voice.condition.asks_only(facts) }
+}
+
+pub spec fn Scene.asks_only(self, facts: Facts) -> Bool {
+  (every step in @steps { step.asks_only(facts) })
+    and every branch in @branches { branch.condition.asks_only(facts) }
+}
+
+// Whether `matter` has for each scene all that its conditions ask about, and all that matters
+// wherever its branches lead.
+pub spec fn is_enough(matter: [Facts], scenes: [Scene]) -> Bool {
+  matter.size == scenes.size and every at, scene in scenes {
+    scene.asks_only(matter[at]) and every branch in scene.branches {
+      matter.get(branch.to) is some(later) and is_within(later, matter[at])
+    }
+  }
+}
+
+// Clears all other facts, so that situations which differ only in those are followed once.
+pub fn Situation.keeping(self, kept: Facts) -> Situation {
+  Situation { ..self, facts: @facts & kept }
+}
+
+pub spec fn Arrival.abridged(self, matter: [Facts]) -> Arrival {
+  Arrival { scene: @scene, situation: @situation.keeping(matter.get(@scene) else 0) }
+}
+
+// Whether some play comes to this scene like this, but for the facts that don't matter there.
+pub spec fn Story.reaches_abridged(self, matter: [Facts], arrival: Arrival) -> Bool {
+  any real: Arrival { @reaches(real) and real.abridged(matter) == arrival }
+}
+
+spec fn Story.leads_abridged(self, matter: [Facts], from: Arrival, to: Arrival) -> Bool {
+  any real: Arrival { @leads(from, real) and real.abridged(matter) == to }
+}
+
 // Returns every arrival that a play can reach, nearest first, with only the facts that `matter` at
 // its scene. They can double with each companion and each of those facts, so it fails once their
 // scenes' costs add up to more than `max_work`.
 pub fn Story.explore(self, matter: [Facts], max_work: Size) -> Set<Arrival> {
+  proved require is_enough(matter, @scenes)
   claim if succeeds {
-    every arrival: Arrival { result.has(arrival) == @reaches(arrival) }
+    every arrival: Arrival { result.has(arrival) == @reaches_abridged(matter, arrival) }
   }
 
   costs = @scenes.map(scene => scene.cost())
-  var found = Set.of(@openings.map(opening => opening.forget(matter))), done = 0, work = 0
+  var found = Set<Arrival>(), done = 0, work = 0
+  for at, opening in @openings {
+    invariant every i in 0..at { found.has(@openings[i].abridged(matter)) }
+    invariant every arrival: Arrival {
+      if found.has(arrival) { @reaches_abridged(matter, arrival) }
+    }
+
+    proof reaches_in_any(self, Moves { count: 0 }, opening)
+    found.add(arrive(opening.scene, opening.situation, matter))
+  }
+
   while done < found.size {
     // `found` is also the queue. It has the openings, nothing that can't be reached, and all that
     // follows its first `done` arrivals. So once it's all done, no play can leave it.
-    invariant every opening in @openings { found.has(opening) }
+    invariant every opening in @openings { found.has(opening.abridged(matter)) }
     invariant every arrival: Arrival {
-      if found.has(arrival) { @reaches(arrival) }
+      if found.has(arrival) { @reaches_abridged(matter, arrival) }
     }
 
-    invariant every i in 0..done { @is_followed(found.key_at(i), found) }
+    invariant every i in 0..done { @is_followed(matter, found.key_at(i), found) }
 
     from = found.key_at(done)
     work += costs[from.scene]
     if work > max_work { fail TooManyParties {} }
 
     prove every to: Arrival {
-      if @leads(from, to) { @reaches(to) }
+      if @leads_abridged(matter, from, to) { @reaches_abridged(matter, to) }
     } by {
-      reaches_next(self, from, to)
+      reaches_next_abridged(self, matter, from, to)
     }
 
     @follow(from, matter, edit found)
     done += 1
   }
 
-  proof has_all_reached(self, found)
+  proof has_all_reached(self, matter, found)
   found
+}
+
+fn arrive(scene: Size, situation: Situation, matter: [Facts]) -> Arrival {
+  claim result == Arrival { scene, situation }.abridged(matter)
+
+  Arrival { scene, situation: situation.keeping(matter[scene]) }
 }
 
 // Adds the arrivals that come straight after `from`.
 fn Story.follow(self, from: Arrival, matter: [Facts], edit found: Set<Arrival>) {
-  claim every to: Arrival { found.has(to) == ((old found).has(to) or @leads(from, to)) }
+  claim every to: Arrival {
+    found.has(to) == ((old found).has(to) or @leads_abridged(matter, from, to))
+  }
+
   claim (old found).keys().is_prefix_of(found.keys())
 
   scene = @scenes[from.scene]
   situation = scene.final_situation(from.situation)
-  for branch in scene.branches {
-    if branch.condition.admits(situation) {
-      found.add(Arrival { scene: branch.to, situation }.forget(matter))
+  for done, branch in scene.branches {
+    invariant every to: Arrival {
+      found.has(to)
+        == ((old found).has(to) or any each in scene.branches[..done] {
+          each.condition.admits(situation)
+            and Arrival { scene: each.to, situation }.abridged(matter) == to
+        })
     }
+
+    if branch.condition.admits(situation) { found.add(arrive(branch.to, situation, matter)) }
   }
 }
 
-spec fn Story.is_followed(self, from: Arrival, found: Set<Arrival>) -> Bool {
+spec fn Story.is_followed(self, matter: [Facts], from: Arrival, found: Set<Arrival>) -> Bool {
   every to: Arrival {
-    if @leads(from, to) { found.has(to) }
+    if @leads(from, to) { found.has(to.abridged(matter)) }
   }
+}
+
+// The next five lemmas say that forgetting is safe: two plays that agree on the party and on the
+// facts that matter go on agreeing, and meet the same conditions.
+pub proof fn stay_alike(steps: [Step], a: Situation, b: Situation, kept: Facts) {
+  require a.keeping(kept) == b.keeping(kept)
+  claim situation_after(steps, a).keeping(kept) == situation_after(steps, b).keeping(kept)
+
+  if steps.last() is some(last) {
+    earlier = steps[..steps.size - 1]
+    stay_alike(earlier, a, b, kept)
+    step_alike(last, situation_after(earlier, a), situation_after(earlier, b), kept)
+  }
+}
+
+proof fn step_alike(step: Step, a: Situation, b: Situation, kept: Facts) {
+  require a.keeping(kept) == b.keeping(kept)
+  claim step.apply(a).keeping(kept) == step.apply(b).keeping(kept)
+}
+
+pub proof fn admits_alike(condition: Condition, a: Situation, b: Situation, kept: Facts) {
+  require a.keeping(kept) == b.keeping(kept), condition.asks_only(kept)
+  claim condition.admits(a) == condition.admits(b)
+}
+
+proof fn alike_in_fewer(a: Situation, b: Situation, kept: Facts, fewer: Facts) {
+  require a.keeping(kept) == b.keeping(kept), is_within(fewer, kept)
+  claim a.keeping(fewer) == b.keeping(fewer)
+}
+
+proof fn leads_alike(story: Story, matter: [Facts], a: Arrival, b: Arrival, to: Arrival) {
+  require is_enough(matter, story.scenes), a.abridged(matter) == b.abridged(matter)
+  require story.leads(a, to)
+  claim story.leads_abridged(matter, b, to.abridged(matter))
+
+  scene = story.scenes[a.scene]
+  kept = matter[a.scene]
+  next = Arrival { scene: to.scene, situation: situation_after(scene.steps, b.situation) }
+  stay_alike(scene.steps, a.situation, b.situation, kept)
+  prove every branch in scene.branches {
+    branch.condition.admits(to.situation) == branch.condition.admits(next.situation)
+  } by {
+    admits_alike(branch.condition, to.situation, next.situation, kept)
+  }
+
+  prove is_within(matter[to.scene], kept)
+  alike_in_fewer(to.situation, next.situation, kept, matter[to.scene])
+  prove story.leads(b, next) and next.abridged(matter) == to.abridged(matter)
 }
 
 // These lemmas are for `explore`'s claim: all that it adds is reached, and a set that no branch
@@ -219,32 +340,68 @@ proof fn reaches_next(story: Story, from: Arrival, to: Arrival) {
   }
 }
 
-spec fn Story.is_closed(self, found: Set<Arrival>) -> Bool {
-  @openings.all(opening => found.has(opening)) and every from: Arrival {
-    if found.has(from) { @is_followed(from, found) }
+proof fn reaches_next_abridged(story: Story, matter: [Facts], from: Arrival, to: Arrival) {
+  require is_enough(matter, story.scenes)
+  require story.reaches_abridged(matter, from), story.leads_abridged(matter, from, to)
+  claim story.reaches_abridged(matter, to)
+
+  prove every real: Arrival {
+    every next: Arrival {
+      if story.reaches(real) and real.abridged(matter) == from and story.leads(from, next) {
+        story.reaches_abridged(matter, next.abridged(matter))
+      }
+    }
+  } by {
+    leads_alike(story, matter, from, real, next)
+    prove every after: Arrival {
+      if story.leads(real, after) { story.reaches(after) }
+    } by {
+      reaches_next(story, real, after)
+    }
   }
 }
 
-proof fn has_all_reached_in(story: Story, found: Set<Arrival>, moves: Int) {
-  require story.is_closed(found)
-  claim every arrival: Arrival {
-    if story.reaches_in(moves, arrival) { found.has(arrival) }
+spec fn Story.is_closed(self, matter: [Facts], found: Set<Arrival>) -> Bool {
+  (every opening in @openings { found.has(opening.abridged(matter)) }) and every from: Arrival {
+    if found.has(from.abridged(matter)) { @is_followed(matter, from, found) }
   }
-
-  if moves > 0 { has_all_reached_in(story, found, moves - 1) }
 }
 
-proof fn has_all_reached(story: Story, found: Set<Arrival>) {
-  require story.is_closed(found)
+proof fn has_all_reached_in(story: Story, matter: [Facts], found: Set<Arrival>, moves: Int) {
+  require story.is_closed(matter, found)
   claim every arrival: Arrival {
-    if story.reaches(arrival) { found.has(arrival) }
+    if story.reaches_in(moves, arrival) { found.has(arrival.abridged(matter)) }
+  }
+
+  if moves > 0 { has_all_reached_in(story, matter, found, moves - 1) }
+}
+
+proof fn has_all_reached(story: Story, matter: [Facts], found: Set<Arrival>) {
+  require is_enough(matter, story.scenes)
+  require every opening in story.openings { found.has(opening.abridged(matter)) }
+  require every from: Arrival {
+    if found.has(from) { story.is_followed(matter, from, found) }
+  }
+
+  claim every arrival: Arrival {
+    if story.reaches(arrival) { found.has(arrival.abridged(matter)) }
+  }
+
+  prove every from: Arrival {
+    every to: Arrival {
+      if found.has(from.abridged(matter)) and story.leads(from, to) {
+        found.has(to.abridged(matter))
+      }
+    }
+  } by {
+    leads_alike(story, matter, from, from.abridged(matter), to)
   }
 
   prove every moves: Moves {
     every arrival: Arrival {
-      if story.reaches_in(moves.count, arrival) { found.has(arrival) }
+      if story.reaches_in(moves.count, arrival) { found.has(arrival.abridged(matter)) }
     }
   } by {
-    has_all_reached_in(story, found, moves.count)
+    has_all_reached_in(story, matter, found, moves.count)
   }
 }

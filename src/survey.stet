@@ -1,7 +1,10 @@
 // Finds the combinations that each line of a story needs wording for.
 import ./grammar { all_combinations, Combination, Combinations, Headcount }
 import ./relevance
-import ./story { Arrival, Party, Situation, situation_after, Step, Story, Voice }
+import ./story {
+  admits_alike, Arrival, Facts, is_enough, Party, Situation, situation_after, stay_alike, Step,
+  Story, Voice,
+}
 
 // `example` is a party that's present when the line is said in this combination.
 pub data Need { combination: Combination, example: Party }
@@ -126,11 +129,113 @@ pub fn survey(story: Story, max_work: Size) -> List<SceneSurvey> {
   arriving = situations_by_scene(story.explore(matter, max_work), story.scenes.size)
   var surveys = List<SceneSurvey>()
   for scene, situations in arriving {
-    needs = needs_of_scene(story, story.scenes[scene].steps, situations)
-    surveys.push(SceneSurvey { parties: parties_in(situations), needs })
+    proof abridged_are_typical(story, matter, scene, situations)
+    surveys.push(survey_scene(story, scene, situations))
   }
 
   surveys
+}
+
+// Whether plays that begin these steps in these two ways have the same party throughout, and hear
+// each line in the same combinations.
+spec fn are_heard_alike(story: Story, steps: [Step], a: Situation, b: Situation) -> Bool {
+  a.party == b.party and every at in 0..steps.size { is_heard_alike(story, steps, at, a, b) }
+}
+
+spec fn is_heard_alike(story: Story, steps: [Step], at: Size, a: Situation, b: Situation) -> Bool {
+  at < steps.size
+    and situation_after(steps[..at], a).party == situation_after(steps[..at], b).party
+    and every each: Combination {
+      hears(story, steps, at, a, each) == hears(story, steps, at, b, each)
+    }
+}
+
+// Whether each of the situations stands for a real play at this scene, and each such play has one.
+spec fn are_typical(situations: [Situation], story: Story, scene: Size) -> Bool {
+  story.scenes.get(scene) is some(at)
+    and (every typical in situations {
+      any situation: Situation {
+        story.reaches(Arrival { scene, situation })
+          and are_heard_alike(story, at.steps, situation, typical)
+      }
+    })
+    and every situation: Situation {
+      if story.reaches(Arrival { scene, situation }) {
+        any typical in situations { are_heard_alike(story, at.steps, situation, typical) }
+      }
+    }
+}
+
+proof fn abridged_are_typical(story: Story, matter: [Facts], scene: Size, situations: [Situation]) {
+  require is_enough(matter, story.scenes), scene < story.scenes.size
+  require every situation: Situation {
+    situations.has(situation) == story.reaches_abridged(matter, Arrival { scene, situation })
+  }
+
+  claim are_typical(situations, story, scene)
+
+  steps = story.scenes[scene].steps
+  kept = matter[scene]
+  prove every situation: Situation {
+    are_heard_alike(story, steps, situation, situation.keeping(kept))
+  } by {
+    prove every at in 0..steps.size {
+      is_heard_alike(story, steps, at, situation, situation.keeping(kept))
+    } by {
+      hears_alike(story, steps, at, situation, kept)
+    }
+  }
+
+  prove every situation: Situation {
+    if story.reaches(Arrival { scene, situation }) { situations.has(situation.keeping(kept)) }
+  } by {
+    prove story.reaches_abridged(matter, Arrival { scene, situation }.abridged(matter))
+  }
+
+  prove every real: Arrival {
+    if story.reaches(real) and real.scene == scene {
+      story.reaches(Arrival { scene, situation: real.situation })
+        and are_heard_alike(story, steps, real.situation, real.abridged(matter).situation)
+    }
+  }
+}
+
+proof fn hears_alike(story: Story, steps: [Step], at: Size, start: Situation, kept: Facts) {
+  require at < steps.size, steps[at].asks_only(kept)
+  claim is_heard_alike(story, steps, at, start, start.keeping(kept))
+
+  stay_alike(steps[..at], start, start.keeping(kept), kept)
+  real = situation_after(steps[..at], start)
+  abridged = situation_after(steps[..at], start.keeping(kept))
+  if steps[at] is :line(voices) {
+    prove every voice in voices {
+      voice.condition.admits(real) == voice.condition.admits(abridged)
+    } by {
+      admits_alike(voice.condition, real, abridged, kept)
+    }
+  }
+}
+
+fn survey_scene(story: Story, scene: Size, situations: [Situation]) -> SceneSurvey {
+  proved require are_typical(situations, story, scene)
+  claim is_survey_of(result, story, scene)
+
+  needs = needs_of_scene(story, story.scenes[scene].steps, situations)
+  prove every party: Party {
+    situations.any(each => each.party == party) == brings(story, scene, party)
+  }
+
+  prove every at, found in needs {
+    every each: Combination {
+      is_needed(found, each) == is_reachable(story, scene, at, each)
+    }
+  }
+
+  prove every at, found in needs {
+    every need in found { is_true_example(story, scene, at, need) }
+  }
+
+  SceneSurvey { parties: parties_in(situations), needs }
 }
 
 fn situations_by_scene(arrivals: Set<Arrival>, scene_count: Size) -> List<List<Situation>> {

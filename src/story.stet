@@ -208,7 +208,6 @@ pub fn Story.explore(self, matter: [Facts], max_work: Size) -> Set<Arrival> {
       if found.has(arrival) { @reaches_abridged(matter, arrival) }
     }
 
-    proof reaches_in_any(self, Moves { count: 0 }, opening)
     found.add(arrive(opening.scene, opening.situation, matter))
   }
 
@@ -318,7 +317,6 @@ proof fn leads_alike(story: Story, matter: [Facts], a: Arrival, b: Arrival, to: 
     admits_alike(branch.condition, to.situation, next.situation, kept)
   }
 
-  prove is_within(matter[to.scene], kept)
   alike_in_fewer(to.situation, next.situation, kept, matter[to.scene])
   prove story.leads(b, next) and next.abridged(matter) == to.abridged(matter)
 }

@@ -185,19 +185,6 @@ proof fn abridged_are_typical(story: Story, matter: [Facts], scene: Size, situat
       hears_alike(story, steps, at, situation, kept)
     }
   }
-
-  prove every situation: Situation {
-    if story.reaches(Arrival { scene, situation }) { situations.has(situation.keeping(kept)) }
-  } by {
-    prove story.reaches_abridged(matter, Arrival { scene, situation }.abridged(matter))
-  }
-
-  prove every real: Arrival {
-    if story.reaches(real) and real.scene == scene {
-      story.reaches(Arrival { scene, situation: real.situation })
-        and are_heard_alike(story, steps, real.situation, real.abridged(matter).situation)
-    }
-  }
 }
 
 proof fn hears_alike(story: Story, steps: [Step], at: Size, start: Situation, kept: Facts) {

@@ -8,6 +8,7 @@ import time
 
 PASSWORD = "a long password"
 LONG_CHAPTERS = 124  # of 2,000 lines each, which is just within the limit on a script
+FACTS = [f"f{i}" for i in range(64)]
 token = ""
 
 
@@ -37,13 +38,14 @@ def call(method, path, body=None, status=200, if_match=None):
     return json.loads(text) if text else None
 
 
-def add_game(companion_count):
+def add_game(companion_count, facts=()):
     game = "/games/" + call("POST", "/games", {"title": "Petra"}, 201)["id"]
     call("PUT", f"{game}/team/admin", {"roles": ["writer", "translator", "reviewer"]})
     genders = ["masculine", "feminine", "feminine", "chosen"]
     call("PUT", f"{game}/cast", {
         "companions": [{"id": f"c{i}", "gender": genders[i % 4]} for i in range(companion_count)],
         "extras": [{"id": "seer", "gender": "chosen"}],
+        "facts": list(facts),
     }, 204)
     return game
 
@@ -163,6 +165,95 @@ def follow_the_most_crowded_lines():
     ]
 
 
+def go(scene, **condition):
+    return dict(condition, to={"scene": scene})
+
+
+def ask(name, facts):
+    return {"line": {"id": name, "speakers": ["seer"], "if_set": facts, "text": "Hello"}}
+
+
+def quests(count, then):
+    """Quests that may each set their own fact, ask about it, and go on to the scene `then(i)`."""
+    scenes = []
+    for i, fact in enumerate(FACTS[:count]):
+        scenes += [
+            {"id": f"q{i}", "branches": [go(f"won{i}"), go(f"end{i}")]},
+            {"id": f"won{i}", "steps": [{"set": fact}], "branches": [go(f"end{i}")]},
+            {"id": f"end{i}", "steps": [ask(fact, [fact])], "branches": [go(then(i))]},
+        ]
+    return scenes
+
+
+def expect_to_fit(game, scenes, fits):
+    chapter = {"openings": [[]], "scenes": scenes}
+    refusal = call("PUT", f"{game}/chapters/one", chapter, 204 if fits else 422)
+    assert fits or refusal["error"] == "too_many_parties"
+
+
+def follow_what_the_readme_says_will_fit():
+    game = add_game(64, FACTS)
+    for asked, fits in [(12, True), (13, False), (64, False)]:
+        epilogue = {"id": "q64", "steps": [ask("epilogue", FACTS[:asked])]}
+        expect_to_fit(game, quests(64, lambda i: f"q{i + 1}") + [epilogue], fits)
+    assert call("GET", f"{game}/chapters/one/scenes/q64/parties")["total"] == 1
+
+    for count, fits in [(14, True), (15, False)]:
+        town = {"id": "town", "branches": [go(f"q{i}") for i in range(count)]}
+        expect_to_fit(game, [town] + quests(count, lambda _: "town"), fits)
+
+    def full_camp(count, rest):
+        scenes = [{"id": "camp", "branches": [go("road")]}]
+        for name in [f"c{i}" for i in range(count)]:
+            scenes[0]["branches"] += [go(f"join-{name}", max_party=2), go(f"leave-{name}")]
+            scenes += [
+                {"id": f"{step}-{name}", "steps": [{step: name}], "branches": [go("camp")]}
+                for step in ["join", "leave"]
+            ]
+        return scenes + rest
+
+    expect_to_fit(game, full_camp(40, [{"id": "road"}]), True)
+    assert call("GET", f"{game}/chapters/one/scenes/road/parties")["total"] == 10_701
+    expect_to_fit(game, full_camp(64, [{"id": "road"}]), False)
+
+    for count, fits in [(4, True), (5, False)]:
+        road = [{"id": "road", "branches": [go("q0")]}] + quests(count, lambda i: f"q{i + 1}")
+        feast = {"id": f"q{count}", "steps": lines(1_990) + [ask("epilogue", FACTS[:count])]}
+        expect_to_fit(game, full_camp(12, road + [feast]), fits)
+
+
+def find_where_the_most_facts_matter():
+    game = add_game(0, FACTS)
+
+    # Only the last of 150,000 scenes in a row asks, whichever way round they're listed.
+    row = [{"id": f"{i:x}", "branches": [go(f"{i + 1:x}")]} for i in range(150_000)]
+    row.append({"id": f"{len(row):x}", "steps": [ask("last", FACTS)]})
+    row[0]["steps"] = [{"set": fact} for fact in FACTS]
+    for scenes in [row, row[:1] + row[:0:-1]]:
+        expect_to_fit(game, scenes, True)
+        assert call("GET", f"{game}/chapters/one/lines/last")["status"] == "incomplete"
+
+    # 150,000 scenes lead to a town, which learns of the facts that matter one at a time.
+    town = {"id": "town", "branches": [go(f"q{fact}") for fact in FACTS]}
+    asking = [{"id": f"q{fact}", "steps": [ask(fact, [fact])]} for fact in FACTS]
+    roads = [{"id": f"{i:x}", "branches": [go("town")]} for i in range(150_000)]
+    expect_to_fit(game, [town] + asking + roads, True)
+    expect_to_fit(game, roads + asking + [town], True)
+
+
+def count_the_facts_that_conditions_list():
+    game = add_game(0, FACTS)
+    asks = {"if_set": FACTS[:50] * 2, "if_clear": FACTS[50:60] * 10}
+    steps = [{"line": dict(step["line"], **asks)} for step in lines(2_000)]
+    call("PUT", f"{game}/chapters/n0", {"scenes": [{"id": "gate", "steps": steps}]}, 204)
+
+    # That had 404,001 parts, and this has a scene and its steps.
+    for count, status in [(95_998, 204), (95_999, 422)]:
+        scene = {"id": "gate", "steps": [{"clear": "f0"}] * count}
+        refusal = call("PUT", f"{game}/chapters/n1", {"scenes": [scene]}, status)
+    assert refusal["error"] == "script_too_large"
+
+
 server = start()
 try:
     token = call("POST", "/login", {"name": "admin", "password": PASSWORD})["token"]
@@ -171,6 +262,9 @@ try:
     follow_the_most_parties()
     follow_the_longest_script()
     follow_the_most_crowded_lines()
+    follow_what_the_readme_says_will_fit()
+    find_where_the_most_facts_matter()
+    count_the_facts_that_conditions_list()
     refuse_too_many_scenes_or_chapters()
 
     server.kill()

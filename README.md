@@ -43,11 +43,18 @@ api GET $game/chapters/one/table
 ## Scripts and variants
 - **The cast.** `companions` join and leave the party, and the player's character is one of them.
   `extras` are present for any line that names them. A `gender` is `masculine`, `feminine`, or
-  `chosen` if the player picks it, and then both need wording.
+  `chosen` if the player picks it, and then both need wording. `facts` lists up to 64 ids, for what
+  the story remembers.
 - **A chapter.** A play may begin at its first scene with any party in `openings`, or arrive there
-  from another chapter. A scene's `steps` are `join`, `leave` and `line`. After them, the player
-  may take any of its `branches`, to `{"scene": id}` in the same chapter or to `{"chapter": id}`.
-- **A condition.** A branch or a line may list companions who have to be `present` or `absent`.
+  from another chapter. A scene's `steps` are `join`, `leave`, `set`, `clear` and `line`. After them,
+  the player may take any of its `branches`, to `{"scene": id}` in the same chapter or to
+  `{"chapter": id}`.
+- **A fact.** Every play begins with all facts clear. Each then stays as it was last `set` or
+  `clear`ed, through scenes, loops and chapters.
+- **A condition.** A branch or a line may list companions who have to be `present` or `absent`, and
+  facts in `if_set` or `if_clear`. `min_party` and `max_party` bound the number of companions in the
+  party, counting one who is speaking. All of these have to hold together, at a line's own step or
+  after all the steps of a branch's scene.
 - **A line.** Any of its `speakers` who is present may say it, and if none is, it's skipped. It's
   heard by the other `listeners` who are present. Leave that out for the whole party, or send `[]`
   for a line that's said to nobody.
@@ -60,6 +67,52 @@ api GET $game/chapters/one/table
   `stale` if its text has changed since it was translated. Its `revision` changes with the line's
   text, its reachable combinations and its variants.
 - **A released table** has each reachable line's variants, and the `combinations` that select each.
+
+## A quest and a camp
+These go on from the example above. In the quest, Omar is spared and joins, or he isn't. So `thanks`
+needs only `masculine_dual`, and `mourn` only `feminine_singular`.
+
+```sh
+api PUT $game/cast '{
+  "companions": [{"id": "layla", "gender": "feminine"}, {"id": "omar", "gender": "masculine"},
+    {"id": "hala", "gender": "feminine"}],
+  "extras": [{"id": "guard", "gender": "masculine"}],
+  "facts": ["spared"]}'
+api PUT $game/chapters/quest '{"openings": [["layla"]], "scenes": [
+  {"id": "duel", "branches": [{"to": {"scene": "mercy"}}, {"to": {"scene": "feast"}}]},
+  {"id": "mercy", "steps": [{"set": "spared"}, {"join": "omar"}], "branches": [{"to": {"scene": "feast"}}]},
+  {"id": "feast", "steps": [
+    {"line": {"id": "thanks", "speakers": ["guard"], "if_set": ["spared"], "text": "Thank you."}},
+    {"line": {"id": "mourn", "speakers": ["guard"], "if_clear": ["spared"], "text": "Weep."}}]}]}'
+api GET $game/chapters/quest/lines
+```
+
+The camp has room for two, so a branch to a scene where someone joins is open only to a party of at
+most one. Nobody on the road needs a plural.
+
+```sh
+api PUT $game/chapters/camp '{"openings": [["layla"]], "scenes": [
+  {"id": "camp", "branches": [
+    {"to": {"scene": "omar"}, "max_party": 1},
+    {"to": {"scene": "hala"}, "max_party": 1},
+    {"to": {"scene": "dismiss"}},
+    {"to": {"scene": "road"}}]},
+  {"id": "omar", "steps": [{"join": "omar"}], "branches": [{"to": {"scene": "camp"}}]},
+  {"id": "hala", "steps": [{"join": "hala"}], "branches": [{"to": {"scene": "camp"}}]},
+  {"id": "dismiss", "steps": [{"leave": "omar"}, {"leave": "hala"}], "branches": [{"to": {"scene": "camp"}}]},
+  {"id": "road", "steps": [{"line": {"id": "go", "speakers": ["guard"], "text": "Go."}}]}]}'
+api GET $game/chapters/camp/scenes/road/parties
+```
+
+**How much fits.** A fact matters at a scene only if a condition asks about it there, or in a scene
+that branches lead on to. Elsewhere it's forgotten and multiplies nothing, so there's no need to
+clear it. Each fact that matters, and can stand either way, may double the work at that scene. A
+script that needs too much gets `too_many_parties`. Each of these is about the most that fits:
+
+- 64 quests in a row, with 12 of their facts asked about again at the very end.
+- 14 quests that lead back to one town, and can be taken again. In a loop, all of them matter at once.
+- A camp where any 3 of 40 companions make up the party.
+- 2,000 lines that any 3 of 12 companions can hear, with 4 facts that matter throughout.
 
 ## Routes
 `POST /join` and `POST /login` take a `name` and a `password`, and return a bearer `token`.
@@ -94,10 +147,13 @@ The numbers are those of the rules in NOTES.md. What a script means is written o
 src/meaning.stet, and what the stored rows must say in src/integrity.stet.
 
 Proved, for every input:
-- **The search (1, 2).** For any script that it accepts, it finds exactly the parties and the
-  combinations that some play, of any length, can bring to each scene and line. That includes looking
-  up names, joining and leaving, conditions, counting listeners and the grammatical forms, for all
-  64 companions. Each example party can really be at its line, and hear it in that combination.
+- **The search (1, 2, 10).** For any script that it accepts, it finds exactly the parties and the
+  combinations that some one play, of any length, can bring to each scene and line, and lists each
+  party once. That includes looking up names, joining and leaving, setting and clearing, conditions,
+  counting listeners and the grammatical forms, for all 64 companions and 64 facts. Each example party
+  can really be at its line, and hear it in that combination.
+- **Forgetting facts.** That search is measured against plays that forget nothing. The facts that it
+  keeps at a scene are just those that a condition asks about there, or where branches lead on to.
 - **The wording (1, 2, 5).** A chapter's wording is finished if and only if each reachable combination
   has exactly one variant, written for the line's present text. In that wording, each reachable
   combination selects exactly one variant, which was written for it, and any other selects none.
@@ -132,6 +188,9 @@ the server runs, and old rows aren't examined again.
 
 Where the proofs stop. These are only tested:
 - That a valid script, variant or approval is accepted, and the limits on size and work.
+- That a fact that no condition asks about changes nothing that's found, down to the order of the
+  parties and the choice of examples (11).
+- That a script with no facts or party sizes keeps its JSON and its ETag.
 - Turning a line's report, a draft's flags or a release into the reply that's sent, with its status
   and its counts.
 - That different wording has a different digest, and that a revision differs just when its line's
@@ -145,8 +204,9 @@ Where the proofs stop. These are only tested:
 
 The proofs take the library's word for how the store keeps and walks its rows.
 
-In the tests, a separate, plain model plays made-up games with casts of up to 64, in every way. The
-search and its example parties have to agree with it, as do the server's reports and tables through
-long series of edits, with general variants, gaps, overlaps, stale lines, flags, late saves and
-old digests. Other tests cover each route as each role, races, crashes and a failing disk.
-test/run.py runs the built server at its size limits.
+In the tests, a separate, plain model plays made-up games with up to 64 companions and 64 facts, in
+every way, and forgets nothing. The search, its lists of parties and its examples have to agree with
+it, as do the server's reports and tables through long series of edits, with general variants, gaps,
+overlaps, stale lines, flags, late saves and old digests. Other tests cover each route as each role,
+races, crashes and a failing disk.
+test/run.py runs the built server at its size limits, and on the scripts that are said above to fit.

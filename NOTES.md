@@ -1,7 +1,10 @@
 # Notes
 
 ## Open questions about the spec
-None.
+- Should a copy be able to name a `revision`? Its ticket gives it none, so by rule 7 it never clears
+  a flag, and the one kind of copy that would have to is refused. See "Other rules".
+- May a copy take an old variant that shows nothing, from before those were refused? For now that
+  counts as a new variant, and the copy gets 400.
 
 ## Rules that must always hold
 1. In a released chapter, every combination that a player can reach selects exactly one variant.
@@ -18,6 +21,8 @@ None.
     mixed with another's party.
 11. A fact that no condition asks about never changes a report, a revision, a list of parties or a
     digest.
+12. A copy changes no line but the one in its path.
+13. Nothing is ever copied from another game.
 
 ## Other rules
 - A combination is grammatical: the speaker's gender, and the listeners' number and gender. A mixed
@@ -41,7 +46,15 @@ None.
 - A branch to a chapter that isn't written yet leads nowhere until it is.
 - Joining twice, leaving while absent, setting a set fact or clearing a clear one changes nothing.
 - Variants are kept by chapter and line id, even once the line or the chapter is deleted, and apply
-  again if it comes back. They don't follow a line to another id or chapter.
+  again if it comes back. They don't follow a line to another id or chapter, but can be copied there.
+- Copied variants still translate the text that they were saved for. On a line with any other text,
+  they're `stale` until a translator saves them (rule 5).
+- A copy leaves its line's flags (rule 7), and also flags each combination that the variants weren't
+  saved for, as if it were new since the line was translated. So does a copy of that copy.
+- A copy gets 409 `revision_needed` if it would end a flag by putting back the wording of the last
+  release. A save with the line's `revision` can do that.
+- A copy is refused first for a body that can't be read, then for its caller, for naming its own
+  line, for a line that isn't in the script, and for having nothing to copy.
 - A line's `revision` stands for its text, its reachable combinations and its variants, and nothing
   else. So saving the same variants again keeps it, and undoing a change brings the old one back.
 - Variants are refused with 409: `source_changed` if their `source` isn't the line's text now, or
@@ -50,9 +63,9 @@ None.
 - A cast or a chapter whose `If-Match` doesn't match gets 412, `cast_changed` or `chapter_changed`.
   A new game's empty cast has an ETag too.
 - Without `If-Match`, the last save wins, as it does for an unflagged line without a `revision`.
-- A new title, and each variant of a save, needs a visible letter, number, punctuation mark or symbol
-  in any script, or gets 400. Blank ones, such as a Hangul filler or U+2800, don't count. Text that
-  was saved earlier is served, and can be released, as it is.
+- A new title, and each variant of a save or a copy, needs a visible letter, number, punctuation mark
+  or symbol in any script, or gets 400. Blank ones, such as a Hangul filler or U+2800, don't count.
+  Text that was saved earlier is served, and can be released, as it is.
 - A line's own text is refused if it has only spaces or direction marks.
 - A chapter with no reachable line can't be released.
 - Approving a draft that equals the last release returns that release with 200, and adds none.

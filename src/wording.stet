@@ -31,7 +31,7 @@ fn Variant.covers(self, combination: Combination) -> Bool {
 }
 
 // `source` is the text that was translated, which the writers may have changed since. `known` is
-// the combinations that could reach the line then.
+// the combinations that could reach the line then, or for a copy, some of those.
 pub data Translation { source: Text, known: List<Combination>, variants: Variants }
 
 // A line as it stands, with the combinations that can reach it. `released` is its variants in its
@@ -108,6 +108,15 @@ pub fn DraftLine.flagged(self) -> List<Combination> {
     released.all(variant => not variant.combinations.has(each))
       or (is_new_to_translator and not @is_worded_as(released))
   })
+}
+
+// Returns what this line keeps when it's given another's variants. Nobody reads the line to copy to
+// it, so they still translate the original's text, and are known to suit only the combinations that
+// they were saved for. Those leave out any that this line's own translator has yet to see.
+pub fn DraftLine.copy_of(self, original: Translation) -> Translation {
+  unseen = @flagged().filter(each => @translation?.known.has(each) == false)
+  known = @combinations().filter(each => original.known.has(each) and not unseen.has(each))
+  Translation { ..original, known }
 }
 
 pub data Flag is Json { id: Text, combinations: List<Combination> }

@@ -51,3 +51,32 @@ test "a new combination is flagged, even if a variant covers it" {
   expect DraftLine { ..line, released: [hers] }.flagged() == [to_him]
   expect DraftLine { ..line, translation: none }.flagged().is_empty()
 }
+
+fn given_copy(line: DraftLine, known: [Combination], source: Str = "Wait") -> DraftLine {
+  original = Translation { source, known, variants: [Variant { text: "مهلاً" }] }
+  DraftLine { ..line, translation: Frozen.of(line.copy_of(original)) }
+}
+
+test "a copy is stale on a line with another text" {
+  line = line_with([to_him], "[{for_him}]")
+  expect given_copy(line, [to_him]).is_ready()
+  expect given_copy(line, [to_him], source: "Go").is_stale()
+}
+
+test "a copy flags what its variants weren't saved for, and what reaches the line later" {
+  untranslated = DraftLine { ..line_with([to_him, to_her], "[]"), translation: none }
+  expect given_copy(untranslated, [to_him, to_her]).flagged().is_empty()
+  expect given_copy(untranslated, [to_her]).flagged() == [to_him]
+
+  copied = given_copy(line_with([to_him], "[]"), [to_him, to_her])
+  expect copied.flagged().is_empty()
+  expect DraftLine { ..copied, needs: untranslated.needs }.flagged() == [to_her]
+}
+
+test "a copy keeps the line's own flag, but doesn't bring back one that a release ended" {
+  line = line_with([to_him, to_her], `[{"text":"رويداً"}]`)
+  expect given_copy(line, [to_him, to_her]).flagged() == [to_her]
+
+  theirs = FinishedVariant { combinations: [to_him, to_her], text: "رويداً" }
+  expect given_copy(DraftLine { ..line, released: [theirs] }, [to_him, to_her]).flagged().is_empty()
+}

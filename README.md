@@ -135,6 +135,7 @@ translator or a reviewer.
 | `GET /lines` | drafts | Each line's report |
 | `GET /lines/:line` | drafts | The same, with its variants, and a party for each combination that it needs |
 | `PUT /lines/:line/variants` | translator | Replaces the variants. `source` is the text that they translate, and `revision` the one that was read, which a flagged line needs |
+| `POST /lines/:line/copy` | translator | Replaces the variants with those kept for the `chapter` and `line` in the body, in the same game, even if that line is deleted. It gets 409 `nothing_to_copy` if there are none |
 | `GET /draft` | drafts | The table that would be released, its `digest`, and the `id` and `combinations` of each `flagged` line, or 409 if it isn't ready |
 | `POST /releases` | reviewer | Releases the draft that has this `digest` |
 | `GET /table`, `GET /releases/:number` | team | The last table, or an earlier one. They honor `If-None-Match` |

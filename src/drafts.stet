@@ -30,6 +30,8 @@ pub fn add_writes(edit router: http.Router<Text>) {
   router.with(http.Options { max_body: 512 << 10 }, group => {
     group.write("PUT /games/:game/chapters/:chapter/lines/:line/variants", put_variants)
   })
+
+  router.write("POST /games/:game/chapters/:chapter/lines/:line/copy", copy_variants)
 }
 
 // Returns the chapter's lines in order, or with `only`, any that has that id.
@@ -344,4 +346,52 @@ fn put_variants(
     draft.translation = translation
     http.json_of(200, detail_of(draft, scripts.cast_of(state, translator)))
   })
+}
+
+// The line to copy from, which needn't be in the script any more.
+data Original is Json { chapter: Text, line: Text }
+
+fn copy_variants(
+  caller: SignedIn<Text>,
+  request: Request,
+  game: Str,
+  chapter: Str,
+  line: Str,
+  original: Original,
+) -> Response {
+  database.write(request, caller, (state, tx) => {
+    translator = access.writer_for(state, tx, game, :translate)
+    draft = copy_to(edit state, translator, chapter, line, original)
+    http.json_of(200, detail_of(draft, scripts.cast_of(state, translator)))
+  })
+}
+
+// Gives the line the original's variants, and returns it as it is then.
+fn copy_to(
+  edit state: State,
+  translator: Viewer,
+  chapter: Str,
+  line: Str,
+  original: Original,
+) -> DraftLine {
+  if original.chapter == chapter and original.line == line {
+    fail error.with_field(error.bad_request("can't be the line that's copied to"), "line")
+  }
+
+  var draft = line_of(state, translator, chapter, line)
+  kept = variants_to_copy(state, translator, original)
+  translation = Frozen.of(draft.copy_of(kept.value))
+  draft.translation = translation
+  game = translator.game()
+  state.translations.put((game, chapter, line), Private(game, translation))
+  draft
+}
+
+fn variants_to_copy(state: State, translator: Viewer, original: Original) -> Frozen<Translation> {
+  if translation_of(state, translator, original.chapter, original.line) is some(kept)
+      and not kept.variants.is_empty() {
+    return kept
+  }
+
+  fail error.conflict("no variants are kept for that line", code: "nothing_to_copy")
 }

@@ -201,6 +201,7 @@ fn set_up_customer(name: Str) -> Customer {
     _ = studio.translate(line, "[\{\"text\":\"A wording of {name}\"}]")
   }
 
+  expect studio.copy_line("{name}-ruins/halt", from: "city/halt").status() == 200
   expect studio.release().status() == 201
   expect studio.writer.get("{game}/chapters/city/scenes/gate/parties").status() == 200
   expect studio.client.get("{game}/chapters/city/releases/1").status() == 200
@@ -216,6 +217,7 @@ fn set_up_customer(name: Str) -> Customer {
       (studio.writer, "POST PUT {chapter}/lines/* {chapter}/releases"),
       (studio.translator, "POST PUT DELETE /games/:game/* except {chapter}/lines/*"),
       (studio.reviewer, "PUT DELETE /games/:game/*"),
+      (studio.reviewer, "POST {chapter}/lines/*"),
       (studio.client, "POST PUT DELETE /games/:game/*"),
       (
         studio.client,
@@ -255,6 +257,7 @@ fn seen_by(person: TestClient, game: Str) -> List<Text> {
       ("PUT", "", city[..]),
       ("DELETE", "", ""),
       ("PUT", "/lines/halt/variants", `{"source":"Halt!","variants":[]}`),
+      ("POST", "/lines/halt/copy", `{"chapter":"city","line":"wait"}`),
       ("POST", "/releases", `{"digest":""}`),
     ] {
       path = "/chapters/{chapter}{part}"

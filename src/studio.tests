@@ -1,4 +1,5 @@
 // Helpers for the tests that run the server.
+import json
 import server/scenarios { Reply, TestClient, anonymous, as_user }
 
 pub fn sign_up(name: Str) -> TestClient {
@@ -85,6 +86,17 @@ pub fn Studio.translate(self, line: Str, variants: Str) -> Reply {
   opened = @translator.get(path)
   seen = "\"source\":{opened.json_at("source")},\"revision\":{opened.json_at("revision")}"
   @translator.put("{path}/variants", "\{{seen},\"variants\":{variants}}")
+}
+
+// Returns the path of a line that's named as in "city/halt".
+pub fn Studio.line_path(self, line: Str) -> Text {
+  "{@game}/chapters/{line.replace("/", "/lines/")}"
+}
+
+pub fn Studio.copy_line(self, to: Str, from: Str) -> Reply {
+  (chapter, some(line)) = from.cut('/') else panic("a line is named with its chapter")
+  body = json.object().put("chapter", chapter).put("line", line).finish()
+  @translator.post("{@line_path(to)}/copy", body)
 }
 
 // Returns that game, with all that the city needs translated.

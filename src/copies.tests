@@ -1,0 +1,179 @@
+// Tests of copying one line's variants to another.
+import server/scenarios { Reply, anonymous, kill, start }
+import ./main { with_server }
+import ./studio { layla_alone, open_studio, sign_up, small_cast, Studio }
+
+with scenarios
+
+const for_both = `[{"listeners":["feminine_singular"],"text":"قفي!"},`
+  + `{"listeners":["masculine_dual"],"text":"قفا!"}]`
+
+const for_anyone = `[{"text":"توقف!"}]`
+
+// A chapter in which the guard says "Halt!" to Layla alone.
+fn alone(line: Str) -> Text { layla_alone.replace("halt", line) }
+
+// The same, but Omar may be with her.
+fn together(line: Str) -> Text {
+  alone(line).replace(`["layla"]`, `["layla"], ["layla", "omar"]`)
+}
+
+fn write_two_gates(title: Str) -> Studio {
+  studio = open_studio(title)
+  expect studio.writer.put("{studio.game}/cast", small_cast).status() == 204
+  studio.write("one", together("halt"))
+  studio.write("two", together("stop"))
+  studio
+}
+
+// Returns that game, with "one/halt" translated.
+fn two_gates() -> Studio {
+  petra = write_two_gates("petra")
+  petra.save("one/halt", for_both)
+  petra
+}
+
+fn Studio.read(self, line: Str) -> Reply { @translator.get(@line_path(line)) }
+
+// Saves as a translator who has just read the line.
+fn Studio.save(self, line: Str, variants: Str) {
+  opened = @read(line)
+  seen = "\"source\":{opened.json_at("source")},\"revision\":{opened.json_at("revision")}"
+  body = "\{{seen},\"variants\":{variants}}"
+  expect @translator.put("{@line_path(line)}/variants", body).status() == 200
+}
+
+fn Studio.draft_two(self) -> Reply { @reviewer.get("{@game}/chapters/two/draft") }
+
+fn Studio.release_two(self) {
+  approval = "\{\"digest\":{@draft_two().json_at("digest")}}"
+  expect @reviewer.post("{@game}/chapters/two/releases", approval).status() == 201
+}
+
+fn is_ready_with(line: Reply, variants: Str) -> Bool {
+  line.status() == 200
+    and line.text_at("status") == "ready"
+    and line.json_at("variants") == variants
+}
+
+fn has_nothing_to_copy(reply: Reply) -> Bool {
+  reply.status() == 409 and reply.text_at("error") == "nothing_to_copy"
+}
+
+const to_her = `[{"speaker":"masculine","listeners":"feminine_singular"}]`
+const to_two = `[{"speaker":"masculine","listeners":"masculine_dual"}]`
+
+test "a line gets another's variants in order, and can be released with them" {
+  with_server(() => {
+    petra = two_gates()
+    before = petra.read("one/halt").body
+    copied = petra.copy_line("two/stop", from: "one/halt")
+    expect is_ready_with(copied, for_both) and copied.json_at("flagged") == "[]"
+    expect petra.read("two/stop").body == copied.body and petra.read("one/halt").body == before
+
+    petra.release_two()
+    expect petra.client.get("{petra.game}/chapters/two/table").json_at("lines.0.variants")
+      == "[\{\"combinations\":{to_her},\"text\":\"قفي!\"},"
+        + "\{\"combinations\":{to_two},\"text\":\"قفا!\"}]"
+  })
+}
+
+test "a later save to either line leaves the other alone, also after a restart" {
+  with_server(() => {
+    petra = two_gates()
+    expect petra.copy_line("two/stop", from: "one/halt").status() == 200
+    (saved, other) = each(("one/halt", "two/stop"), ("two/stop", "one/halt"))
+    petra.save(saved, for_anyone)
+    expect is_ready_with(petra.read(other), for_both)
+
+    kill()
+    start([])
+    expect is_ready_with(petra.read(other), for_both)
+    expect is_ready_with(petra.read(saved), for_anyone)
+  })
+}
+
+test "a copy replaces the variants that the line had" {
+  with_server(() => {
+    petra = two_gates()
+    petra.save("two/stop", for_anyone)
+    expect is_ready_with(petra.copy_line("two/stop", from: "one/halt"), for_both)
+    expect is_ready_with(petra.read("two/stop"), for_both)
+  })
+}
+
+test "variants are copied from a line's old id, or from a deleted chapter" {
+  with_server(() => {
+    petra = two_gates()
+    petra.write("one", together("halt_2"))
+    expect petra.read("one/halt_2").int_at("missing.size") == 2
+    expect is_ready_with(petra.copy_line("one/halt_2", from: "one/halt"), for_both)
+
+    expect petra.writer.delete("{petra.game}/chapters/one").status() == 204
+    expect is_ready_with(petra.copy_line("two/stop", from: "one/halt_2"), for_both)
+  })
+}
+
+test "variants are copied from an unreachable line, or from the same id in another chapter" {
+  with_server(() => {
+    petra = two_gates()
+    petra.write("one", alone("halt").replace(`[["layla"]]`, "[]"))
+    expect petra.read("one/halt").text_at("status") == "unreachable"
+    petra.write("two", together("halt"))
+    expect is_ready_with(petra.copy_line("two/halt", from: "one/halt"), for_both)
+  })
+}
+
+test "a variant that nobody can hear is copied, but stays out of the draft" {
+  with_server(() => {
+    petra = two_gates()
+    petra.write("two", alone("stop"))
+    expect is_ready_with(petra.copy_line("two/stop", from: "one/halt"), for_both)
+    expect petra.draft_two().json_at("lines.0.variants")
+      == "[\{\"combinations\":{to_her},\"text\":\"قفي!\"}]"
+  })
+}
+
+test "a copy needs a line in the script, and another line that has variants" {
+  with_server(() => {
+    petra = two_gates()
+    before = petra.read("one/halt").body
+    for from in ["two/stop", "nine/halt", "one/", "one/قف", "one/{"a".repeat(60_000)}"] {
+      expect has_nothing_to_copy(petra.copy_line("one/halt", from))
+    }
+
+    petra.save("two/stop", for_anyone)
+    petra.save("two/stop", "[]")
+    expect has_nothing_to_copy(petra.copy_line("one/halt", from: "two/stop"))
+
+    expect petra.copy_line("one/halt", from: "one/halt").status() == 400
+    for body in [`{"chapter":"two"}`, `{"line":"stop"}`] {
+      expect petra.translator.post("{petra.line_path("one/halt")}/copy", body).status() == 400
+    }
+
+    expect petra.copy_line("one/gone", from: "one/halt").status() == 404
+    expect petra.copy_line("nine/halt", from: "one/halt").status() == 404
+    expect petra.read("one/halt").body == before
+  })
+}
+
+test "only the game's translators copy" {
+  with_server(() => {
+    petra = two_gates()
+    others = [petra.writer, petra.reviewer, petra.client, sign_up("stranger"), anonymous()]
+    replies =
+      others.map(person => Studio { ..petra, translator: person }.copy_line("two/stop", "one/halt"))
+    expect replies.map(reply => reply.status()) == [403, 403, 403, 404, 401]
+    expect petra.read("two/stop").json_at("variants") == "[]"
+  })
+}
+
+test "nothing is copied from another game, even for someone who translates both" {
+  with_server(() => {
+    petra = two_gates()
+    jerash = Studio { ..write_two_gates("jerash"), translator: petra.translator }
+    seat = "{jerash.game}/team/petra-translator"
+    expect jerash.admin.put(seat, `{"roles":["translator"]}`).status() == 200
+    expect has_nothing_to_copy(jerash.copy_line("two/stop", from: "one/halt"))
+  })
+}

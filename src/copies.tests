@@ -1,4 +1,5 @@
 // Tests of copying one line's variants to another.
+import tasks
 import server/scenarios { Reply, anonymous, kill, start }
 import ./main { with_server }
 import ./studio { layla_alone, open_studio, sign_up, small_cast, Studio }
@@ -175,5 +176,121 @@ test "nothing is copied from another game, even for someone who translates both"
     seat = "{jerash.game}/team/petra-translator"
     expect jerash.admin.put(seat, `{"roles":["translator"]}`).status() == 200
     expect has_nothing_to_copy(jerash.copy_line("two/stop", from: "one/halt"))
+  })
+}
+
+test "variants for another text are copied, but aren't released until they're saved for this one" {
+  with_server(() => {
+    petra = two_gates()
+    petra.write("two", together("stop").replace("Halt!", "Go!"))
+
+    // What counts is the text that was translated, whatever its line says now.
+    petra.write("one", together("halt").replace("Halt!", each("Halt!", "Go!")))
+    copied = petra.copy_line("two/stop", from: "one/halt")
+    expect copied.json_at("variants") == for_both and copied.text_at("status") == "stale"
+    expect copied.text_at("translated_source") == "Halt!"
+    expect petra.draft_two().text_at("error") == "not_ready"
+
+    petra.save("two/stop", for_both)
+    petra.release_two()
+  })
+}
+
+test "a copy leaves its line's flag, until a translator saves what they've seen" {
+  with_server(() => {
+    petra = two_gates()
+    petra.write("two", alone("stop"))
+    petra.save("two/stop", for_anyone)
+    petra.write("two", together("stop"))
+    copied = petra.copy_line("two/stop", from: "one/halt")
+    expect is_ready_with(copied, for_both) and copied.json_at("flagged") == to_two
+
+    petra.save("two/stop", for_both)
+    expect petra.read("two/stop").json_at("flagged") == "[]"
+  })
+}
+
+test "a flag isn't lost by giving its line a new id" {
+  with_server(() => {
+    petra = two_gates()
+    petra.write("two", alone("stop"))
+    petra.save("two/stop", `[{"text":"قفي!"}]`)
+    petra.write("two", together("stop_2"))
+    expect petra.copy_line("two/stop_2", from: "two/stop").json_at("flagged") == to_two
+  })
+}
+
+test "a listener who comes after a copy is flagged, even if the original had them" {
+  with_server(() => {
+    petra = two_gates()
+    petra.write("two", alone("stop"))
+    expect petra.copy_line("two/stop", from: "one/halt").json_at("flagged") == "[]"
+    petra.write("two", together("stop"))
+    expect petra.read("two/stop").json_at("flagged") == to_two
+  })
+}
+
+test "a line that gets a new id after a release can be copied to, and is flagged until the next" {
+  with_server(() => {
+    petra = two_gates()
+    petra.save("two/stop", for_both)
+    petra.release_two()
+    petra.write("two", together("stop_2"))
+    copied = petra.copy_line("two/stop_2", from: "two/stop")
+    expect is_ready_with(copied, for_both) and copied.int_at("flagged.size") == 2
+
+    petra.release_two()
+    expect petra.read("two/stop_2").json_at("flagged") == "[]"
+  })
+}
+
+test "a copy that would end a flag, by putting back the released wording, is refused" {
+  with_server(() => {
+    petra = two_gates()
+    petra.save("two/stop", for_both)
+    petra.release_two()
+    petra.write("two", alone("stop"))
+    petra.save("two/stop", for_anyone)
+    petra.write("two", together("stop"))
+    before = petra.read("two/stop")
+    expect before.json_at("flagged") == to_two
+
+    refused = petra.copy_line("two/stop", from: "one/halt")
+    expect refused.status() == 409 and refused.text_at("error") == "revision_needed"
+    expect petra.read("two/stop").body == before.body
+  })
+}
+
+test "a save that races a copy doesn't overwrite it unseen" {
+  with_server(() => {
+    petra = two_gates()
+    seen = petra.read("two/stop").json_at("revision")
+    body = "\{\"source\":\"Halt!\",\"revision\":{seen},\"variants\":{for_anyone}}"
+    (copied, saved) = simulate(
+      only: [],
+      () => tasks.all(
+        () => petra.copy_line("two/stop", from: "one/halt"),
+        () => petra.translator.put("{petra.line_path("two/stop")}/variants", body),
+      ),
+    )
+
+    expect copied.status() == 200
+    expect saved.status() == 200 or saved.text_at("error") == "line_changed"
+    expect is_ready_with(petra.read("two/stop"), for_both)
+  })
+}
+
+test "two lines that are copied to each other at once end up alike" {
+  with_server(() => {
+    petra = two_gates()
+    petra.save("two/stop", for_anyone)
+    lines = ["one/halt", "two/stop"]
+    replies =
+      simulate(only: [], () => tasks.map_index(2, i => petra.copy_line(lines[i], lines[1 - i])))
+
+    variants = replies[0].json_at("variants")
+    expect variants == for_both or variants == for_anyone
+    expect is_ready_with(replies[1], variants)
+    expect lines.all(line => is_ready_with(petra.read(line), variants))
   })
 }

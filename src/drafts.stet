@@ -381,7 +381,17 @@ fn copy_to(
   var draft = line_of(state, translator, chapter, line)
   kept = variants_to_copy(state, translator, original)
   translation = Frozen.of(draft.copy_of(kept.value))
+  flagged = draft.flagged()
   draft.translation = translation
+
+  // A flag ends if the line is worded as in its last release again, whatever the copy records.
+  if not flagged.all(each => draft.flagged().has(each)) {
+    fail error.conflict(
+      "that would clear a flag, so save the variants with the line's revision",
+      code: "revision_needed",
+    )
+  }
+
   game = translator.game()
   state.translations.put((game, chapter, line), Private(game, translation))
   draft

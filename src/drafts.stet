@@ -400,6 +400,7 @@ fn copy_to(
 fn variants_to_copy(state: State, translator: Viewer, original: Original) -> Frozen<Translation> {
   if translation_of(state, translator, original.chapter, original.line) is some(kept)
       and not kept.variants.is_empty() {
+    refuse_invisible(kept.variants)
     return kept
   }
 

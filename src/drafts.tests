@@ -1,4 +1,5 @@
 import tasks
+import server/saved_state
 import server/scenarios { Reply, start }
 import ./main { with_server }
 import ./studio {
@@ -258,4 +259,18 @@ test "a variant has to show something" {
       expect petra.halt().json_at("variants") == `[{"text":"♪"}]`
     }
   })
+}
+
+// No route saves such a variant now, so this makes the row by hand.
+test "an old variant that shows nothing isn't copied" {
+  var stored = State {}
+  stored.seats.put(("rana", "petra"), state.Seat { roles: [:translator] })
+  variants: Variants = [Variant { text: "قفي" }, Variant { text: "\u{64e}" }]
+  kept = Frozen.of(Translation { source: "Halt!", known: [], variants })
+  stored.translations.put(("petra", "one", "halt"), Private("petra", kept))
+
+  tx = saved_state.fake_tx("rana", Moment.epoch())
+  rana = access.writer_for(stored, tx, "petra", :translate)
+  original = Original { chapter: "one", line: "halt" }
+  expect variants_to_copy(stored, rana, original) fails error.Error { status: 400, .. }
 }

@@ -12,7 +12,8 @@ import ./wording { FinishedLine, Flag, Variant }
 
 with scenarios
 
-// What a translator last saved for a line, and what could reach the line then.
+// What a translator last saved for a line, and what could reach the line then. For a copy, that's
+// what both lines' translators had seen.
 data Saved { source: Text, variants: List<Variant>, needed: List<Combination> }
 
 // All that a line's revision stands for.
@@ -68,6 +69,30 @@ fn Model.refusal(self, chapter: Str, line: Line, source: Str, seen: Shown?) -> T
     none if not @report(chapter, line).flagged.is_empty() => "revision_needed"
     else => none
   }
+}
+
+// Makes a copy, or returns why it's refused.
+fn Model.copy_line(edit self, chapter: Str, line: Line, from: (Text, Text)) -> Text? {
+  if from.0 == chapter and from.1 == line.id { return "bad_request" }
+  original = @saved.get(from) else return "nothing_to_copy"
+  if original.variants.is_empty() { return "nothing_to_copy" }
+
+  flagged = @report(chapter, line).flagged
+  own = @saved.get((chapter, line.id))
+  var needed = List<Combination>()
+  for each in @needed(chapter, line) {
+    if flagged.has(each) and own is some(earlier) and not earlier.needed.has(each) { continue }
+    if original.needed.has(each) { needed.push(each) }
+  }
+
+  var after = copy self
+  after.saved[(chapter, line.id)] = Saved { ..original, needed }
+  if flagged.any(each => not after.report(chapter, line).flagged.has(each)) {
+    return "revision_needed"
+  }
+
+  @saved = after.saved
+  none
 }
 
 // The texts that were saved for this line and combination.
@@ -289,6 +314,34 @@ fn Series.translate_during_recast(edit self, chapter: Str) {
   @set_cast(original)
 }
 
+// Copies to about half of the lines, each from some line that has ever been saved.
+fn Series.copy_at_random(edit self, chapter: Str) {
+  for line in copy @model.lines(chapter) {
+    saved = @model.saved.keys()
+    from = @rng.choice(saved) else return
+    if @rng.below(2) == 0 { continue }
+
+    flagged = @model.report(chapter, line).flagged
+    reply = @studio.copy_line("{chapter}/{line.id}", from: "{from.0}/{from.1}")
+    if @model.copy_line(chapter, line, from) is some(code) {
+      expect reply.text_at("error") == code
+      @met.add(code)
+      continue
+    }
+
+    report = json.decode<Report>(reply.body)
+    expect report == @model.report(chapter, line)
+    expect reply.json_at("variants") == json.encode(@model.saved[from].variants)
+    @met.add("a copy that's {report.status}")
+
+    // Whatever the rule on a copy's flags is, it clears none.
+    expect flagged.all(each => report.flagged.has(each))
+    if not flagged.is_empty() { @met.add("a flag that a copy left") }
+    if report.flagged != flagged { @met.add("a flag that a copy brought") }
+    if not @model.chapters.has(from.0) { @met.add("a copy from a deleted chapter") }
+  }
+}
+
 fn Series.approve(self, chapter: Str, digest: Str) -> Reply {
   @studio.reviewer.post("{@path(chapter)}/releases", json.object().put("digest", digest).finish())
 }
@@ -460,5 +513,62 @@ test "reports and tables agree with the model through gaps, rewording, late save
       "stale",
       "unreachable",
     ]
+  })
+}
+
+// Nothing is released in the first third of the steps.
+fn run_copies(seed: u64, steps: Size) -> Set<Text> {
+  var series = Series {
+    studio: open_studio("petra"),
+    rng: random.new(seed),
+    model: Model { cast: Cast {} },
+  }
+
+  series.recast()
+  for step in 0..steps {
+    chapter = model.chapter_ids[series.rng.below(3)]
+    match if series.model.chapters.has(chapter) { series.rng.below(12) } else { 0 } {
+      0 => {
+        script = model.any_chapter(edit series.rng)
+        series.write(chapter, script)
+        series.add_opening(chapter)  // or few of its lines would be reachable
+      }
+      1 => series.delete(chapter)
+      2 => series.recast()
+      3 => series.reword(chapter)
+      4 => series.add_opening(chapter)
+      5 => series.translate_carelessly(chapter)
+      6 | 7 => {
+        series.translate_fully(chapter)
+        if step >= steps / 3 { series.release(chapter) }
+      }
+      else => series.copy_at_random(chapter)
+    }
+
+    series.compare()
+  }
+
+  series.met
+}
+
+test "every line's report agrees with the model through copies, edits and releases" {
+  set_time_limit(120s)
+  seed = each(0..4)
+  with_server(() => {
+    met = run_copies(u64(seed), 300)
+
+    // A series that stopped meeting one of these would pass without testing it.
+    for situation in [
+      "a copy from a deleted chapter",
+      "a copy that's incomplete",
+      "a copy that's ready",
+      "a copy that's stale",
+      "a copy that's unreachable",
+      "a flag that a copy brought",
+      "a flag that a copy left",
+      "nothing_to_copy",
+    ] {
+      expect met.has(situation)
+    }
   })
 }

@@ -331,6 +331,13 @@ fn put_variants(
           or (new.revision is none and found.flagged().is_empty()))
     }
 
+    // Unlike a copy, it records the line's own text, and all that can reach it.
+    claim before Private<Frozen<Translation>>.new(_, saved) {
+      last line_of(chapter: chapter, line: line) returned found
+        and saved.source == found.source
+        and saved.known == found.combinations()
+    }
+
     refuse_invisible(new.variants)
     translator = access.writer_for(state, tx, game, :translate)
     var draft = line_of(state, translator, chapter, line)
@@ -374,6 +381,33 @@ fn copy_to(
   line: Str,
   original: Original,
 ) -> DraftLine {
+  spec key = (translator.game(), chapter, line)
+
+  // No other line changes, and nothing else that's stored.
+  claim identical(state, State { ..old state, translations: state.translations })
+  claim every other: (Text, Text, Text) {
+    other == key or identical(state.translations.row(other), (old state).translations.row(other))
+  }
+
+  // The line gets the variants that this game kept for the original, in their order.
+  claim if succeeds {
+    inside(state.translations.row(key)) is some(saved)
+      and result.translation == saved
+      and inside((old state).translations.row((key.0, original.chapter, original.line)))
+        is some(kept)
+      and saved.variants == kept.variants
+      and saved.source == kept.source
+  }
+
+  // Nobody was shown the line, so none of its flags is cleared.
+  claim if succeeds {
+    last line_of(chapter: chapter, line: line) returned found
+      and result == DraftLine { ..found, translation: result.translation }
+      and every each in found.flagged() { result.flagged().has(each) }
+  }
+
+  claim if succeeds { integrity.translations_are_current(old state, state) }
+
   if original.chapter == chapter and original.line == line {
     fail error.with_field(error.bad_request("can't be the line that's copied to"), "line")
   }
@@ -381,6 +415,8 @@ fn copy_to(
   var draft = line_of(state, translator, chapter, line)
   kept = variants_to_copy(state, translator, original)
   translation = Frozen.of(draft.copy_of(kept.value))
+  prove is_stored_line(draft, state, key.0, chapter) and draft.id == line
+  prove integrity.is_copy_for(translation.value, draft, state, key.0)
   flagged = draft.flagged()
   draft.translation = translation
 
@@ -398,6 +434,12 @@ fn copy_to(
 }
 
 fn variants_to_copy(state: State, translator: Viewer, original: Original) -> Frozen<Translation> {
+  claim if succeeds {
+    result == inside(state.translations.row((translator.game(), original.chapter, original.line)))
+      and not result.variants.is_empty()
+      and every variant in result.variants { is_visible(variant.text) }
+  }
+
   if translation_of(state, translator, original.chapter, original.line) is some(kept)
       and not kept.variants.is_empty() {
     refuse_invisible(kept.variants)

@@ -7,7 +7,7 @@ import ./meaning { first_scene, is_story_of, lines_called }
 import ./script { Cast, Chapter, Chapters, is_visible }
 import ./state { State }
 import ./story { Story }
-import ./survey { is_reachable }
+import ./survey { is_needed, is_reachable }
 import ./wording { DraftLine, FinishedLine, FinishedVariant, Translation }
 
 // Any text that code can hold. A proof's own texts have no limit, and a table can't look those up.
@@ -123,23 +123,34 @@ pub spec fn releases_come_last(before: State, after: State) -> Bool {
 }
 
 // Saved variants record the line's text and its reachable combinations as they are then. Otherwise
-// a later change to either could go unflagged. They're replaced, but never removed, and each new
-// one shows something.
+// a later change to either could go unflagged. Or they're a copy, as below. They're replaced, but
+// never removed, and each new one shows something.
 pub spec fn translations_are_current(before: State, after: State) -> Bool {
   every key: (Text, Text, Text) {
     after.translations.row(key) == before.translations.row(key)
       or (inside(after.translations.row(key)) is some(saved) and any line: DraftLine {
         line.id == key.2
           and is_stored_line(line, before, key.0, key.1)
-          and translates(saved.value, line)
+          and (translates(saved.value, line) or is_copy_for(saved.value, line, before, key.0))
+          and every variant in saved.variants { is_visible(variant.text) }
       })
   }
 }
 
 spec fn translates(saved: Translation, line: DraftLine) -> Bool {
-  saved.source == line.source
-    and saved.known == line.needs.map(need => need.combination)
-    and every variant in saved.variants { is_visible(variant.text) }
+  saved.source == line.source and saved.known == line.needs.map(need => need.combination)
+}
+
+// A copy is of variants that are kept in the same game, and keeps the text that they translate. It
+// records only combinations that they were saved for, and that can reach its own line.
+pub spec fn is_copy_for(saved: Translation, line: DraftLine, state: State, game: Key) -> Bool {
+  any from: (Text, Text, Text) {
+    from.0 == game
+      and inside(state.translations.row(from)) is some(original)
+      and saved.variants == original.variants
+      and saved.source == original.source
+      and every each in saved.known { original.known.has(each) and is_needed(line.needs, each) }
+  }
 }
 
 // Whether the chapter has no release, if `number` is none, or else none that's later than that one.

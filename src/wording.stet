@@ -114,6 +114,27 @@ pub fn DraftLine.flagged(self) -> List<Combination> {
 // it, so they still translate the original's text, and are known to suit only the combinations that
 // they were saved for. Those leave out any that this line's own translator has yet to see.
 pub fn DraftLine.copy_of(self, original: Translation) -> Translation {
+  spec copied = DraftLine { ..self, translation: Frozen.of(result) }
+
+  claim result.source == original.source and result.variants == original.variants
+  claim every each in result.known { original.known.has(each) and is_needed(@needs, each) }
+
+  // A copy isn't released for a text that nobody translated.
+  claim if copied.is_reached() and copied.is_ready() { original.source == @source }
+
+  // Unless it has the wording of the last release, it keeps each of the line's flags, and flags all
+  // who would hear words that weren't saved for them.
+  claim if not (@released is some(released) and copied.is_worded_as(released)) {
+    every need in @needs {
+      if @flagged().has(need.combination) or not original.known.has(need.combination) {
+        copied.flagged().has(need.combination)
+      }
+    }
+  }
+
+  // It flags nobody else.
+  claim every each in copied.flagged() { @flagged().has(each) or not original.known.has(each) }
+
   unseen = @flagged().filter(each => @translation?.known.has(each) == false)
   known = @combinations().filter(each => original.known.has(each) and not unseen.has(each))
   Translation { ..original, known }

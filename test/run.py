@@ -97,6 +97,10 @@ def release_the_largest_chapter():
     longest = [dict(variant, text="ب" * 2_000) for variant in variants]
     call("PUT", f"{chapter}/lines/l0/variants", {"source": source, "variants": longest})
     assert call("GET", f"{chapter}/draft", status=409)["error"] == "chapter_too_large"
+
+    # The longest variants are copied to the last line of the largest chapter, and its release.
+    copied = call("POST", f"{chapter}/lines/l1999/copy", {"chapter": "city", "line": "l0"})
+    assert copied["variants"] == longest and copied["status"] == "ready"
     return chapter, draft["lines"]
 
 
@@ -271,6 +275,8 @@ try:
     server.wait()
     server = start()
     assert call("GET", f"{released}/table")["lines"] == table
+    first, last = (call("GET", f"{released}/lines/{line}") for line in ["l0", "l1999"])
+    assert last["variants"] == first["variants"]
     server.terminate()
     assert server.wait(30) == 0, "the server didn't stop cleanly"
 finally:

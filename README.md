@@ -66,6 +66,9 @@ api GET $game/chapters/one/table
   between several, or `flagged` as new. Its `status` is `ready`, `incomplete`, `unreachable`, or
   `stale` if its text has changed since it was translated. Its `revision` changes with the line's
   text, its reachable combinations and its variants.
+- **A copy** gives a line all of another's variants, and isn't a link. If they translate some other
+  text, the line is `stale`. It keeps its flags, and gets one for each combination that the variants
+  weren't saved for. A save settles both, apart from flags that wait for a release.
 - **A released table** has each reachable line's variants, and the `combinations` that select each.
 
 ## A quest and a camp
@@ -166,6 +169,10 @@ Proved, for every input:
 - **The approval (5).** The route that releases saves only wording that has the reviewer's digest.
 - **Late saves (7, 8).** The route that saves variants does so only if it was sent the revision that
   the line has in that same change, or was sent none and the line has no flag.
+- **Copies (5, 12, 13).** A copy gives its line just the variants that the same game keeps for the
+  other, in order, and changes nothing else that's stored. A reachable line is then ready only if they
+  translate its text. Unless it's then worded as in the last release, it keeps each of its flags,
+  and has one for each reachable combination that the variants weren't saved for. It gets no others.
 - **Who sees what (6).** A stored script, variant or release is opened only for a member of its
   game's team, and only a release for someone who is just its client. What a client gets from the
   game's GET routes doesn't depend on any draft, even in a count or a refusal, and what a stranger
@@ -176,8 +183,9 @@ Proved of every route, including any that's added later:
 - **(1, 5)** A new release is the finished wording for its chapter's stored lines, findings and
   variants. So whatever a play of that script can hear has exactly one variant in it. It's numbered
   after all of the chapter's earlier releases.
-- **(3, 5)** Saved variants record their line's text and reachable combinations as they are then,
-  and each new one has a visible character.
+- **(3, 5, 13)** Saved variants record their line's text and reachable combinations as they are then.
+  Or they're a copy from the same game, which keeps the text that they translate, and records only
+  combinations that they were saved for and that reach its line. Each new one has a visible character.
 - A new game's title has a visible character.
 - **(4)** No release is changed or removed.
 - **(6)** Only a game's writers change its script, only its translators its variants, and only its
@@ -185,10 +193,12 @@ Proved of every route, including any that's added later:
 
 Checked at every change: the last three of those again, that only an admin adds a game or gives a
 role, and that an admin's change leaves the studio an admin (9). The first three aren't checked as
-the server runs, and old rows aren't examined again.
+the server runs, and old rows aren't examined again. Each copy is checked for a flag that it would
+clear (7), and gets 409 `revision_needed` if it has the last release's wording and so would.
 
 Where the proofs stop. These are only tested:
-- That a valid script, variant or approval is accepted, and the limits on size and work.
+- That a valid script, variant, copy or approval is accepted, and the limits on size and work.
+- Which refusal a copy gets, and that its handler passes on the two lines that the request names.
 - That a fact that no condition asks about changes nothing that's found, down to the order of the
   parties and the choice of examples (11).
 - That a script with no facts or party sizes keeps its JSON and its ETag.
@@ -208,6 +218,6 @@ The proofs take the library's word for how the store keeps and walks its rows.
 In the tests, a separate, plain model plays made-up games with up to 64 companions and 64 facts, in
 every way, and forgets nothing. The search, its lists of parties and its examples have to agree with
 it, as do the server's reports and tables through long series of edits, with general variants, gaps,
-overlaps, stale lines, flags, late saves and old digests. Other tests cover each route as each role,
-races, crashes and a failing disk.
+overlaps, stale lines, flags, late saves, copies and old digests. Other tests cover each route as each
+role, races, crashes and a failing disk.
 test/run.py runs the built server at its size limits, and on the scripts that are said above to fit.

@@ -204,6 +204,8 @@ pub fn Story.explore(self, matter: [Facts], max_work: Size) -> Set<Arrival> {
   var found = Set<Arrival>(), done = 0, work = 0
   for at, opening in @openings {
     invariant every i in 0..at { found.has(@openings[i].abridged(matter)) }
+
+    // Each opening is a play in itself, so the search starts from only what can be reached.
     invariant every arrival: Arrival {
       if found.has(arrival) { @reaches_abridged(matter, arrival) }
     }

@@ -156,23 +156,26 @@ Proved, for every input:
   party once. That includes looking up names, joining and leaving, setting and clearing, conditions,
   counting listeners and the grammatical forms, for all 64 companions and 64 facts. Each example party
   can really be at its line, and hear it in that combination.
-- **Forgetting facts.** That search is measured against plays that forget nothing. The facts that it
-  keeps at a scene are just those that a condition asks about there, or where branches lead on to.
+- **Forgetting facts.** At each scene, the search keeps just the facts that a condition asks about
+  there, or where branches lead on to. Forgetting the others changes no party or combination.
 - **The wording (1, 2, 5).** A chapter's wording is finished if and only if each reachable combination
   has exactly one variant, written for the line's present text. In that wording, each reachable
   combination selects exactly one variant, which was written for it, and any other selects none.
   A variant that nobody can hear is left out.
 - **The reports (2, 3).** The missing, ambiguous and flagged combinations are exactly the reachable
   ones that have no variant, that have several, and that NOTES.md calls new. On a translated line,
-  one goes unflagged only if it was reachable when the variants were saved, or is in the last
-  release with the line worded as it is now.
+  one goes unflagged only if the variants were saved for it, or it's in the last release with the
+  line worded as it is now. Variants are "saved for" all that can reach their line at the time.
 - **The approval (5).** The route that releases saves only wording that has the reviewer's digest.
-- **Late saves (7, 8).** The route that saves variants does so only if it was sent the revision that
-  the line has in that same change, or was sent none and the line has no flag.
+- **Late saves (7, 8).** Variants are saved only if the request has the line's present revision, or
+  has none and the line has no flag. A copy takes no revision, and replaces whatever is there.
 - **Copies (5, 12, 13).** A copy gives its line just the variants that the same game keeps for the
   other, in order, and changes nothing else that's stored. A reachable line is then ready only if they
-  translate its text. Unless it's then worded as in the last release, it keeps each of its flags,
-  and has one for each reachable combination that the variants weren't saved for. It gets no others.
+  translate its text.
+- **A copy's flags (3, 7).** Unless the line is then worded as in the last release, it keeps its
+  flags, and gets one for each reachable combination that the variants weren't saved for. It should
+  get no others, but that's proved only when it's copied from the line where they were saved. A copy
+  of a copy can get more, which is a bug in REVIEWS.md.
 - **Who sees what (6).** A stored script, variant or release is opened only for a member of its
   game's team, and only a release for someone who is just its client. What a client gets from the
   game's GET routes doesn't depend on any draft, even in a count or a refusal, and what a stranger
@@ -183,27 +186,33 @@ Proved of every route, including any that's added later:
 - **(1, 5)** A new release is the finished wording for its chapter's stored lines, findings and
   variants. So whatever a play of that script can hear has exactly one variant in it. It's numbered
   after all of the chapter's earlier releases.
-- **(3, 5, 13)** Saved variants record their line's text and reachable combinations as they are then.
-  Or they're a copy from the same game, which keeps the text that they translate, and records only
-  combinations that they were saved for and that reach its line. Each new one has a visible character.
+- **(3, 5)** Saved variants record their line's text and reachable combinations as they are then.
+  A copy may instead keep the text that they translate, and record only combinations that they were
+  saved for and that reach its line. Each new variant has a visible character.
 - A new game's title has a visible character.
 - **(4)** No release is changed or removed.
 - **(6)** Only a game's writers change its script, only its translators its variants, and only its
   reviewers add a release.
 
-Checked at every change: the last three of those again, that only an admin adds a game or gives a
-role, and that an admin's change leaves the studio an admin (9). The first three aren't checked as
-the server runs, and old rows aren't examined again. Each copy is checked for a flag that it would
-clear (7), and gets 409 `revision_needed` if it has the last release's wording and so would.
+The first three of those aren't checked as the server runs, and old rows aren't examined again.
+That nothing is copied from another game (13) is proved of today's copy route, but not of later ones.
+
+Checked at every change:
+- The rules above on titles, on keeping releases (4), and on each role's work (6).
+- Only an admin adds a game or gives a role, and an admin's change leaves the studio an admin (9).
+- A copy clears no flag (7). If it would, by putting back the last release's wording, it gets 409
+  `revision_needed`.
 
 Where the proofs stop. These are only tested:
 - That a valid script, variant, copy or approval is accepted, and the limits on size and work.
-- Which refusal a copy gets, and that its handler passes on the two lines that the request names.
+- That a request is read rightly, and that a save stores the cast, chapter or variants that were sent.
+- Which refusal a copy gets, and that its route uses the two lines that the request names and stores
+  the new flags that were worked out for it.
 - That a fact that no condition asks about changes nothing that's found, down to the order of the
   parties and the choice of examples (11).
 - That a script with no facts or party sizes keeps its JSON and its ETag.
-- Turning a line's report, a draft's flags or a release into the reply that's sent, with its status
-  and its counts.
+- Turning a line's report, a scene's parties, a draft's flags or a release into the reply that's
+  sent, with its status and its counts.
 - That different wording has a different digest, and that a revision differs just when its line's
   text, combinations or variants do (7, 8).
 - That a cast or a chapter isn't saved if its `If-Match` doesn't match (8).
@@ -211,7 +220,8 @@ Where the proofs stop. These are only tested:
 - Signing in, and that each handler passes on its real caller.
 - That each GET handler sends only what its function in src/privacy.stet's list returns. The list
   is proved to have every route that only reads, but for `GET /games`, `/healthz` and the admin's.
-- That those, or a refused write, tell an outsider nothing. Nothing checks how long a reply takes.
+- That the routes left off that list, and refused writes, tell an outsider nothing. Nothing checks
+  whether the time that a reply takes gives anything away.
 
 The proofs take the library's word for how the store keeps and walks its rows.
 

@@ -2,22 +2,13 @@
 import tasks
 import server/scenarios { Reply, anonymous, kill, start }
 import ./main { with_server }
-import ./studio { layla_alone, open_studio, sign_up, small_cast, Studio }
+import ./studio {
+  alone, for_both, open_studio, sign_up, small_cast, Studio, to_her, to_two, together,
+}
 
 with scenarios
 
-const for_both = `[{"listeners":["feminine_singular"],"text":"قفي!"},`
-  + `{"listeners":["masculine_dual"],"text":"قفا!"}]`
-
 const for_anyone = `[{"text":"توقف!"}]`
-
-// A chapter in which the guard says "Halt!" to Layla alone.
-fn alone(line: Str) -> Text { layla_alone.replace("halt", line) }
-
-// The same, but Omar may be with her.
-fn together(line: Str) -> Text {
-  alone(line).replace(`["layla"]`, `["layla"], ["layla", "omar"]`)
-}
 
 fn write_two_gates(title: Str) -> Studio {
   studio = open_studio(title)
@@ -34,23 +25,6 @@ fn two_gates() -> Studio {
   petra
 }
 
-fn Studio.read(self, line: Str) -> Reply { @translator.get(@line_path(line)) }
-
-// Saves as a translator who has just read the line.
-fn Studio.save(self, line: Str, variants: Str) {
-  opened = @read(line)
-  seen = "\"source\":{opened.json_at("source")},\"revision\":{opened.json_at("revision")}"
-  body = "\{{seen},\"variants\":{variants}}"
-  expect @translator.put("{@line_path(line)}/variants", body).status() == 200
-}
-
-fn Studio.draft_two(self) -> Reply { @reviewer.get("{@game}/chapters/two/draft") }
-
-fn Studio.release_two(self) {
-  approval = "\{\"digest\":{@draft_two().json_at("digest")}}"
-  expect @reviewer.post("{@game}/chapters/two/releases", approval).status() == 201
-}
-
 fn is_ready_with(line: Reply, variants: Str) -> Bool {
   line.status() == 200
     and line.text_at("status") == "ready"
@@ -60,9 +34,6 @@ fn is_ready_with(line: Reply, variants: Str) -> Bool {
 fn has_nothing_to_copy(reply: Reply) -> Bool {
   reply.status() == 409 and reply.text_at("error") == "nothing_to_copy"
 }
-
-const to_her = `[{"speaker":"masculine","listeners":"feminine_singular"}]`
-const to_two = `[{"speaker":"masculine","listeners":"masculine_dual"}]`
 
 test "a line gets another's variants in order, and can be released with them" {
   with_server(() => {

@@ -3,8 +3,8 @@ import server/saved_state
 import server/scenarios { Reply, start }
 import ./main { with_server }
 import ./studio {
-  city, desert, hire, layla_alone, small_cast, longer_desert, Studio, translate_game, write_game,
-  write_small_game,
+  city, desert, hire, layla_alone, small_cast, longer_desert, Studio, to_two, translate_game,
+  write_game, write_small_game,
 }
 
 with scenarios
@@ -147,8 +147,6 @@ test "a combination that comes back is flagged, if its line was translated witho
     expect line(petra, "wait").json_at("flagged") == "[]"
   })
 }
-
-const to_two = `[{"speaker":"masculine","listeners":"masculine_dual"}]`
 
 test "a late save doesn't clear a flag that its translator never saw" {
   with_server(() => {

@@ -151,3 +151,34 @@ pub fn Studio.release_one(self) -> Reply {
   digest = @reviewer.get("{path}/draft").json_at("digest")
   @reviewer.post("{path}/releases", "\{\"digest\":{digest}}")
 }
+
+pub const for_both = `[{"listeners":["feminine_singular"],"text":"قفي!"},`
+  + `{"listeners":["masculine_dual"],"text":"قفا!"}]`
+
+pub const to_her = `[{"speaker":"masculine","listeners":"feminine_singular"}]`
+pub const to_two = `[{"speaker":"masculine","listeners":"masculine_dual"}]`
+
+// A chapter in which the guard says "Halt!" to Layla alone.
+pub fn alone(line: Str) -> Text { layla_alone.replace("halt", line) }
+
+// The same, but Omar may be with her.
+pub fn together(line: Str) -> Text {
+  alone(line).replace(`["layla"]`, `["layla"], ["layla", "omar"]`)
+}
+
+pub fn Studio.read(self, line: Str) -> Reply { @translator.get(@line_path(line)) }
+
+// Saves as a translator who has just read the line.
+pub fn Studio.save(self, line: Str, variants: Str) {
+  opened = @read(line)
+  seen = "\"source\":{opened.json_at("source")},\"revision\":{opened.json_at("revision")}"
+  body = "\{{seen},\"variants\":{variants}}"
+  expect @translator.put("{@line_path(line)}/variants", body).status() == 200
+}
+
+pub fn Studio.draft_two(self) -> Reply { @reviewer.get("{@game}/chapters/two/draft") }
+
+pub fn Studio.release_two(self) {
+  approval = "\{\"digest\":{@draft_two().json_at("digest")}}"
+  expect @reviewer.post("{@game}/chapters/two/releases", approval).status() == 201
+}

@@ -6,7 +6,8 @@ import ./model
 import ./script { Chapter }
 import ./main { with_server }
 import ./studio {
-  city, longer_desert, open_studio, Studio, translate_game, write_game, write_small_game,
+  city, for_both, longer_desert, open_studio, small_cast, Studio, to_two, translate_game,
+  write_game, write_small_game,
 }
 
 with scenarios
@@ -82,6 +83,115 @@ test "the draft shows the reviewer its flags, which don't hold up a release" {
     released = petra.reviewer.get("{path}/draft")
     expect released.json_at("flagged") == "[]"
       and released.text_at("digest") == flagged.text_at("digest")
+  })
+}
+
+// Omar joins Layla, and they go on to this chapter.
+fn road_to(chapter: Str) -> Text {
+  `{"openings":[["layla"]],"scenes":[{"id":"road","steps":[{"join":"omar"}],`
+    + "\"branches\":[\{\"to\":\{\"chapter\":\"{chapter}\"}}]}]}"
+}
+
+const stop = `{"line":{"id":"stop","speakers":["guard"],"text":"Halt!"}}`
+const you = `{"line":{"id":"you","speakers":["guard"],"present":["omar"],"text":"Halt!"}}`
+
+fn gate_with(steps: Str) -> Text {
+  `{"openings":[["layla"]],"scenes":[{"id":"gate","steps":[` + steps + "]}]}"
+}
+
+// Returns a game whose chapter "two" is released for Layla, and for Omar if he comes from "one".
+fn released_gate() -> Studio {
+  petra = open_studio("petra")
+  expect petra.writer.put("{petra.game}/cast", small_cast).status() == 204
+  petra.write("one", road_to("two"))
+  petra.write("two", gate_with("{stop},{you}"))
+  petra.save("two/stop", for_both)
+  petra.save("two/you", for_both)
+  expect petra.draft_two().json_at("dropped") == "[]"
+  petra.release_two()
+  petra
+}
+
+fn Studio.unwritten(self) -> List<Text> {
+  listed = @writer.get("{@game}/chapters")
+  List.filled_by(listed.int_at("chapters.size"), at => listed.json_at("chapters.{at}.unwritten"))
+}
+
+fn loss(line: Str, combinations: Str) -> Text {
+  "\{\"id\":\"{line}\",\"combinations\":{combinations}}"
+}
+
+const to_her_and_two = `[{"speaker":"masculine","listeners":"feminine_singular"},`
+  + `{"speaker":"masculine","listeners":"masculine_dual"}]`
+
+test "a misspelled branch is listed, and a draft shows the wording that it takes from players" {
+  with_server(() => {
+    petra = released_gate()
+    petra.write("one", road_to("Two"))
+    expect petra.unwritten() == [`["Two"]`, "[]"]
+    expect petra.draft_two().json_at("flagged") == "[]"
+    expect petra.draft_two().json_at("dropped") == "[{loss("stop", to_two)},{loss("you", to_two)}]"
+
+    petra.write("one", road_to("two"))
+    expect petra.unwritten() == ["[]", "[]"] and petra.draft_two().json_at("dropped") == "[]"
+    expect petra.draft_two().text_at("digest")
+      == petra.client.get("{petra.game}/chapters/two/table").text_at("digest")
+  })
+}
+
+test "a deleted line drops all of its wording, which doesn't hold up a release" {
+  with_server(() => {
+    petra = released_gate()
+    petra.write("two", gate_with(you))
+    draft = petra.draft_two()
+    expect draft.json_at("dropped") == "[{loss("stop", to_her_and_two)}]"
+
+    petra.release_two()
+    expect not petra.client.get("{petra.game}/chapters/two/table").contains("dropped")
+    expect petra.draft_two().json_at("dropped") == "[]"
+    expect petra.draft_two().text_at("digest") == draft.text_at("digest")
+
+    expect petra.writer.delete("{petra.game}/chapters/two").status() == 204
+    expect petra.unwritten() == [`["two"]`]
+  })
+}
+
+test "dropped lines are in the order of the release, and their combinations in that of flags" {
+  with_server(() => {
+    petra = released_gate()
+    petra.write("two", gate_with("{you},{stop}"))
+    petra.save(
+      "two/stop",
+      `[{"listeners":["masculine_dual"],"text":"قفا!"},`
+        + `{"listeners":["feminine_singular"],"text":"قفي!"}]`,
+    )
+    petra.release_two()
+
+    petra.write("one", road_to("Two"))
+    petra.write("two", gate_with("{stop.replace("stop", "stop_2")},{you}"))
+    petra.save("two/stop_2", for_both)
+    expect petra.draft_two().json_at("dropped")
+      == "[{loss("you", to_two)},{loss("stop", to_her_and_two)}]"
+  })
+}
+
+test "each unwritten chapter is listed once, as it's first named, even if no play can go there" {
+  with_server(() => {
+    petra = write_small_game()
+    petra.write(
+      "two",
+      """
+        \{"scenes": [
+          \{"id": "a", "branches": [
+            \{"to": \{"chapter": "z"}, "present": ["omar"], "absent": ["omar"]},
+            \{"to": \{"chapter": "one"}}, \{"to": \{"chapter": "two"}}, \{"to": \{"scene": "b"}}]},
+          \{"id": "b", "branches": [\{"to": \{"chapter": "a"}}, \{"to": \{"chapter": "z"}}]}]}
+        """,
+    )
+
+    // Another game's chapter is no part of this script.
+    open_studio("jerash").write("z", `{"scenes":[{"id":"a"}]}`)
+    expect petra.unwritten() == ["[]", `["z","a"]`]
   })
 }
 

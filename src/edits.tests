@@ -144,6 +144,18 @@ fn Model.reports(self, chapter: Str) -> List<Report> {
   @lines(chapter).map(line => @report(chapter, line))
 }
 
+// The chapters that this one's branches name, and that the script lacks.
+fn Model.unwritten(self, chapter: Str) -> List<Text> {
+  var named = List<Text>()
+  for scene in @chapters[chapter].scenes {
+    for branch in scene.branches {
+      if branch.to is :chapter(id) and not @chapters.has(id) { _ = named.push_unique(id) }
+    }
+  }
+
+  named
+}
+
 // Returns none if the chapter can't be released.
 fn Model.draft(self, chapter: Str) -> Table? {
   var table = Table()
@@ -366,11 +378,19 @@ fn Series.release(edit self, chapter: Str) {
 
   expect table_in(chapter, draft.body) == table
   flags = @model.reports(chapter).filter(report => not report.flagged.is_empty())
-  expect json.decode<Flags>(draft.body).flagged
-    == flags.map(report => Flag { id: report.id, combinations: report.flagged })
+  Warnings { flagged, dropped } = json.decode<Warnings>(draft.body)
+  expect flagged == flags.map(report => Flag { id: report.id, combinations: report.flagged })
   if not flags.is_empty() { @met.add("a draft with flags") }
   @seen[digest] = table
   edit tables = @model.releases.get_or_insert(chapter, [])
+
+  // The draft showed all that the client's table loses, in that table's order, and nothing else.
+  lost = (tables.last()?.keys() else []).filter(key => not table.has(key))
+  expect dropped.flat_map(line => line.combinations.map(each => label(chapter, line.id, each)))
+    == lost
+  expect dropped.size == Set.of(lost.map(key => "{key.cut(':').0}")).size
+  if not lost.is_empty() { @met.add("a draft that drops wording") }
+
   if reply.status() == 200 {
     expect tables.last() == table
   } else {
@@ -381,7 +401,7 @@ fn Series.release(edit self, chapter: Str) {
   expect reply.int_at("number") == tables.size
 }
 
-data Flags is Json { flagged: List<Flag> }
+data Warnings is Json { flagged: List<Flag>, dropped: List<Flag> }
 data Fetched is Json { lines: List<FinishedLine> }
 
 fn table_in(chapter: Str, body: Str) -> Table {
@@ -398,8 +418,15 @@ fn table_in(chapter: Str, body: Str) -> Table {
 }
 
 data Listed is Json { lines: List<Report> }
+data Outline is Json { id: Text, unwritten: List<Text> }
+data Outlines is Json { chapters: List<Outline> }
 
 fn Series.compare(edit self) {
+  outlines = json.decode<Outlines>(@studio.writer.get("{@studio.game}/chapters").body).chapters
+  expect outlines
+    == @model.chapters.keys().sorted().map(id => Outline { id, unwritten: @model.unwritten(id) })
+  if outlines.any(each => not each.unwritten.is_empty()) { @met.add("an unwritten chapter") }
+
   for chapter in @model.chapters.keys() {
     listed = @studio.translator.get("{@path(chapter)}/lines")
     expect json.decode<Listed>(listed.body).lines == @model.reports(chapter)
@@ -496,6 +523,7 @@ test "reports and tables agree with the model through gaps, rewording, late save
   with_server(() => {
     // A series that stopped meeting one of these would pass without testing it.
     expect run_series(u64(seed), 120) == [
+      "a draft that drops wording",
       "a draft with flags",
       "a flag after a release",
       "a flag before any release",
@@ -505,6 +533,7 @@ test "reports and tables agree with the model through gaps, rewording, late save
       "a refused release",
       "an approval of another draft",
       "an overlap",
+      "an unwritten chapter",
       "incomplete",
       "line_changed",
       "ready",

@@ -23,6 +23,7 @@
     digest.
 12. A copy changes no line but the one in its path.
 13. Nothing is ever copied from another game.
+14. A draft shows everything that releasing it would take out of the client's table.
 
 ## Other rules
 - A combination is grammatical: the speaker's gender, and the listeners' number and gender. A mixed
@@ -38,12 +39,13 @@
   has it and the line is still worded as it is there. Saving the variants again clears that one.
   An untranslated line of an unreleased chapter just has `missing` ones.
 - A flag also ends if its combination can no longer be reached.
-- A flag doesn't hold up a release, but the draft shows it to the reviewer. Flags are no part of the
-  digest or of a released table.
+- Neither a flag nor `dropped` wording holds up a release, but the draft shows both to the reviewer.
+  They're no part of the digest or of a released table.
 - A change to the cast or to a chapter is refused whole, with 422, if it would leave an unknown or
   repeated id anywhere in the script, or an extra in a party or a condition. For a fact, that's
   `unknown_fact` or `duplicate_fact`. Scene and line ids only have to be unique in their chapter.
-- A branch to a chapter that isn't written yet leads nowhere until it is.
+- A branch to a chapter that isn't written yet leads nowhere until it is. Its chapter lists the name
+  in `unwritten`, once, in the order first named, whether or not a play can take the branch.
 - Joining twice, leaving while absent, setting a set fact or clearing a clear one changes nothing.
 - Variants are kept by chapter and line id, even once the line or the chapter is deleted, and apply
   again if it comes back. They don't follow a line to another id or chapter, but can be copied there.

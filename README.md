@@ -69,6 +69,8 @@ api GET $game/chapters/one/table
 - **A copy** gives a line all of another's variants, and isn't a link. If they translate some other
   text, the line is `stale`. It keeps its flags, and gets one for each combination that the variants
   weren't saved for. A save settles both, apart from flags that wait for a release.
+- **A draft's `dropped`** lists the lines of the chapter's last release, in that release's order, with
+  the combinations that they have there and lack in the draft. A line that loses none is left out.
 - **A released table** has each reachable line's variants, and the `combinations` that select each.
 
 ## A quest and a camp
@@ -130,7 +132,7 @@ translator or a reviewer.
 | **Under `/games/:game`** | | |
 | `GET /team`, `PUT /team/:name` | admin | `roles`: `writer`, `translator`, `reviewer`, `client`. None removes the member |
 | `GET /cast`, `PUT /cast` | drafts, writer | The cast. A write may send its ETag in `If-Match` |
-| `GET /chapters` | drafts | How many lines in each chapter are flagged, not ready or unreachable |
+| `GET /chapters` | drafts | How many lines in each chapter are flagged, not ready or unreachable, and the `unwritten` chapters that its branches name |
 | `GET /releases` | team | Each chapter's last release |
 | **Under `/games/:game/chapters/:chapter`** | | |
 | `GET`, `PUT`, `DELETE` | drafts, writer | The chapter's script. A write may send its ETag in `If-Match` |
@@ -139,7 +141,7 @@ translator or a reviewer.
 | `GET /lines/:line` | drafts | The same, with its variants, and a party for each combination that it needs |
 | `PUT /lines/:line/variants` | translator | Replaces the variants. `source` is the text that they translate, and `revision` the one that was read, which a flagged line needs |
 | `POST /lines/:line/copy` | translator | Replaces the variants with those kept for the `chapter` and `line` in the body, in the same game, even if that line is deleted. It gets 409 `nothing_to_copy` if there are none |
-| `GET /draft` | drafts | The table that would be released, its `digest`, and the `id` and `combinations` of each `flagged` line, or 409 if it isn't ready |
+| `GET /draft` | drafts | The table that would be released, its `digest`, and the `id` and `combinations` of each `flagged` or `dropped` line, or 409 if it isn't ready |
 | `POST /releases` | reviewer | Releases the draft that has this `digest` |
 | `GET /table`, `GET /releases/:number` | team | The last table, or an earlier one. They honor `If-None-Match` |
 

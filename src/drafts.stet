@@ -14,7 +14,7 @@ import ./integrity {
 }
 import ./meaning { lines_called }
 import ./resolve
-import ./script { Cast, is_visible, Source }
+import ./script { Cast, is_visible, Name, Source }
 import ./scripts
 import ./state { database, State }
 import ./wording { DraftLine, FinishedVariant, Translation, Variant, Variants }
@@ -155,7 +155,8 @@ fn released_variants(
   by_line
 }
 
-// All but `id` and `last_release` are counts of lines.
+// The first four numbers are counts of lines. `unwritten` is the chapters that this one's branches
+// name, and that aren't in the script.
 pub data ChapterReport is Json {
   id: Text,
   lines: Int,
@@ -163,6 +164,7 @@ pub data ChapterReport is Json {
   not_ready: Int,
   flagged: Int,
   last_release: Int?,
+  unwritten: List<Name>,
 }
 
 pub data ChapterList is Json { chapters: List<ChapterReport> }
@@ -175,6 +177,7 @@ pub fn read_chapters(state: State, caller: SignedIn<Text>, game: Str) -> Chapter
   viewer = access.viewer_for(state, caller, game, :read_drafts)
   chapters = state.chapters.all().under(game).keys().map(((_, id)) => {
     lines = lines_of(state, viewer, id)
+    sequels = scripts.chapter_of(state, viewer, id).value.sequels()
     ChapterReport {
       id,
       lines: lines.size,
@@ -182,6 +185,7 @@ pub fn read_chapters(state: State, caller: SignedIn<Text>, game: Str) -> Chapter
       not_ready: lines.count(line => not line.is_ready()),
       flagged: lines.count(line => not line.flagged().is_empty()),
       last_release: access.last_release(state, viewer, id)?.0,
+      unwritten: sequels.filter(next => not state.chapters.has((game, next))),
     }
   })
 

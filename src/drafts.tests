@@ -89,7 +89,7 @@ test "a change in an earlier chapter flags the lines that it affects, and leaves
       == `[{"speaker":"masculine","listeners":"feminine_dual"}]`
     expect line(petra, "peace").json_at("flagged") == "[]"
     expect city_report(petra)
-      == `{"id":"city","lines":3,"unreachable":0,"not_ready":2,"flagged":2,"last_release":1}`
+      == `{"id":"city","lines":3,"unreachable":0,"not_ready":2,"flagged":2,"last_release":1,"unwritten":[]}`
     expect petra.fetch().body == table
 
     // The flags stay until the client has wording for them.
@@ -97,7 +97,7 @@ test "a change in an earlier chapter flags the lines that it affects, and leaves
     expect petra.translate("wait", `[{"text":"مهلاً."}]`).int_at("flagged.size") == 1
     expect petra.release().status() == 201
     expect city_report(petra)
-      == `{"id":"city","lines":3,"unreachable":0,"not_ready":0,"flagged":0,"last_release":2}`
+      == `{"id":"city","lines":3,"unreachable":0,"not_ready":0,"flagged":0,"last_release":2,"unwritten":[]}`
   })
 }
 

@@ -8,7 +8,7 @@ import ./script { Cast, Chapter, Chapters, is_visible }
 import ./state { State }
 import ./story { Story }
 import ./survey { is_needed, is_reachable }
-import ./wording { DraftLine, FinishedLine, FinishedVariant, Translation }
+import ./wording { DraftLine, FinishedLine, FinishedVariant, Flag, Translation }
 
 // Any text that code can hold. A proof's own texts have no limit, and a table can't look those up.
 type Key = Text where it.size <= Size.max_items()
@@ -175,6 +175,21 @@ pub spec fn knows_last_release(line: DraftLine, state: State, game: Key, chapter
     is_last_number(number, state, game, chapter)
       and inside(state.releases.row((game, chapter, number))) is some(release)
       and is_released_as(released, line.id, release.lines.value)
+  }
+}
+
+// Whether `dropped` is just what the draft would take out of the table that the client has now.
+pub spec fn shows_loss(
+  dropped: [Flag],
+  draft: [FinishedLine],
+  state: State,
+  game: Key,
+  chapter: Key,
+) -> Bool {
+  (is_last_number(none, state, game, chapter) and dropped.is_empty()) or any number: Int {
+    is_last_number(number, state, game, chapter)
+      and inside(state.releases.row((game, chapter, number))) is some(release)
+      and wording.is_loss(dropped, release.lines.value, draft)
   }
 }
 

@@ -27,13 +27,22 @@ pub fn add_writes(edit router: http.Router<Text>) {
   router.write("POST /games/:game/chapters/:chapter/releases", release)
 }
 
-// The table that a release would have now. `digest` is a hash of its lines. A flag doesn't hold up
-// a release, so the reviewer is shown each one.
-pub data Draft is Json { digest: Text, lines: List<FinishedLine>, flagged: List<Flag> }
+// The table that a release would have now. `digest` is a hash of its lines. Neither a flag nor
+// wording that's dropped from the last release holds it up, so the reviewer is shown both.
+pub data Draft is Json {
+  digest: Text,
+  lines: List<FinishedLine>,
+  flagged: List<Flag>,
+  dropped: List<Flag>,
+}
 
 fn draft_of(state: State, viewer: Viewer, chapter: Str) -> Draft {
   claim if succeeds {
     integrity.is_finished(result.lines, state, viewer.game(), chapter)
+  }
+
+  claim if succeeds {
+    integrity.shows_loss(result.dropped, result.lines, state, viewer.game(), chapter)
   }
 
   all = drafts.lines_of(state, viewer, chapter)
@@ -54,7 +63,12 @@ fn draft_of(state: State, viewer: Viewer, chapter: Str) -> Draft {
     fail error.conflict("lines that aren't ready: {count}", code: "not_ready")
   }
 
-  Draft { digest: digest_of(lines), lines, flagged: wording.flags_of(all) }
+  dropped = match access.last_release(state, viewer, chapter) {
+    some((_, last)) => wording.dropped_from(last.lines.value, lines)
+    none => []
+  }
+
+  Draft { digest: digest_of(lines), lines, flagged: wording.flags_of(all), dropped }
 }
 
 fn digest_of(lines: List<FinishedLine>) -> Text { codec.hex(sha256.sha256(json.encode(lines))) }

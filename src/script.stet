@@ -111,6 +111,18 @@ fn line_count(scenes: [Scene]) -> Int {
   scenes.sum(scene => scene.steps.count(step => step is :line(_)))
 }
 
+// Returns the chapters that its branches name, each once, in the order in which they first come.
+pub fn Chapter.sequels(self) -> List<Name> {
+  var named = Set<Name>()
+  for scene in @scenes {
+    for branch in scene.branches {
+      if branch.to is :chapter(id) { named.add(id) }
+    }
+  }
+
+  named.keys()
+}
+
 fn Circumstances.size(self) -> Int { @if_set.size + @if_clear.size }
 
 // Counts the chapter's openings, scenes, steps and branches, and the names that they list.

@@ -1,6 +1,6 @@
 // A line's variants, what they still lack, and the finished wording that's made from them.
 import json { Json }
-import ./grammar { Audience, Combination, Gender }
+import ./grammar { all_combinations, Audience, Combination, Gender }
 import ./script { has_words }
 import ./survey { is_needed, Need }
 
@@ -140,6 +140,7 @@ pub fn DraftLine.copy_of(self, original: Translation) -> Translation {
   Translation { ..original, known }
 }
 
+// Some of a line's combinations, which a draft points out to its reviewer.
 pub data Flag is Json { id: Text, combinations: List<Combination> }
 
 // Returns the flags of those lines that have any, in order.
@@ -189,6 +190,61 @@ pub data FinishedLine is Json { id: Text, variants: List<FinishedVariant> }
 
 spec fn is_in(variants: [FinishedVariant], combination: Combination) -> Bool {
   variants.any(variant => variant.combinations.has(combination))
+}
+
+fn FinishedLine.combinations(self) -> List<Combination> {
+  claim every each: Combination { result.has(each) == is_in(@variants, each) }
+
+  all_combinations.filter(each => @variants.any(variant => variant.combinations.has(each)))
+}
+
+spec fn has_wording(table: [FinishedLine], id: Str, heard: Combination) -> Bool {
+  any line in table { line.id == id and is_in(line.variants, heard) }
+}
+
+// Whether `dropped` lists just the wording that's in the `released` table and isn't in the `draft`.
+pub spec fn is_loss(dropped: [Flag], released: [FinishedLine], draft: [FinishedLine]) -> Bool {
+  (every line in dropped { not line.combinations.is_empty() }) and every id: Text {
+    every each: Combination {
+      (any line in dropped { line.id == id and line.combinations.has(each) })
+        == (has_wording(released, id, each) and not has_wording(draft, id, each))
+    }
+  }
+}
+
+// Returns what each released line would lose to the draft, in order, if it would lose anything.
+pub fn dropped_from(released: [FinishedLine], draft: [FinishedLine]) -> List<Flag> {
+  claim is_loss(result, released, draft)
+
+  kept = worded_in(draft)
+  var dropped = List<Flag>()
+  for done, line in released {
+    invariant is_loss(dropped, released[..done], draft)
+
+    combinations = line.combinations().filter(each => not kept.has((line.id, each)))
+    if not combinations.is_empty() { dropped.push(Flag { id: line.id, combinations }) }
+  }
+
+  dropped
+}
+
+fn worded_in(table: [FinishedLine]) -> Set<(Text, Combination)> {
+  claim every id: Text {
+    every each: Combination { result.has((id, each)) == has_wording(table, id, each) }
+  }
+
+  var worded = Set<(Text, Combination)>()
+  for done, line in table {
+    invariant every id: Text {
+      every each: Combination {
+        worded.has((id, each)) == has_wording(table[..done], id, each)
+      }
+    }
+
+    worded.extend(line.combinations().map(each => (copy line.id, each)))
+  }
+
+  worded
 }
 
 // Each reachable combination selects exactly one variant, and any other selects none.

@@ -3,8 +3,8 @@ import server/saved_state
 import server/scenarios { Reply, start }
 import ./main { with_server }
 import ./studio {
-  city, desert, hire, layla_alone, small_cast, longer_desert, Studio, to_two, translate_game,
-  write_game, write_small_game,
+  city, desert, for_both, hire, layla_alone, small_cast, longer_desert, Studio, to_two, together,
+  translate_game, write_game, write_small_game,
 }
 
 with scenarios
@@ -145,6 +145,47 @@ test "a combination that comes back is flagged, if its line was translated witho
 
     expect petra.release().status() == 201
     expect line(petra, "wait").json_at("flagged") == "[]"
+  })
+}
+
+// Releases "one/halt" for the pair too. Then it's given this text and saved with the same variants
+// while they're away, and they come back.
+fn resaved_without_the_pair(text: Str) -> Studio {
+  petra = write_small_game()
+  petra.add_omar()
+  petra.save("one/halt", for_both)
+  expect petra.release_one().status() == 201
+
+  petra.write("one", layla_alone.replace("Halt!", text))
+  petra.save("one/halt", for_both)
+  start([])
+  petra.write("one", together("halt").replace("Halt!", text))
+  petra
+}
+
+test "released wording is flagged when it comes back for another text, until it's saved for that" {
+  with_server(() => {
+    petra = resaved_without_the_pair("Halt, girl!")
+    expect petra.halt().text_at("status") == "ready" and petra.halt().json_at("flagged") == to_two
+    expect petra.reviewer.get("{petra.game}/chapters/one/draft").json_at("flagged")
+      == "[\{\"id\":\"halt\",\"combinations\":{to_two}}]"
+
+    // The table is the same, so there's no new release to end the flag.
+    expect petra.release_one().status() == 200 and petra.halt().json_at("flagged") == to_two
+
+    petra.save("one/halt", for_both)
+    expect petra.halt().json_at("flagged") == "[]"
+  })
+}
+
+test "released wording isn't flagged when it comes back for the same text" {
+  with_server(() => {
+    petra = resaved_without_the_pair("Halt!")
+    expect petra.halt().text_at("status") == "ready" and petra.halt().json_at("flagged") == "[]"
+
+    // What counts is the text that the variants translate, whatever the line says now.
+    petra.write("one", together("halt").replace("Halt!", "Go!"))
+    expect petra.halt().text_at("status") == "stale" and petra.halt().json_at("flagged") == "[]"
   })
 }
 

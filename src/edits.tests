@@ -26,12 +26,14 @@ data Reading { revision: Text, shown: Shown }
 // nobody".
 type Table = Map<Text, Text>
 
+// `released_sources` has the text that each line had when it was last released.
 type Model {
   cast: Cast,
   chapters: Map<Text, Frozen<Chapter>> = Map(),
   heard: Set<Text> = Set(),
   saved: Map<(Text, Text), Saved> = Map(),
   releases: Map<Text, List<Table>> = Map(),
+  released_sources: Map<(Text, Text), Text> = Map(),
 }
 
 data Report is Json {
@@ -128,8 +130,10 @@ fn Model.report(self, chapter: Str, line: Line) -> Report {
       @released(chapter, line.id, each) is some(text) and @texts(chapter, line, each) != [text]
     })
 
+    is_for_another_text = saved?.source != @released_sources.get((chapter, line.id))
     flagged = needed.filter(each => {
-      @released(chapter, line.id, each) is none or (is_reworded and unseen.has(each))
+      @released(chapter, line.id, each) is none
+        or ((is_reworded or is_for_another_text) and unseen.has(each))
     })
   }
 
@@ -169,6 +173,17 @@ fn Model.draft(self, chapter: Str) -> Table? {
   if table.is_empty() { none } else { table }
 }
 
+// Words that a translator saved, or a reviewer released, for this text and combination.
+data Checked { source: Text, combination: Combination, words: List<Text> }
+
+fn Model.wordings(self, chapter: Str, line: Line) -> List<Checked> {
+  @needed(chapter, line).map(combination => Checked {
+    source: line.text,
+    combination,
+    words: @texts(chapter, line, combination),
+  })
+}
+
 // The server beside its model. `seen` has each draft that the reviewer has read, by its digest, and
 // `readings` each state in which a line has been read. `met` names the situations that have come
 // up.
@@ -178,6 +193,7 @@ type Series {
   model: Model,
   seen: Map<Text, Table> = Map(),
   readings: Map<(Text, Text), List<Reading>> = Map(),
+  checked: Set<Checked> = Set(),
   met: Set<Text> = Set(),
 }
 
@@ -270,6 +286,7 @@ fn Series.send(edit self, chapter: Str, line: Line, variants: [Variant], reading
   flagged = @model.report(chapter, line).flagged
   needed = @model.needed(chapter, line)
   @model.saved[(chapter, line.id)] = Saved { source: line.text, variants, needed }
+  @checked.extend(@model.wordings(chapter, line))
   report = json.decode<Report>(reply.body)
   expect report == @model.report(chapter, line)
   @note_reading(chapter, line, reply.text_at("revision"))
@@ -323,6 +340,20 @@ fn Series.translate_during_recast(edit self, chapter: Str) {
   original = copy @model.cast
   @recast()
   @translate_carelessly(chapter)
+  @set_cast(original)
+}
+
+// Has some lines reworded while there's another cast, and their variants saved again as they are.
+// Then it brings this cast back.
+fn Series.confirm_during_recast(edit self, chapter: Str) {
+  original = copy @model.cast
+  @recast()
+  @reword(chapter)
+  for line in copy @model.lines(chapter) {
+    variants = @model.shown(chapter, line).variants
+    @save(chapter, line, variants)
+  }
+
   @set_cast(original)
 }
 
@@ -396,9 +427,13 @@ fn Series.release(edit self, chapter: Str) {
   } else {
     expect reply.status() == 201
     tables.push(table)
+    for line in copy @model.lines(chapter) {
+      @model.released_sources[(chapter, line.id)] = line.text
+      @checked.extend(@model.wordings(chapter, line))
+    }
   }
 
-  expect reply.int_at("number") == tables.size
+  expect reply.int_at("number") == @model.releases[chapter].size
 }
 
 data Warnings is Json { flagged: List<Flag>, dropped: List<Flag> }
@@ -429,11 +464,22 @@ fn Series.compare(edit self) {
 
   for chapter in @model.chapters.keys() {
     listed = @studio.translator.get("{@path(chapter)}/lines")
-    expect json.decode<Listed>(listed.body).lines == @model.reports(chapter)
+    reports = json.decode<Listed>(listed.body).lines
     for at, line in copy @model.lines(chapter) {
       @note_reading(chapter, line, listed.text_at("lines.{at}.revision"))
+
+      // Whatever the rule on flags is, a ready line has one wherever nobody has checked its words.
+      for each in @model.wordings(chapter, line) {
+        if reports[at].status == "ready" and not @checked.has(each) {
+          expect reports[at].flagged.has(each.combination)
+          if @model.released(chapter, line.id, each.combination) == each.words[0] {
+            @met.add("released words for another text")
+          }
+        }
+      }
     }
 
+    expect reports == @model.reports(chapter)
     @note_situations(chapter)
   }
 
@@ -461,8 +507,7 @@ fn Series.note_situations(edit self, chapter: Str) {
   }
 }
 
-// Nothing is released in the first third of the steps.
-fn run_series(seed: u64, steps: Size) -> List<Text> {
+fn new_series(seed: u64) -> Series {
   var series = Series {
     studio: open_studio("petra"),
     rng: random.new(seed),
@@ -470,6 +515,12 @@ fn run_series(seed: u64, steps: Size) -> List<Text> {
   }
 
   series.recast()
+  series
+}
+
+// Nothing is released in the first third of the steps.
+fn run_series(seed: u64, steps: Size) -> List<Text> {
+  var series = new_series(seed)
   for step in 0..steps {
     chapter = model.chapter_ids[series.rng.below(3)]
     action = if series.model.chapters.has(chapter) { series.rng.below(12) } else { 0 }
@@ -545,15 +596,31 @@ test "reports and tables agree with the model through gaps, rewording, late save
   })
 }
 
+test "released words that come back are flagged unless someone has checked them for their text" {
+  set_time_limit(120s)
+  seed = each(0..4)
+  with_server(() => {
+    var series = new_series(u64(seed))
+    for round in 0..20 {
+      chapter = model.chapter_ids[round % 3]
+      script = model.any_chapter(edit series.rng)
+      series.write(chapter, script)
+      series.add_opening(chapter)
+      series.translate_fully(chapter)
+      series.release(chapter)
+      for _ in 0..2 {
+        series.confirm_during_recast(chapter)
+        series.compare()
+      }
+    }
+
+    expect series.met.has("released words for another text")
+  })
+}
+
 // Nothing is released in the first third of the steps.
 fn run_copies(seed: u64, steps: Size) -> Set<Text> {
-  var series = Series {
-    studio: open_studio("petra"),
-    rng: random.new(seed),
-    model: Model { cast: Cast {} },
-  }
-
-  series.recast()
+  var series = new_series(seed)
   for step in 0..steps {
     chapter = model.chapter_ids[series.rng.below(3)]
     match if series.model.chapters.has(chapter) { series.rng.below(12) } else { 0 } {

@@ -36,8 +36,9 @@
   a scene lists and counts each party once, however many ways its facts can stand.
 - A flag marks a combination that isn't in the chapter's last release, and stays until the next.
 - A flag also marks a combination that's new since the line was translated, unless the last release
-  has it and the line is still worded as it is there. Saving the variants again clears that one.
-  An untranslated line of an unreleased chapter just has `missing` ones.
+  has it, and the variants are worded as they are there and translate the same text as they did then.
+  Saving the variants again clears that one. An untranslated line of an unreleased chapter just has
+  `missing` ones. A release from before texts were recorded is judged by its wording alone.
 - A flag also ends if its combination can no longer be reached.
 - Neither a flag nor `dropped` wording holds up a release, but the draft shows both to the reviewer.
   They're no part of the digest or of a released table.
@@ -70,7 +71,8 @@
   Text that was saved earlier is served, and can be released, as it is.
 - A line's own text is refused if it has only spaces or direction marks.
 - A chapter with no reachable line can't be released.
-- Approving a draft that equals the last release returns that release with 200, and adds none.
+- Approving a draft that equals the last release returns that release with 200, and adds none. So it
+  ends no flag, even if the text that the same words translate has changed.
 - A deleted chapter's releases can still be fetched. A game can't be deleted.
 - An admin sees a game's script and tables only by giving themselves a role. To someone with no
   role, a game's routes give 404, except for its team's. Those give 403 to anyone signed in who

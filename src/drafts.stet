@@ -17,7 +17,7 @@ import ./resolve
 import ./script { Cast, is_visible, Name, Source }
 import ./scripts
 import ./state { database, State }
-import ./wording { DraftLine, FinishedVariant, Translation, Variant, Variants }
+import ./wording { DraftLine, FinishedLine, Translation, Variant, Variants }
 
 pub fn add_reads(edit router: http.Router<Text>) {
   router.read("GET /games/:game/chapters", list_chapters)
@@ -53,7 +53,7 @@ pub fn lines_of(state: State, viewer: Viewer, chapter: Str, only: Str? = none) -
 
   written = scripts.chapter_of(state, viewer, chapter)
   surveys = scripts.surveys_of(state, viewer, chapter)
-  released = released_variants(state, viewer, chapter, only)
+  released = released_lines(state, viewer, chapter, only)
   var lines = List<DraftLine>()
   for scene_at, scene in written.scenes {
     invariant every line in lines { knows_last_release(line, state, viewer.game(), chapter) }
@@ -103,7 +103,7 @@ pub fn lines_of(state: State, viewer: Viewer, chapter: Str, only: Str? = none) -
         source: line.text,
         needs: surveys.value[scene_at].needs[step_at],
         translation: translation_of(state, viewer, chapter, line.id),
-        released: released.map(by_line => by_line.get(line.id) else []),
+        released: released.map(by_line => released_as(by_line, line.id)),
       })
     }
   }
@@ -120,13 +120,13 @@ fn translation_of(state: State, viewer: Viewer, chapter: Str, line: Str) -> Froz
   viewer.draft(stored)
 }
 
-// Returns the variants of each line in the chapter's last release, if it has had one.
-fn released_variants(
+// Returns the lines of the chapter's last release, if it has had one.
+fn released_lines(
   state: State,
   viewer: Viewer,
   chapter: Str,
   only: Str?,
-) -> Map<Text, List<FinishedVariant>>? {
+) -> Map<Text, FinishedLine>? {
   claim if result is none { is_last_number(none, state, viewer.game(), chapter) }
   claim if result is some(by_line) {
     any number: Int {
@@ -134,25 +134,29 @@ fn released_variants(
         and inside(state.releases.row((viewer.game(), chapter, number))) is some(release)
         and every id: Text {
           if only is none or only == id {
-            is_released_as(by_line.get(id) else [], id, release.lines.value)
+            is_released_as(released_as(by_line, id), id, release.lines.value)
           }
         }
     }
   }
 
   (_, release) = try access.last_release(state, viewer, chapter)
-  var by_line = Map<Text, List<FinishedVariant>>()
+  var by_line = Map<Text, FinishedLine>()
   for done, line in release.lines.value {
     invariant every id: Text {
       if only is none or only == id {
-        is_released_as(by_line.get(id) else [], id, release.lines.value[..done])
+        is_released_as(released_as(by_line, id), id, release.lines.value[..done])
       }
     }
 
-    if only is none or only == line.id { by_line[line.id] = line.variants }
+    if only is none or only == line.id { by_line[line.id] = line }
   }
 
   by_line
+}
+
+fn released_as(by_line: Map<Text, FinishedLine>, id: Str) -> FinishedLine {
+  by_line.get(id) else FinishedLine { id, variants: [] }
 }
 
 // The first four numbers are counts of lines. `unwritten` is the chapters that this one's branches

@@ -8,7 +8,7 @@ import ./script { Cast, Chapter, Chapters, is_visible }
 import ./state { State }
 import ./story { Story }
 import ./survey { is_needed, is_reachable }
-import ./wording { DraftLine, FinishedLine, FinishedVariant, Flag, Translation }
+import ./wording { DraftLine, FinishedLine, Flag, Translation }
 
 // Any text that code can hold. A proof's own texts have no limit, and a table can't look those up.
 type Key = Text where it.size <= Size.max_items()
@@ -162,10 +162,10 @@ pub spec fn is_last_number(number: Int?, state: State, game: Key, chapter: Key) 
   }
 }
 
-// Whether `released` is the variants that this table has for the line.
-pub spec fn is_released_as(released: [FinishedVariant], id: Str, table: [FinishedLine]) -> Bool {
-  (released.is_empty() and every line in table { line.id != id })
-    or any line in table { line.id == id and released == line.variants }
+// Whether `released` is what this table has for the line.
+pub spec fn is_released_as(released: FinishedLine, id: Str, table: [FinishedLine]) -> Bool {
+  (released.variants.is_empty() and every line in table { line.id != id })
+    or any line in table { line.id == id and released == line }
 }
 
 // Whether the line's flags are judged by its chapter's last release, if there is one.

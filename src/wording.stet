@@ -1,5 +1,6 @@
 // A line's variants, what they still lack, and the finished wording that's made from them.
 import json { Json }
+import server/store
 import ./grammar { all_combinations, Audience, Combination, Gender }
 import ./script { has_words }
 import ./survey { is_needed, Need }
@@ -34,15 +35,15 @@ fn Variant.covers(self, combination: Combination) -> Bool {
 // the combinations that could reach the line then, or for a copy, some of those.
 pub data Translation { source: Text, known: List<Combination>, variants: Variants }
 
-// A line as it stands, with the combinations that can reach it. `released` is its variants in its
-// chapter's last release, or none if the chapter has had no release.
+// A line as it stands, with the combinations that can reach it. `released` is the line as its
+// chapter's last release has it, with no variants if that lacks it, or none before any release.
 pub data DraftLine {
   id: Text,
   scene: Text,
   source: Text,
   needs: List<Need>,
   translation: Frozen<Translation>?,
-  released: List<FinishedVariant>?,
+  released: FinishedLine?,
 }
 
 pub fn DraftLine.variants(self) -> [Variant] {
@@ -81,32 +82,34 @@ pub fn DraftLine.ambiguous(self) -> List<Combination> {
 }
 
 // The reachable combinations that are new since the chapter's last release, or new since the line
-// was translated, unless that wording has been released. A general variant may happen to cover one,
-// but nobody has yet checked that it suits.
+// was translated, unless that wording has been released for the same text. A general variant may
+// happen to cover one, but nobody has yet checked that it suits.
 pub fn DraftLine.flagged(self) -> List<Combination> {
   claim every each: Combination {
     result.has(each)
       == (is_needed(@needs, each) and match @released {
-        some(released) if not is_in(released, each) => true
-        some(released) if @is_worded_as(released) => false
+        some(released) if not is_in(released.variants, each) => true
+        some(released) if @is_unchanged_since(released) => false
         else => @translation is some(translation) and not translation.known.has(each)
       })
   }
 
   // Without a flag, nobody is given words that no one chose for them. Either the translator knew of
-  // them, or a reviewer released the line for them just as it's worded now.
+  // them, or a reviewer released the line for them just as it's worded now, and for the same text.
   claim every each: Combination {
     if is_needed(@needs, each) and not result.has(each) and @translation is some(translation) {
       translation.known.has(each)
-        or (@released is some(released) and is_in(released, each) and @is_worded_as(released))
+        or (@released is some(released)
+          and is_in(released.variants, each)
+          and @is_unchanged_since(released))
     }
   }
 
   @combinations().filter(each => {
     is_new_to_translator = @translation is some(translation) and not translation.known.has(each)
     released = @released else return is_new_to_translator
-    released.all(variant => not variant.combinations.has(each))
-      or (is_new_to_translator and not @is_worded_as(released))
+    released.variants.all(variant => not variant.combinations.has(each))
+      or (is_new_to_translator and not @is_unchanged_since(released))
   })
 }
 
@@ -122,9 +125,9 @@ pub fn DraftLine.copy_of(self, original: Translation) -> Translation {
   // A copy isn't released for a text that nobody translated.
   claim if copied.is_reached() and copied.is_ready() { original.source == @source }
 
-  // Unless it has the wording of the last release, it keeps each of the line's flags, and flags all
-  // who would hear words that weren't saved for them.
-  claim if not (@released is some(released) and copied.is_worded_as(released)) {
+  // Unless it has the wording and the text of the last release, it keeps each of the line's flags,
+  // and flags all who would hear words that weren't saved for them.
+  claim if not (@released is some(released) and copied.is_unchanged_since(released)) {
     every need in @needs {
       if @flagged().has(need.combination) or not original.known.has(need.combination) {
         copied.flagged().has(need.combination)
@@ -150,17 +153,23 @@ pub fn flags_of(lines: [DraftLine]) -> List<Flag> {
     .filter(flag => not flag.combinations.is_empty())
 }
 
-// Whether everyone who was given these variants would still get the same words.
-fn DraftLine.is_worded_as(self, released: [FinishedVariant]) -> Bool {
-  claim result == every variant in released {
-    every each in variant.combinations {
-      @matches(each) == 1 and any written in @variants() {
-        not written.rules_out(each) and written.text == variant.text
-      }
-    }
-  }
+// Whether everyone who was given the released line would still get the same words, as a translation
+// of the same text.
+fn DraftLine.is_unchanged_since(self, released: FinishedLine) -> Bool {
+  claim result
+    == (not (released.source is some(text) and @translation?.source != text)
+      and every variant in released.variants {
+        every each in variant.combinations {
+          @matches(each) == 1 and any written in @variants() {
+            not written.rules_out(each) and written.text == variant.text
+          }
+        }
+      })
 
-  released.all(variant => variant.combinations.all(each => @selects(each, variant.text)))
+  (released.source is none or released.source == @translation?.source)
+    and released.variants.all(
+      variant => variant.combinations.all(each => @selects(each, variant.text))
+    )
 }
 
 fn DraftLine.selects(self, combination: Combination, text: Str) -> Bool {
@@ -186,7 +195,13 @@ pub fn DraftLine.is_ready(self) -> Bool {
 
 // A variant as it's released, with just the reachable combinations that select it.
 pub data FinishedVariant { combinations: List<Combination>, text: Text }
-pub data FinishedLine is Json { id: Text, variants: List<FinishedVariant> }
+
+// `source` is the text that the variants translate, which early releases didn't record.
+pub data FinishedLine { id: Text, variants: List<FinishedVariant>, source: Text? = none }
+
+// The text is stored, but is no part of a table or of its digest.
+pub FinishedLine is store.Row
+pub FinishedLine is Json { skip source }
 
 spec fn is_in(variants: [FinishedVariant], combination: Combination) -> Bool {
   variants.any(variant => variant.combinations.has(combination))
@@ -259,6 +274,7 @@ spec fn selects_one(finished: FinishedLine, needs: [Need]) -> Bool {
 // hears stay a draft.
 spec fn is_as_translated(finished: FinishedLine, line: DraftLine) -> Bool {
   finished.id == line.id
+    and finished.source == line.source
     and line.translation?.source == line.source
     and every variant in finished.variants {
       not variant.combinations.is_empty() and any written in line.variants() {
@@ -307,7 +323,7 @@ fn DraftLine.finished(self) -> FinishedLine {
     }
   }
 
-  FinishedLine { id: @id, variants }
+  FinishedLine { id: @id, variants, source: @source }
 }
 
 // Whether the table has this line once, and the combination selects one of its variants.

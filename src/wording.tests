@@ -44,12 +44,30 @@ test "a variant for no listeners covers nothing" {
   expect line_with([to_him], `[{"listeners":[],"text":"انتظر"}]`).missing() == [to_him]
 }
 
+fn released_with(variant: FinishedVariant, source: Text? = "Wait") -> FinishedLine {
+  FinishedLine { id: "wait", variants: [variant], source }
+}
+
 test "a new combination is flagged, even if a variant covers it" {
   line = line_with([to_him, to_her], `[{"text":"مهلاً"}]`)
   expect line.is_ready() and line.flagged() == [to_her]
   hers = FinishedVariant { combinations: [to_her], text: "مهلاً" }
-  expect DraftLine { ..line, released: [hers] }.flagged() == [to_him]
+  expect DraftLine { ..line, released: released_with(hers) }.flagged() == [to_him]
   expect DraftLine { ..line, translation: none }.flagged().is_empty()
+}
+
+test "a release excuses its words only for its own text, unless it's too old to have recorded one" {
+  line = line_with([to_him, to_her], `[{"text":"مهلاً"}]`)
+  theirs = FinishedVariant { combinations: [to_him, to_her], text: "مهلاً" }
+  expect DraftLine { ..line, released: released_with(theirs, "Wait") }.flagged().is_empty()
+  expect DraftLine { ..line, released: released_with(theirs, "Go") }.flagged() == [to_her]
+  expect DraftLine { ..line, released: released_with(theirs, none) }.flagged().is_empty()
+}
+
+test "a line's text isn't in its table" {
+  theirs = FinishedVariant { combinations: [], text: "مهلاً" }
+  expect json.encode(released_with(theirs))
+    == `{"id":"wait","variants":[{"combinations":[],"text":"مهلاً"}]}`
 }
 
 fn given_copy(line: DraftLine, known: [Combination], source: Str = "Wait") -> DraftLine {
@@ -78,5 +96,7 @@ test "a copy keeps the line's own flag, but doesn't bring back one that a releas
   expect given_copy(line, [to_him, to_her]).flagged() == [to_her]
 
   theirs = FinishedVariant { combinations: [to_him, to_her], text: "رويداً" }
-  expect given_copy(DraftLine { ..line, released: [theirs] }, [to_him, to_her]).flagged().is_empty()
+  expect given_copy(DraftLine { ..line, released: released_with(theirs) }, [to_him, to_her])
+    .flagged()
+    .is_empty()
 }

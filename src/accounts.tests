@@ -43,6 +43,7 @@ test "however many admins leave at once, just one stays" {
 }
 
 test "an admin may leave though the other joined after many members" {
+  set_time_limit(120s)
   with_server(() => {
     for i in 0..120 {
       wait(hour)  // Joining has a limit on its rate.

@@ -9,6 +9,7 @@ import ./studio {
 with scenarios
 
 const for_anyone = `[{"text":"توقف!"}]`
+const for_layla = `[{"text":"قفي!"}]`
 
 fn write_two_gates(title: Str) -> Studio {
   studio = open_studio(title)
@@ -185,7 +186,7 @@ test "a flag isn't lost by giving its line a new id" {
   with_server(() => {
     petra = two_gates()
     petra.write("two", alone("stop"))
-    petra.save("two/stop", `[{"text":"قفي!"}]`)
+    petra.save("two/stop", for_layla)
     petra.write("two", together("stop_2"))
     expect petra.copy_line("two/stop_2", from: "two/stop").json_at("flagged") == to_two
   })
@@ -229,6 +230,81 @@ test "a copy that would end a flag, by putting back the released wording, is ref
     refused = petra.copy_line("two/stop", from: "one/halt")
     expect refused.status() == 409 and refused.text_at("error") == "revision_needed"
     expect petra.read("two/stop").body == before.body
+  })
+}
+
+fn Studio.revision(self, line: Str) -> Text { @read(line).text_at("revision") }
+
+fn has_changed(reply: Reply) -> Bool {
+  reply.status() == 409 and reply.text_at("error") == "line_changed"
+}
+
+test "a copy that names a revision doesn't overwrite a colleague's save" {
+  with_server(() => {
+    petra = two_gates()
+    seen = petra.revision("two/stop")
+    petra.save("two/stop", for_anyone)
+    expect has_changed(petra.copy_line("two/stop", from: "one/halt", revision: seen))
+    expect has_changed(petra.copy_line("two/stop", from: "nine/halt", revision: seen))
+    expect petra.copy_line("two/gone", from: "one/halt", revision: seen).status() == 404
+    expect petra.copy_line("two/stop", from: "two/stop", revision: seen).status() == 400
+    expect is_ready_with(petra.read("two/stop"), for_anyone)
+
+    now = petra.revision("two/stop")
+    expect has_nothing_to_copy(petra.copy_line("two/stop", from: "nine/halt", revision: now))
+    expect is_ready_with(petra.copy_line("two/stop", from: "one/halt", revision: now), for_both)
+  })
+}
+
+test "of two copies that name one revision at once, only one succeeds" {
+  with_server(() => {
+    petra = two_gates()
+    petra.save("two/stop", for_anyone)
+    petra.write("three", together("wait"))
+    petra.save("three/wait", for_layla)
+    seen = petra.revision("two/stop")
+    lines = ["one/halt", "three/wait"]
+    replies =
+      simulate(only: [], () => tasks.map_index(2, i => petra.copy_line("two/stop", lines[i], seen)))
+
+    winner = if replies[0].status() == 200 { 0 } else { 1 }
+    expect replies[winner].status() == 200 and has_changed(replies[1 - winner])
+    expect is_ready_with(petra.read("two/stop"), [for_both, for_layla][winner])
+  })
+}
+
+test "a copy that names a revision undoes a wrong one, by putting back the released wording" {
+  with_server(() => {
+    petra = two_gates()
+    petra.save("two/stop", for_both)
+    petra.release_two()
+    petra.write("three", alone("wait"))
+    petra.save("three/wait", for_layla)
+    wrong = petra.copy_line("two/stop", from: "three/wait", revision: petra.revision("two/stop"))
+    expect wrong.status() == 200 and wrong.json_at("flagged") == to_two
+
+    refused = petra.copy_line("two/stop", from: "one/halt")
+    expect refused.status() == 409 and refused.text_at("error") == "revision_needed"
+    right = petra.copy_line("two/stop", from: "one/halt", revision: petra.revision("two/stop"))
+    expect is_ready_with(right, for_both) and right.json_at("flagged") == "[]"
+    expect petra.read("two/stop").body == right.body
+  })
+}
+
+test "the released words for another text end no flag, so their copy needs no revision" {
+  with_server(() => {
+    petra = two_gates()
+    petra.save("two/stop", for_both)
+    petra.release_two()
+    petra.write("one", together("halt").replace("Halt!", "Go!"))
+    petra.save("one/halt", for_both)
+    petra.write("two", alone("stop").replace("Halt!", "Go!"))
+    petra.save("two/stop", for_anyone)
+    petra.write("two", together("stop").replace("Halt!", "Go!"))
+
+    named: Text? = if each(true, false) { petra.revision("two/stop") } else { none }
+    copied = petra.copy_line("two/stop", from: "one/halt", revision: named)
+    expect is_ready_with(copied, for_both) and copied.json_at("flagged") == to_two
   })
 }
 

@@ -93,10 +93,11 @@ pub fn Studio.line_path(self, line: Str) -> Text {
   "{@game}/chapters/{line.replace("/", "/lines/")}"
 }
 
-pub fn Studio.copy_line(self, to: Str, from: Str) -> Reply {
+pub fn Studio.copy_line(self, to: Str, from: Str, revision: Str? = none) -> Reply {
   (chapter, some(line)) = from.cut('/') else panic("a line is named with its chapter")
-  body = json.object().put("chapter", chapter).put("line", line).finish()
-  @translator.post("{@line_path(to)}/copy", body)
+  var body = json.object().put("chapter", chapter).put("line", line)
+  if revision is some(seen) { body = body.put("revision", seen) }
+  @translator.post("{@line_path(to)}/copy", body.finish())
 }
 
 // Returns that game, with all that the city needs translated.

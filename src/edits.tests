@@ -73,9 +73,10 @@ fn Model.refusal(self, chapter: Str, line: Line, source: Str, seen: Shown?) -> T
   }
 }
 
-// Makes a copy, or returns why it's refused.
-fn Model.copy_line(edit self, chapter: Str, line: Line, from: (Text, Text)) -> Text? {
+// Makes a copy, or returns why it's refused. `seen` is what its revision stood for.
+fn Model.copy_line(edit self, chapter: Str, line: Line, from: (Text, Text), seen: Shown?) -> Text? {
   if from.0 == chapter and from.1 == line.id { return "bad_request" }
+  if seen is some(shown) and shown != @shown(chapter, line) { return "line_changed" }
   original = @saved.get(from) else return "nothing_to_copy"
   if original.variants.is_empty() { return "nothing_to_copy" }
 
@@ -89,7 +90,7 @@ fn Model.copy_line(edit self, chapter: Str, line: Line, from: (Text, Text)) -> T
 
   var after = copy self
   after.saved[(chapter, line.id)] = Saved { ..original, needed }
-  if flagged.any(each => not after.report(chapter, line).flagged.has(each)) {
+  if seen is none and flagged.any(each => not after.report(chapter, line).flagged.has(each)) {
     return "revision_needed"
   }
 
@@ -264,11 +265,16 @@ fn Series.note_reading(edit self, chapter: Str, line: Line, revision: Str) {
   earlier.push_unique(reading)
 }
 
-// Saves as a translator who has just read the line.
-fn Series.save(edit self, chapter: Str, line: Line, variants: [Variant]) {
+fn Series.open(edit self, chapter: Str, line: Line) -> Reading {
   opened = @studio.translator.get("{@path(chapter)}/lines/{line.id}")
   reading = Reading { revision: opened.text_at("revision"), shown: @model.shown(chapter, line) }
   @note_reading(chapter, line, reading.revision)
+  reading
+}
+
+// Saves as a translator who has just read the line.
+fn Series.save(edit self, chapter: Str, line: Line, variants: [Variant]) {
+  reading = @open(chapter, line)
   @send(chapter, line, variants, reading)
 }
 
@@ -362,27 +368,61 @@ fn Series.copy_at_random(edit self, chapter: Str) {
   for line in copy @model.lines(chapter) {
     saved = @model.saved.keys()
     from = @rng.choice(saved) else return
-    if @rng.below(2) == 0 { continue }
-
-    flagged = @model.report(chapter, line).flagged
-    reply = @studio.copy_line("{chapter}/{line.id}", from: "{from.0}/{from.1}")
-    if @model.copy_line(chapter, line, from) is some(code) {
-      expect reply.text_at("error") == code
-      @met.add(code)
-      continue
-    }
-
-    report = json.decode<Report>(reply.body)
-    expect report == @model.report(chapter, line)
-    expect reply.json_at("variants") == json.encode(@model.saved[from].variants)
-    @met.add("a copy that's {report.status}")
-
-    // Whatever the rule on a copy's flags is, it clears none.
-    expect flagged.all(each => report.flagged.has(each))
-    if not flagged.is_empty() { @met.add("a flag that a copy left") }
-    if report.flagged != flagged { @met.add("a flag that a copy brought") }
-    if not @model.chapters.has(from.0) { @met.add("a copy from a deleted chapter") }
+    if @rng.below(2) == 1 { @copy_to(chapter, line, from, none) }
   }
+}
+
+// Copies to each line as a translator who read it at some earlier time.
+fn Series.copy_late(edit self, chapter: Str) {
+  for line in copy @model.lines(chapter) {
+    (saved, earlier) = (@model.saved.keys(), copy @readings[(chapter, line.id)])
+    from = @rng.choice(saved) else return
+    reading = @rng.choice(earlier)
+    @copy_to(chapter, line, from, reading)
+  }
+}
+
+// Keeps each line's variants in another line, copies over them, and copies them back.
+fn Series.copy_and_undo(edit self, chapter: Str) {
+  lines = @model.lines(chapter)
+  for line in lines {
+    saved = @model.saved.keys()
+    wrong = @rng.choice(saved) else return
+    spare = lines[@rng.below(lines.size)]
+    copies: List<(Line, (Text, Text))> = [
+      (spare, (chapter, line.id)),
+      (line, wrong),
+      (line, (chapter, spare.id)),
+    ]
+    for (to, from) in copies {
+      reading: Reading? = if @rng.below(3) == 0 { none } else { @open(chapter, to) }
+      @copy_to(chapter, to, from, reading)
+    }
+  }
+}
+
+fn Series.copy_to(edit self, chapter: Str, line: Line, from: (Text, Text), reading: Reading?) {
+  (shown, flagged) = (@model.shown(chapter, line), @model.report(chapter, line).flagged)
+  reply = @studio.copy_line("{chapter}/{line.id}", "{from.0}/{from.1}", reading?.revision)
+  if @model.copy_line(chapter, line, from, reading?.shown) is some(code) {
+    expect reply.text_at("error") == code
+    @met.add(code)
+    return
+  }
+
+  report = json.decode<Report>(reply.body)
+  expect report == @model.report(chapter, line)
+  expect reply.json_at("variants") == json.encode(@model.saved[from].variants)
+  @met.add("a copy that's {report.status}")
+
+  // Whatever the rule on revisions is, a copy that names one replaces only what its sender saw, and
+  // one that doesn't clears no flag.
+  is_cleared = flagged.any(each => not report.flagged.has(each))
+  expect if reading is some(read) { read.shown == shown } else { not is_cleared }
+  if is_cleared { @met.add("a flag that a copy ended") }
+  if flagged.any(each => report.flagged.has(each)) { @met.add("a flag that a copy left") }
+  if report.flagged.any(each => not flagged.has(each)) { @met.add("a flag that a copy brought") }
+  if not @model.chapters.has(from.0) { @met.add("a copy from a deleted chapter") }
 }
 
 fn Series.approve(self, chapter: Str, digest: Str) -> Reply {
@@ -434,6 +474,15 @@ fn Series.release(edit self, chapter: Str) {
   }
 
   expect reply.int_at("number") == @model.releases[chapter].size
+}
+
+// Writes another chapter under this id, and releases it if any of its lines can be heard.
+fn Series.release_anew(edit self, chapter: Str) {
+  script = model.any_chapter(edit @rng)
+  @write(chapter, script)
+  @add_opening(chapter)
+  @translate_fully(chapter)
+  @release(chapter)
 }
 
 data Warnings is Json { flagged: List<Flag>, dropped: List<Flag> }
@@ -603,11 +652,7 @@ test "released words that come back are flagged unless someone has checked them 
     var series = new_series(u64(seed))
     for round in 0..20 {
       chapter = model.chapter_ids[round % 3]
-      script = model.any_chapter(edit series.rng)
-      series.write(chapter, script)
-      series.add_opening(chapter)
-      series.translate_fully(chapter)
-      series.release(chapter)
+      series.release_anew(chapter)
       for _ in 0..2 {
         series.confirm_during_recast(chapter)
         series.compare()
@@ -665,6 +710,27 @@ test "every line's report agrees with the model through copies, edits and releas
       "nothing_to_copy",
     ] {
       expect met.has(situation)
+    }
+  })
+}
+
+test "a copy that names a revision works just if what its sender read is still there" {
+  set_time_limit(120s)
+  seed = each(0..4)
+  with_server(() => {
+    var series = new_series(u64(seed))
+    for round in 0..12 {
+      chapter = model.chapter_ids[round % 3]
+      series.release_anew(chapter)
+      series.copy_and_undo(chapter)
+      series.compare()
+      if round % 2 == 0 { series.reword(chapter) } else { series.recast() }
+      series.copy_late(chapter)
+      series.compare()
+    }
+
+    for situation in ["a flag that a copy ended", "line_changed", "revision_needed"] {
+      expect series.met.has(situation)
     }
   })
 }

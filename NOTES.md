@@ -1,10 +1,8 @@
 # Notes
 
 ## Open questions about the spec
-- Should a copy be able to name a `revision`? Its ticket gives it none, so by rule 7 it never clears
-  a flag, and the one kind of copy that would have to is refused. See "Other rules".
-- May a copy take an old variant that shows nothing, from before those were refused? For now that
-  counts as a new variant, and the copy gets 400.
+- Should a `revision` also stand for the text that the variants translate? It doesn't, so saving the
+  same variants for a new text keeps it. A copy that names it can then make the line `stale` again.
 
 ## Rules that must always hold
 1. In a released chapter, every combination that a player can reach selects exactly one variant.
@@ -13,9 +11,9 @@
 4. A released table never changes or disappears.
 5. What's released is the wording that the reviewer saw, for the source text as it is now.
 6. Only a game's team sees it, each does only their role's work, and a client never sees a draft.
-7. A save never clears the flag on a combination that its translator wasn't shown.
-8. A save that names a revision or an ETag never overwrites a change that its sender hasn't seen,
-   even when two arrive at once.
+7. A save or a copy never clears the flag on a combination that its translator wasn't shown.
+8. A save or a copy that names a revision or an ETag never overwrites a change that its sender hasn't
+   seen, even when two arrive at once.
 9. Deleting accounts never leaves the studio without an admin.
 10. A line needs a combination exactly when one real play can hear it so. One play's facts are never
     mixed with another's party.
@@ -54,10 +52,11 @@
   they're `stale` until a translator saves them (rule 5).
 - A copy leaves its line's flags (rule 7), and also flags each combination that the variants weren't
   saved for, as if it were new since the line was translated. So does a copy of that copy.
-- A copy gets 409 `revision_needed` if it would end a flag by putting back the wording of the last
-  release. A save with the line's `revision` can do that.
+- A copy can end a flag only by putting back the wording of the last release, for the same text. That
+  needs the `revision` of the line that's copied to, or it gets 409 `revision_needed`.
 - A copy is refused first for a body that can't be read, then for its caller, for naming its own
-  line, for a line that isn't in the script, and for having nothing to copy.
+  line, for a line that isn't in the script, with 409 `line_changed` for a `revision` that isn't the
+  line's now, and for having nothing to copy.
 - A line's `revision` stands for its text, its reachable combinations and its variants, and nothing
   else. So saving the same variants again keeps it, and undoing a change brings the old one back.
 - Variants are refused with 409: `source_changed` if their `source` isn't the line's text now, or
@@ -65,10 +64,11 @@
   none and the line has a flag.
 - A cast or a chapter whose `If-Match` doesn't match gets 412, `cast_changed` or `chapter_changed`.
   A new game's empty cast has an ETag too.
-- Without `If-Match`, the last save wins, as it does for an unflagged line without a `revision`.
+- Without `If-Match`, the last save wins, as it does for a copy or an unflagged line's save
+  without a `revision`.
 - A new title, and each variant of a save or a copy, needs a visible letter, number, punctuation mark
   or symbol in any script, or gets 400. Blank ones, such as a Hangul filler or U+2800, don't count.
-  Text that was saved earlier is served, and can be released, as it is.
+  Text that was saved earlier is served, and can be released, as it is, but it isn't copied.
 - A line's own text is refused if it has only spaces or direction marks.
 - A chapter with no reachable line can't be released.
 - Approving a draft that equals the last release returns that release with 200, and adds none. So it

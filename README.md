@@ -68,7 +68,9 @@ api GET $game/chapters/one/table
   text, its reachable combinations and its variants.
 - **A copy** gives a line all of another's variants, and isn't a link. If they translate some other
   text, the line is `stale`. It keeps its flags, and gets one for each combination that the variants
-  weren't saved for. A save settles both, apart from flags that wait for a release.
+  weren't saved for. A save settles both, apart from flags that wait for a release. With the
+  line's `revision`, a copy overwrites nothing unseen, and may end a flag by putting back the wording
+  of the last release.
 - **A draft's `dropped`** lists the lines of the chapter's last release, in that release's order, with
   the combinations that they have there and lack in the draft. A line that loses none is left out.
 - **A released table** has each reachable line's variants, and the `combinations` that select each.
@@ -140,7 +142,7 @@ translator or a reviewer.
 | `GET /lines` | drafts | Each line's report |
 | `GET /lines/:line` | drafts | The same, with its variants, and a party for each combination that it needs |
 | `PUT /lines/:line/variants` | translator | Replaces the variants. `source` is the text that they translate, and `revision` the one that was read, which a flagged line needs |
-| `POST /lines/:line/copy` | translator | Replaces the variants with those kept for the `chapter` and `line` in the body, in the same game, even if that line is deleted. It gets 409 `nothing_to_copy` if there are none |
+| `POST /lines/:line/copy` | translator | Replaces the variants with those kept for the `chapter` and `line` in the body, in the same game, even if that line is deleted. It gets 409 `nothing_to_copy` if there are none. An optional `revision` is the one that was read of the line in the path |
 | `GET /draft` | drafts | The table that would be released, its `digest`, and the `id` and `combinations` of each `flagged` or `dropped` line, or 409 if it isn't ready |
 | `POST /releases` | reviewer | Releases the draft that has this `digest` |
 | `GET /table`, `GET /releases/:number` | team | The last table, or an earlier one. They honor `If-None-Match` |

@@ -308,15 +308,18 @@ fn refuse_invisible(variants: [Variant]) {
   fail error.with_field(refused, "variants[{at}].text")
 }
 
+fn refuse_other_revision(named: Text?, line: DraftLine) {
+  if named is some(revision) and revision != revision_of(line) {
+    fail error.conflict("the line has changed since it was read", code: "line_changed")
+  }
+}
+
 fn refuse_late_save(new: NewVariants, line: DraftLine) {
   if new.source != line.source {
     fail error.conflict("that isn't the line's text now", code: "source_changed")
   }
 
-  if new.revision is some(revision) and revision != revision_of(line) {
-    fail error.conflict("the line has changed since it was read", code: "line_changed")
-  }
-
+  refuse_other_revision(new.revision, line)
   if new.revision is none and not line.flagged().is_empty() {
     fail error.conflict("the line has a flag, so send its revision", code: "revision_needed")
   }
@@ -364,7 +367,10 @@ fn put_variants(
 }
 
 // The line to copy from, which needn't be in the script any more.
-data Original is Json { chapter: Text, line: Text }
+data Original { chapter: Text, line: Text }
+
+// `revision` is that of the line that's copied to, as the translator read it.
+data NewCopy is Json { original: format.Flat<Original>, revision: Text? = none }
 
 fn copy_variants(
   caller: SignedIn<Text>,
@@ -372,11 +378,11 @@ fn copy_variants(
   game: Str,
   chapter: Str,
   line: Str,
-  original: Original,
+  new: NewCopy,
 ) -> Response {
   database.write(request, caller, (state, tx) => {
     translator = access.writer_for(state, tx, game, :translate)
-    draft = copy_to(edit state, translator, chapter, line, original)
+    draft = copy_to(edit state, translator, chapter, line, new.original.value, new.revision)
     http.json_of(200, detail_of(draft, scripts.cast_of(state, translator)))
   })
 }
@@ -388,6 +394,7 @@ fn copy_to(
   chapter: Str,
   line: Str,
   original: Original,
+  revision: Text?,
 ) -> DraftLine {
   spec key = (translator.game(), chapter, line)
 
@@ -407,11 +414,12 @@ fn copy_to(
       and saved.source == kept.source
   }
 
-  // Nobody was shown the line, so none of its flags is cleared.
+  // A copy names the revision that the line has in this same change, or else clears no flag.
   claim if succeeds {
     last line_of(chapter: chapter, line: line) returned found
       and result == DraftLine { ..found, translation: result.translation }
-      and every each in found.flagged() { result.flagged().has(each) }
+      and (revision == revision_of(found)
+        or (revision is none and every each in found.flagged() { result.flagged().has(each) }))
   }
 
   claim if succeeds { integrity.translations_are_current(old state, state) }
@@ -421,6 +429,7 @@ fn copy_to(
   }
 
   var draft = line_of(state, translator, chapter, line)
+  refuse_other_revision(revision, draft)
   kept = variants_to_copy(state, translator, original)
   translation = Frozen.of(draft.copy_of(kept.value))
   prove is_stored_line(draft, state, key.0, chapter) and draft.id == line
@@ -428,10 +437,10 @@ fn copy_to(
   flagged = draft.flagged()
   draft.translation = translation
 
-  // A flag ends if the line is worded as in its last release again, whatever the copy records.
-  if not flagged.all(each => draft.flagged().has(each)) {
+  // A flag ends if the line is as in its last release again, whatever the copy records.
+  if revision is none and not flagged.all(each => draft.flagged().has(each)) {
     fail error.conflict(
-      "that would clear a flag, so save the variants with the line's revision",
+      "that would clear a flag, so send the line's revision",
       code: "revision_needed",
     )
   }

@@ -113,7 +113,7 @@ pub fn DraftLine.flagged(self) -> List<Combination> {
   })
 }
 
-// Returns what this line keeps when it's given another's variants. Nobody reads the line to copy to
+// Returns what this line keeps when it's given another's variants. Nobody words the line to copy to
 // it, so they still translate the original's text, and are known to suit only the combinations that
 // they were saved for. Those leave out any that this line's own translator has yet to see.
 pub fn DraftLine.copy_of(self, original: Translation) -> Translation {

@@ -202,6 +202,44 @@ test "a listener who comes after a copy is flagged, even if the original had the
   })
 }
 
+// Returns a game in which "one/halt" was copied to "two/stop", which has these openings.
+fn copied_to_a_smaller_gate(openings: Str) -> Studio {
+  petra = two_gates()
+  petra.write("two", alone("stop").replace(`[["layla"]]`, openings))
+  petra.write("three", together("wait"))
+  expect petra.copy_line("two/stop", from: "one/halt").json_at("flagged") == "[]"
+  petra
+}
+
+test "a copy of a copy has no flag for those whom the variants were saved for" {
+  with_server(() => {
+    petra = copied_to_a_smaller_gate(each(`[["layla"]]`, "[]"))
+    start([])
+    for line in ["three/wait", "one/halt"] {
+      copied = petra.copy_line(line, from: "two/stop")
+      expect is_ready_with(copied, for_both) and copied.json_at("flagged") == "[]"
+    }
+  })
+}
+
+test "a flag that a copy gets later isn't passed on to a copy of it" {
+  with_server(() => {
+    petra = copied_to_a_smaller_gate(`[["layla"]]`)
+    expect petra.copy_line("three/wait", from: "two/stop").json_at("flagged") == "[]"
+    petra.write("two", together("stop"))
+    expect petra.read("two/stop").json_at("flagged") == to_two
+    expect petra.copy_line("three/wait", from: "two/stop").json_at("flagged") == "[]"
+  })
+}
+
+test "a copy that's then saved is passed on only for those who could hear that save" {
+  with_server(() => {
+    petra = copied_to_a_smaller_gate(`[["layla"]]`)
+    petra.save("two/stop", for_both)
+    expect petra.copy_line("three/wait", from: "two/stop").json_at("flagged") == to_two
+  })
+}
+
 test "a line that gets a new id after a release can be copied to, and is flagged until the next" {
   with_server(() => {
     petra = two_gates()

@@ -13,8 +13,13 @@ import ./wording { FinishedLine, Flag, Variant }
 with scenarios
 
 // What a translator last saved for a line, and what could reach the line then. For a copy, that's
-// what both lines' translators had seen.
-data Saved { source: Text, variants: List<Variant>, needed: List<Combination> }
+// what both lines' translators had seen, and `first` is the save that it began as.
+data Saved {
+  source: Text,
+  variants: List<Variant>,
+  needed: List<Combination>,
+  first: Frozen<Saved>? = none,
+}
 
 // All that a line's revision stands for.
 data Shown { source: Text, needed: List<Combination>, variants: List<Variant> }
@@ -77,7 +82,8 @@ fn Model.refusal(self, chapter: Str, line: Line, source: Str, seen: Shown?) -> T
 fn Model.copy_line(edit self, chapter: Str, line: Line, from: (Text, Text), seen: Shown?) -> Text? {
   if from.0 == chapter and from.1 == line.id { return "bad_request" }
   if seen is some(shown) and shown != @shown(chapter, line) { return "line_changed" }
-  original = @saved.get(from) else return "nothing_to_copy"
+  kept = @saved.get(from) else return "nothing_to_copy"
+  original = kept.first?.value else kept
   if original.variants.is_empty() { return "nothing_to_copy" }
 
   flagged = @report(chapter, line).flagged
@@ -89,7 +95,7 @@ fn Model.copy_line(edit self, chapter: Str, line: Line, from: (Text, Text), seen
   }
 
   var after = copy self
-  after.saved[(chapter, line.id)] = Saved { ..original, needed }
+  after.saved[(chapter, line.id)] = Saved { ..original, needed, first: Frozen.of(original) }
   if seen is none and flagged.any(each => not after.report(chapter, line).flagged.has(each)) {
     return "revision_needed"
   }
@@ -422,6 +428,10 @@ fn Series.copy_to(edit self, chapter: Str, line: Line, from: (Text, Text), readi
   if is_cleared { @met.add("a flag that a copy ended") }
   if flagged.any(each => report.flagged.has(each)) { @met.add("a flag that a copy left") }
   if report.flagged.any(each => not flagged.has(each)) { @met.add("a flag that a copy brought") }
+  if @model.saved[from].first is some(first) and first.needed != @model.saved[from].needed {
+    @met.add("a copy through a line with fewer listeners")
+  }
+
   if not @model.chapters.has(from.0) { @met.add("a copy from a deleted chapter") }
 }
 
@@ -705,6 +715,7 @@ test "every line's report agrees with the model through copies, edits and releas
       "a copy that's ready",
       "a copy that's stale",
       "a copy that's unreachable",
+      "a copy through a line with fewer listeners",
       "a flag that a copy brought",
       "a flag that a copy left",
       "nothing_to_copy",

@@ -143,6 +143,12 @@ pub fn DraftLine.copy_of(self, original: Translation) -> Translation {
   Translation { ..original, known }
 }
 
+// A copy through another line gives the same as a copy straight from the original, whatever that
+// other line is like. So the same goes for any number of lines in between.
+pub proof fn copies_alike(original: Translation, middle: DraftLine, last: DraftLine) {
+  claim last.copy_of(middle.copy_of(original)) == last.copy_of(original)
+}
+
 // Some of a line's combinations, which a draft points out to its reviewer.
 pub data Flag is Json { id: Text, combinations: List<Combination> }
 

@@ -22,6 +22,8 @@
 12. A copy changes no line but the one in its path.
 13. Nothing is ever copied from another game.
 14. A draft shows everything that releasing it would take out of the client's table.
+15. Copying through other lines gives the same flags as copying straight from the line where the
+    variants were saved.
 
 ## Other rules
 - A combination is grammatical: the speaker's gender, and the listeners' number and gender. A mixed
@@ -51,7 +53,8 @@
 - Copied variants still translate the text that they were saved for. On a line with any other text,
   they're `stale` until a translator saves them (rule 5).
 - A copy leaves its line's flags (rule 7), and also flags each combination that the variants weren't
-  saved for, as if it were new since the line was translated. So does a copy of that copy.
+  saved for, as if it were new since the line was translated. An old copy, made before copies kept
+  what their variants were saved for, passes on only the combinations that its own line had too.
 - A copy can end a flag only by putting back the wording of the last release, for the same text. That
   needs the `revision` of the line that's copied to, or it gets 409 `revision_needed`.
 - A copy is refused first for a body that can't be read, then for its caller, for naming its own

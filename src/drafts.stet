@@ -347,6 +347,7 @@ fn put_variants(
       last line_of(chapter: chapter, line: line) returned found
         and saved.source == found.source
         and saved.known == found.combinations()
+        and saved.saved_for() == found.combinations()
     }
 
     refuse_invisible(new.variants)
@@ -420,6 +421,14 @@ fn copy_to(
       and result == DraftLine { ..found, translation: result.translation }
       and (revision == revision_of(found)
         or (revision is none and every each in found.flagged() { result.flagged().has(each) }))
+  }
+
+  // Its flags are those that `copy_of` has claims about.
+  claim if succeeds {
+    last line_of(chapter: chapter, line: line) returned found
+      and inside((old state).translations.row((key.0, original.chapter, original.line)))
+        is some(kept)
+      and result.translation?.value == found.copy_of(kept.value)
   }
 
   claim if succeeds { integrity.translations_are_current(old state, state) }

@@ -138,18 +138,23 @@ pub spec fn translations_are_current(before: State, after: State) -> Bool {
 }
 
 spec fn translates(saved: Translation, line: DraftLine) -> Bool {
-  saved.source == line.source and saved.known == line.needs.map(need => need.combination)
+  saved.source == line.source
+    and saved.known == line.needs.map(need => need.combination)
+    and saved.saved_for() == saved.known
 }
 
-// A copy is of variants that are kept in the same game, and keeps the text that they translate. It
-// records only combinations that they were saved for, and that can reach its own line.
+// A copy is of variants that are kept in the same game, and keeps the text that they translate and
+// the combinations that they were saved for. Of those, it knows only ones that can reach its line.
 pub spec fn is_copy_for(saved: Translation, line: DraftLine, state: State, game: Key) -> Bool {
   any from: (Text, Text, Text) {
     from.0 == game
       and inside(state.translations.row(from)) is some(original)
       and saved.variants == original.variants
       and saved.source == original.source
-      and every each in saved.known { original.known.has(each) and is_needed(line.needs, each) }
+      and saved.saved_for() == original.saved_for()
+      and every each in saved.known {
+        original.saved_for().has(each) and is_needed(line.needs, each)
+      }
   }
 }
 

@@ -32,8 +32,17 @@ fn Variant.covers(self, combination: Combination) -> Bool {
 }
 
 // `source` is the text that was translated, which the writers may have changed since. `known` is
-// the combinations that could reach the line then, or for a copy, some of those.
-pub data Translation { source: Text, known: List<Combination>, variants: Variants }
+// the combinations that could reach the line then, or for a copy, some of those. A copy keeps them
+// all in `first_known`, for the next copy. That's none for a save, and for an early copy.
+pub data Translation {
+  source: Text,
+  known: List<Combination>,
+  variants: Variants,
+  first_known: List<Combination>? = none,
+}
+
+// The combinations that could reach the line where these variants were saved.
+pub fn Translation.saved_for(self) -> List<Combination> { @first_known else @known }
 
 // A line as it stands, with the combinations that can reach it. `released` is the line as its
 // chapter's last release has it, with no variants if that lacks it, or none before any release.
@@ -120,7 +129,8 @@ pub fn DraftLine.copy_of(self, original: Translation) -> Translation {
   spec copied = DraftLine { ..self, translation: Frozen.of(result) }
 
   claim result.source == original.source and result.variants == original.variants
-  claim every each in result.known { original.known.has(each) and is_needed(@needs, each) }
+  claim result.saved_for() == original.saved_for()
+  claim every each in result.known { original.saved_for().has(each) and is_needed(@needs, each) }
 
   // A copy isn't released for a text that nobody translated.
   claim if copied.is_reached() and copied.is_ready() { original.source == @source }
@@ -129,18 +139,21 @@ pub fn DraftLine.copy_of(self, original: Translation) -> Translation {
   // and flags all who would hear words that weren't saved for them.
   claim if not (@released is some(released) and copied.is_unchanged_since(released)) {
     every need in @needs {
-      if @flagged().has(need.combination) or not original.known.has(need.combination) {
+      if @flagged().has(need.combination) or not original.saved_for().has(need.combination) {
         copied.flagged().has(need.combination)
       }
     }
   }
 
   // It flags nobody else.
-  claim every each in copied.flagged() { @flagged().has(each) or not original.known.has(each) }
+  claim every each in copied.flagged() {
+    @flagged().has(each) or not original.saved_for().has(each)
+  }
 
   unseen = @flagged().filter(each => @translation?.known.has(each) == false)
-  known = @combinations().filter(each => original.known.has(each) and not unseen.has(each))
-  Translation { ..original, known }
+  saved_for = original.saved_for()
+  known = @combinations().filter(each => saved_for.has(each) and not unseen.has(each))
+  Translation { ..original, known, first_known: saved_for }
 }
 
 // A copy through another line gives the same as a copy straight from the original, whatever that

@@ -1,41 +1,9 @@
 #!/usr/bin/env python3
 """Runs the built server on real sockets and files, with games at the size limits."""
-import http.client
-import json
-import os
-import subprocess
-import time
+from harness import call, log_in, restart, start
 
-PASSWORD = "a long password"
 LONG_CHAPTERS = 124  # of 2,000 lines each, which is just within the limit on a script
 FACTS = [f"f{i}" for i in range(64)]
-token = ""
-
-
-def start():
-    settings = dict(os.environ, ADMIN_NAME="admin", ADMIN_PASSWORD=PASSWORD)
-    started = subprocess.Popen([os.environ["PROGRAM"]], env=settings, stdout=subprocess.PIPE)
-    assert started.stdout.readline(), "the server didn't start"
-    return started
-
-
-def call(method, path, body=None, status=200, if_match=None):
-    connection = http.client.HTTPConnection("127.0.0.1", int(os.environ["PORT"]), timeout=60)
-    headers = {"content-type": "application/json"}
-    if token:
-        headers["authorization"] = f"Bearer {token}"
-    if if_match:
-        headers["if-match"] = if_match
-    sent = body and json.dumps(body, ensure_ascii=False, separators=(",", ":")).encode()
-    began = time.monotonic()
-    connection.request(method, path, sent, headers)
-    reply = connection.getresponse()
-    text = reply.read()
-    connection.close()
-    if (took := time.monotonic() - began) > 0.1:
-        print(f"{took:.2f} s, {len(text)} bytes: {method} {path}")
-    assert reply.status == status, (method, path, reply.status, text[:300])
-    return json.loads(text) if text else None
 
 
 def add_game(companion_count, facts=()):
@@ -260,7 +228,7 @@ def count_the_facts_that_conditions_list():
 
 server = start()
 try:
-    token = call("POST", "/login", {"name": "admin", "password": PASSWORD})["token"]
+    log_in()
     released, table = release_the_largest_chapter()
     save_the_largest_cast()
     follow_the_most_parties()
@@ -271,9 +239,7 @@ try:
     count_the_facts_that_conditions_list()
     refuse_too_many_scenes_or_chapters()
 
-    server.kill()
-    server.wait()
-    server = start()
+    server = restart(server)
     assert call("GET", f"{released}/table")["lines"] == table
     first, last = (call("GET", f"{released}/lines/{line}") for line in ["l0", "l1999"])
     assert last["variants"] == first["variants"]

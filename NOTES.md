@@ -95,7 +95,8 @@
 - A variant may repeat a listener.
 - A line's text may take 2,000 bytes. It may have 14 variants of 4,000 bytes each, and a chapter is
   released only if its reachable lines' variants come to at most 8,000,000 bytes.
-- Every write may use 5 s of processor time, as a change to a script may.
+- Every write may use 5 s of processor time, as a change to a script may. Such a change is never
+  refused for how much of its game it affects, and in the largest it may write about 100 MB.
 - A script is refused with `too_many_parties` if following it takes over 30 million steps. That
   allows about 15 million pairs of a line and a party, or 1.5 million of a scene and a party. So a
   game may have about 49,000 lines if any 3 of 12 companions can hear each, or 10,000 with 3 of 20.

@@ -28,6 +28,10 @@ claim never uses members.delete_account
 // time as the largest change to a script, though most need very little of it.
 const write_options = http.Options { cpu: 5s }
 
+// A small change to a script may rewrite the findings of its whole game, which can take more than
+// the store's usual limit on one change. The limits on a script already bound those.
+const store_options = saved_state.Options { max_change_bytes: system.no_limit }
+
 fn add_routes(edit router: http.Router<Text>) {
   // No read is left out of privacy.stet's proofs, but for these two and the admin's.
   claim before http.Router.adds(_, route, _) {
@@ -70,7 +74,7 @@ fn main() {
 
   // Check the settings first, since opening the data may upgrade it, and that can't be undone.
   http_config.validate(host)
-  with saved_state.Store = database.open() {
+  with saved_state.Store = database.open(store_options) {
     members.add_admin_from_env("ADMIN_NAME", "ADMIN_PASSWORD", database, role: admin_role)
     cores.each(config.core_count(port), _ => {
       http.serve(

@@ -15,7 +15,7 @@ import ./state { database, State }
 import ./story { Story, TooManyParties }
 
 // Every change to a script follows the whole game again, while other changes wait. These keep that
-// under a second.
+// to about a second.
 const max_chapters = 500
 const max_script_size = 500_000
 const max_work = 30_000_000

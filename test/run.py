@@ -62,13 +62,22 @@ def release_the_largest_chapter():
     assert [len(flag["combinations"]) for flag in draft["flagged"]] == [14] * 2_000
     call("POST", f"{chapter}/releases", {"digest": draft["digest"]}, 201)
 
+    # The largest draft drops none of the largest release, and the smallest drops all of it.
+    assert call("GET", f"{chapter}/draft")["dropped"] == []
+    call("PUT", chapter, {"scenes": [{"id": "gate", "steps": [first]}]}, 204)
+    assert call("GET", f"{chapter}/draft")["dropped"] == draft["flagged"]
+    call("PUT", chapter, {"scenes": [{"id": "gate", "steps": lines(2_000, source)}]}, 204)
+
     longest = [dict(variant, text="ب" * 2_000) for variant in variants]
     call("PUT", f"{chapter}/lines/l0/variants", {"source": source, "variants": longest})
     assert call("GET", f"{chapter}/draft", status=409)["error"] == "chapter_too_large"
 
     # The longest variants are copied to the last line of the largest chapter, and its release.
-    copied = call("POST", f"{chapter}/lines/l1999/copy", {"chapter": "city", "line": "l0"})
+    original = {"chapter": "city", "line": "l0"}
+    copied = call("POST", f"{chapter}/lines/l1999/copy", original)
     assert copied["variants"] == longest and copied["status"] == "ready"
+    guarded = dict(original, revision=copied["revision"])
+    assert call("POST", f"{chapter}/lines/l1999/copy", guarded) == copied
     return chapter, draft["lines"]
 
 
@@ -105,6 +114,15 @@ def refuse_too_many_scenes_or_chapters():
     call("DELETE", f"{game}/chapters/n0", status=204)
     for i in range(501):
         call("PUT", f"{game}/chapters/n{i}", {"scenes": [{"id": "a"}]}, 204 if i < 500 else 422)
+
+
+def list_the_most_unwritten_chapters():
+    game = add_game(0)
+    names = [f"u{i:x}" for i in range(249_000)]
+    scene = {"id": "gate", "branches": [{"to": {"chapter": name}} for name in names]}
+    for chapter in ["one", "two"]:
+        call("PUT", f"{game}/chapters/{chapter}", {"scenes": [scene]}, 204)
+    assert [each["unwritten"] for each in call("GET", f"{game}/chapters")["chapters"]] == [names] * 2
 
 
 def follow_the_longest_script():
@@ -238,6 +256,7 @@ try:
     find_where_the_most_facts_matter()
     count_the_facts_that_conditions_list()
     refuse_too_many_scenes_or_chapters()
+    list_the_most_unwritten_chapters()
 
     server = restart(server)
     assert call("GET", f"{released}/table")["lines"] == table

@@ -3,6 +3,9 @@
 ## Open questions about the spec
 - Should a `revision` also stand for the text that the variants translate? It doesn't, so saving the
   same variants for a new text keeps it. A copy that names it can then make the line `stale` again.
+- Should an approval name the release that its draft was compared with? It names only the digest. So if
+  another release comes between reading a draft and approving it, and the draft then goes back to what
+  was read, the approval can drop wording that its reviewer wasn't shown.
 
 ## Rules that must always hold
 1. In a released chapter, every combination that a player can reach selects exactly one variant.
@@ -96,7 +99,7 @@
 - A line's text may take 2,000 bytes. It may have 14 variants of 4,000 bytes each, and a chapter is
   released only if its reachable lines' variants come to at most 8,000,000 bytes.
 - Every write may use 5 s of processor time, as a change to a script may. Such a change is never
-  refused for how much of its game it affects, and in the largest it may write about 100 MB.
+  refused for how much it writes, which in the largest game is about 100 MB.
 - A script is refused with `too_many_parties` if following it takes over 30 million steps. That
   allows about 15 million pairs of a line and a party, or 1.5 million of a scene and a party. So a
   game may have about 49,000 lines if any 3 of 12 companions can hear each, or 10,000 with 3 of 20.

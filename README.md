@@ -169,17 +169,21 @@ Proved, for every input:
 - **The reports (2, 3).** The missing, ambiguous and flagged combinations are exactly the reachable
   ones that have no variant, that have several, and that NOTES.md calls new. On a translated line,
   one goes unflagged only if the variants were saved for it, or it's in the last release with the
-  line worded as it is now. Variants are "saved for" all that can reach their line at the time.
+  line worded as it is now, as a translation of the same text. A release from before texts were
+  recorded needs only the wording. Variants are "saved for" all that can reach their line at the time.
+- **What a draft drops (14).** `dropped` has a line and a combination exactly when the chapter's last
+  release has wording for them and the draft doesn't.
 - **The approval (5).** The route that releases saves only wording that has the reviewer's digest.
 - **Late saves (7, 8).** Variants are saved only if the request has the line's present revision, or
-  has none and the line has no flag. A copy takes no revision, and replaces whatever is there.
+  has none and the line has no flag. A copy is made only if it has the line's present revision, or has
+  none and clears no flag.
 - **Copies (5, 12, 13).** A copy gives its line just the variants that the same game keeps for the
   other, in order, and changes nothing else that's stored. A reachable line is then ready only if they
   translate its text.
-- **A copy's flags (3, 7).** Unless the line is then worded as in the last release, it keeps its
-  flags, and gets one for each reachable combination that the variants weren't saved for. It should
-  get no others, but that's proved only when it's copied from the line where they were saved. A copy
-  of a copy can get more, which is a bug in REVIEWS.md.
+- **A copy's flags (3, 7, 15).** Unless the line is then worded as in the last release, for the same
+  text, it keeps its flags, and gets one for each reachable combination that the variants weren't
+  saved for. It gets no others. A copy through any other lines gives the same as a straight one. That
+  leaves out old copies, which didn't keep all that their variants were saved for.
 - **Who sees what (6).** A stored script, variant or release is opened only for a member of its
   game's team, and only a release for someone who is just its client. What a client gets from the
   game's GET routes doesn't depend on any draft, even in a count or a refusal, and what a stranger
@@ -188,11 +192,11 @@ Proved, for every input:
 Proved of every route, including any that's added later:
 - **(1, 2, 3)** After a change to a game's script, the stored findings are those of that script.
 - **(1, 5)** A new release is the finished wording for its chapter's stored lines, findings and
-  variants. So whatever a play of that script can hear has exactly one variant in it. It's numbered
-  after all of the chapter's earlier releases.
+  variants. So whatever a play of that script can hear has exactly one variant in it. It records
+  each line's text, and is numbered after all of the chapter's earlier releases.
 - **(3, 5)** Saved variants record their line's text and reachable combinations as they are then.
-  A copy may instead keep the text that they translate, and record only combinations that they were
-  saved for and that reach its line. Each new variant has a visible character.
+  A copy may instead keep the text and the combinations that they were saved for, and count as checked
+  only for some of those that reach its line. Each new variant has a visible character.
 - A new game's title has a visible character.
 - **(4)** No release is changed or removed.
 - **(6)** Only a game's writers change its script, only its translators its variants, and only its
@@ -204,18 +208,20 @@ That nothing is copied from another game (13) is proved of today's copy route, b
 Checked at every change:
 - The rules above on titles, on keeping releases (4), and on each role's work (6).
 - Only an admin adds a game or gives a role, and an admin's change leaves the studio an admin (9).
-- A copy clears no flag (7). If it would, by putting back the last release's wording, it gets 409
-  `revision_needed`.
+- A copy with no revision clears no flag (7). If it would, by putting back the last release's wording,
+  it gets 409 `revision_needed`.
 
 Where the proofs stop. These are only tested:
 - That a valid script, variant, copy or approval is accepted, and the limits on size and work.
 - That a request is read rightly, and that a save stores the cast, chapter or variants that were sent.
-- Which refusal a copy gets, and that its route uses the two lines that the request names and stores
-  the new flags that were worked out for it.
+- Which refusal a copy gets, and that its route uses the two lines and the revision that the request
+  names.
+- A chapter's `unwritten`, and the order of a draft's `dropped`.
+- That the text that a release records stays out of its table and its digest.
 - That a fact that no condition asks about changes nothing that's found, down to the order of the
   parties and the choice of examples (11).
 - That a script with no facts or party sizes keeps its JSON and its ETag.
-- Turning a line's report, a scene's parties, a draft's flags or a release into the reply that's
+- Turning a line's report, a scene's parties, a draft or a release into the reply that's
   sent, with its status and its counts.
 - That different wording has a different digest, and that a revision differs just when its line's
   text, combinations or variants do (7, 8).
@@ -232,6 +238,7 @@ The proofs take the library's word for how the store keeps and walks its rows.
 In the tests, a separate, plain model plays made-up games with up to 64 companions and 64 facts, in
 every way, and forgets nothing. The search, its lists of parties and its examples have to agree with
 it, as do the server's reports and tables through long series of edits, with general variants, gaps,
-overlaps, stale lines, flags, late saves, copies and old digests. Other tests cover each route as each
-role, races, crashes and a failing disk.
+overlaps, stale lines, flags, late saves, copies, dropped wording and old digests. Other tests cover
+each route as each role, races, crashes and a failing disk.
 test/run.py runs the built server at its size limits, and on the scripts that are said above to fit.
+test/resurvey.py makes small changes that affect every line of the largest games.

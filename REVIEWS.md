@@ -1,4 +1,6 @@
 # Reviews
+Both bugs below have since been fixed, and the owner's cases 2, 3, 4 and 6 settled. In case 2, a copy
+is guarded by a `revision`, and `If-Match` is still ignored.
 
 ## 2027-01-07, at ef26e5a
 One bug, which adds flags and loses no wording. Everything here was seen on the built server.

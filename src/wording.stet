@@ -122,9 +122,9 @@ pub fn DraftLine.flagged(self) -> List<Combination> {
   })
 }
 
-// Returns what this line keeps when it's given another's variants. Nobody words the line to copy to
-// it, so they still translate the original's text, and are known to suit only the combinations that
-// they were saved for. Those leave out any that this line's own translator has yet to see.
+// Returns what this line keeps when it's given another's variants. They still translate the
+// original's text, and are known to suit only the combinations that they were saved for. Those
+// leave out any that this line's own translator has yet to see.
 pub fn DraftLine.copy_of(self, original: Translation) -> Translation {
   spec copied = DraftLine { ..self, translation: Frozen.of(result) }
 

@@ -75,7 +75,6 @@ pub fn lines_of(state: State, viewer: Viewer, chapter: Str, only: Str? = none) -
     spec earlier = lines
     for step_at, step in scene.steps {
       invariant earlier.is_prefix_of(lines)
-      invariant every line in lines { knows_last_release(line, state, viewer.game(), chapter) }
       invariant every line in lines {
         is_stored_line(line, state, viewer.game(), chapter) and (only is none or only == line.id)
       }

@@ -155,7 +155,7 @@ The numbers are those of the rules in NOTES.md. What a script means is written o
 src/meaning.stet, and what the stored rows must say in src/integrity.stet.
 
 Proved, for every input:
-- **The search (1, 2, 10).** For any script that it accepts, it finds exactly the parties and the
+- **The search (1, 2).** For any script that it accepts, it finds exactly the parties and the
   combinations that some one play, of any length, can bring to each scene and line, and lists each
   party once. That includes looking up names, joining and leaving, setting and clearing, conditions,
   counting listeners and the grammatical forms, for all 64 companions and 64 facts. Each example party
@@ -171,16 +171,16 @@ Proved, for every input:
   one goes unflagged only if the variants were saved for it, or it's in the last release with the
   line worded as it is now, as a translation of the same text. A release from before texts were
   recorded needs only the wording. Variants are "saved for" all that can reach their line at the time.
-- **What a draft drops (14).** `dropped` has a line and a combination exactly when the chapter's last
+- **What a draft drops (12).** `dropped` has a line and a combination exactly when the chapter's last
   release has wording for them and the draft doesn't.
 - **The approval (5).** The route that releases saves only wording that has the reviewer's digest.
 - **Late saves (7, 8).** Variants are saved only if the request has the line's present revision, or
   has none and the line has no flag. A copy is made only if it has the line's present revision, or has
   none and clears no flag.
-- **Copies (5, 12, 13).** A copy gives its line just the variants that the same game keeps for the
+- **Copies (5, 11).** A copy gives its line just the variants that the same game keeps for the
   other, in order, and changes nothing else that's stored. A reachable line is then ready only if they
   translate its text.
-- **A copy's flags (3, 7, 15).** Unless the line is then worded as in the last release, for the same
+- **A copy's flags (3, 7, 11).** Unless the line is then worded as in the last release, for the same
   text, it keeps its flags, and gets one for each reachable combination that the variants weren't
   saved for. It gets no others. A copy through any other lines gives the same as a straight one. That
   leaves out old copies, which didn't keep all that their variants were saved for.
@@ -203,7 +203,7 @@ Proved of every route, including any that's added later:
   reviewers add a release.
 
 The first three of those aren't checked as the server runs, and old rows aren't examined again.
-That nothing is copied from another game (13) is proved of today's copy route, but not of later ones.
+That nothing is copied from another game (11) is proved of today's copy route, but not of later ones.
 
 Checked at every change:
 - The rules above on titles, on keeping releases (4), and on each role's work (6).
@@ -219,7 +219,7 @@ Where the proofs stop. These are only tested:
 - A chapter's `unwritten`, and the order of a draft's `dropped`.
 - That the text that a release records stays out of its table and its digest.
 - That a fact that no condition asks about changes nothing that's found, down to the order of the
-  parties and the choice of examples (11).
+  parties and the choice of examples (10).
 - That a script with no facts or party sizes keeps its JSON and its ETag.
 - Turning a line's report, a scene's parties, a draft or a release into the reply that's
   sent, with its status and its counts.

@@ -1,20 +1,14 @@
 // Tests conditions on the party's size and on story facts, through the server.
 import json { Json }
-import server/scenarios { kill, Reply, start }
+import server/scenarios { kill, start }
 import ./main { with_server }
-import ./studio { layla_alone, open_studio, small_cast, Studio, write_small_game }
+import ./studio { layla_alone, new_game, small_cast, Studio, write_small_game }
 
 with scenarios
 
 const cast = `{"companions":[{"id":"layla","gender":"feminine"},{"id":"hala","gender":"feminine"},`
   + `{"id":"omar","gender":"masculine"}],"extras":[{"id":"guard","gender":"masculine"}],`
   + `"facts":["spared"]}`
-
-fn new_game(players: Str = cast) -> Studio {
-  studio = open_studio("petra")
-  expect studio.writer.put("{studio.game}/cast", players).status() == 204
-  studio
-}
 
 // These four write a script's JSON. A `condition` is some more members, as in `"min_party":2`.
 fn say(id: Str, condition: Str = "", speaker: Str = "guard") -> Text {
@@ -35,31 +29,19 @@ fn chapter(scenes: [Text], openings: Str = `["layla"]`) -> Text {
   "\{\"openings\":[{openings}],\"scenes\":[{scenes.join(",")}]}"
 }
 
-fn put(studio: Studio, id: Str, script: Str) -> Reply {
-  studio.writer.put("{studio.game}/chapters/{id}", script)
-}
-
-fn report(studio: Studio, id: Str, line: Str) -> Reply {
-  studio.translator.get("{studio.game}/chapters/{id}/lines/{line}")
-}
-
-fn parties(studio: Studio, id: Str, at: Str) -> Reply {
-  studio.translator.get("{studio.game}/chapters/{id}/scenes/{at}/parties")
-}
-
 data Need { listeners: Text }
 data Needs is Json { needs: List<Need> }
 
 // The listeners that a line needs wording for, or its status if there are none.
-fn needs(studio: Studio, id: Str, line: Str) -> Text {
-  reply = report(studio, id, line)
+fn needs(studio: Studio, line: Str) -> Text {
+  reply = studio.read(line)
   listeners = json.decode<Needs>(reply.body).needs.map(need => need.listeners)
   if listeners.is_empty() { reply.text_at("status") } else { listeners.join(" ") }
 }
 
 test "a party's size counts a companion who is speaking, and never an extra" {
   with_server(() => {
-    petra = new_game()
+    petra = new_game(cast)
     lines = [
       say("pair", `"min_party":2,"max_party":2`),
       say("alone", `"max_party":1`, speaker: "layla"),
@@ -69,10 +51,10 @@ test "a party's size counts a companion who is speaking, and never an extra" {
 
     openings = `["layla"],["layla","hala"],["layla","hala","omar"]`
     petra.write("one", chapter([scene("gate", lines)], openings))
-    expect needs(petra, "one", "pair") == "feminine_dual"
-    expect needs(petra, "one", "alone") == "nobody"
-    expect needs(petra, "one", "crowd") == "masculine_dual"
-    expect needs(petra, "one", "never") == "unreachable"
+    expect needs(petra, "one/pair") == "feminine_dual"
+    expect needs(petra, "one/alone") == "nobody"
+    expect needs(petra, "one/crowd") == "masculine_dual"
+    expect needs(petra, "one/never") == "unreachable"
   })
 }
 
@@ -98,19 +80,19 @@ test "a camp of twenty can be followed once it says that the party is full" {
     })
 
     petra = new_game(`{"companions":[{"id":"layla","gender":"feminine"},` + listed.join(",") + "]}")
-    refused = put(petra, "one", camp(recruits, ""))
+    refused = petra.try_write("one", camp(recruits, ""))
     expect refused.status() == 422 and refused.text_at("error") == "too_many_parties"
 
     petra.write("one", camp(recruits, `"max_party":2`))
-    expect parties(petra, "one", "road").int_at("total") == 211
-    expect needs(petra, "one", "onward")
+    expect petra.parties("one", "road").int_at("total") == 211
+    expect needs(petra, "one/onward")
       == "nobody masculine_singular feminine_singular masculine_dual feminine_dual"
   })
 }
 
 test "a party's size is a whole number from 0 to 64" {
   with_server(() => {
-    petra = new_game()
+    petra = new_game(cast)
     for field in ["min_party", "max_party"] {
       for size in ["0", "64", "65", "-1", "1.5", `"2"`, "null"] {
         condition = "\"{field}\":{size}"
@@ -119,7 +101,7 @@ test "a party's size is a whole number from 0 to 64" {
           scene("gate", [], [go("gate", condition)]),
         ] {
           before = petra.writer.get("{petra.game}/chapters/one").body
-          status = put(petra, "one", chapter([gate])).status()
+          status = petra.try_write("one", chapter([gate])).status()
           after = petra.writer.get("{petra.game}/chapters/one").body
           if size is "0" | "64" {
             expect status == 204 and after.contains(condition)
@@ -150,7 +132,7 @@ fn duel(has_exile: Bool = false) -> Text {
 }
 
 fn write_duel() -> Studio {
-  studio = new_game()
+  studio = new_game(cast)
   studio.write("one", duel())
   feast = scene("feast", [say("thanks", if_spared), say("mourn", unless_spared)])
   studio.write("two", chapter([feast], openings: ""))
@@ -160,44 +142,41 @@ fn write_duel() -> Studio {
 test "one play's facts are never mixed with another's party" {
   with_server(() => {
     petra = write_duel()
-    expect needs(petra, "two", "thanks") == "masculine_dual"
-    expect report(petra, "two", "thanks").json_at("needs.0.example_party") == `["layla","omar"]`
-    expect needs(petra, "two", "mourn") == "feminine_singular"
+    expect needs(petra, "two/thanks") == "masculine_dual"
+    expect petra.read("two/thanks").json_at("needs.0.example_party") == `["layla","omar"]`
+    expect needs(petra, "two/mourn") == "feminine_singular"
   })
 }
 
-// Words each of the feast's lines for just what it needs, and releases them.
-fn release_feast(studio: Studio) {
-  path = "{studio.game}/chapters/two"
+// Returns that game, with each line of "two" worded for just what it needs, and released.
+fn released_duel() -> Studio {
+  studio = write_duel()
   for (line, listeners) in [("thanks", "masculine_dual"), ("mourn", "feminine_singular")] {
-    body =
-      "\{\"source\":\"Hello\",\"variants\":[\{\"listeners\":[\"{listeners}\"],\"text\":\"أهلاً\"}]}"
-    expect studio.translator.put("{path}/lines/{line}/variants", body).text_at("status") == "ready"
+    variants = "[\{\"listeners\":[\"{listeners}\"],\"text\":\"أهلاً\"}]"
+    expect studio.save("two/{line}", variants).text_at("status") == "ready"
   }
 
-  digest = studio.reviewer.get("{path}/draft").json_at("digest")
-  expect studio.reviewer.post("{path}/releases", "\{\"digest\":{digest}}").status() == 201
+  studio.release("two")
+  studio
 }
 
 test "setting a fact in one chapter flags a line in another, and leaves its release alone" {
   with_server(() => {
-    petra = write_duel()
-    release_feast(petra)
-    path = "{petra.game}/chapters/two/table"
-    released = petra.client.get(path).body
-    (thanks, mourn) = (report(petra, "two", "thanks"), report(petra, "two", "mourn"))
+    petra = released_duel()
+    released = petra.fetch("two").body
+    (thanks, mourn) = (petra.read("two/thanks"), petra.read("two/mourn"))
 
     petra.write("one", duel(has_exile: true))
     for _ in 0..2 {
-      changed = report(petra, "two", "thanks")
+      changed = petra.read("two/thanks")
       expect changed.text_at("revision") != thanks.text_at("revision")
       expect changed.json_at("missing")
         == `[{"speaker":"masculine","listeners":"feminine_singular"}]`
       expect changed.json_at("flagged") == changed.json_at("missing")
-      expect report(petra, "two", "mourn").body == mourn.body and mourn.json_at("flagged") == "[]"
-      expect parties(petra, "two", "feast").body
+      expect petra.read("two/mourn").body == mourn.body and mourn.json_at("flagged") == "[]"
+      expect petra.parties("two", "feast").body
         == `{"total":2,"parties":[["layla"],["layla","omar"]]}`
-      expect petra.client.get(path).body == released
+      expect petra.fetch("two").body == released
 
       kill()
       start([])
@@ -211,8 +190,7 @@ fn with_facts(count: Size) -> Text {
 
 test "a fact has to be declared, once, and a refusal changes nothing" {
   with_server(() => {
-    petra = write_duel()
-    release_feast(petra)
+    petra = released_duel()
     petra.write("one", duel(has_exile: true))
     reads = ["cast", "chapters/one", "chapters/two/lines", "chapters/two/table"]
     before = reads.map(path => petra.writer.get("{petra.game}/{path}").body)
@@ -246,14 +224,14 @@ test "a fact has to be declared, once, and a refusal changes nothing" {
       expect refused.text_at("error") == code and refused.text_at("field") == field
     }
 
-    expect petra.writer.put("{petra.game}/cast", with_facts(65)).status() == 400
+    expect petra.try_set_cast(with_facts(65)).status() == 400
     expect reads.map(path => petra.writer.get("{petra.game}/{path}").body) == before
   })
 }
 
 test "a line's condition is judged at its step, and a branch's after its scene's steps" {
   with_server(() => {
-    petra = new_game()
+    petra = new_game(cast)
     gate = scene(
       "gate",
       [say("again", if_spared), spare, say("now", if_spared), `{"join":"omar"}`],
@@ -262,10 +240,10 @@ test "a line's condition is judged at its step, and a branch's after its scene's
 
     yard = scene("yard", [`{"clear":"spared"}`, say("late", if_spared)])
     petra.write("one", chapter([gate, scene("cell", [say("locked")]), yard]))
-    expect needs(petra, "one", "again") == "masculine_dual"
-    expect needs(petra, "one", "now") == "feminine_singular masculine_dual"
-    expect needs(petra, "one", "locked") == "unreachable"
-    expect needs(petra, "one", "late") == "unreachable"
+    expect needs(petra, "one/again") == "masculine_dual"
+    expect needs(petra, "one/now") == "feminine_singular masculine_dual"
+    expect needs(petra, "one/locked") == "unreachable"
+    expect needs(petra, "one/late") == "unreachable"
   })
 }
 
@@ -300,9 +278,9 @@ test "sixty quests in a row are forgotten as they end, with nothing cleared" {
   with_server(() => {
     petra = write_quests()
     for i in 0..60 {
-      expect needs(petra, "n{i / 10}", "done{i}") == "feminine_singular"
+      expect needs(petra, "n{i / 10}/done{i}") == "feminine_singular"
       for part in ["first", "middle", "last"] {
-        expect parties(petra, "n{i / 10}", "{part}{i}").int_at("total") == 1
+        expect petra.parties("n{i / 10}", "{part}{i}").int_at("total") == 1
       }
     }
   })
@@ -313,9 +291,9 @@ test "a fact is remembered, with its party, for a line that's sixty quests away"
     petra = write_quests()
     petra.write("n0", quests(0, first: [`{"join":"omar"}`]))
     petra.write("n5", quests(5, last: [say("epilogue", `"if_set":["f0"]`)]))
-    expect needs(petra, "n5", "epilogue") == "masculine_dual"
+    expect needs(petra, "n5/epilogue") == "masculine_dual"
     for i in 1..60 {
-      expect needs(petra, "n{i / 10}", "done{i}") == "feminine_singular masculine_dual"
+      expect needs(petra, "n{i / 10}/done{i}") == "feminine_singular masculine_dual"
     }
   })
 }
@@ -325,9 +303,9 @@ test "a script in which sixty facts matter at once is refused, and not guessed a
   with_server(() => {
     petra = write_quests()
     all_done = "\"if_set\":{json.encode(List.filled_by(60, i => "f{i}"))}"
-    refused = put(petra, "n5", quests(5, last: [say("epilogue", all_done)]))
+    refused = petra.try_write("n5", quests(5, last: [say("epilogue", all_done)]))
     expect refused.status() == 422 and refused.text_at("error") == "too_many_parties"
-    expect report(petra, "n5", "epilogue").status() == 404
+    expect petra.read("n5/epilogue").status() == 404
   })
 }
 
@@ -354,8 +332,8 @@ test "a script that uses neither reads back as it always has, with the same ETag
 
     // An empty list of facts is the same as none.
     no_facts = small_cast.replace("]}", `],"facts":[]}`)
-    expect petra.writer.put("{petra.game}/cast", no_facts).header("etag") == players.header("etag")
+    expect petra.try_set_cast(no_facts).header("etag") == players.header("etag")
     no_conditions = one.body.replace(`"absent":[]`, `"absent":[],"if_set":[],"if_clear":[]`)
-    expect put(petra, "one", no_conditions).header("etag") == one.header("etag")
+    expect petra.try_write("one", no_conditions).header("etag") == one.header("etag")
   })
 }

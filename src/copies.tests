@@ -2,9 +2,7 @@
 import tasks
 import server/scenarios { Reply, anonymous, kill, start }
 import ./main { with_server }
-import ./studio {
-  alone, for_both, open_studio, sign_up, small_cast, Studio, to_her, to_two, together,
-}
+import ./studio { alone, for_both, new_game, sign_up, small_cast, Studio, to_her, to_two, together }
 
 with scenarios
 
@@ -12,8 +10,7 @@ const for_anyone = `[{"text":"توقف!"}]`
 const for_layla = `[{"text":"قفي!"}]`
 
 fn write_two_gates(title: Str) -> Studio {
-  studio = open_studio(title)
-  expect studio.writer.put("{studio.game}/cast", small_cast).status() == 204
+  studio = new_game(small_cast, title)
   studio.write("one", together("halt"))
   studio.write("two", together("stop"))
   studio
@@ -44,8 +41,8 @@ test "a line gets another's variants in order, and can be released with them" {
     expect is_ready_with(copied, for_both) and copied.json_at("flagged") == "[]"
     expect petra.read("two/stop").body == copied.body and petra.read("one/halt").body == before
 
-    petra.release_two()
-    expect petra.client.get("{petra.game}/chapters/two/table").json_at("lines.0.variants")
+    petra.release("two")
+    expect petra.fetch("two").json_at("lines.0.variants")
       == "[\{\"combinations\":{to_her},\"text\":\"قفي!\"},"
         + "\{\"combinations\":{to_two},\"text\":\"قفا!\"}]"
   })
@@ -54,7 +51,7 @@ test "a line gets another's variants in order, and can be released with them" {
 test "a later save to either line leaves the other alone, also after a restart" {
   with_server(() => {
     petra = two_gates()
-    expect petra.copy_line("two/stop", from: "one/halt").status() == 200
+    petra.copy_line("two/stop", from: "one/halt")
     (saved, other) = each(("one/halt", "two/stop"), ("two/stop", "one/halt"))
     petra.save(saved, for_anyone)
     expect is_ready_with(petra.read(other), for_both)
@@ -82,7 +79,7 @@ test "variants are copied from a line's old id, or from a deleted chapter" {
     expect petra.read("one/halt_2").int_at("missing.size") == 2
     expect is_ready_with(petra.copy_line("one/halt_2", from: "one/halt"), for_both)
 
-    expect petra.writer.delete("{petra.game}/chapters/one").status() == 204
+    petra.delete("one")
     expect is_ready_with(petra.copy_line("two/stop", from: "one/halt_2"), for_both)
   })
 }
@@ -102,7 +99,7 @@ test "a variant that nobody can hear is copied, but stays out of the draft" {
     petra = two_gates()
     petra.write("two", alone("stop"))
     expect is_ready_with(petra.copy_line("two/stop", from: "one/halt"), for_both)
-    expect petra.draft_two().json_at("lines.0.variants")
+    expect petra.draft("two").json_at("lines.0.variants")
       == "[\{\"combinations\":{to_her},\"text\":\"قفي!\"}]"
   })
 }
@@ -112,20 +109,20 @@ test "a copy needs a line in the script, and another line that has variants" {
     petra = two_gates()
     before = petra.read("one/halt").body
     for from in ["two/stop", "nine/halt", "one/", "one/قف", "one/{"a".repeat(60_000)}"] {
-      expect has_nothing_to_copy(petra.copy_line("one/halt", from))
+      expect has_nothing_to_copy(petra.try_copy("one/halt", from))
     }
 
     petra.save("two/stop", for_anyone)
     petra.save("two/stop", "[]")
-    expect has_nothing_to_copy(petra.copy_line("one/halt", from: "two/stop"))
+    expect has_nothing_to_copy(petra.try_copy("one/halt", from: "two/stop"))
 
-    expect petra.copy_line("one/halt", from: "one/halt").status() == 400
+    expect petra.try_copy("one/halt", from: "one/halt").status() == 400
     for body in [`{"chapter":"two"}`, `{"line":"stop"}`] {
       expect petra.translator.post("{petra.line_path("one/halt")}/copy", body).status() == 400
     }
 
-    expect petra.copy_line("one/gone", from: "one/halt").status() == 404
-    expect petra.copy_line("nine/halt", from: "one/halt").status() == 404
+    expect petra.try_copy("one/gone", from: "one/halt").status() == 404
+    expect petra.try_copy("nine/halt", from: "one/halt").status() == 404
     expect petra.read("one/halt").body == before
   })
 }
@@ -135,7 +132,7 @@ test "only the game's translators copy" {
     petra = two_gates()
     others = [petra.writer, petra.reviewer, petra.client, sign_up("stranger"), anonymous()]
     replies =
-      others.map(person => Studio { ..petra, translator: person }.copy_line("two/stop", "one/halt"))
+      others.map(person => Studio { ..petra, translator: person }.try_copy("two/stop", "one/halt"))
     expect replies.map(reply => reply.status()) == [403, 403, 403, 404, 401]
     expect petra.read("two/stop").json_at("variants") == "[]"
   })
@@ -147,7 +144,7 @@ test "nothing is copied from another game, even for someone who translates both"
     jerash = Studio { ..write_two_gates("jerash"), translator: petra.translator }
     seat = "{jerash.game}/team/petra-translator"
     expect jerash.admin.put(seat, `{"roles":["translator"]}`).status() == 200
-    expect has_nothing_to_copy(jerash.copy_line("two/stop", from: "one/halt"))
+    expect has_nothing_to_copy(jerash.try_copy("two/stop", from: "one/halt"))
   })
 }
 
@@ -161,10 +158,10 @@ test "variants for another text are copied, but aren't released until they're sa
     copied = petra.copy_line("two/stop", from: "one/halt")
     expect copied.json_at("variants") == for_both and copied.text_at("status") == "stale"
     expect copied.text_at("translated_source") == "Halt!"
-    expect petra.draft_two().text_at("error") == "not_ready"
+    expect petra.draft("two").text_at("error") == "not_ready"
 
     petra.save("two/stop", for_both)
-    petra.release_two()
+    petra.release("two")
   })
 }
 
@@ -244,12 +241,12 @@ test "a line that gets a new id after a release can be copied to, and is flagged
   with_server(() => {
     petra = two_gates()
     petra.save("two/stop", for_both)
-    petra.release_two()
+    petra.release("two")
     petra.write("two", together("stop_2"))
     copied = petra.copy_line("two/stop_2", from: "two/stop")
     expect is_ready_with(copied, for_both) and copied.int_at("flagged.size") == 2
 
-    petra.release_two()
+    petra.release("two")
     expect petra.read("two/stop_2").json_at("flagged") == "[]"
   })
 }
@@ -258,20 +255,18 @@ test "a copy that would end a flag, by putting back the released wording, is ref
   with_server(() => {
     petra = two_gates()
     petra.save("two/stop", for_both)
-    petra.release_two()
+    petra.release("two")
     petra.write("two", alone("stop"))
     petra.save("two/stop", for_anyone)
     petra.write("two", together("stop"))
     before = petra.read("two/stop")
     expect before.json_at("flagged") == to_two
 
-    refused = petra.copy_line("two/stop", from: "one/halt")
+    refused = petra.try_copy("two/stop", from: "one/halt")
     expect refused.status() == 409 and refused.text_at("error") == "revision_needed"
     expect petra.read("two/stop").body == before.body
   })
 }
-
-fn Studio.revision(self, line: Str) -> Text { @read(line).text_at("revision") }
 
 fn has_changed(reply: Reply) -> Bool {
   reply.status() == 409 and reply.text_at("error") == "line_changed"
@@ -282,14 +277,14 @@ test "a copy that names a revision doesn't overwrite a colleague's save" {
     petra = two_gates()
     seen = petra.revision("two/stop")
     petra.save("two/stop", for_anyone)
-    expect has_changed(petra.copy_line("two/stop", from: "one/halt", revision: seen))
-    expect has_changed(petra.copy_line("two/stop", from: "nine/halt", revision: seen))
-    expect petra.copy_line("two/gone", from: "one/halt", revision: seen).status() == 404
-    expect petra.copy_line("two/stop", from: "two/stop", revision: seen).status() == 400
+    expect has_changed(petra.try_copy("two/stop", from: "one/halt", revision: seen))
+    expect has_changed(petra.try_copy("two/stop", from: "nine/halt", revision: seen))
+    expect petra.try_copy("two/gone", from: "one/halt", revision: seen).status() == 404
+    expect petra.try_copy("two/stop", from: "two/stop", revision: seen).status() == 400
     expect is_ready_with(petra.read("two/stop"), for_anyone)
 
     now = petra.revision("two/stop")
-    expect has_nothing_to_copy(petra.copy_line("two/stop", from: "nine/halt", revision: now))
+    expect has_nothing_to_copy(petra.try_copy("two/stop", from: "nine/halt", revision: now))
     expect is_ready_with(petra.copy_line("two/stop", from: "one/halt", revision: now), for_both)
   })
 }
@@ -303,7 +298,7 @@ test "of two copies that name one revision at once, only one succeeds" {
     seen = petra.revision("two/stop")
     lines = ["one/halt", "three/wait"]
     replies =
-      simulate(only: [], () => tasks.map_index(2, i => petra.copy_line("two/stop", lines[i], seen)))
+      simulate(only: [], () => tasks.map_index(2, i => petra.try_copy("two/stop", lines[i], seen)))
 
     winner = if replies[0].status() == 200 { 0 } else { 1 }
     expect replies[winner].status() == 200 and has_changed(replies[1 - winner])
@@ -315,13 +310,13 @@ test "a copy that names a revision undoes a wrong one, by putting back the relea
   with_server(() => {
     petra = two_gates()
     petra.save("two/stop", for_both)
-    petra.release_two()
+    petra.release("two")
     petra.write("three", alone("wait"))
     petra.save("three/wait", for_layla)
     wrong = petra.copy_line("two/stop", from: "three/wait", revision: petra.revision("two/stop"))
-    expect wrong.status() == 200 and wrong.json_at("flagged") == to_two
+    expect wrong.json_at("flagged") == to_two
 
-    refused = petra.copy_line("two/stop", from: "one/halt")
+    refused = petra.try_copy("two/stop", from: "one/halt")
     expect refused.status() == 409 and refused.text_at("error") == "revision_needed"
     right = petra.copy_line("two/stop", from: "one/halt", revision: petra.revision("two/stop"))
     expect is_ready_with(right, for_both) and right.json_at("flagged") == "[]"
@@ -333,7 +328,7 @@ test "the released words for another text end no flag, so their copy needs no re
   with_server(() => {
     petra = two_gates()
     petra.save("two/stop", for_both)
-    petra.release_two()
+    petra.release("two")
     petra.write("one", together("halt").replace("Halt!", "Go!"))
     petra.save("one/halt", for_both)
     petra.write("two", alone("stop").replace("Halt!", "Go!"))
@@ -349,13 +344,12 @@ test "the released words for another text end no flag, so their copy needs no re
 test "a save that races a copy doesn't overwrite it unseen" {
   with_server(() => {
     petra = two_gates()
-    seen = petra.read("two/stop").json_at("revision")
-    body = "\{\"source\":\"Halt!\",\"revision\":{seen},\"variants\":{for_anyone}}"
+    seen = petra.revision("two/stop")
     (copied, saved) = simulate(
       only: [],
       () => tasks.all(
-        () => petra.copy_line("two/stop", from: "one/halt"),
-        () => petra.translator.put("{petra.line_path("two/stop")}/variants", body),
+        () => petra.try_copy("two/stop", from: "one/halt"),
+        () => petra.try_save("two/stop", "Halt!", for_anyone, seen),
       ),
     )
 
@@ -371,7 +365,7 @@ test "two lines that are copied to each other at once end up alike" {
     petra.save("two/stop", for_anyone)
     lines = ["one/halt", "two/stop"]
     replies =
-      simulate(only: [], () => tasks.map_index(2, i => petra.copy_line(lines[i], lines[1 - i])))
+      simulate(only: [], () => tasks.map_index(2, i => petra.try_copy(lines[i], lines[1 - i])))
 
     variants = replies[0].json_at("variants")
     expect variants == for_both or variants == for_anyone

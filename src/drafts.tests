@@ -1,6 +1,6 @@
 import tasks
 import server/saved_state
-import server/scenarios { Reply, start }
+import server/scenarios { start }
 import ./main { with_server }
 import ./studio {
   city, desert, for_both, hire, layla_alone, small_cast, longer_desert, Studio, to_two, together,
@@ -9,31 +9,27 @@ import ./studio {
 
 with scenarios
 
-fn line(studio: Studio, id: Str) -> Reply {
-  studio.translator.get("{studio.game}/chapters/city/lines/{id}")
-}
-
 test "a translator is asked only for the combinations that can reach a line" {
   with_server(() => {
     petra = write_game("petra")
-    expect line(petra, "wait").json_at("needs")
+    expect petra.read("city/wait").json_at("needs")
       == `[{"speaker":"masculine","listeners":"feminine_singular","example_party":["omar","layla"]}]`
 
-    lines = petra.translator.get("{petra.game}/chapters/city/lines")
+    lines = petra.list_lines("city")
     expect lines.int_at("lines.size") == 3 and lines.text_at("lines.0.status") == "incomplete"
     expect lines.json_at("lines.0.missing")
       == `[{"speaker":"masculine","listeners":"masculine_dual"}]`
 
-    saved = petra.translate("wait", `[{"listeners":["feminine_singular"],"text":"انتظري هنا."}]`)
+    saved = petra.save("city/wait", `[{"listeners":["feminine_singular"],"text":"انتظري هنا."}]`)
     expect saved.text_at("status") == "ready" and saved.json_at("missing") == "[]"
-    expect line(petra, "wait").text_at("variants.0.text") == "انتظري هنا."
+    expect petra.read("city/wait").text_at("variants.0.text") == "انتظري هنا."
   })
 }
 
 test "a draft may overlap, and is reported as ambiguous" {
   with_server(() => {
     saved = write_game("petra")
-      .translate("halt", `[{"text":"قف!"},{"speaker":"masculine","text":"قفا!"}]`)
+      .save("city/halt", `[{"text":"قف!"},{"speaker":"masculine","text":"قفا!"}]`)
     expect saved.text_at("status") == "incomplete" and saved.int_at("ambiguous.size") == 1
   })
 }
@@ -41,34 +37,34 @@ test "a draft may overlap, and is reported as ambiguous" {
 test "a variant that's blank, or has a misspelled field, is refused" {
   with_server(() => {
     petra = write_game("petra")
-    expect petra.translate("halt", `[{"text":" "}]`).status() == 400
-    expect petra.translate("halt", `[{"listener":["nobody"],"text":"قف!"}]`).status() == 400
-    expect line(petra, "none").status() == 404
+    expect petra.try_save("city/halt", "Halt!", `[{"text":" "}]`).status() == 400
+    expect petra.try_save("city/halt", "Halt!", `[{"listener":["nobody"],"text":"قف!"}]`).status()
+      == 400
+    expect petra.read("city/none").status() == 404
   })
 }
 
 test "a change to a line's text makes its variants stale" {
   with_server(() => {
     petra = write_game("petra")
-    expect petra.translate("halt", `[{"text":"قفا!"}]`).text_at("status") == "ready"
+    expect petra.save("city/halt", `[{"text":"قفا!"}]`).text_at("status") == "ready"
     petra.write("city", city.replace("Halt!", "Go!"))
-    expect line(petra, "halt").text_at("status") == "stale"
-    expect line(petra, "halt").text_at("translated_source") == "Halt!"
+    expect petra.read("city/halt").text_at("status") == "stale"
+    expect petra.read("city/halt").text_at("translated_source") == "Halt!"
 
-    late = `{"source":"Halt!","variants":[{"text":"قفا!"}]}`
-    refused = petra.translator.put("{petra.game}/chapters/city/lines/halt/variants", late)
+    refused = petra.try_save("city/halt", "Halt!", `[{"text":"قفا!"}]`)
     expect refused.status() == 409 and refused.text_at("error") == "source_changed"
-    expect petra.translate("halt", `[{"text":"اذهبا!"}]`).text_at("status") == "ready"
+    expect petra.save("city/halt", `[{"text":"اذهبا!"}]`).text_at("status") == "ready"
   })
 }
 
 test "variants come back with a chapter that was deleted by mistake" {
   with_server(() => {
     petra = write_game("petra")
-    expect petra.translate("halt", `[{"text":"قفا!"}]`).status() == 200
-    expect petra.writer.delete("{petra.game}/chapters/city").status() == 204
+    petra.save("city/halt", `[{"text":"قفا!"}]`)
+    petra.delete("city")
     petra.write("city", city)
-    expect line(petra, "halt").text_at("status") == "ready"
+    expect petra.read("city/halt").text_at("status") == "ready"
   })
 }
 
@@ -79,23 +75,23 @@ fn city_report(studio: Studio) -> Text {
 test "a change in an earlier chapter flags the lines that it affects, and leaves their table alone" {
   with_server(() => {
     petra = translate_game("petra")
-    expect petra.release().status() == 201
-    table = petra.fetch().body
+    petra.release("city")
+    table = petra.fetch("city").body
 
     petra.write("desert", longer_desert())
-    expect line(petra, "halt").json_at("flagged")
+    expect petra.read("city/halt").json_at("flagged")
       == `[{"speaker":"masculine","listeners":"masculine_plural"}]`
-    expect line(petra, "wait").json_at("flagged")
+    expect petra.read("city/wait").json_at("flagged")
       == `[{"speaker":"masculine","listeners":"feminine_dual"}]`
-    expect line(petra, "peace").json_at("flagged") == "[]"
+    expect petra.read("city/peace").json_at("flagged") == "[]"
     expect city_report(petra)
       == `{"id":"city","lines":3,"unreachable":0,"not_ready":2,"flagged":2,"last_release":1,"unwritten":[]}`
-    expect petra.fetch().body == table
+    expect petra.fetch("city").body == table
 
     // The flags stay until the client has wording for them.
-    _ = petra.translate("halt", `[{"text":"قفوا!"}]`)
-    expect petra.translate("wait", `[{"text":"مهلاً."}]`).int_at("flagged.size") == 1
-    expect petra.release().status() == 201
+    petra.save("city/halt", `[{"text":"قفوا!"}]`)
+    expect petra.save("city/wait", `[{"text":"مهلاً."}]`).int_at("flagged.size") == 1
+    petra.release("city")
     expect city_report(petra)
       == `{"id":"city","lines":3,"unreachable":0,"not_ready":0,"flagged":0,"last_release":2,"unwritten":[]}`
   })
@@ -104,9 +100,9 @@ test "a change in an earlier chapter flags the lines that it affects, and leaves
 test "a line that's added to a released chapter is flagged" {
   with_server(() => {
     petra = translate_game("petra")
-    expect petra.release().status() == 201
+    petra.release("city")
     petra.write("city", city.replace("halt", "stop"))
-    expect line(petra, "stop").int_at("flagged.size") == 1
+    expect petra.read("city/stop").int_at("flagged.size") == 1
   })
 }
 
@@ -114,12 +110,12 @@ test "before a release, a flag ends when the line is translated again or the cha
   with_server(() => {
     petra = translate_game("petra")
     petra.write("desert", longer_desert())
-    expect line(petra, "halt").int_at("flagged.size") == 1
-    expect petra.translate("halt", `[{"text":"قفوا!"}]`).json_at("flagged") == "[]"
+    expect petra.read("city/halt").int_at("flagged.size") == 1
+    expect petra.save("city/halt", `[{"text":"قفوا!"}]`).json_at("flagged") == "[]"
 
-    expect line(petra, "wait").int_at("flagged.size") == 1
+    expect petra.read("city/wait").int_at("flagged.size") == 1
     petra.write("desert", desert)
-    expect line(petra, "wait").json_at("flagged") == "[]"
+    expect petra.read("city/wait").json_at("flagged") == "[]"
   })
 }
 
@@ -127,24 +123,24 @@ test "a combination that comes back is flagged, if its line was translated witho
   with_server(() => {
     petra = translate_game("petra")
     petra.write("desert", longer_desert())
-    _ = petra.translate("halt", `[{"text":"قفوا!"}]`)
+    petra.save("city/halt", `[{"text":"قفوا!"}]`)
     both = `[{"listeners":["feminine_singular"],"text":"انتظري هنا."},`
       + `{"listeners":["feminine_dual"],"text":"انتظرا هنا."}]`
-    _ = petra.translate("wait", both)
-    expect petra.release().status() == 201
+    petra.save("city/wait", both)
+    petra.release("city")
 
     // While only one woman can hear it, the line changes, and is translated just for her.
     petra.write("desert", desert)
     petra.write("city", city.replace("Wait here.", "Run!"))
-    _ = petra.translate("wait", each(`[{"text":"اركضي!"}]`, both.replace("انتظري هنا.", "اركضي!")))
+    petra.save("city/wait", each(`[{"text":"اركضي!"}]`, both.replace("انتظري هنا.", "اركضي!")))
 
     petra.write("desert", longer_desert())
-    expect line(petra, "wait").json_at("flagged")
+    expect petra.read("city/wait").json_at("flagged")
       == `[{"speaker":"masculine","listeners":"feminine_dual"}]`
-    expect line(petra, "halt").json_at("flagged") == "[]"
+    expect petra.read("city/halt").json_at("flagged") == "[]"
 
-    expect petra.release().status() == 201
-    expect line(petra, "wait").json_at("flagged") == "[]"
+    petra.release("city")
+    expect petra.read("city/wait").json_at("flagged") == "[]"
   })
 }
 
@@ -152,9 +148,9 @@ test "a combination that comes back is flagged, if its line was translated witho
 // while they're away, and they come back.
 fn resaved_without_the_pair(text: Str) -> Studio {
   petra = write_small_game()
-  petra.add_omar()
+  petra.write("one", together("halt"))
   petra.save("one/halt", for_both)
-  expect petra.release_one().status() == 201
+  petra.release("one")
 
   petra.write("one", layla_alone.replace("Halt!", text))
   petra.save("one/halt", for_both)
@@ -166,46 +162,50 @@ fn resaved_without_the_pair(text: Str) -> Studio {
 test "released wording is flagged when it comes back for another text, until it's saved for that" {
   with_server(() => {
     petra = resaved_without_the_pair("Halt, girl!")
-    expect petra.halt().text_at("status") == "ready" and petra.halt().json_at("flagged") == to_two
-    expect petra.reviewer.get("{petra.game}/chapters/one/draft").json_at("flagged")
-      == "[\{\"id\":\"halt\",\"combinations\":{to_two}}]"
+    expect petra.read("one/halt").text_at("status") == "ready"
+      and petra.read("one/halt").json_at("flagged") == to_two
+    expect petra.draft("one").json_at("flagged") == "[\{\"id\":\"halt\",\"combinations\":{to_two}}]"
 
     // The table is the same, so there's no new release to end the flag.
-    expect petra.release_one().status() == 200 and petra.halt().json_at("flagged") == to_two
+    expect petra.try_release("one", petra.digest("one")).status() == 200
+      and petra.read("one/halt").json_at("flagged") == to_two
 
     petra.save("one/halt", for_both)
-    expect petra.halt().json_at("flagged") == "[]"
+    expect petra.read("one/halt").json_at("flagged") == "[]"
   })
 }
 
 test "released wording isn't flagged when it comes back for the same text" {
   with_server(() => {
     petra = resaved_without_the_pair("Halt!")
-    expect petra.halt().text_at("status") == "ready" and petra.halt().json_at("flagged") == "[]"
+    expect petra.read("one/halt").text_at("status") == "ready"
+      and petra.read("one/halt").json_at("flagged") == "[]"
 
     // What counts is the text that the variants translate, whatever the line says now.
     petra.write("one", together("halt").replace("Halt!", "Go!"))
-    expect petra.halt().text_at("status") == "stale" and petra.halt().json_at("flagged") == "[]"
+    expect petra.read("one/halt").text_at("status") == "stale"
+      and petra.read("one/halt").json_at("flagged") == "[]"
   })
 }
 
 test "a late save doesn't clear a flag that its translator never saw" {
   with_server(() => {
     petra = write_small_game()
-    for_layla = petra.save_halt(`[{"text":"قفي"}]`).text_at("revision")
-    petra.add_omar()
-    opened = petra.halt()
+    for_layla = petra.try_save("one/halt", "Halt!", `[{"text":"قفي"}]`).text_at("revision")
+    petra.write("one", together("halt"))
+    opened = petra.read("one/halt")
     expect opened.json_at("flagged") == to_two and opened.text_at("revision") != for_layla
 
-    late = petra.save_halt(`[{"text":"قفي!"}]`, for_layla)
+    late = petra.try_save("one/halt", "Halt!", `[{"text":"قفي!"}]`, for_layla)
     expect late.status() == 409 and late.text_at("error") == "line_changed"
-    blind = petra.save_halt(`[{"text":"قفي!"}]`)
+    blind = petra.try_save("one/halt", "Halt!", `[{"text":"قفي!"}]`)
     expect blind.status() == 409 and blind.text_at("error") == "revision_needed"
-    expect petra.halt().body == opened.body and opened.json_at("variants") == `[{"text":"قفي"}]`
+    expect petra.read("one/halt").body == opened.body
+      and opened.json_at("variants") == `[{"text":"قفي"}]`
 
     both = `[{"listeners":["feminine_singular"],"text":"قفي!"},`
       + `{"listeners":["masculine_dual"],"text":"قفا!"}]`
-    saved = petra.save_halt(both, opened.text_at("revision"))
+    saved = petra.try_save("one/halt", "Halt!", both, opened.text_at("revision"))
     expect saved.text_at("status") == "ready" and saved.json_at("flagged") == "[]"
   })
 }
@@ -217,32 +217,38 @@ test "of two translators who save the revision that they read, only one succeeds
       petra,
       Studio { ..petra, translator: hire(petra.admin, petra.game, "rana", "translator") },
     ]
-    revisions = desks.map(desk => desk.halt().text_at("revision"))
+    revisions = desks.map(desk => desk.revision("one/halt"))
     wordings = [`[{"text":"قفي!"}]`, `[{"text":"توقفي!"}]`]
     replies = simulate(
       only: [],
-      () => tasks.map_index(2, i => desks[i].save_halt(wordings[i], revisions[i])),
+      () => tasks.map_index(
+        2,
+        i => desks[i].try_save("one/halt", "Halt!", wordings[i], revisions[i]),
+      ),
     )
 
     expect replies.map(reply => reply.status()).sorted() == [200, 409]
     winner = if replies[0].status() == 200 { 0 } else { 1 }
     expect replies[1 - winner].text_at("error") == "line_changed"
-    expect petra.halt().json_at("variants") == wordings[winner]
+    expect petra.read("one/halt").json_at("variants") == wordings[winner]
   })
 }
 
 test "a save that races a new listener is refused, or leaves that listener flagged" {
   with_server(() => {
     petra = write_small_game()
-    revision = petra.save_halt(`[{"text":"قفي"}]`).text_at("revision")
+    revision = petra.try_save("one/halt", "Halt!", `[{"text":"قفي"}]`).text_at("revision")
     named: Text? = if each(true, false) { revision } else { none }
     (saved, _) = simulate(
       only: [],
-      () => tasks.all(() => petra.save_halt(`[{"text":"قفي!"}]`, named), () => petra.add_omar()),
+      () => tasks.all(
+        () => petra.try_save("one/halt", "Halt!", `[{"text":"قفي!"}]`, named),
+        () => petra.write("one", together("halt")),
+      ),
     )
 
-    expect saved.status() is 200 | 409 and petra.halt().json_at("flagged") == to_two
-    expect petra.halt().text_at("variants.0.text")
+    expect saved.status() is 200 | 409 and petra.read("one/halt").json_at("flagged") == to_two
+    expect petra.read("one/halt").text_at("variants.0.text")
       == if saved.status() == 200 { "قفي!" } else { "قفي" }
   })
 }
@@ -250,12 +256,12 @@ test "a save that races a new listener is refused, or leaves that listener flagg
 test "a revision outlasts a release, another line, a party with the same grammar and a restart" {
   with_server(() => {
     petra = write_small_game()
-    revision = petra.save_halt(`[{"text":"قفي!"}]`).text_at("revision")
-    expect petra.release_one().status() == 201
+    revision = petra.try_save("one/halt", "Halt!", `[{"text":"قفي!"}]`).text_at("revision")
+    petra.release("one")
 
     with_hala =
       small_cast.replace(`"companions":[`, `"companions":[{"id":"hala","gender":"feminine"},`)
-    expect petra.writer.put("{petra.game}/cast", with_hala).status() == 204
+    petra.set_cast(with_hala)
     script = layla_alone
       .replace(`["layla"]`, `["hala"], ["layla"]`)
       .replace(
@@ -264,12 +270,12 @@ test "a revision outlasts a release, another line, a party with the same grammar
       )
     petra.write("one", script)
     start([])
-    expect petra.halt().text_at("revision") == revision
-    listed = petra.translator.get("{petra.game}/chapters/one/lines")
+    expect petra.revision("one/halt") == revision
+    listed = petra.list_lines("one")
     expect listed.int_at("lines.size") == 2 and listed.text_at("lines.0.revision") == revision
 
     petra.write("one", script.replace("Halt!", "Stop!"))
-    refused = petra.save_halt(`[{"text":"قفي!"}]`, revision)
+    refused = petra.try_save("one/halt", "Halt!", `[{"text":"قفي!"}]`, revision)
     expect refused.status() == 409 and refused.text_at("error") == "source_changed"
   })
 }
@@ -277,10 +283,10 @@ test "a revision outlasts a release, another line, a party with the same grammar
 test "saving the same variants clears a flag, and keeps the revision" {
   with_server(() => {
     petra = write_small_game()
-    expect petra.save_halt(`[{"text":"قفوا!"}]`).status() == 200
-    petra.add_omar()
-    revision = petra.halt().text_at("revision")
-    saved = petra.save_halt(`[{"text":"قفوا!"}]`, revision)
+    expect petra.try_save("one/halt", "Halt!", `[{"text":"قفوا!"}]`).status() == 200
+    petra.write("one", together("halt"))
+    revision = petra.revision("one/halt")
+    saved = petra.try_save("one/halt", "Halt!", `[{"text":"قفوا!"}]`, revision)
     expect saved.json_at("flagged") == "[]" and saved.text_at("revision") == revision
   })
 }
@@ -289,13 +295,13 @@ test "a variant has to show something" {
   with_server(() => {
     petra = write_small_game()
     for text in ["قِفْ", "…", "؟", "٣", "♪"] {
-      expect petra.save_halt("[\{\"text\":\"{text}\"}]").status() == 200
+      expect petra.try_save("one/halt", "Halt!", "[\{\"text\":\"{text}\"}]").status() == 200
     }
 
     for text in [`\u0000`, `\u064e`, `\u064e\u200f\u0007`] {
-      refused = petra.save_halt("[\{\"text\":\"قفي\"},\{\"text\":\"{text}\"}]")
+      refused = petra.try_save("one/halt", "Halt!", "[\{\"text\":\"قفي\"},\{\"text\":\"{text}\"}]")
       expect refused.status() == 400 and refused.text_at("field") == "variants[1].text"
-      expect petra.halt().json_at("variants") == `[{"text":"♪"}]`
+      expect petra.read("one/halt").json_at("variants") == `[{"text":"♪"}]`
     }
   })
 }

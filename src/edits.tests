@@ -2,7 +2,7 @@
 // model of the rules in README.md and NOTES.md. The model calls none of the service's code.
 import json { Json }
 import random
-import server/scenarios { Reply }
+import server/scenarios
 import ./grammar { all_combinations, Audience, Combination, Gender }
 import ./main { with_server }
 import ./model
@@ -204,8 +204,6 @@ type Series {
   met: Set<Text> = Set(),
 }
 
-fn Series.path(self, chapter: Str) -> Text { "{@studio.game}/chapters/{chapter}" }
-
 fn Series.replay(edit self) {
   @model.heard = Set.of(model.play_every_way(@model.cast, @model.chapters))
 }
@@ -217,7 +215,7 @@ fn Series.recast(edit self) {
 
 fn Series.set_cast(edit self, take cast: Cast) {
   @model.cast = cast
-  expect @studio.writer.put("{@studio.game}/cast", json.encode(@model.cast)).status() == 204
+  @studio.set_cast(json.encode(@model.cast))
   @replay()
 }
 
@@ -228,7 +226,7 @@ fn Series.write(edit self, chapter: Str, take script: Chapter) {
 }
 
 fn Series.delete(edit self, chapter: Str) {
-  expect @studio.writer.delete(@path(chapter)).status() == 204
+  @studio.delete(chapter)
   _ = @model.chapters.swap_remove(chapter)
   @replay()
 }
@@ -272,9 +270,9 @@ fn Series.note_reading(edit self, chapter: Str, line: Line, revision: Str) {
 }
 
 fn Series.open(edit self, chapter: Str, line: Line) -> Reading {
-  opened = @studio.translator.get("{@path(chapter)}/lines/{line.id}")
-  reading = Reading { revision: opened.text_at("revision"), shown: @model.shown(chapter, line) }
-  @note_reading(chapter, line, reading.revision)
+  revision = @studio.revision("{chapter}/{line.id}")
+  reading = Reading { revision, shown: @model.shown(chapter, line) }
+  @note_reading(chapter, line, revision)
   reading
 }
 
@@ -286,9 +284,7 @@ fn Series.save(edit self, chapter: Str, line: Line, variants: [Variant]) {
 
 fn Series.send(edit self, chapter: Str, line: Line, variants: [Variant], reading: Reading?) {
   source = reading?.shown.source else line.text
-  var body = json.object().put("source", source).put("variants", variants)
-  if reading is some(read) { body = body.put("revision", read.revision) }
-  reply = @studio.translator.put("{@path(chapter)}/lines/{line.id}/variants", body.finish())
+  reply = @studio.try_save("{chapter}/{line.id}", source, json.encode(variants), reading?.revision)
   if @model.refusal(chapter, line, source, reading?.shown) is some(code) {
     expect reply.status() == 409 and reply.text_at("error") == code
     @met.add(code)
@@ -409,7 +405,7 @@ fn Series.copy_and_undo(edit self, chapter: Str) {
 
 fn Series.copy_to(edit self, chapter: Str, line: Line, from: (Text, Text), reading: Reading?) {
   (shown, flagged) = (@model.shown(chapter, line), @model.report(chapter, line).flagged)
-  reply = @studio.copy_line("{chapter}/{line.id}", "{from.0}/{from.1}", reading?.revision)
+  reply = @studio.try_copy("{chapter}/{line.id}", "{from.0}/{from.1}", reading?.revision)
   if @model.copy_line(chapter, line, from, reading?.shown) is some(code) {
     expect reply.text_at("error") == code
     @met.add(code)
@@ -435,22 +431,18 @@ fn Series.copy_to(edit self, chapter: Str, line: Line, from: (Text, Text), readi
   if not @model.chapters.has(from.0) { @met.add("a copy from a deleted chapter") }
 }
 
-fn Series.approve(self, chapter: Str, digest: Str) -> Reply {
-  @studio.reviewer.post("{@path(chapter)}/releases", json.object().put("digest", digest).finish())
-}
-
 fn Series.release(edit self, chapter: Str) {
   wording = @model.draft(chapter)
   for digest, table in @seen {
     if wording != table {
-      expect @approve(chapter, digest).status() == 409
+      expect @studio.try_release(chapter, digest).status() == 409
       if wording is not none { @met.add("an approval of another draft") }
     }
   }
 
-  draft = @studio.reviewer.get("{@path(chapter)}/draft")
+  draft = @studio.draft(chapter)
   digest = if draft.status() == 200 { draft.text_at("digest") } else { "" }
-  reply = @approve(chapter, digest)
+  reply = @studio.try_release(chapter, digest)
   table = wording else {
     expect draft.status() == 409 and reply.status() == 409
     @met.add("a refused release")
@@ -522,7 +514,7 @@ fn Series.compare(edit self) {
   if outlines.any(each => not each.unwritten.is_empty()) { @met.add("an unwritten chapter") }
 
   for chapter in @model.chapters.keys() {
-    listed = @studio.translator.get("{@path(chapter)}/lines")
+    listed = @studio.list_lines(chapter)
     reports = json.decode<Listed>(listed.body).lines
     for at, line in copy @model.lines(chapter) {
       @note_reading(chapter, line, listed.text_at("lines.{at}.revision"))
@@ -543,10 +535,10 @@ fn Series.compare(edit self) {
   }
 
   for chapter, tables in @model.releases {
-    last = @studio.client.get("{@path(chapter)}/table")
+    last = @studio.fetch(chapter)
     expect table_in(chapter, last.body) == tables.last()
     at = @rng.below(tables.size)
-    earlier = @studio.client.get("{@path(chapter)}/releases/{at + 1}")
+    earlier = @studio.client.get("{@studio.chapter_path(chapter)}/releases/{at + 1}")
     expect table_in(chapter, earlier.body) == tables[at]
   }
 }

@@ -146,7 +146,7 @@ fn chapter_with(steps: Str) -> Text { `{"scenes":[{"id":"gate","steps":[` + step
 test "only the game's writer saves a chapter, whatever kind of step it has" {
   with_server(() => {
     (petra, jerash) = (open_studio("petra"), open_studio("jerash"))
-    expect petra.writer.put("{petra.game}/cast", guessable_cast).status() == 204
+    petra.set_cast(guessable_cast)
     path = "{petra.game}/chapters/ruins"
     others = [
       petra.translator,
@@ -172,12 +172,12 @@ test "only the game's writer saves a chapter, whatever kind of step it has" {
 fn set_up_customer(name: Str) -> Customer {
   studio = open_studio(name)
   game = studio.game
-  expect studio.writer.put("{game}/cast", guessable_cast).status() == 204
+  studio.set_cast(guessable_cast)
   studio.write("desert", desert)
   studio.write("city", city)
   for gender in ["chosen", "feminine"] {
     recast = guessable_cast.replace("masculine", gender)
-    expect studio.writer.put("{game}/cast", recast).status() == 204
+    studio.set_cast(recast)
   }
 
   studio.write("{name}-ruins", chapter_with(every_kind_of_step.join(",")))
@@ -196,13 +196,13 @@ fn set_up_customer(name: Str) -> Customer {
     )
   }
 
-  expect studio.writer.delete("{game}/chapters/desert").status() == 204
+  studio.delete("desert")
   for line in ["halt", "wait", "peace"] {
-    _ = studio.translate(line, "[\{\"text\":\"A wording of {name}\"}]")
+    studio.save("city/{line}", "[\{\"text\":\"A wording of {name}\"}]")
   }
 
-  expect studio.copy_line("{name}-ruins/halt", from: "city/halt").status() == 200
-  expect studio.release().status() == 201
+  studio.copy_line("{name}-ruins/halt", from: "city/halt")
+  studio.release("city")
   expect studio.writer.get("{game}/chapters/city/scenes/gate/parties").status() == 200
   expect studio.client.get("{game}/chapters/city/releases/1").status() == 200
 
@@ -271,13 +271,13 @@ fn seen_by(person: TestClient, game: Str) -> List<Text> {
 test "neither the client nor another game's team can tell that drafts have changed" {
   with_server(() => {
     (petra, jerash) = (translate_game("petra"), open_studio("jerash"))
-    expect petra.release().status() == 201
+    petra.release("city")
     outsiders = [petra.client, jerash.writer, anonymous()]
     before = outsiders.map(person => seen_by(person, petra.game))
 
     petra.write("ruins", city)
     petra.write("city", city.replace("halt", "stop"))
-    expect petra.translate("wait", `[{"text":"مهلاً."}]`).status() == 200
+    petra.save("city/wait", `[{"text":"مهلاً."}]`)
     expect outsiders.map(person => seen_by(person, petra.game)) == before
     expect seen_by(jerash.writer, petra.game) == seen_by(jerash.writer, "/games/none")
   })

@@ -6,8 +6,8 @@ import ./model
 import ./script { Chapter }
 import ./main { with_server }
 import ./studio {
-  city, for_both, longer_desert, open_studio, small_cast, Studio, to_two, translate_game,
-  write_game, write_small_game,
+  city, for_both, longer_desert, new_game, open_studio, small_cast, Studio, to_two, together,
+  translate_game, write_game, write_small_game,
 }
 
 with scenarios
@@ -15,13 +15,13 @@ with scenarios
 test "a reviewer releases a finished chapter, and the client fetches its table" {
   with_server(() => {
     petra = translate_game("petra")
-    expect petra.fetch().status() == 404
-    released = petra.release()
-    expect released.status() == 201 and released.int_at("number") == 1
+    expect petra.fetch("city").status() == 404
+    released = petra.release("city")
+    expect released.int_at("number") == 1
 
-    table = petra.fetch()
+    table = petra.fetch("city")
     expect table.int_at("lines.size") == 3
-      and table.json_at("lines") == petra.draft().json_at("lines")
+      and table.json_at("lines") == petra.draft("city").json_at("lines")
     expect table.json_at("lines.1")
       == `{"id":"wait","variants":[{"combinations":`
         + `[{"speaker":"masculine","listeners":"feminine_singular"}],"text":"انتظري هنا."}]}`
@@ -34,53 +34,52 @@ test "a reviewer releases a finished chapter, and the client fetches its table" 
 test "a chapter isn't released with a gap, an overlap or a stale line" {
   with_server(() => {
     petra = translate_game("petra")
-    digest = petra.draft().text_at("digest")
+    digest = petra.digest("city")
     match each(0..3) {
       0 => petra.write("desert", longer_desert())
-      1 => _ = petra.translate("halt", `[{"text":"قفا!"},{"text":"قفا!"}]`)
+      1 => petra.save("city/halt", `[{"text":"قفا!"},{"text":"قفا!"}]`)
       else => petra.write("city", city.replace("Halt!", "Go!"))
     }
 
-    refused = petra.approve(digest)
+    refused = petra.try_release("city", digest)
     expect refused.status() == 409 and refused.text_at("error") == "not_ready"
-    expect petra.fetch().status() == 404
+    expect petra.fetch("city").status() == 404
   })
 }
 
 test "a chapter that no play reaches isn't released" {
   with_server(() => {
     petra = write_game("petra")
-    expect petra.writer.delete("{petra.game}/chapters/desert").status() == 204
-    expect petra.approve("").text_at("error") == "nothing_to_release"
+    petra.delete("desert")
+    expect petra.try_release("city", "").text_at("error") == "nothing_to_release"
   })
 }
 
 test "an edit that the reviewer hasn't read isn't released" {
   with_server(() => {
     petra = translate_game("petra")
-    digest = petra.draft().text_at("digest")
-    expect petra.translate("halt", `[{"text":"توقفا!"}]`).text_at("status") == "ready"
-    expect petra.approve(digest).text_at("error") == "draft_changed"
-    expect petra.fetch().status() == 404
+    digest = petra.digest("city")
+    expect petra.save("city/halt", `[{"text":"توقفا!"}]`).text_at("status") == "ready"
+    expect petra.try_release("city", digest).text_at("error") == "draft_changed"
+    expect petra.fetch("city").status() == 404
   })
 }
 
 test "the draft shows the reviewer its flags, which don't hold up a release" {
   with_server(() => {
     petra = write_small_game()
-    path = "{petra.game}/chapters/one"
-    expect petra.save_halt(`[{"text":"قفي!"}]`).status() == 200
-    expect petra.reviewer.get("{path}/draft").json_at("flagged") == "[]"
-    expect petra.release_one().status() == 201
+    expect petra.try_save("one/halt", "Halt!", `[{"text":"قفي!"}]`).status() == 200
+    expect petra.draft("one").json_at("flagged") == "[]"
+    petra.release("one")
 
-    petra.add_omar()
-    flagged = petra.reviewer.get("{path}/draft")
+    petra.write("one", together("halt"))
+    flagged = petra.draft("one")
     expect flagged.json_at("flagged")
       == `[{"id":"halt","combinations":[{"speaker":"masculine","listeners":"masculine_dual"}]}]`
-    expect petra.release_one().status() == 201
-    expect not petra.client.get("{path}/table").contains("flagged")
+    petra.release("one")
+    expect not petra.fetch("one").contains("flagged")
 
-    released = petra.reviewer.get("{path}/draft")
+    released = petra.draft("one")
     expect released.json_at("flagged") == "[]"
       and released.text_at("digest") == flagged.text_at("digest")
   })
@@ -101,14 +100,13 @@ fn gate_with(steps: Str) -> Text {
 
 // Returns a game whose chapter "two" is released for Layla, and for Omar if he comes from "one".
 fn released_gate() -> Studio {
-  petra = open_studio("petra")
-  expect petra.writer.put("{petra.game}/cast", small_cast).status() == 204
+  petra = new_game(small_cast)
   petra.write("one", road_to("two"))
   petra.write("two", gate_with("{stop},{you}"))
   petra.save("two/stop", for_both)
   petra.save("two/you", for_both)
-  expect petra.draft_two().json_at("dropped") == "[]"
-  petra.release_two()
+  expect petra.draft("two").json_at("dropped") == "[]"
+  petra.release("two")
   petra
 }
 
@@ -129,13 +127,12 @@ test "a misspelled branch is listed, and a draft shows the wording that it takes
     petra = released_gate()
     petra.write("one", road_to("Two"))
     expect petra.unwritten() == [`["Two"]`, "[]"]
-    expect petra.draft_two().json_at("flagged") == "[]"
-    expect petra.draft_two().json_at("dropped") == "[{loss("stop", to_two)},{loss("you", to_two)}]"
+    expect petra.draft("two").json_at("flagged") == "[]"
+    expect petra.draft("two").json_at("dropped") == "[{loss("stop", to_two)},{loss("you", to_two)}]"
 
     petra.write("one", road_to("two"))
-    expect petra.unwritten() == ["[]", "[]"] and petra.draft_two().json_at("dropped") == "[]"
-    expect petra.draft_two().text_at("digest")
-      == petra.client.get("{petra.game}/chapters/two/table").text_at("digest")
+    expect petra.unwritten() == ["[]", "[]"] and petra.draft("two").json_at("dropped") == "[]"
+    expect petra.digest("two") == petra.fetch("two").text_at("digest")
   })
 }
 
@@ -143,15 +140,15 @@ test "a deleted line drops all of its wording, which doesn't hold up a release" 
   with_server(() => {
     petra = released_gate()
     petra.write("two", gate_with(you))
-    draft = petra.draft_two()
+    draft = petra.draft("two")
     expect draft.json_at("dropped") == "[{loss("stop", to_her_and_two)}]"
 
-    petra.release_two()
-    expect not petra.client.get("{petra.game}/chapters/two/table").contains("dropped")
-    expect petra.draft_two().json_at("dropped") == "[]"
-    expect petra.draft_two().text_at("digest") == draft.text_at("digest")
+    petra.release("two")
+    expect not petra.fetch("two").contains("dropped")
+    expect petra.draft("two").json_at("dropped") == "[]"
+    expect petra.digest("two") == draft.text_at("digest")
 
-    expect petra.writer.delete("{petra.game}/chapters/two").status() == 204
+    petra.delete("two")
     expect petra.unwritten() == [`["two"]`]
   })
 }
@@ -165,12 +162,12 @@ test "dropped lines are in the order of the release, and their combinations in t
       `[{"listeners":["masculine_dual"],"text":"قفا!"},`
         + `{"listeners":["feminine_singular"],"text":"قفي!"}]`,
     )
-    petra.release_two()
+    petra.release("two")
 
     petra.write("one", road_to("Two"))
     petra.write("two", gate_with("{stop.replace("stop", "stop_2")},{you}"))
     petra.save("two/stop_2", for_both)
-    expect petra.draft_two().json_at("dropped")
+    expect petra.draft("two").json_at("dropped")
       == "[{loss("you", to_two)},{loss("stop", to_her_and_two)}]"
   })
 }
@@ -198,15 +195,15 @@ test "each unwritten chapter is listed once, as it's first named, even if no pla
 test "each release stays as it was, whatever happens to its chapter" {
   with_server(() => {
     petra = translate_game("petra")
-    expect petra.release().status() == 201
-    first = petra.fetch().body
+    petra.release("city")
+    first = petra.fetch("city").body
 
-    _ = petra.translate("halt", `[{"text":"توقفا!"}]`)
-    expect petra.fetch().body == first
-    expect petra.release().int_at("number") == 2
-    expect petra.writer.delete("{petra.game}/chapters/city").status() == 204
+    petra.save("city/halt", `[{"text":"توقفا!"}]`)
+    expect petra.fetch("city").body == first
+    expect petra.release("city").int_at("number") == 2
+    petra.delete("city")
 
-    expect petra.fetch().text_at("lines.0.variants.0.text") == "توقفا!"
+    expect petra.fetch("city").text_at("lines.0.variants.0.text") == "توقفا!"
     expect petra.client.get("{petra.game}/chapters/city/releases/1").body == first
     listed = petra.client.get("{petra.game}/releases")
     expect listed.int_at("releases.size") == 1 and listed.int_at("releases.0.number") == 2
@@ -216,8 +213,8 @@ test "each release stays as it was, whatever happens to its chapter" {
 test "when two reviewers approve one draft at once, it's released once" {
   with_server(() => {
     petra = translate_game("petra")
-    digest = petra.draft().text_at("digest")
-    replies = simulate(only: [], () => tasks.map_index(2, _ => petra.approve(digest)))
+    digest = petra.digest("city")
+    replies = simulate(only: [], () => tasks.map_index(2, _ => petra.try_release("city", digest)))
     expect replies.map(reply => reply.status()).sorted() == [200, 201]
     expect replies.all(reply => reply.int_at("number") == 1)
   })
@@ -226,19 +223,19 @@ test "when two reviewers approve one draft at once, it's released once" {
 test "a release that races a writer and a translator has what was approved, or is refused" {
   with_server(() => {
     petra = translate_game("petra")
-    approved = petra.draft()
+    approved = petra.draft("city")
     replies = simulate(only: [], () => tasks.map_index(3, i => match i {
-      0 => petra.writer.put("{petra.game}/chapters/desert", longer_desert())
-      1 => petra.translate("peace", `[{"text":"مرحباً."}]`)
-      else => petra.approve(approved.text_at("digest"))
+      0 => petra.try_write("desert", longer_desert())
+      1 => petra.save("city/peace", `[{"text":"مرحباً."}]`)
+      else => petra.try_release("city", approved.text_at("digest"))
     }))
 
     expect replies[0].status() == 204 and replies[1].status() == 200
     flagged = petra.reviewer.get("{petra.game}/chapters").int_at("chapters.0.flagged")
     if replies[2].status() == 201 {
-      expect petra.fetch().json_at("lines") == approved.json_at("lines") and flagged == 2
+      expect petra.fetch("city").json_at("lines") == approved.json_at("lines") and flagged == 2
     } else {
-      expect replies[2].status() == 409 and petra.fetch().status() == 404 and flagged == 2
+      expect replies[2].status() == 409 and petra.fetch("city").status() == 404 and flagged == 2
     }
   })
 }
@@ -247,13 +244,13 @@ test "whatever fails, an acknowledged release is kept, and a script never parts 
   set_time_limit(120s)
   with_server(() => {
     petra = translate_game("petra")
-    approved = petra.draft()
+    approved = petra.draft("city")
     (released, rewritten) = simulate(() => {
-      first = petra.approve(approved.text_at("digest"))
-      (first, petra.writer.put("{petra.game}/chapters/desert", longer_desert()))
+      first = petra.try_release("city", approved.text_at("digest"))
+      (first, petra.try_write("desert", longer_desert()))
     })
 
-    table = petra.fetch()
+    table = petra.fetch("city")
     if released.end is :status(201) or table.status() != 404 {
       expect table.int_at("number") == 1 and table.json_at("lines") == approved.json_at("lines")
     }
@@ -283,7 +280,6 @@ fn label(chapter: Str, line: Str, combination: Combination) -> Text {
 // Gives each line a variant for every combination, whose text is its label, and releases the
 // chapter. Returns the texts in its table, having checked that each is under its own combination.
 fn translate_and_release(studio: Studio, chapter: Str, lines: [Reported]) -> List<Text> {
-  path = "{studio.game}/chapters/{chapter}"
   for line in lines.filter(line => not line.missing.is_empty()) {
     variants = all_combinations.map(each => wording.Variant {
       speaker: each.speaker,
@@ -291,15 +287,13 @@ fn translate_and_release(studio: Studio, chapter: Str, lines: [Reported]) -> Lis
       text: label(chapter, line.id, each),
     })
 
-    seen = json.object().put("source", "Hello").put("revision", line.revision)
-    body = seen.put("variants", variants).finish()
-    expect studio.translator.put("{path}/lines/{line.id}/variants", body).status() == 200
+    saved = studio.try_save("{chapter}/{line.id}", "Hello", json.encode(variants), line.revision)
+    expect saved.status() == 200
   }
 
-  approval = json.object().put("digest", studio.reviewer.get("{path}/draft").text_at("digest"))
-  expect studio.reviewer.post("{path}/releases", approval.finish()).status() is 200 | 201
+  expect studio.try_release(chapter, studio.digest(chapter)).status() is 200 | 201
 
-  table = json.decode<Fetched>(studio.client.get("{path}/table").body) catch e { panic("{e}") }
+  table = json.decode<Fetched>(studio.fetch(chapter).body) catch e { panic("{e}") }
   table.lines.flat_map(line => line.variants.map(variant => {
     expect variant.combinations.map(each => label(chapter, line.id, each)) == [variant.text]
     copy variant.text
@@ -313,18 +307,18 @@ test "through any changes, tables have just what can be heard, and all that's ne
     studio = open_studio("petra")
     var rng = random.new(u64(seed)), players = model.any_cast(edit rng)
     var chapters = Map<Text, Frozen<Chapter>>(), tables = Map<Text, List<Text>>()
-    expect studio.writer.put("{studio.game}/cast", json.encode(players)).status() == 204
+    studio.set_cast(json.encode(players))
 
     for _ in 0..10 {
       changed = model.chapter_ids[rng.below(3)]
       match rng.below(6) {
         0 => {
           players = model.any_cast(edit rng)
-          expect studio.writer.put("{studio.game}/cast", json.encode(players)).status() == 204
+          studio.set_cast(json.encode(players))
         }
         1 if chapters.has(changed) => {
           _ = chapters.swap_remove(changed)
-          expect studio.writer.delete("{studio.game}/chapters/{changed}").status() == 204
+          studio.delete(changed)
         }
         else => {
           chapters[changed] = Frozen.of(model.any_chapter(edit rng))
@@ -335,7 +329,7 @@ test "through any changes, tables have just what can be heard, and all that's ne
       all_heard = model.play_every_way(players, chapters)
       for id, _ in chapters {
         heard = all_heard.filter(each => each.starts_with("{id}/"))
-        reply = studio.translator.get("{studio.game}/chapters/{id}/lines")
+        reply = studio.list_lines(id)
         lines = json.decode<Report>(reply.body).lines catch e { panic("{e}") }
         if tables.get(id) is some(table) {
           flagged = lines.flat_map(line => line.flagged.map(each => label(id, line.id, each)))

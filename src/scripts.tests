@@ -24,14 +24,14 @@ test "a writer sets the cast, which a client or a stranger can't read" {
 test "a cast that has someone twice is refused" {
   with_server(() => {
     petra = open_studio("petra")
-    refused = petra.writer.put("{petra.game}/cast", cast.replace("guard", "omar"))
+    refused = petra.try_set_cast(cast.replace("guard", "omar"))
     expect refused.status() == 422 and refused.text_at("error") == "duplicate_character"
     expect refused.text_at("message") == "cast.omar: is in the cast twice"
   })
 }
 
 fn parties_at_gate(studio: Studio, query: Str = "") -> Text {
-  studio.translator.get("{studio.game}/chapters/city/scenes/gate/parties{query}").json_at("parties")
+  studio.parties("city", "gate", query).json_at("parties")
 }
 
 test "parties carry over from one chapter to the next, and follow each change" {
@@ -44,7 +44,7 @@ test "parties carry over from one chapter to the next, and follow each change" {
     expect parties_at_gate(petra, "?from=1&limit=1") == `[["omar","nour"]]`
     expect parties_at_gate(petra, "?from=9") == "[]"
 
-    expect petra.writer.delete("{petra.game}/chapters/desert").status() == 204
+    petra.delete("desert")
     expect petra.writer.get("{petra.game}/chapters/desert").status() == 404
     expect parties_at_gate(petra) == "[]"
   })
@@ -58,7 +58,7 @@ test "a change that would leave a wrong name in the script saves nothing" {
     expect refused.status() == 422 and refused.text_at("field") == "chapters.city.zaid"
     expect petra.writer.get(path).text_at("scenes.0.steps.0.line.speakers.0") == "guard"
 
-    recast = petra.writer.put("{petra.game}/cast", cast.replace("nour", "rana"))
+    recast = petra.try_set_cast(cast.replace("nour", "rana"))
     expect recast.status() == 422 and recast.text_at("field") == "chapters.desert.nour"
     expect petra.writer.get("{petra.game}/cast").body == cast
   })

@@ -1,4 +1,5 @@
-// Helpers for the tests that run the server.
+// Helpers for the tests that run the server. One that changes something expects to succeed, unless
+// its name begins with `try_`. A line is named with its chapter, as in "city/halt".
 import json
 import server/scenarios { Reply, TestClient, anonymous, as_user }
 
@@ -41,6 +42,96 @@ pub fn open_studio(title: Str) -> Studio {
   }
 }
 
+pub fn new_game(players: Str, title: Str = "petra") -> Studio {
+  studio = open_studio(title)
+  studio.set_cast(players)
+  studio
+}
+
+pub fn Studio.chapter_path(self, chapter: Str) -> Text { "{@game}/chapters/{chapter}" }
+
+pub fn Studio.line_path(self, line: Str) -> Text { @chapter_path(line.replace("/", "/lines/")) }
+
+pub fn Studio.try_set_cast(self, players: Str) -> Reply { @writer.put("{@game}/cast", players) }
+
+pub fn Studio.set_cast(self, players: Str) { expect @try_set_cast(players).status() == 204 }
+
+pub fn Studio.try_write(self, chapter: Str, script: Str) -> Reply {
+  @writer.put(@chapter_path(chapter), script)
+}
+
+pub fn Studio.write(self, chapter: Str, script: Str) {
+  expect @try_write(chapter, script).status() == 204
+}
+
+pub fn Studio.delete(self, chapter: Str) {
+  expect @writer.delete(@chapter_path(chapter)).status() == 204
+}
+
+pub fn Studio.parties(self, chapter: Str, scene: Str, query: Str = "") -> Reply {
+  @translator.get("{@chapter_path(chapter)}/scenes/{scene}/parties{query}")
+}
+
+pub fn Studio.list_lines(self, chapter: Str) -> Reply {
+  @translator.get("{@chapter_path(chapter)}/lines")
+}
+
+pub fn Studio.read(self, line: Str) -> Reply { @translator.get(@line_path(line)) }
+
+pub fn Studio.revision(self, line: Str) -> Text { @read(line).text_at("revision") }
+
+// Sends just this source and revision, whatever the line has now.
+pub fn Studio.try_save(
+  self,
+  line: Str,
+  source: Str,
+  variants: Str,
+  revision: Str? = none,
+) -> Reply {
+  named = if revision is some(seen) { "\"revision\":{json.quote(seen)}," } else { "" }
+  body = "\{\"source\":{json.quote(source)},{named}\"variants\":{variants}}"
+  @translator.put("{@line_path(line)}/variants", body)
+}
+
+// Saves as a translator who has just read the line.
+pub fn Studio.save(self, line: Str, variants: Str) -> ignorable Reply {
+  opened = @read(line)
+  saved = @try_save(line, opened.text_at("source"), variants, opened.text_at("revision"))
+  expect saved.status() == 200
+  saved
+}
+
+pub fn Studio.try_copy(self, to: Str, from: Str, revision: Str? = none) -> Reply {
+  (chapter, some(line)) = from.cut('/') else panic("a line is named with its chapter")
+  var body = json.object().put("chapter", chapter).put("line", line)
+  if revision is some(seen) { body = body.put("revision", seen) }
+  @translator.post("{@line_path(to)}/copy", body.finish())
+}
+
+pub fn Studio.copy_line(self, to: Str, from: Str, revision: Str? = none) -> ignorable Reply {
+  copied = @try_copy(to, from, revision)
+  expect copied.status() == 200
+  copied
+}
+
+pub fn Studio.draft(self, chapter: Str) -> Reply { @reviewer.get("{@chapter_path(chapter)}/draft") }
+
+pub fn Studio.digest(self, chapter: Str) -> Text { @draft(chapter).text_at("digest") }
+
+pub fn Studio.try_release(self, chapter: Str, digest: Str) -> Reply {
+  @reviewer.post("{@chapter_path(chapter)}/releases", json.object().put("digest", digest).finish())
+}
+
+// Adds a release, as a reviewer who has just read the draft.
+pub fn Studio.release(self, chapter: Str) -> ignorable Reply {
+  released = @try_release(chapter, @digest(chapter))
+  expect released.status() == 201
+  released
+}
+
+// Fetches the chapter's last table, as the client.
+pub fn Studio.fetch(self, chapter: Str) -> Reply { @client.get("{@chapter_path(chapter)}/table") }
+
 pub const cast = `{"companions":[{"id":"omar","gender":"masculine"},`
   + `{"id":"layla","gender":"feminine"},{"id":"nour","gender":"feminine"}],`
   + `"extras":[{"id":"guard","gender":"masculine"}]}`
@@ -69,55 +160,20 @@ pub const city = """
 
 // Returns a game with that cast and those two chapters.
 pub fn write_game(title: Str) -> Studio {
-  studio = open_studio(title)
-  expect studio.writer.put("{studio.game}/cast", cast).status() == 204
+  studio = new_game(cast, title)
   studio.write("desert", desert)
   studio.write("city", city)
   studio
 }
 
-pub fn Studio.write(self, chapter: Str, script: Str) {
-  expect @writer.put("{@game}/chapters/{chapter}", script).status() == 204
-}
-
-// Saves variants for one of the city's lines, as a translator who has just read it.
-pub fn Studio.translate(self, line: Str, variants: Str) -> Reply {
-  path = "{@game}/chapters/city/lines/{line}"
-  opened = @translator.get(path)
-  seen = "\"source\":{opened.json_at("source")},\"revision\":{opened.json_at("revision")}"
-  @translator.put("{path}/variants", "\{{seen},\"variants\":{variants}}")
-}
-
-// Returns the path of a line that's named as in "city/halt".
-pub fn Studio.line_path(self, line: Str) -> Text {
-  "{@game}/chapters/{line.replace("/", "/lines/")}"
-}
-
-pub fn Studio.copy_line(self, to: Str, from: Str, revision: Str? = none) -> Reply {
-  (chapter, some(line)) = from.cut('/') else panic("a line is named with its chapter")
-  var body = json.object().put("chapter", chapter).put("line", line)
-  if revision is some(seen) { body = body.put("revision", seen) }
-  @translator.post("{@line_path(to)}/copy", body.finish())
-}
-
 // Returns that game, with all that the city needs translated.
 pub fn translate_game(title: Str) -> Studio {
   studio = write_game(title)
-  _ = studio.translate("halt", `[{"listeners":["masculine_dual"],"text":"قفا!"}]`)
-  _ = studio.translate("wait", `[{"listeners":["feminine_singular"],"text":"انتظري هنا."}]`)
-  _ = studio.translate("peace", `[{"text":"السلام عليكم."}]`)
+  studio.save("city/halt", `[{"listeners":["masculine_dual"],"text":"قفا!"}]`)
+  studio.save("city/wait", `[{"listeners":["feminine_singular"],"text":"انتظري هنا."}]`)
+  studio.save("city/peace", `[{"text":"السلام عليكم."}]`)
   studio
 }
-
-pub fn Studio.draft(self) -> Reply { @reviewer.get("{@game}/chapters/city/draft") }
-
-pub fn Studio.approve(self, digest: Str) -> Reply {
-  @reviewer.post("{@game}/chapters/city/releases", "\{\"digest\":\"{digest}\"}")
-}
-
-pub fn Studio.release(self) -> Reply { @approve(@draft().text_at("digest")) }
-
-pub fn Studio.fetch(self) -> Reply { @client.get("{@game}/chapters/city/table") }
 
 // A smaller game, whose only chapter is "one". In it the guard says "Halt!" to the party.
 pub const small_cast = `{"companions":[{"id":"layla","gender":"feminine"},`
@@ -129,28 +185,9 @@ pub const layla_alone = """
   """
 
 pub fn write_small_game() -> Studio {
-  studio = open_studio("petra")
-  expect studio.writer.put("{studio.game}/cast", small_cast).status() == 204
+  studio = new_game(small_cast)
   studio.write("one", layla_alone)
   studio
-}
-
-pub fn Studio.add_omar(self) {
-  @write("one", layla_alone.replace(`["layla"]`, `["layla"], ["layla", "omar"]`))
-}
-
-pub fn Studio.halt(self) -> Reply { @translator.get("{@game}/chapters/one/lines/halt") }
-
-pub fn Studio.save_halt(self, variants: Str, revision: Str? = none) -> Reply {
-  named = if revision is some(seen) { "\"revision\":\"{seen}\"," } else { "" }
-  body = "\{\"source\":\"Halt!\",{named}\"variants\":{variants}}"
-  @translator.put("{@game}/chapters/one/lines/halt/variants", body)
-}
-
-pub fn Studio.release_one(self) -> Reply {
-  path = "{@game}/chapters/one"
-  digest = @reviewer.get("{path}/draft").json_at("digest")
-  @reviewer.post("{path}/releases", "\{\"digest\":{digest}}")
 }
 
 pub const for_both = `[{"listeners":["feminine_singular"],"text":"قفي!"},`
@@ -165,21 +202,4 @@ pub fn alone(line: Str) -> Text { layla_alone.replace("halt", line) }
 // The same, but Omar may be with her.
 pub fn together(line: Str) -> Text {
   alone(line).replace(`["layla"]`, `["layla"], ["layla", "omar"]`)
-}
-
-pub fn Studio.read(self, line: Str) -> Reply { @translator.get(@line_path(line)) }
-
-// Saves as a translator who has just read the line.
-pub fn Studio.save(self, line: Str, variants: Str) {
-  opened = @read(line)
-  seen = "\"source\":{opened.json_at("source")},\"revision\":{opened.json_at("revision")}"
-  body = "\{{seen},\"variants\":{variants}}"
-  expect @translator.put("{@line_path(line)}/variants", body).status() == 200
-}
-
-pub fn Studio.draft_two(self) -> Reply { @reviewer.get("{@game}/chapters/two/draft") }
-
-pub fn Studio.release_two(self) {
-  approval = "\{\"digest\":{@draft_two().json_at("digest")}}"
-  expect @reviewer.post("{@game}/chapters/two/releases", approval).status() == 201
 }

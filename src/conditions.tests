@@ -2,32 +2,17 @@
 import json { Json }
 import server/scenarios { kill, start }
 import ./main { with_server }
-import ./studio { layla_alone, new_game, small_cast, Studio, write_small_game }
+import ./samples { small_cast, write_small_game }
+import ./script_json {
+  chapter, gate, go, go_to_chapter, layla_alone, no_openings, say, scene, step,
+}
+import ./studio { new_game, Studio }
 
 with scenarios
 
 const cast = `{"companions":[{"id":"layla","gender":"feminine"},{"id":"hala","gender":"feminine"},`
   + `{"id":"omar","gender":"masculine"}],"extras":[{"id":"guard","gender":"masculine"}],`
   + `"facts":["spared"]}`
-
-// These four write a script's JSON. A `condition` is some more members, as in `"min_party":2`.
-fn say(id: Str, condition: Str = "", speaker: Str = "guard") -> Text {
-  more = if condition.is_empty() { "" } else { ",{condition}" }
-  "\{\"line\":\{\"id\":\"{id}\",\"speakers\":[\"{speaker}\"],\"text\":\"Hello\"{more}}}"
-}
-
-fn go(to: Str, condition: Str = "", kind: Str = "scene") -> Text {
-  more = if condition.is_empty() { "" } else { ",{condition}" }
-  "\{\"to\":\{\"{kind}\":\"{to}\"}{more}}"
-}
-
-fn scene(id: Str, steps: [Text] = [], branches: [Text] = []) -> Text {
-  "\{\"id\":\"{id}\",\"steps\":[{steps.join(",")}],\"branches\":[{branches.join(",")}]}"
-}
-
-fn chapter(scenes: [Text], openings: Str = `["layla"]`) -> Text {
-  "\{\"openings\":[{openings}],\"scenes\":[{scenes.join(",")}]}"
-}
 
 data Need { listeners: Text }
 data Needs is Json { needs: List<Need> }
@@ -44,13 +29,13 @@ test "a party's size counts a companion who is speaking, and never an extra" {
     petra = new_game(cast)
     lines = [
       say("pair", `"min_party":2,"max_party":2`),
-      say("alone", `"max_party":1`, speaker: "layla"),
-      say("crowd", `"min_party":3`, speaker: "layla"),
+      say("alone", `"max_party":1`, speakers: ["layla"]),
+      say("crowd", `"min_party":3`, speakers: ["layla"]),
       say("never", `"min_party":3,"max_party":2`),
     ]
 
-    openings = `["layla"],["layla","hala"],["layla","hala","omar"]`
-    petra.write("one", chapter([scene("gate", lines)], openings))
+    openings = `[["layla"],["layla","hala"],["layla","hala","omar"]]`
+    petra.write("one", gate(lines, openings))
     expect needs(petra, "one/pair") == "feminine_dual"
     expect needs(petra, "one/alone") == "nobody"
     expect needs(petra, "one/crowd") == "masculine_dual"
@@ -63,12 +48,14 @@ fn camp(recruits: [Text], condition: Str) -> Text {
   var branches: List<Text> = [go("road")], tents = List<Text>()
   for name in recruits {
     branches += [go("join-{name}", condition), go("leave-{name}")]
-    for step in ["join", "leave"] {
-      tents.push(scene("{step}-{name}", ["\{\"{step}\":\"{name}\"}"], [go("camp")]))
+    for kind in ["join", "leave"] {
+      tents.push(scene("{kind}-{name}", [step(kind, name)], [go("camp")]))
     }
   }
 
-  chapter([scene("camp", [], branches), scene("road", [say("onward", speaker: "layla")])] + tents)
+  chapter(
+    [scene("camp", [], branches), scene("road", [say("onward", speakers: ["layla"])])] + tents
+  )
 }
 
 test "a camp of twenty can be followed once it says that the party is full" {
@@ -96,12 +83,12 @@ test "a party's size is a whole number from 0 to 64" {
     for field in ["min_party", "max_party"] {
       for size in ["0", "64", "65", "-1", "1.5", `"2"`, "null"] {
         condition = "\"{field}\":{size}"
-        for gate in [
+        for sent in [
           scene("gate", [say("halt", condition)]),
           scene("gate", [], [go("gate", condition)]),
         ] {
           before = petra.writer.get("{petra.game}/chapters/one").body
-          status = petra.try_write("one", chapter([gate])).status()
+          status = petra.try_write("one", chapter([sent])).status()
           after = petra.writer.get("{petra.game}/chapters/one").body
           if size is "0" | "64" {
             expect status == 204 and after.contains(condition)
@@ -114,15 +101,15 @@ test "a party's size is a whole number from 0 to 64" {
   })
 }
 
-const spare = `{"set":"spared"}`
+const spare = step("set", "spared")
 const if_spared = `"if_set":["spared"]`
 const unless_spared = `"if_clear":["spared"]`
 
 // Omar is spared and joins, or he isn't. With `has_exile`, he may also be spared and sent away.
-fn duel(has_exile: Bool = false) -> Text {
-  onward = go("two", kind: "chapter")
+fn duel(has_exile: Bool = false, sparing: Str = spare) -> Text {
+  onward = go_to_chapter("two")
   var branches: List<Text> = [go("mercy"), onward]
-  var endings: List<Text> = [scene("mercy", [spare, `{"join":"omar"}`], [onward])]
+  var endings: List<Text> = [scene("mercy", [sparing, step("join", "omar")], [onward])]
   if has_exile {
     branches.push(go("exile"))
     endings.push(scene("exile", [spare], [onward]))
@@ -135,7 +122,7 @@ fn write_duel() -> Studio {
   studio = new_game(cast)
   studio.write("one", duel())
   feast = scene("feast", [say("thanks", if_spared), say("mourn", unless_spared)])
-  studio.write("two", chapter([feast], openings: ""))
+  studio.write("two", chapter([feast], no_openings))
   studio
 }
 
@@ -200,21 +187,16 @@ test "a fact has to be declared, once, and a refusal changes nothing" {
     for (path, body, code, field) in [
       ("cast", with_facts(0), "unknown_fact", "chapters.one.spared"),
       ("cast", twice, "duplicate_fact", "cast.spared"),
+      ("chapters/one", duel(sparing: step("set", "omar")), "unknown_fact", "chapters.one.omar"),
       (
         "chapters/one",
-        duel().replace(spare, `{"set":"omar"}`),
-        "unknown_fact",
-        "chapters.one.omar",
-      ),
-      (
-        "chapters/one",
-        duel().replace(spare, `{"join":"spared"}`),
+        duel(sparing: step("join", "spared")),
         "unknown_character",
         "chapters.one.spared",
       ),
       (
         "chapters/one",
-        duel().replace(spare, say("hi", `"if_set":["omar"]`)),
+        duel(sparing: say("hi", `"if_set":["omar"]`)),
         "unknown_fact",
         "chapters.one.omar",
       ),
@@ -232,14 +214,14 @@ test "a fact has to be declared, once, and a refusal changes nothing" {
 test "a line's condition is judged at its step, and a branch's after its scene's steps" {
   with_server(() => {
     petra = new_game(cast)
-    gate = scene(
+    first = scene(
       "gate",
-      [say("again", if_spared), spare, say("now", if_spared), `{"join":"omar"}`],
+      [say("again", if_spared), spare, say("now", if_spared), step("join", "omar")],
       [go("gate"), go("cell", unless_spared), go("yard", if_spared)],
     )
 
-    yard = scene("yard", [`{"clear":"spared"}`, say("late", if_spared)])
-    petra.write("one", chapter([gate, scene("cell", [say("locked")]), yard]))
+    yard = scene("yard", [step("clear", "spared"), say("late", if_spared)])
+    petra.write("one", chapter([first, scene("cell", [say("locked")]), yard]))
     expect needs(petra, "one/again") == "masculine_dual"
     expect needs(petra, "one/now") == "feminine_singular masculine_dual"
     expect needs(petra, "one/locked") == "unreachable"
@@ -252,12 +234,12 @@ test "a line's condition is judged at its step, and a branch's after its scene's
 fn quests(number: Int, first: [Text] = [], last: [Text] = []) -> Text {
   var scenes = List<Text>()
   for i in number * 10..number * 10 + 10 {
-    var middle: List<Text> = ["\{\"set\":\"f{i}\"}"]
+    var middle: List<Text> = [step("set", "f{i}")]
     var ending: List<Text> = [say("done{i}", "\"if_set\":[\"f{i}\"]")]
     if i == 0 { middle.extend(first) }
     if i == 59 { ending.extend(last) }
 
-    next = if i % 10 == 9 { go("n{number + 1}", kind: "chapter") } else { go("first{i + 1}") }
+    next = if i % 10 == 9 { go_to_chapter("n{number + 1}") } else { go("first{i + 1}") }
     scenes += [
       scene("first{i}", [], [go("last{i}"), go("middle{i}")]),
       scene("middle{i}", middle, [go("last{i}")]),
@@ -265,7 +247,7 @@ fn quests(number: Int, first: [Text] = [], last: [Text] = []) -> Text {
     ]
   }
 
-  chapter(scenes, if number == 0 { `["layla"]` } else { "" })
+  chapter(scenes, if number == 0 { layla_alone } else { no_openings })
 }
 
 fn write_quests() -> Studio {
@@ -289,7 +271,7 @@ test "sixty quests in a row are forgotten as they end, with nothing cleared" {
 test "a fact is remembered, with its party, for a line that's sixty quests away" {
   with_server(() => {
     petra = write_quests()
-    petra.write("n0", quests(0, first: [`{"join":"omar"}`]))
+    petra.write("n0", quests(0, first: [step("join", "omar")]))
     petra.write("n5", quests(5, last: [say("epilogue", `"if_set":["f0"]`)]))
     expect needs(petra, "n5/epilogue") == "masculine_dual"
     for i in 1..60 {
@@ -313,10 +295,7 @@ test "a script in which sixty facts matter at once is refused, and not guessed a
 test "a script that uses neither reads back as it always has, with the same ETag" {
   with_server(() => {
     petra = write_small_game()
-    petra.write(
-      "one",
-      layla_alone.replace("}}]}]}", `}}], "branches": [{"to": {"scene": "gate"}}]}]}`),
-    )
+    petra.write("one", chapter([scene("gate", [say("halt")], [go("gate")])]))
     players = petra.writer.get("{petra.game}/cast")
     expect players.body == small_cast
     expect players.header("etag")

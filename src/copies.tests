@@ -2,12 +2,11 @@
 import tasks
 import server/scenarios { Reply, anonymous, kill, start }
 import ./main { with_server }
-import ./studio { alone, for_both, new_game, sign_up, small_cast, Studio, to_her, to_two, together }
+import ./samples { alone, for_anyone, for_both, for_layla, small_cast, to_her, to_two, together }
+import ./script_json { gate, layla_alone, no_openings, say }
+import ./studio { new_game, sign_up, Studio }
 
 with scenarios
-
-const for_anyone = `[{"text":"توقف!"}]`
-const for_layla = `[{"text":"قفي!"}]`
 
 fn write_two_gates(title: Str) -> Studio {
   studio = new_game(small_cast, title)
@@ -87,7 +86,7 @@ test "variants are copied from a line's old id, or from a deleted chapter" {
 test "variants are copied from an unreachable line, or from the same id in another chapter" {
   with_server(() => {
     petra = two_gates()
-    petra.write("one", alone("halt").replace(`[["layla"]]`, "[]"))
+    petra.write("one", gate([say("halt")], no_openings))
     expect petra.read("one/halt").text_at("status") == "unreachable"
     petra.write("two", together("halt"))
     expect is_ready_with(petra.copy_line("two/halt", from: "one/halt"), for_both)
@@ -151,10 +150,10 @@ test "nothing is copied from another game, even for someone who translates both"
 test "variants for another text are copied, but aren't released until they're saved for this one" {
   with_server(() => {
     petra = two_gates()
-    petra.write("two", together("stop").replace("Halt!", "Go!"))
+    petra.write("two", together("stop", "Go!"))
 
     // What counts is the text that was translated, whatever its line says now.
-    petra.write("one", together("halt").replace("Halt!", each("Halt!", "Go!")))
+    petra.write("one", together("halt", each("Halt!", "Go!")))
     copied = petra.copy_line("two/stop", from: "one/halt")
     expect copied.json_at("variants") == for_both and copied.text_at("status") == "stale"
     expect copied.text_at("translated_source") == "Halt!"
@@ -202,7 +201,7 @@ test "a listener who comes after a copy is flagged, even if the original had the
 // Returns a game in which "one/halt" was copied to "two/stop", which has these openings.
 fn copied_to_a_smaller_gate(openings: Str) -> Studio {
   petra = two_gates()
-  petra.write("two", alone("stop").replace(`[["layla"]]`, openings))
+  petra.write("two", gate([say("stop")], openings))
   petra.write("three", together("wait"))
   expect petra.copy_line("two/stop", from: "one/halt").json_at("flagged") == "[]"
   petra
@@ -210,7 +209,7 @@ fn copied_to_a_smaller_gate(openings: Str) -> Studio {
 
 test "a copy of a copy has no flag for those whom the variants were saved for" {
   with_server(() => {
-    petra = copied_to_a_smaller_gate(each(`[["layla"]]`, "[]"))
+    petra = copied_to_a_smaller_gate(each(layla_alone, no_openings))
     start([])
     for line in ["three/wait", "one/halt"] {
       copied = petra.copy_line(line, from: "two/stop")
@@ -221,7 +220,7 @@ test "a copy of a copy has no flag for those whom the variants were saved for" {
 
 test "a flag that a copy gets later isn't passed on to a copy of it" {
   with_server(() => {
-    petra = copied_to_a_smaller_gate(`[["layla"]]`)
+    petra = copied_to_a_smaller_gate(layla_alone)
     expect petra.copy_line("three/wait", from: "two/stop").json_at("flagged") == "[]"
     petra.write("two", together("stop"))
     expect petra.read("two/stop").json_at("flagged") == to_two
@@ -231,7 +230,7 @@ test "a flag that a copy gets later isn't passed on to a copy of it" {
 
 test "a copy that's then saved is passed on only for those who could hear that save" {
   with_server(() => {
-    petra = copied_to_a_smaller_gate(`[["layla"]]`)
+    petra = copied_to_a_smaller_gate(layla_alone)
     petra.save("two/stop", for_both)
     expect petra.copy_line("three/wait", from: "two/stop").json_at("flagged") == to_two
   })
@@ -329,11 +328,11 @@ test "the released words for another text end no flag, so their copy needs no re
     petra = two_gates()
     petra.save("two/stop", for_both)
     petra.release("two")
-    petra.write("one", together("halt").replace("Halt!", "Go!"))
+    petra.write("one", together("halt", "Go!"))
     petra.save("one/halt", for_both)
-    petra.write("two", alone("stop").replace("Halt!", "Go!"))
+    petra.write("two", alone("stop", "Go!"))
     petra.save("two/stop", for_anyone)
-    petra.write("two", together("stop").replace("Halt!", "Go!"))
+    petra.write("two", together("stop", "Go!"))
 
     named: Text? = if each(true, false) { petra.revision("two/stop") } else { none }
     copied = petra.copy_line("two/stop", from: "one/halt", revision: named)

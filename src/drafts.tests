@@ -2,10 +2,12 @@ import tasks
 import server/saved_state
 import server/scenarios { start }
 import ./main { with_server }
-import ./studio {
-  city, desert, for_both, hire, layla_alone, small_cast, longer_desert, Studio, to_two, together,
+import ./samples {
+  alone, city, desert, for_both, for_layla, longer_desert, small_cast, to_two, together,
   translate_game, write_game, write_small_game,
 }
+import ./script_json { gate, say }
+import ./studio { hire, Studio }
 
 with scenarios
 
@@ -48,7 +50,7 @@ test "a change to a line's text makes its variants stale" {
   with_server(() => {
     petra = write_game("petra")
     expect petra.save("city/halt", `[{"text":"قفا!"}]`).text_at("status") == "ready"
-    petra.write("city", city.replace("Halt!", "Go!"))
+    petra.write("city", city(say("halt", text: "Go!")))
     expect petra.read("city/halt").text_at("status") == "stale"
     expect petra.read("city/halt").text_at("translated_source") == "Halt!"
 
@@ -63,7 +65,7 @@ test "variants come back with a chapter that was deleted by mistake" {
     petra = write_game("petra")
     petra.save("city/halt", `[{"text":"قفا!"}]`)
     petra.delete("city")
-    petra.write("city", city)
+    petra.write("city", city())
     expect petra.read("city/halt").text_at("status") == "ready"
   })
 }
@@ -101,7 +103,7 @@ test "a line that's added to a released chapter is flagged" {
   with_server(() => {
     petra = translate_game("petra")
     petra.release("city")
-    petra.write("city", city.replace("halt", "stop"))
+    petra.write("city", city(say("stop")))
     expect petra.read("city/stop").int_at("flagged.size") == 1
   })
 }
@@ -114,7 +116,7 @@ test "before a release, a flag ends when the line is translated again or the cha
     expect petra.save("city/halt", `[{"text":"قفوا!"}]`).json_at("flagged") == "[]"
 
     expect petra.read("city/wait").int_at("flagged.size") == 1
-    petra.write("desert", desert)
+    petra.write("desert", desert())
     expect petra.read("city/wait").json_at("flagged") == "[]"
   })
 }
@@ -130,8 +132,8 @@ test "a combination that comes back is flagged, if its line was translated witho
     petra.release("city")
 
     // While only one woman can hear it, the line changes, and is translated just for her.
-    petra.write("desert", desert)
-    petra.write("city", city.replace("Wait here.", "Run!"))
+    petra.write("desert", desert())
+    petra.write("city", city(omars_text: "Run!"))
     petra.save("city/wait", each(`[{"text":"اركضي!"}]`, both.replace("انتظري هنا.", "اركضي!")))
 
     petra.write("desert", longer_desert())
@@ -152,10 +154,10 @@ fn resaved_without_the_pair(text: Str) -> Studio {
   petra.save("one/halt", for_both)
   petra.release("one")
 
-  petra.write("one", layla_alone.replace("Halt!", text))
+  petra.write("one", alone("halt", text))
   petra.save("one/halt", for_both)
   start([])
-  petra.write("one", together("halt").replace("Halt!", text))
+  petra.write("one", together("halt", text))
   petra
 }
 
@@ -182,7 +184,7 @@ test "released wording isn't flagged when it comes back for the same text" {
       and petra.read("one/halt").json_at("flagged") == "[]"
 
     // What counts is the text that the variants translate, whatever the line says now.
-    petra.write("one", together("halt").replace("Halt!", "Go!"))
+    petra.write("one", together("halt", "Go!"))
     expect petra.read("one/halt").text_at("status") == "stale"
       and petra.read("one/halt").json_at("flagged") == "[]"
   })
@@ -191,21 +193,19 @@ test "released wording isn't flagged when it comes back for the same text" {
 test "a late save doesn't clear a flag that its translator never saw" {
   with_server(() => {
     petra = write_small_game()
-    for_layla = petra.try_save("one/halt", "Halt!", `[{"text":"قفي"}]`).text_at("revision")
+    earlier = petra.try_save("one/halt", "Halt!", `[{"text":"قفي"}]`).text_at("revision")
     petra.write("one", together("halt"))
     opened = petra.read("one/halt")
-    expect opened.json_at("flagged") == to_two and opened.text_at("revision") != for_layla
+    expect opened.json_at("flagged") == to_two and opened.text_at("revision") != earlier
 
-    late = petra.try_save("one/halt", "Halt!", `[{"text":"قفي!"}]`, for_layla)
+    late = petra.try_save("one/halt", "Halt!", for_layla, earlier)
     expect late.status() == 409 and late.text_at("error") == "line_changed"
-    blind = petra.try_save("one/halt", "Halt!", `[{"text":"قفي!"}]`)
+    blind = petra.try_save("one/halt", "Halt!", for_layla)
     expect blind.status() == 409 and blind.text_at("error") == "revision_needed"
     expect petra.read("one/halt").body == opened.body
       and opened.json_at("variants") == `[{"text":"قفي"}]`
 
-    both = `[{"listeners":["feminine_singular"],"text":"قفي!"},`
-      + `{"listeners":["masculine_dual"],"text":"قفا!"}]`
-    saved = petra.try_save("one/halt", "Halt!", both, opened.text_at("revision"))
+    saved = petra.try_save("one/halt", "Halt!", for_both, opened.text_at("revision"))
     expect saved.text_at("status") == "ready" and saved.json_at("flagged") == "[]"
   })
 }
@@ -218,7 +218,7 @@ test "of two translators who save the revision that they read, only one succeeds
       Studio { ..petra, translator: hire(petra.admin, petra.game, "rana", "translator") },
     ]
     revisions = desks.map(desk => desk.revision("one/halt"))
-    wordings = [`[{"text":"قفي!"}]`, `[{"text":"توقفي!"}]`]
+    wordings: List<Text> = [for_layla, `[{"text":"توقفي!"}]`]
     replies = simulate(
       only: [],
       () => tasks.map_index(
@@ -242,7 +242,7 @@ test "a save that races a new listener is refused, or leaves that listener flagg
     (saved, _) = simulate(
       only: [],
       () => tasks.all(
-        () => petra.try_save("one/halt", "Halt!", `[{"text":"قفي!"}]`, named),
+        () => petra.try_save("one/halt", "Halt!", for_layla, named),
         () => petra.write("one", together("halt")),
       ),
     )
@@ -256,26 +256,21 @@ test "a save that races a new listener is refused, or leaves that listener flagg
 test "a revision outlasts a release, another line, a party with the same grammar and a restart" {
   with_server(() => {
     petra = write_small_game()
-    revision = petra.try_save("one/halt", "Halt!", `[{"text":"قفي!"}]`).text_at("revision")
+    revision = petra.try_save("one/halt", "Halt!", for_layla).text_at("revision")
     petra.release("one")
 
     with_hala =
       small_cast.replace(`"companions":[`, `"companions":[{"id":"hala","gender":"feminine"},`)
     petra.set_cast(with_hala)
-    script = layla_alone
-      .replace(`["layla"]`, `["hala"], ["layla"]`)
-      .replace(
-        `"Halt!"}}`,
-        `"Halt!"}}, {"line": {"id": "go", "speakers": ["guard"], "text": "Go."}}`,
-      )
-    petra.write("one", script)
+    (openings, go_on) = (`[["hala"],["layla"]]`, say("go", text: "Go."))
+    petra.write("one", gate([say("halt"), go_on], openings))
     start([])
     expect petra.revision("one/halt") == revision
     listed = petra.list_lines("one")
     expect listed.int_at("lines.size") == 2 and listed.text_at("lines.0.revision") == revision
 
-    petra.write("one", script.replace("Halt!", "Stop!"))
-    refused = petra.try_save("one/halt", "Halt!", `[{"text":"قفي!"}]`, revision)
+    petra.write("one", gate([say("halt", text: "Stop!"), go_on], openings))
+    refused = petra.try_save("one/halt", "Halt!", for_layla, revision)
     expect refused.status() == 409 and refused.text_at("error") == "source_changed"
   })
 }

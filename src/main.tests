@@ -3,7 +3,9 @@ import json
 import server/access_test { Customer }
 import server/request_search
 import server/scenarios { TestClient, anonymous, as_user, day, wait }
-import ./studio { cast, city, desert, hire, log_in, open_studio, sign_up, translate_game }
+import ./samples { cast, city, city_lines, desert, translate_game }
+import ./script_json { gate, no_openings, say }
+import ./studio { hire, log_in, open_studio, sign_up }
 
 pub fn with_server(scene: fn()) {
   scenarios.run(main, settings: ["ADMIN_NAME=admin", "ADMIN_PASSWORD=admin password"], scene)
@@ -140,8 +142,6 @@ const every_kind_of_step: List<Text> = [
     + `"if_set":["cast"],"if_clear":["spared"],"min_party":1,"max_party":2,"text":"Hail!"}}`,
 ]
 
-fn chapter_with(steps: Str) -> Text { `{"scenes":[{"id":"gate","steps":[` + steps + "]}]}" }
-
 // This doesn't depend on any guess, and fails if a kind of step can't be saved.
 test "only the game's writer saves a chapter, whatever kind of step it has" {
   with_server(() => {
@@ -158,11 +158,11 @@ test "only the game's writer saves a chapter, whatever kind of step it has" {
     ]
     for step in every_kind_of_step {
       before = petra.writer.get(path).body
-      expect others.map(person => person.put(path, chapter_with(step)).status())
+      expect others.map(person => person.put(path, gate([step], no_openings)).status())
         == [403, 403, 403, 404, 404, 401]
       expect petra.writer.get(path).body == before
 
-      petra.write("ruins", chapter_with(step))
+      petra.write("ruins", gate([step], no_openings))
       expect petra.writer.get(path).json_at("scenes.0.steps.0") == step
     }
   })
@@ -173,27 +173,24 @@ fn set_up_customer(name: Str) -> Customer {
   studio = open_studio(name)
   game = studio.game
   studio.set_cast(guessable_cast)
-  studio.write("desert", desert)
-  studio.write("city", city)
+  studio.write("desert", desert())
+  studio.write("city", city())
   for gender in ["chosen", "feminine"] {
     recast = guessable_cast.replace("masculine", gender)
     studio.set_cast(recast)
   }
 
-  studio.write("{name}-ruins", chapter_with(every_kind_of_step.join(",")))
+  studio.write("{name}-ruins", gate(every_kind_of_step, no_openings))
 
-  secret = city.replace("Halt!", "A secret of {name}")
-  studio.write("city", secret.replace(`{"scenes"`, `{"openings": [["omar", "layla"]], "scenes"`))
-  studio.write("{name}-ruins", secret.replace(`"steps": [`, `"steps": [{"leave": "nour"},`))
-  for extra in [
-    `"speakers": ["guard", "omar"], "present": ["omar"]`,
-    `"speakers": ["guard"], "absent": ["nour"]`,
+  secret = "A secret of {name}"
+  lines = city_lines(say("halt", text: secret))
+  studio.write("city", gate(lines, `[["omar","layla"]]`))
+  studio.write("{name}-ruins", gate([`{"leave":"nour"}`] + lines, no_openings))
+  for varied in [
+    say("halt", `"present":["omar"]`, secret, speakers: ["guard", "omar"]),
+    say("halt", `"absent":["nour"]`, secret),
   ] {
-    varied = secret.replace(`"speakers": ["guard"]`, extra)
-    studio.write(
-      "{name}-ruins",
-      varied.replace(`{"scenes"`, `{"openings": [[], ["omar"]], "scenes"`),
-    )
+    studio.write("{name}-ruins", gate(city_lines(varied), `[[],["omar"]]`))
   }
 
   studio.delete("desert")
@@ -252,9 +249,10 @@ fn seen_by(person: TestClient, game: Str) -> List<Text> {
 
   var replies = paths.map(path => (path, person.get(game + path)))
   replies.push(("/cast", person.put("{game}/cast", "\{}")))
+  script = city()
   for chapter in ["city", "ruins"] {
     for (method, part, body) in [
-      ("PUT", "", city[..]),
+      ("PUT", "", script[..]),
       ("DELETE", "", ""),
       ("PUT", "/lines/halt/variants", `{"source":"Halt!","variants":[]}`),
       ("POST", "/lines/halt/copy", `{"chapter":"city","line":"wait"}`),
@@ -275,8 +273,8 @@ test "neither the client nor another game's team can tell that drafts have chang
     outsiders = [petra.client, jerash.writer, anonymous()]
     before = outsiders.map(person => seen_by(person, petra.game))
 
-    petra.write("ruins", city)
-    petra.write("city", city.replace("halt", "stop"))
+    petra.write("ruins", city())
+    petra.write("city", city(say("stop")))
     petra.save("city/wait", `[{"text":"مهلاً."}]`)
     expect outsiders.map(person => seen_by(person, petra.game)) == before
     expect seen_by(jerash.writer, petra.game) == seen_by(jerash.writer, "/games/none")

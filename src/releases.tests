@@ -5,10 +5,12 @@ import ./grammar { all_combinations, Combination }
 import ./model
 import ./script { Chapter }
 import ./main { with_server }
-import ./studio {
-  city, for_both, longer_desert, new_game, open_studio, small_cast, Studio, to_two, together,
-  translate_game, write_game, write_small_game,
+import ./samples {
+  city, for_both, for_layla, longer_desert, small_cast, to_two, together, translate_game,
+  write_game, write_small_game,
 }
+import ./script_json { chapter, gate, go, go_to_chapter, no_openings, say, scene, step }
+import ./studio { new_game, open_studio, Studio }
 
 with scenarios
 
@@ -38,7 +40,7 @@ test "a chapter isn't released with a gap, an overlap or a stale line" {
     match each(0..3) {
       0 => petra.write("desert", longer_desert())
       1 => petra.save("city/halt", `[{"text":"قفا!"},{"text":"قفا!"}]`)
-      else => petra.write("city", city.replace("Halt!", "Go!"))
+      else => petra.write("city", city(say("halt", text: "Go!")))
     }
 
     refused = petra.try_release("city", digest)
@@ -68,7 +70,7 @@ test "an edit that the reviewer hasn't read isn't released" {
 test "the draft shows the reviewer its flags, which don't hold up a release" {
   with_server(() => {
     petra = write_small_game()
-    expect petra.try_save("one/halt", "Halt!", `[{"text":"قفي!"}]`).status() == 200
+    expect petra.try_save("one/halt", "Halt!", for_layla).status() == 200
     expect petra.draft("one").json_at("flagged") == "[]"
     petra.release("one")
 
@@ -86,23 +88,18 @@ test "the draft shows the reviewer its flags, which don't hold up a release" {
 }
 
 // Omar joins Layla, and they go on to this chapter.
-fn road_to(chapter: Str) -> Text {
-  `{"openings":[["layla"]],"scenes":[{"id":"road","steps":[{"join":"omar"}],`
-    + "\"branches\":[\{\"to\":\{\"chapter\":\"{chapter}\"}}]}]}"
+fn road_to(next: Str) -> Text {
+  chapter([scene("road", [step("join", "omar")], [go_to_chapter(next)])])
 }
 
-const stop = `{"line":{"id":"stop","speakers":["guard"],"text":"Halt!"}}`
-const you = `{"line":{"id":"you","speakers":["guard"],"present":["omar"],"text":"Halt!"}}`
-
-fn gate_with(steps: Str) -> Text {
-  `{"openings":[["layla"]],"scenes":[{"id":"gate","steps":[` + steps + "]}]}"
-}
+const stop = say("stop")
+const you = say("you", `"present":["omar"]`)
 
 // Returns a game whose chapter "two" is released for Layla, and for Omar if he comes from "one".
 fn released_gate() -> Studio {
   petra = new_game(small_cast)
   petra.write("one", road_to("two"))
-  petra.write("two", gate_with("{stop},{you}"))
+  petra.write("two", gate([stop, you]))
   petra.save("two/stop", for_both)
   petra.save("two/you", for_both)
   expect petra.draft("two").json_at("dropped") == "[]"
@@ -139,7 +136,7 @@ test "a misspelled branch is listed, and a draft shows the wording that it takes
 test "a deleted line drops all of its wording, which doesn't hold up a release" {
   with_server(() => {
     petra = released_gate()
-    petra.write("two", gate_with(you))
+    petra.write("two", gate([you]))
     draft = petra.draft("two")
     expect draft.json_at("dropped") == "[{loss("stop", to_her_and_two)}]"
 
@@ -156,7 +153,7 @@ test "a deleted line drops all of its wording, which doesn't hold up a release" 
 test "dropped lines are in the order of the release, and their combinations in that of flags" {
   with_server(() => {
     petra = released_gate()
-    petra.write("two", gate_with("{you},{stop}"))
+    petra.write("two", gate([you, stop]))
     petra.save(
       "two/stop",
       `[{"listeners":["masculine_dual"],"text":"قفا!"},`
@@ -165,7 +162,7 @@ test "dropped lines are in the order of the release, and their combinations in t
     petra.release("two")
 
     petra.write("one", road_to("Two"))
-    petra.write("two", gate_with("{stop.replace("stop", "stop_2")},{you}"))
+    petra.write("two", gate([say("stop_2"), you]))
     petra.save("two/stop_2", for_both)
     expect petra.draft("two").json_at("dropped")
       == "[{loss("you", to_two)},{loss("stop", to_her_and_two)}]"
@@ -175,19 +172,13 @@ test "dropped lines are in the order of the release, and their combinations in t
 test "each unwritten chapter is listed once, as it's first named, even if no play can go there" {
   with_server(() => {
     petra = write_small_game()
-    petra.write(
-      "two",
-      """
-        \{"scenes": [
-          \{"id": "a", "branches": [
-            \{"to": \{"chapter": "z"}, "present": ["omar"], "absent": ["omar"]},
-            \{"to": \{"chapter": "one"}}, \{"to": \{"chapter": "two"}}, \{"to": \{"scene": "b"}}]},
-          \{"id": "b", "branches": [\{"to": \{"chapter": "a"}}, \{"to": \{"chapter": "z"}}]}]}
-        """,
-    )
+    shut = go_to_chapter("z", `"present":["omar"],"absent":["omar"]`)
+    first = scene("a", [], [shut, go_to_chapter("one"), go_to_chapter("two"), go("b")])
+    second = scene("b", [], [go_to_chapter("a"), go_to_chapter("z")])
+    petra.write("two", chapter([first, second], no_openings))
 
     // Another game's chapter is no part of this script.
-    open_studio("jerash").write("z", `{"scenes":[{"id":"a"}]}`)
+    open_studio("jerash").write("z", gate([], no_openings))
     expect petra.unwritten() == ["[]", `["z","a"]`]
   })
 }

@@ -1,10 +1,9 @@
 import tasks
 import server/scenarios
 import ./main { with_server }
-import ./studio {
-  cast, city, layla_alone, longer_desert, open_studio, sign_up, small_cast, Studio, write_game,
-  write_small_game,
-}
+import ./samples { alone, cast, city, longer_desert, small_cast, write_game, write_small_game }
+import ./script_json { chapter, say }
+import ./studio { open_studio, sign_up, Studio }
 
 with scenarios
 
@@ -54,7 +53,7 @@ test "a change that would leave a wrong name in the script saves nothing" {
   with_server(() => {
     petra = write_game("petra")
     path = "{petra.game}/chapters/city"
-    refused = petra.writer.put(path, city.replace("guard", "zaid"))
+    refused = petra.writer.put(path, city(say("halt", speakers: ["zaid"])))
     expect refused.status() == 422 and refused.text_at("field") == "chapters.city.zaid"
     expect petra.writer.get(path).text_at("scenes.0.steps.0.line.speakers.0") == "guard"
 
@@ -71,7 +70,7 @@ test "of two writers who edit the version that they read, only one succeeds" {
     careful = petra.writer.with_header("if-match", petra.writer.get(path).header("etag"))
     replies = simulate(
       only: [],
-      () => tasks.map_index(2, i => careful.put(path, city.replace("Halt!", "Halt {i}"))),
+      () => tasks.map_index(2, i => careful.put(path, city(say("halt", text: "Halt {i}")))),
     )
     expect replies.map(reply => reply.status()).sorted() == [204, 412]
     expect careful.delete(path).status() == 412
@@ -121,7 +120,7 @@ test "of two writers who fill in a new game's cast at once, only one succeeds" {
 fn script_writes() -> List<(Text, Text, List<Text>)> {
   [
     ("PUT", "/cast", [cast_with("hala", "feminine"), small_cast]),
-    ("PUT", "/chapters/one", [layla_alone.replace("Halt!", "Stop!"), layla_alone]),
+    ("PUT", "/chapters/one", [alone("halt", "Stop!"), alone("halt")]),
     ("DELETE", "/chapters/one", ["", ""]),
   ]
 }
@@ -137,7 +136,7 @@ test "a write with If-Match works just if what its sender read is still there" (
     for (which, wording, age) in steps {
       (method, part, bodies) = script_writes()[which % 3]
       path = petra.game + part
-      if petra.writer.get(path).status() == 404 { petra.write("one", layla_alone) }
+      if petra.writer.get(path).status() == 404 { petra.write("one", alone("halt")) }
 
       now = petra.writer.get(path)
       edit earlier = readings.get_or_insert(part, [])

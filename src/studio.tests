@@ -131,75 +131,3 @@ pub fn Studio.release(self, chapter: Str) -> ignorable Reply {
 
 // Fetches the chapter's last table, as the client.
 pub fn Studio.fetch(self, chapter: Str) -> Reply { @client.get("{@chapter_path(chapter)}/table") }
-
-pub const cast = `{"companions":[{"id":"omar","gender":"masculine"},`
-  + `{"id":"layla","gender":"feminine"},{"id":"nour","gender":"feminine"}],`
-  + `"extras":[{"id":"guard","gender":"masculine"}]}`
-
-// Omar sets out with Layla or with Nour, and goes on to the chapter "city".
-pub const desert = """
-  \{"openings": [["omar"]], "scenes": [
-    \{"id": "well", "branches": [\{"to": \{"scene": "north"}}, \{"to": \{"scene": "south"}}]},
-    \{"id": "north", "steps": [\{"join": "layla"}], "branches": [\{"to": \{"chapter": "city"}}]},
-    \{"id": "south", "steps": [\{"join": "nour"}], "branches": [\{"to": \{"chapter": "city"}}]}]}
-  """
-
-// The same, except that the south road may also be taken after the north one.
-pub fn longer_desert() -> Text {
-  north = `"layla"}], "branches": [`
-  desert.replace(north, north + `{"to": {"scene": "south"}}, `)
-}
-
-// The guard speaks to the whole party, and Omar to his companions.
-pub const city = """
-  \{"scenes": [\{"id": "gate", "steps": [
-    \{"line": \{"id": "halt", "speakers": ["guard"], "text": "Halt!"}},
-    \{"line": \{"id": "wait", "speakers": ["omar"], "text": "Wait here."}},
-    \{"line": \{"id": "peace", "speakers": ["omar"], "listeners": ["guard"], "text": "Peace."}}]}]}
-  """
-
-// Returns a game with that cast and those two chapters.
-pub fn write_game(title: Str) -> Studio {
-  studio = new_game(cast, title)
-  studio.write("desert", desert)
-  studio.write("city", city)
-  studio
-}
-
-// Returns that game, with all that the city needs translated.
-pub fn translate_game(title: Str) -> Studio {
-  studio = write_game(title)
-  studio.save("city/halt", `[{"listeners":["masculine_dual"],"text":"قفا!"}]`)
-  studio.save("city/wait", `[{"listeners":["feminine_singular"],"text":"انتظري هنا."}]`)
-  studio.save("city/peace", `[{"text":"السلام عليكم."}]`)
-  studio
-}
-
-// A smaller game, whose only chapter is "one". In it the guard says "Halt!" to the party.
-pub const small_cast = `{"companions":[{"id":"layla","gender":"feminine"},`
-  + `{"id":"omar","gender":"masculine"}],"extras":[{"id":"guard","gender":"masculine"}]}`
-
-pub const layla_alone = """
-  \{"openings": [["layla"]], "scenes": [\{"id": "gate", "steps": [
-    \{"line": \{"id": "halt", "speakers": ["guard"], "text": "Halt!"}}]}]}
-  """
-
-pub fn write_small_game() -> Studio {
-  studio = new_game(small_cast)
-  studio.write("one", layla_alone)
-  studio
-}
-
-pub const for_both = `[{"listeners":["feminine_singular"],"text":"قفي!"},`
-  + `{"listeners":["masculine_dual"],"text":"قفا!"}]`
-
-pub const to_her = `[{"speaker":"masculine","listeners":"feminine_singular"}]`
-pub const to_two = `[{"speaker":"masculine","listeners":"masculine_dual"}]`
-
-// A chapter in which the guard says "Halt!" to Layla alone.
-pub fn alone(line: Str) -> Text { layla_alone.replace("halt", line) }
-
-// The same, but Omar may be with her.
-pub fn together(line: Str) -> Text {
-  alone(line).replace(`["layla"]`, `["layla"], ["layla", "omar"]`)
-}

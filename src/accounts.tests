@@ -1,5 +1,6 @@
+import json
 import tasks
-import server/scenarios { hour, wait, start, TestClient }
+import server/scenarios { anonymous, hour, wait, start, TestClient }
 import ./main { with_server }
 import ./studio
 
@@ -8,6 +9,43 @@ with scenarios
 // Restarts the server with another admin.
 fn add_admin(name: Str) {
   start(["ADMIN_NAME={name}", "ADMIN_PASSWORD={name} password"])
+}
+
+fn login_status(name: Str, password: Str) -> Int {
+  login = json.object().put("name", name).put("password", password)
+  anonymous().post("/login", login.finish()).status()
+}
+
+test "logging out ends only its own session" {
+  with_server(() => {
+    (first, second) = (studio.log_in("admin"), studio.log_in("admin"))
+    expect second.post("/logout", "").status() == 204
+    expect second.get("/games").status() == 401 and first.get("/games").status() == 200
+  })
+}
+
+test "a restart with another password doesn't change the admin's" {
+  with_server(() => {
+    start(["ADMIN_NAME=admin", "ADMIN_PASSWORD=another password"])
+    expect login_status("admin", "another password") == 401
+    expect login_status("admin", "admin password") == 200
+  })
+}
+
+test "a leaked password is shut out by adding another admin, and deleting the old one" {
+  with_server(() => {
+    thief = studio.log_in("admin")
+    add_admin("second")
+    expect thief.get("/games").status() == 200
+
+    expect studio.log_in("admin").delete("/me").status() == 204
+    expect thief.get("/games").status() == 401 and login_status("admin", "admin password") == 401
+    expect studio.log_in("second").post("/games", `{"title":"Petra"}`).status() == 201
+
+    // The old settings don't bring the account back.
+    add_admin("admin")
+    expect login_status("admin", "admin password") == 401
+  })
 }
 
 test "the last admin can't leave, but may once there's another" {

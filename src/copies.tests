@@ -2,25 +2,13 @@
 import tasks
 import server/scenarios { Reply, anonymous, kill, start }
 import ./main { with_server }
-import ./samples { alone, for_anyone, for_both, for_layla, small_cast, to_her, to_two, together }
+import ./samples {
+  alone, for_anyone, for_both, for_layla, to_her, to_two, together, two_gates, write_two_gates,
+}
 import ./script_json { gate, layla_alone, no_openings, say }
-import ./studio { new_game, sign_up, Studio }
+import ./studio { sign_up, Studio }
 
 with scenarios
-
-fn write_two_gates(title: Str) -> Studio {
-  studio = new_game(small_cast, title)
-  studio.write("one", together("halt"))
-  studio.write("two", together("stop"))
-  studio
-}
-
-// Returns that game, with "one/halt" translated.
-fn two_gates() -> Studio {
-  petra = write_two_gates("petra")
-  petra.save("one/halt", for_both)
-  petra
-}
 
 fn is_ready_with(line: Reply, variants: Str) -> Bool {
   line.status() == 200
@@ -285,6 +273,25 @@ test "a copy that names a revision doesn't overwrite a colleague's save" {
     now = petra.revision("two/stop")
     expect has_nothing_to_copy(petra.try_copy("two/stop", from: "nine/halt", revision: now))
     expect is_ready_with(petra.copy_line("two/stop", from: "one/halt", revision: now), for_both)
+  })
+}
+
+test "saving the same variants for a new text isn't a change that a copy's revision guards" {
+  with_server(() => {
+    petra = two_gates()
+    petra.save("two/stop", for_both)
+    petra.write("two", together("stop", "Go!"))
+    opened = petra.read("two/stop")
+    expect opened.text_at("status") == "stale"
+
+    seen = opened.text_at("revision")
+    confirmed = petra.save("two/stop", for_both)
+    expect confirmed.text_at("status") == "ready" and confirmed.text_at("revision") == seen
+
+    petra.copy_line("two/stop", from: "one/halt", revision: seen)
+    expect petra.read("two/stop").text_at("status") == "stale"
+    draft = petra.draft("two")
+    expect draft.status() == 409 and draft.text_at("error") == "not_ready"
   })
 }
 

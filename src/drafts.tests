@@ -3,8 +3,8 @@ import server/saved_state
 import server/scenarios { start }
 import ./main { with_server }
 import ./samples {
-  alone, city, desert, for_both, for_layla, longer_desert, small_cast, to_two, together,
-  translate_game, write_game, write_small_game,
+  alone, city, desert, for_anyone, for_both, for_layla, longer_desert, small_cast, to_two, together,
+  translate_game, two_gates, write_game, write_small_game,
 }
 import ./script_json { gate, say }
 import ./studio { hire, Studio }
@@ -298,6 +298,34 @@ test "a variant has to show something" {
       expect refused.status() == 400 and refused.text_at("field") == "variants[1].text"
       expect petra.read("one/halt").json_at("variants") == `[{"text":"♪"}]`
     }
+  })
+}
+
+test "a save is refused for its variants, then its line, its source and its revision" {
+  with_server(() => {
+    petra = two_gates()
+    petra.write("two", alone("stop"))
+    petra.save("two/stop", for_anyone)
+    petra.write("two", together("stop"))
+    before = petra.read("two/stop")
+    expect before.json_at("flagged") == to_two
+
+    for line in ["two/stop", "two/gone"] {
+      refused = petra.try_save(line, "Go!", `[{"text":"\u064e"}]`, "x")
+      expect refused.status() == 400 and refused.text_at("field") == "variants[0].text"
+    }
+
+    expect petra.try_save("two/gone", "Go!", for_anyone, "x").status() == 404
+    null_revision = "\{\"source\":\"Halt!\",\"revision\":null,\"variants\":{for_anyone}}"
+    refusals = [
+      petra.try_save("two/stop", "Go!", for_anyone, "x"),
+      petra.try_save("two/stop", "Halt!", for_anyone, "x"),
+      petra.translator.put("{petra.line_path("two/stop")}/variants", null_revision),
+    ]
+
+    expect refusals.map(reply => "{reply.status()} {reply.text_at("error")}")
+      == ["409 source_changed", "409 line_changed", "409 revision_needed"]
+    expect petra.read("two/stop").body == before.body
   })
 }
 

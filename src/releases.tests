@@ -2,13 +2,13 @@ import random
 import tasks
 import server/scenarios
 import ./grammar { all_combinations, Combination }
-import ./model
-import ./script { Chapter }
 import ./main { with_server }
+import ./model
 import ./samples {
-  city, for_both, for_layla, longer_desert, small_cast, to_two, together, translate_game,
-  write_game, write_small_game,
+  alone, city, for_anyone, for_both, for_layla, longer_desert, small_cast, to_two, together,
+  translate_game, two_gates, write_game, write_small_game,
 }
+import ./script { Chapter }
 import ./script_json { chapter, gate, go, go_to_chapter, no_openings, say, scene, step }
 import ./studio { new_game, open_studio, Studio }
 
@@ -150,6 +150,22 @@ test "a deleted line drops all of its wording, which doesn't hold up a release" 
   })
 }
 
+test "an approval names only the digest, whatever has been released since the draft was read" {
+  with_server(() => {
+    petra = two_gates()
+    petra.write("one", alone("halt"))
+    seen = petra.draft("one")
+    expect seen.json_at("dropped") == "[]"
+
+    petra.write("one", together("halt"))
+    petra.release("one")
+    petra.write("one", alone("halt"))
+    expect petra.draft("one").json_at("dropped") == "[{loss("halt", to_two)}]"
+    released = petra.try_release("one", seen.text_at("digest"))
+    expect released.status() == 201 and released.int_at("number") == 2
+  })
+}
+
 test "dropped lines are in the order of the release, and their combinations in that of flags" {
   with_server(() => {
     petra = released_gate()
@@ -198,6 +214,34 @@ test "each release stays as it was, whatever happens to its chapter" {
     expect petra.client.get("{petra.game}/chapters/city/releases/1").body == first
     listed = petra.client.get("{petra.game}/releases")
     expect listed.int_at("releases.size") == 1 and listed.int_at("releases.0.number") == 2
+  })
+}
+
+test "a table's ETag has its number, so the same wording in a later release is sent again" {
+  with_server(() => {
+    petra = two_gates()
+    petra.save("two/stop", for_both)
+    petra.release("two")
+    digest = petra.release("one").text_at("digest")
+    etag = petra.fetch("one").header("etag")
+    expect etag == "\"1-{digest}\""
+
+    for variants in [for_anyone, for_both] {
+      petra.save("one/halt", variants)
+      petra.release("one")
+    }
+
+    (cached, path) = (petra.client.with_header("if-none-match", etag), petra.chapter_path("one"))
+    table = cached.get("{path}/table")
+    expect table.status() == 200 and table.int_at("number") == 3
+    expect table.text_at("digest") == digest
+    expect [1, 0, 4].map(number => cached.get("{path}/releases/{number}").status())
+      == [304, 404, 404]
+
+    listed = petra.client.get("{petra.game}/releases")
+    expect listed.int_at("releases.size") == 2
+    expect listed.text_at("releases.0.chapter") == "one" and listed.int_at("releases.0.number") == 3
+    expect listed.text_at("releases.1.chapter") == "two" and listed.int_at("releases.1.number") == 1
   })
 }
 

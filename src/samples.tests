@@ -70,6 +70,21 @@ pub fn write_small_game() -> Studio {
   studio
 }
 
+// Returns a game with the lines "one/halt" and "two/stop", which Layla hears alone or with Omar.
+pub fn write_two_gates(title: Str) -> Studio {
+  studio = new_game(small_cast, title)
+  studio.write("one", together("halt"))
+  studio.write("two", together("stop"))
+  studio
+}
+
+// Returns that game, with "one/halt" translated.
+pub fn two_gates() -> Studio {
+  petra = write_two_gates("petra")
+  petra.save("one/halt", for_both)
+  petra
+}
+
 pub const for_anyone = `[{"text":"توقف!"}]`
 pub const for_layla = `[{"text":"قفي!"}]`
 

@@ -1,9 +1,11 @@
 import tasks
 import server/scenarios
 import ./main { with_server }
-import ./samples { alone, cast, city, longer_desert, small_cast, write_game, write_small_game }
-import ./script_json { chapter, say }
-import ./studio { open_studio, sign_up, Studio }
+import ./samples {
+  alone, cast, city, longer_desert, small_cast, two_gates, write_game, write_small_game,
+}
+import ./script_json { gate, say }
+import ./studio { new_game, open_studio, sign_up, Studio }
 
 with scenarios
 
@@ -49,6 +51,29 @@ test "parties carry over from one chapter to the next, and follow each change" {
   })
 }
 
+test "a scene's parties come 200 to a page, or up to 1,000 if that's asked for" {
+  with_server(() => {
+    names = List.filled_by(8, i => "c{i}")
+    companions = names.map(id => script.Character { id, gender: :feminine })
+    petra = new_game(json.encode(Cast { companions }))
+    var openings: List<List<Text>> = [[]]
+    for name in names { openings += openings.map(party => party + [name]) }
+    petra.write("one", gate([], json.encode(openings)))
+
+    [first, rest, all] = ["", "?from=200", "?limit=1000"].map(query => {
+      json.decode<Parties>(petra.parties("one", "gate", query).body)
+    }) else panic("there are three pages")
+
+    expect first.total == 256 and rest.total == 256 and all.total == 256
+    expect first.parties.size == 200 and rest.parties.size == 56
+    expect all.parties == first.parties + rest.parties and all.parties.sorted() == openings.sorted()
+
+    for query in ["?limit=0", "?limit=1001", "?from=-1"] {
+      expect petra.parties("one", "gate", query).status() == 400
+    }
+  })
+}
+
 test "a change that would leave a wrong name in the script saves nothing" {
   with_server(() => {
     petra = write_game("petra")
@@ -79,6 +104,23 @@ test "of two writers who edit the version that they read, only one succeeds" {
     saved = petra.writer.get(path)
     expect saved.contains("Halt {winner}")
       and saved.header("etag") == replies[winner].header("etag")
+  })
+}
+
+test "a writer can ask that a chapter exists, or that it's new, but a cast ignores the second" {
+  with_server(() => {
+    petra = two_gates()
+    (path, sent) = (petra.chapter_path("three"), alone("wait"))
+    if_there = petra.writer.with_header("if-match", "*")
+    missing = if_there.put(path, sent)
+    expect missing.status() == 412 and missing.text_at("error") == "chapter_changed"
+    expect if_there.delete(path).status() == 404
+
+    if_new = petra.writer.with_header("if-none-match", "*")
+    expect if_new.put(path, sent).status() == 204
+    again = if_new.put(path, sent)
+    expect again.status() == 412 and again.text_at("error") == "chapter_changed"
+    expect if_new.put("{petra.game}/cast", small_cast).status() == 204
   })
 }
 

@@ -2,13 +2,14 @@
 // model of the rules in README.md and NOTES.md. The model calls none of the service's code.
 import json { Json }
 import random
-import server/scenarios
+import server/scenarios { Reply }
 import ./grammar { all_combinations, Audience, Combination, Gender }
 import ./main { with_server }
-import ./model
+import ./model { label }
+import ./replies { lines_in, Report, reports_in }
 import ./script { Cast, Chapter, Line }
 import ./studio { open_studio, Studio }
-import ./wording { FinishedLine, Flag, Variant }
+import ./wording { Flag, Variant }
 
 with scenarios
 
@@ -39,19 +40,6 @@ type Model {
   saved: Map<(Text, Text), Saved> = Map(),
   releases: Map<Text, List<Table>> = Map(),
   released_sources: Map<(Text, Text), Text> = Map(),
-}
-
-data Report is Json {
-  id: Text,
-  source: Text,
-  status: Text,
-  missing: List<Combination>,
-  ambiguous: List<Combination>,
-  flagged: List<Combination>,
-}
-
-fn label(chapter: Str, line: Str, combination: Combination) -> Text {
-  "{chapter}/{line}: {combination.speaker} to {combination.listeners}"
 }
 
 fn Model.lines(self, chapter: Str) -> List<Line> {
@@ -449,7 +437,7 @@ fn Series.release(edit self, chapter: Str) {
     return
   }
 
-  expect table_in(chapter, draft.body) == table
+  expect table_in(chapter, draft) == table
   flags = @model.reports(chapter).filter(report => not report.flagged.is_empty())
   Warnings { flagged, dropped } = json.decode<Warnings>(draft.body)
   expect flagged == flags.map(report => Flag { id: report.id, combinations: report.flagged })
@@ -488,11 +476,10 @@ fn Series.release_anew(edit self, chapter: Str) {
 }
 
 data Warnings is Json { flagged: List<Flag>, dropped: List<Flag> }
-data Fetched is Json { lines: List<FinishedLine> }
 
-fn table_in(chapter: Str, body: Str) -> Table {
+fn table_in(chapter: Str, reply: Reply) -> Table {
   var table = Table()
-  for line in json.decode<Fetched>(body).lines {
+  for line in lines_in(reply) {
     for variant in line.variants {
       for each in variant.combinations {
         expect table.put(label(chapter, line.id, each), variant.text) is none
@@ -503,7 +490,6 @@ fn table_in(chapter: Str, body: Str) -> Table {
   table
 }
 
-data Listed is Json { lines: List<Report> }
 data Outline is Json { id: Text, unwritten: List<Text> }
 data Outlines is Json { chapters: List<Outline> }
 
@@ -515,7 +501,7 @@ fn Series.compare(edit self) {
 
   for chapter in @model.chapters.keys() {
     listed = @studio.list_lines(chapter)
-    reports = json.decode<Listed>(listed.body).lines
+    reports = reports_in(listed)
     for at, line in copy @model.lines(chapter) {
       @note_reading(chapter, line, listed.text_at("lines.{at}.revision"))
 
@@ -536,10 +522,10 @@ fn Series.compare(edit self) {
 
   for chapter, tables in @model.releases {
     last = @studio.fetch(chapter)
-    expect table_in(chapter, last.body) == tables.last()
+    expect table_in(chapter, last) == tables.last()
     at = @rng.below(tables.size)
     earlier = @studio.client.get("{@studio.chapter_path(chapter)}/releases/{at + 1}")
-    expect table_in(chapter, earlier.body) == tables[at]
+    expect table_in(chapter, earlier) == tables[at]
   }
 }
 

@@ -2,7 +2,7 @@
 // written from the rules in README.md, and shares no code with the service's search.
 import format { Flat }
 import random
-import ./grammar { Casting }
+import ./grammar { Casting, Combination }
 import ./script {
   Branch, Cast, Chapter, Character, Circumstances, Line, Name, Names, Plot, Scene, Step, Target,
 }
@@ -122,12 +122,17 @@ pub fn any_chapter(edit rng: random.Rng) -> Chapter {
   Chapter { openings, scenes }
 }
 
-// Returns all that can be heard, as in "one/a0: feminine to masculine_dual", in sorted order.
+// Names a line and a combination as the model does, as in "one/a0: feminine to masculine_dual".
+pub fn label(chapter: Str, line: Str, combination: Combination) -> Text {
+  "{chapter}/{line}: {combination.speaker} to {combination.listeners}"
+}
+
+// Returns the label of all that can be heard, in sorted order.
 pub fn play_every_way(cast: Cast, chapters: Map<Text, Frozen<Chapter>>) -> List<Text> {
   Set.of(play(cast, chapters).heard.map(hearing => hearing.what)).keys().sorted()
 }
 
-// `what` is as above, and `party` has the names of the companions who were there, in sorted order.
+// `what` is a label, and `party` has the names of the companions who were there, in sorted order.
 pub data Hearing { what: Text, party: List<Text> }
 
 // A play at the start of a scene. Both lists are sorted.

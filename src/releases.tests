@@ -1,9 +1,10 @@
 import random
 import tasks
-import server/scenarios
-import ./grammar { all_combinations, Combination }
+import server/scenarios { Reply }
+import ./grammar { all_combinations }
 import ./main { with_server }
-import ./model
+import ./model { label }
+import ./replies { lines_in, reports_in }
 import ./samples {
   alone, city, for_anyone, for_both, for_layla, longer_desert, small_cast, to_two, together,
   translate_game, two_gates, write_game, write_small_game,
@@ -298,38 +299,25 @@ test "whatever fails, an acknowledged release is kept, and a script never parts 
   })
 }
 
-data Reported is Json {
-  id: Text,
-  revision: Text,
-  missing: List<Combination>,
-  flagged: List<Combination>,
-}
-
-data Report is Json { lines: List<Reported> }
-data Fetched is Json { lines: List<FinishedLine> }
-
-fn label(chapter: Str, line: Str, combination: Combination) -> Text {
-  "{chapter}/{line}: {combination.speaker} to {combination.listeners}"
-}
-
 // Gives each line a variant for every combination, whose text is its label, and releases the
 // chapter. Returns the texts in its table, having checked that each is under its own combination.
-fn translate_and_release(studio: Studio, chapter: Str, lines: [Reported]) -> List<Text> {
-  for line in lines.filter(line => not line.missing.is_empty()) {
+fn translate_and_release(studio: Studio, chapter: Str, listed: Reply) -> List<Text> {
+  for at, line in reports_in(listed) {
+    if line.missing.is_empty() { continue }
     variants = all_combinations.map(each => wording.Variant {
       speaker: each.speaker,
       listeners: [each.listeners],
       text: label(chapter, line.id, each),
     })
 
-    saved = studio.try_save("{chapter}/{line.id}", "Hello", json.encode(variants), line.revision)
+    revision = listed.text_at("lines.{at}.revision")
+    saved = studio.try_save("{chapter}/{line.id}", "Hello", json.encode(variants), revision)
     expect saved.status() == 200
   }
 
   expect studio.try_release(chapter, studio.digest(chapter)).status() is 200 | 201
 
-  table = json.decode<Fetched>(studio.fetch(chapter).body) catch e { panic("{e}") }
-  table.lines.flat_map(line => line.variants.map(variant => {
+  lines_in(studio.fetch(chapter)).flat_map(line => line.variants.map(variant => {
     expect variant.combinations.map(each => label(chapter, line.id, each)) == [variant.text]
     copy variant.text
   }))
@@ -364,15 +352,15 @@ test "through any changes, tables have just what can be heard, and all that's ne
       all_heard = model.play_every_way(players, chapters)
       for id, _ in chapters {
         heard = all_heard.filter(each => each.starts_with("{id}/"))
-        reply = studio.list_lines(id)
-        lines = json.decode<Report>(reply.body).lines catch e { panic("{e}") }
+        listed = studio.list_lines(id)
         if tables.get(id) is some(table) {
-          flagged = lines.flat_map(line => line.flagged.map(each => label(id, line.id, each)))
+          flagged =
+            reports_in(listed).flat_map(line => line.flagged.map(each => label(id, line.id, each)))
           expect flagged.sorted() == heard.filter(each => not table.has(each))
         }
 
         if not heard.is_empty() {
-          tables[id] = translate_and_release(studio, id, lines).sorted()
+          tables[id] = translate_and_release(studio, id, listed).sorted()
           expect tables[id] == heard
         }
       }

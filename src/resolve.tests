@@ -76,7 +76,7 @@ fn compare_with_model(players: Cast, chapters: Map<Text, Frozen<Chapter>>) -> Li
       for at, step in scene.steps {
         :line(line) = step else continue
         for need in surveys[position].needs[at] {
-          what = "{id}/{line.id}: {need.combination.speaker} to {need.combination.listeners}"
+          what = model.label(id, line.id, need.combination)
           expect plays.heard.has(model.Hearing {
             what,
             party: names_in(players, need.example).sorted(),

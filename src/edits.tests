@@ -3,48 +3,84 @@
 import server/scenarios
 import ./main { with_server }
 import ./model
-import ./series { new_series }
+import ./series { new_series, Series }
 
 with scenarios
 
-// Nothing is released in the first third of the steps.
-fn run_series(seed: u64, steps: Size) -> List<Text> {
-  var series = new_series(seed)
-  for step in 0..steps {
-    chapter = model.chapter_ids[series.rng.below(3)]
-    action = if series.model.chapters.has(chapter) { series.rng.below(12) } else { 0 }
-    match action {
-      0 => {
-        script = model.any_chapter(edit series.rng)
-        series.write(chapter, script)
-      }
-      1 => series.delete(chapter)
-      2 => series.recast()
-      3 => series.reword(chapter)
-      4 | 5 => series.add_opening(chapter)
-      6 | 7 => series.translate_carelessly(chapter)
-      8..=10 => series.translate_fully(chapter)
-      else => {}
-    }
+type Action =
+  | rewrite
+  | rewrite_with_opening
+  | delete
+  | recast
+  | reword
+  | add_opening
+  | translate_carelessly
+  | translate_fully
+  | copy_at_random
+  | nothing
 
-    if action >= 9 and step >= steps / 3 { series.release(chapter) }
+fn take_action(edit series: Series, action: Action, chapter: Str) {
+  match action {
+    :rewrite => series.rewrite(chapter)
+    :rewrite_with_opening => {
+      series.rewrite(chapter)
+      series.add_opening(chapter)
+    }
+    :delete => series.delete(chapter)
+    :recast => series.recast()
+    :reword => series.reword(chapter)
+    :add_opening => series.add_opening(chapter)
+    :translate_carelessly => series.translate_carelessly(chapter)
+    :translate_fully => series.translate_fully(chapter)
+    :copy_at_random => series.copy_at_random(chapter)
+    :nothing => {}
+  }
+}
+
+// An action on one chapter, and what may follow it.
+data Turn { action: Action, may_release: Bool = false, may_save_late: Bool = false }
+
+// Takes `count` of the turns at random, so one that's listed twice is twice as likely. A chapter
+// that isn't written gets the first. Nothing is released in the first third of the turns.
+fn take_turns(edit series: Series, turns: [Turn], count: Size) {
+  for taken in 0..count {
+    chapter = model.chapter_ids[series.rng.below(model.chapter_ids.size)]
+    turn = turns[if series.model.chapters.has(chapter) { series.rng.below(turns.size) } else { 0 }]
+    take_action(edit series, turn.action, chapter)
+    if turn.may_release and taken >= count / 3 { series.release(chapter) }
     series.compare()
-    if 2 <= action <= 6 and series.rng.below(2) == 0 {
+    if turn.may_save_late and series.rng.below(2) == 0 {
       series.translate_late(chapter)
       series.compare()
     }
   }
+}
 
-  // Chance alone seldom has a released combination go, and come back after a translation. It may
-  // not reword a translated line either. So this goes on until both have come up.
+const turns_with_late_saves: List<Turn> = [
+  Turn { action: :rewrite },
+  Turn { action: :delete },
+  Turn { action: :recast, may_save_late: true },
+  Turn { action: :reword, may_save_late: true },
+  Turn { action: :add_opening, may_save_late: true },
+  Turn { action: :add_opening, may_save_late: true },
+  Turn { action: :translate_carelessly, may_save_late: true },
+  Turn { action: :translate_carelessly },
+  Turn { action: :translate_fully },
+  Turn { action: :translate_fully, may_release: true },
+  Turn { action: :translate_fully, may_release: true },
+  Turn { action: :nothing, may_release: true },
+]
+
+// Chance alone seldom has a released combination go, and come back after a translation. It may not
+// reword a translated line either. So this goes on until both have come up.
+fn bring_back_released_wording(edit series: Series) {
   for round in 0..12 {
     if round >= 3 and series.met.has("a flag that has come back") and series.met.has("stale") {
       break
     }
 
     for chapter in model.chapter_ids {
-      script = model.any_chapter(edit series.rng)
-      series.write(chapter, script)
+      series.rewrite(chapter)
       series.translate_fully(chapter)
       series.release(chapter)
       series.translate_during_recast(chapter)
@@ -53,16 +89,18 @@ fn run_series(seed: u64, steps: Size) -> List<Text> {
       series.compare()
     }
   }
-
-  series.met.keys().sorted()
 }
 
 test "reports and tables agree with the model through gaps, rewording, late saves and releases" {
   set_time_limit(120s)
   seed = each(0..6)
   with_server(() => {
+    var series = new_series(u64(seed))
+    take_turns(edit series, turns_with_late_saves, 120)
+    bring_back_released_wording(edit series)
+
     // A series that stopped meeting one of these would pass without testing it.
-    expect run_series(u64(seed), 120) == [
+    expect series.met.keys().sorted() == [
       "a draft that drops wording",
       "a draft with flags",
       "a flag after a release",
@@ -103,40 +141,28 @@ test "released words that come back are flagged unless someone has checked them 
   })
 }
 
-// Nothing is released in the first third of the steps.
-fn run_copies(seed: u64, steps: Size) -> Set<Text> {
-  var series = new_series(seed)
-  for step in 0..steps {
-    chapter = model.chapter_ids[series.rng.below(3)]
-    match if series.model.chapters.has(chapter) { series.rng.below(12) } else { 0 } {
-      0 => {
-        script = model.any_chapter(edit series.rng)
-        series.write(chapter, script)
-        series.add_opening(chapter)  // or few of its lines would be reachable
-      }
-      1 => series.delete(chapter)
-      2 => series.recast()
-      3 => series.reword(chapter)
-      4 => series.add_opening(chapter)
-      5 => series.translate_carelessly(chapter)
-      6 | 7 => {
-        series.translate_fully(chapter)
-        if step >= steps / 3 { series.release(chapter) }
-      }
-      else => series.copy_at_random(chapter)
-    }
-
-    series.compare()
-  }
-
-  series.met
-}
+// Without one more opening, few of a new chapter's lines would be reachable.
+const turns_with_copies: List<Turn> = [
+  Turn { action: :rewrite_with_opening },
+  Turn { action: :delete },
+  Turn { action: :recast },
+  Turn { action: :reword },
+  Turn { action: :add_opening },
+  Turn { action: :translate_carelessly },
+  Turn { action: :translate_fully, may_release: true },
+  Turn { action: :translate_fully, may_release: true },
+  Turn { action: :copy_at_random },
+  Turn { action: :copy_at_random },
+  Turn { action: :copy_at_random },
+  Turn { action: :copy_at_random },
+]
 
 test "every line's report agrees with the model through copies, edits and releases" {
   set_time_limit(120s)
   seed = each(0..4)
   with_server(() => {
-    met = run_copies(u64(seed), 300)
+    var series = new_series(u64(seed))
+    take_turns(edit series, turns_with_copies, 300)
 
     // A series that stopped meeting one of these would pass without testing it.
     for situation in [
@@ -150,7 +176,7 @@ test "every line's report agrees with the model through copies, edits and releas
       "a flag that a copy left",
       "nothing_to_copy",
     ] {
-      expect met.has(situation)
+      expect series.met.has(situation)
     }
   })
 }

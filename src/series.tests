@@ -42,10 +42,15 @@ fn Series.set_cast(edit self, take cast: Cast) {
   @replay()
 }
 
-pub fn Series.write(edit self, chapter: Str, take script: Chapter) {
+fn Series.write(edit self, chapter: Str, take script: Chapter) {
   @studio.write(chapter, json.encode(script))
   @model.chapters[chapter] = Frozen.of(script)
   @replay()
+}
+
+pub fn Series.rewrite(edit self, chapter: Str) {
+  script = model.any_chapter(edit @rng)
+  @write(chapter, script)
 }
 
 pub fn Series.delete(edit self, chapter: Str) {
@@ -303,8 +308,7 @@ pub fn Series.release(edit self, chapter: Str) {
 
 // Writes another chapter under this id, and releases it if any of its lines can be heard.
 pub fn Series.release_anew(edit self, chapter: Str) {
-  script = model.any_chapter(edit @rng)
-  @write(chapter, script)
+  @rewrite(chapter)
   @add_opening(chapter)
   @translate_fully(chapter)
   @release(chapter)

@@ -30,8 +30,8 @@ pub fn viewer_for(state: State, caller: SignedIn<Text>, game: Str, action: Actio
   admit(state, caller.id, game, action)
 }
 
-// The same for whoever a change is made for.
-pub fn writer_for(state: State, tx: Tx, game: Str, action: Action) -> Viewer {
+// The same for whoever a change to the store is made for, in any role.
+pub fn viewer_for_change(state: State, tx: Tx, game: Str, action: Action) -> Viewer {
   claim if succeeds {
     result.game() == game and result.is_seat_of(state, tx.user_id)
   }

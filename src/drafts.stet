@@ -15,7 +15,7 @@ import ./integrity {
 import ./meaning { lines_called }
 import ./resolve
 import ./script { Cast, is_visible, Name, Source }
-import ./scripts
+import ./script_routes
 import ./state { database, State }
 import ./wording { DraftLine, FinishedLine, Translation, Variant, Variants }
 
@@ -51,8 +51,8 @@ pub fn lines_of(state: State, viewer: Viewer, chapter: Str, only: Str? = none) -
     }
   }
 
-  written = scripts.chapter_of(state, viewer, chapter)
-  surveys = scripts.surveys_of(state, viewer, chapter)
+  written = script_routes.chapter_of(state, viewer, chapter)
+  surveys = script_routes.surveys_of(state, viewer, chapter)
   released = released_lines(state, viewer, chapter, only)
   var lines = List<DraftLine>()
   for scene_at, scene in written.scenes {
@@ -180,7 +180,7 @@ pub fn read_chapters(state: State, caller: SignedIn<Text>, game: Str) -> Chapter
   viewer = access.viewer_for(state, caller, game, :read_drafts)
   chapters = state.chapters.all().under(game).keys().map(((_, id)) => {
     lines = lines_of(state, viewer, id)
-    sequels = scripts.chapter_of(state, viewer, id).value.sequels()
+    sequels = script_routes.chapter_of(state, viewer, id).value.sequels()
     ChapterReport {
       id,
       lines: lines.size,
@@ -293,7 +293,7 @@ pub fn read_line(
   line: Str,
 ) -> LineDetail {
   viewer = access.viewer_for(state, caller, game, :read_drafts)
-  detail_of(line_of(state, viewer, chapter, line), scripts.cast_of(state, viewer))
+  detail_of(line_of(state, viewer, chapter, line), script_routes.cast_of(state, viewer))
 }
 
 // The translator says which text they translated, and which revision of the line they read, since
@@ -350,7 +350,7 @@ fn put_variants(
     }
 
     refuse_invisible(new.variants)
-    translator = access.writer_for(state, tx, game, :translate)
+    translator = access.viewer_for_change(state, tx, game, :translate)
     var draft = line_of(state, translator, chapter, line)
     refuse_late_save(new, draft)
 
@@ -362,7 +362,7 @@ fn put_variants(
 
     state.translations.put((game, chapter, line), Private(game, translation))
     draft.translation = translation
-    http.json_of(200, detail_of(draft, scripts.cast_of(state, translator)))
+    http.json_of(200, detail_of(draft, script_routes.cast_of(state, translator)))
   })
 }
 
@@ -381,9 +381,9 @@ fn copy_variants(
   new: NewCopy,
 ) -> Response {
   database.write(request, caller, (state, tx) => {
-    translator = access.writer_for(state, tx, game, :translate)
+    translator = access.viewer_for_change(state, tx, game, :translate)
     draft = copy_to(edit state, translator, chapter, line, new.original.value, new.revision)
-    http.json_of(200, detail_of(draft, scripts.cast_of(state, translator)))
+    http.json_of(200, detail_of(draft, script_routes.cast_of(state, translator)))
   })
 }
 

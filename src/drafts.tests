@@ -338,7 +338,7 @@ test "an old variant that shows nothing isn't copied" {
   stored.translations.put(("petra", "one", "halt"), Private("petra", kept))
 
   tx = saved_state.fake_tx("rana", Moment.epoch())
-  rana = access.writer_for(stored, tx, "petra", :translate)
+  rana = access.viewer_for_change(stored, tx, "petra", :translate)
   original = Original { chapter: "one", line: "halt" }
   expect variants_to_copy(stored, rana, original) fails error.Error { status: 400, .. }
 }

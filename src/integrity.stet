@@ -1,5 +1,8 @@
-// What has to be true between a game's stored rows. Nothing here runs: `State.rules` has it proved
-// of every change, so a route that forgets one of these can't be released.
+// What has to be true of a game's stored rows, and of what's read from them. Nothing here runs.
+//
+// The terms that take a `before` and an `after` are rules on a change. `State.rules` has those
+// proved of every change, so a route that forgets one can't be released. The others hold only where
+// a rule or a function's claim uses them.
 import server/private_rows { Private }
 import ./findings { belongs_to, Findings }
 import ./grammar { Combination }
@@ -166,6 +169,9 @@ pub spec fn is_last_number(number: Int?, state: State, game: Key, chapter: Key) 
     }
   }
 }
+
+// The next three are about reads, and are no part of any rule on a change. They're proved only of
+// the functions that claim them, which gather a chapter's lines and make its draft.
 
 // Whether `released` is what this table has for the line.
 pub spec fn is_released_as(released: FinishedLine, id: Str, table: [FinishedLine]) -> Bool {

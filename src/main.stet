@@ -15,11 +15,11 @@ import ./drafts
 import ./games
 import ./privacy
 import ./releases
-import ./scripts
+import ./script_routes
 import ./state { admin_role, database }
 
 // With the claims in access.stet, this keeps a game's rows from anyone who isn't on its team.
-claim never uses private_rows.read_as except [access.viewer_for, access.writer_for]
+claim never uses private_rows.read_as except [access.viewer_for, access.viewer_for_change]
 
 // That would remove an account without `State.rules`, which keeps the studio an admin.
 claim never uses members.delete_account
@@ -45,7 +45,7 @@ fn add_routes(edit router: http.Router<Text>) {
   router.with(write_options, group => {
     accounts.add_writes(edit group)
     games.add_writes(edit group)
-    scripts.add_writes(edit group)
+    script_routes.add_writes(edit group)
     drafts.add_writes(edit group)
     releases.add_writes(edit group)
   })
@@ -56,7 +56,7 @@ fn add_reads(edit router: http.Router<Text>) {
   claim before http.Router.adds(_, route, _) { not route.writes }
 
   games.add_reads(edit router)
-  scripts.add_reads(edit router)
+  script_routes.add_reads(edit router)
   drafts.add_reads(edit router)
   releases.add_reads(edit router)
   router.health("/healthz", () => true)

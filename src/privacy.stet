@@ -4,7 +4,7 @@ import error
 import server/http { Response, SignedIn }
 import ./drafts { ChapterList, LineDetail, LineList }
 import ./releases { Draft, ReleaseList }
-import ./scripts { Parties, PartyPage }
+import ./script_routes { Parties, PartyPage }
 import ./state { Release, State }
 
 // Each GET route that a game's team can call. A claim in main.stet keeps this list complete.
@@ -48,9 +48,9 @@ type Reply =
 fn reply_to(state: State, caller: SignedIn<Text>, get: Get) -> Reply {
   Get { route, game, chapter, scene, line, number, page } = get
   match route {
-    :cast => Reply.cast(scripts.read_cast(state, caller, game))
-    :chapter => Reply.chapter(scripts.read_chapter(state, caller, game, chapter))
-    :parties => Reply.parties(scripts.read_parties(state, caller, game, chapter, scene, page))
+    :cast => Reply.cast(script_routes.read_cast(state, caller, game))
+    :chapter => Reply.chapter(script_routes.read_chapter(state, caller, game, chapter))
+    :parties => Reply.parties(script_routes.read_parties(state, caller, game, chapter, scene, page))
     :chapters => Reply.chapters(drafts.read_chapters(state, caller, game))
     :lines => Reply.lines(drafts.read_lines(state, caller, game, chapter))
     :line => Reply.line(drafts.read_line(state, caller, game, chapter, line))

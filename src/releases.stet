@@ -103,7 +103,7 @@ fn release(
   }
 
   database.write(request, caller, (state, tx) => {
-    reviewer = access.writer_for(state, tx, game, :release)
+    reviewer = access.viewer_for_change(state, tx, game, :release)
     Draft { digest, lines, .. } = draft_of(state, reviewer, chapter)
     if digest != approval.digest {
       fail error.conflict("the draft has changed since it was read", code: "draft_changed")

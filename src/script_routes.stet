@@ -77,7 +77,7 @@ fn put_cast(
   cast = body.read()
   etag = request.compute(() => version_of(cast).etag())
   database.write(request, caller, (state, tx) => {
-    writer = access.writer_for(state, tx, game, :write_script)
+    writer = access.viewer_for_change(state, tx, game, :write_script)
     check_cast_version(request, state, writer)
     state.casts.put(game, Private(game, cast))
     resurvey(edit state, writer)
@@ -108,7 +108,7 @@ fn put_chapter(
   sent = Frozen.of(body.read())
   etag = request.compute(() => version_of(sent.value).etag())
   database.write(request, caller, (state, tx) => {
-    writer = access.writer_for(state, tx, game, :write_script)
+    writer = access.viewer_for_change(state, tx, game, :write_script)
     check_chapter_version(request, state, writer, chapter)
     state.chapters.put((game, chapter), Private(game, sent))
     resurvey(edit state, writer)
@@ -118,7 +118,7 @@ fn put_chapter(
 
 fn delete_chapter(caller: SignedIn<Text>, request: Request, game: Str, chapter: Str) -> Response {
   database.write(request, caller, (state, tx) => {
-    writer = access.writer_for(state, tx, game, :write_script)
+    writer = access.viewer_for_change(state, tx, game, :write_script)
     _ = chapter_of(state, writer, chapter)
     check_chapter_version(request, state, writer, chapter)
     state.chapters.remove((game, chapter))
@@ -133,6 +133,10 @@ fn version_of<T: Json>(written: T) -> http.Version {
 }
 
 // With these two, a writer who sends If-Match can't overwrite a change that they haven't seen.
+//
+// Every game has a cast, if only an empty one, so `If-None-Match: *` could never save one. The
+// early return lets that save through, and spares a save with no If-Match from hashing the old
+// cast.
 fn check_cast_version(request: Request, state: State, writer: Viewer) {
   if request.header("if-match") is none { return }
   if request.check_preconditions(version_of(cast_of(state, writer))) is :precondition_failed {
@@ -140,6 +144,8 @@ fn check_cast_version(request: Request, state: State, writer: Viewer) {
   }
 }
 
+// A chapter may not exist yet, so this has no early return. It lets a writer send
+// `If-None-Match: *` to add a chapter without replacing one.
 fn check_chapter_version(request: Request, state: State, writer: Viewer, chapter: Str) {
   var current: http.Version? = none
   if state.chapters.has((writer.game(), chapter)) {

@@ -190,8 +190,9 @@ Proved, for every input:
   gets doesn't depend on anything in the game.
 
 Proved of every route, including any that's added later:
-- **(1, 2, 3)** After a change to a game's script, the stored findings are those of that script.
-- **(1, 5)** A new release is the finished wording for its chapter's stored lines, findings and
+- **(1, 2, 3)** After a change to a game's script, the stored surveys (the parties and combinations
+  that were found) are those of that script.
+- **(1, 5)** A new release is the finished wording for its chapter's stored lines, survey and
   variants. So whatever a play of that script can hear has exactly one variant in it. It records
   each line's text, and is numbered after all of the chapter's earlier releases.
 - **(3, 5)** Saved variants record their line's text and reachable combinations as they are then.

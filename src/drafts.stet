@@ -52,7 +52,7 @@ pub fn lines_of(state: State, viewer: Viewer, chapter: Str, only: Str? = none) -
   }
 
   written = script_routes.chapter_of(state, viewer, chapter)
-  surveys = script_routes.surveys_of(state, viewer, chapter)
+  survey = script_routes.survey_of(state, viewer, chapter)
   released = released_lines(state, viewer, chapter, only)
   var lines = List<DraftLine>()
   for scene_at, scene in written.scenes {
@@ -62,7 +62,7 @@ pub fn lines_of(state: State, viewer: Viewer, chapter: Str, only: Str? = none) -
     }
 
     invariant if only is none {
-      every done in 0..scene_at { has_scene(lines, written.value, surveys, done) }
+      every done in 0..scene_at { has_scene(lines, written.value, survey, done) }
     }
 
     invariant if only is none {
@@ -82,7 +82,7 @@ pub fn lines_of(state: State, viewer: Viewer, chapter: Str, only: Str? = none) -
       invariant if only is none {
         every done in 0..step_at {
           if scene.steps[done] is :line(_) {
-            any line in lines { is_line_at(line, written.value, surveys, scene_at, done) }
+            any line in lines { is_line_at(line, written.value, survey, scene_at, done) }
           }
         }
       }
@@ -100,7 +100,7 @@ pub fn lines_of(state: State, viewer: Viewer, chapter: Str, only: Str? = none) -
         id: line.id,
         scene: scene.id,
         source: line.text,
-        needs: surveys.value[scene_at].needs[step_at],
+        needs: survey.value[scene_at].needs[step_at],
         translation: translation_of(state, viewer, chapter, line.id),
         released: released.map(by_line => released_as(by_line, line.id)),
       })

@@ -4,7 +4,7 @@
 // proved of every change, so a route that forgets one can't be released. The others hold only where
 // a rule or a function's claim uses them.
 import server/private_rows { Private }
-import ./findings { belongs_to, Findings }
+import ./chapter_survey { belongs_to, ChapterSurvey }
 import ./grammar { Combination }
 import ./meaning { first_scene, is_story_of, lines_called }
 import ./script { Cast, Chapter, Chapters, is_visible }
@@ -30,7 +30,7 @@ pub spec fn are_stored_chapters(chapters: Chapters, state: State, game: Key) -> 
   every id: Text { chapters.get(id) == inside(state.chapters.row((game, id))) }
 }
 
-// Whether the game's stored findings are those of the story that its stored script tells.
+// Whether the game's stored surveys are those of the story that its stored script tells.
 pub spec fn is_surveyed_as(state: State, game: Key, chapters: Chapters, story: Story) -> Bool {
   are_stored_chapters(chapters, state, game)
     and is_story_of(story, stored_cast(state, game), chapters)
@@ -46,8 +46,8 @@ pub spec fn is_surveyed(state: State, game: Key) -> Bool {
   }
 }
 
-// A change that touches a game's cast, chapters or findings leaves them in agreement.
-pub spec fn findings_follow_scripts(before: State, after: State) -> Bool {
+// A change that touches a game's cast, chapters or surveys leaves them in agreement.
+pub spec fn surveys_follow_scripts(before: State, after: State) -> Bool {
   every game: Text {
     is_surveyed(after, game)
       or (after.casts.row(game) == before.casts.row(game) and every id: Text {
@@ -61,7 +61,7 @@ pub spec fn findings_follow_scripts(before: State, after: State) -> Bool {
 pub spec fn is_line_at(
   line: DraftLine,
   written: Chapter,
-  found: Findings,
+  found: ChapterSurvey,
   scene: Int,
   step: Int,
 ) -> Bool {
@@ -71,7 +71,7 @@ pub spec fn is_line_at(
     and found.value.get(scene)?.needs.get(step) == line.needs
 }
 
-// Whether `line` is one of the chapter's, with its own findings and its own variants.
+// Whether `line` is one of the chapter's, with its own survey and its own variants.
 pub spec fn is_stored_line(line: DraftLine, state: State, game: Key, chapter: Key) -> Bool {
   inside(state.chapters.row((game, chapter))) is some(written)
     and inside(state.surveys.row((game, chapter))) is some(found)
@@ -93,7 +93,12 @@ pub spec fn are_stored_lines(lines: [DraftLine], state: State, game: Key, chapte
     }
 }
 
-pub spec fn has_scene(lines: [DraftLine], written: Chapter, found: Findings, scene: Int) -> Bool {
+pub spec fn has_scene(
+  lines: [DraftLine],
+  written: Chapter,
+  found: ChapterSurvey,
+  scene: Int,
+) -> Bool {
   written.scenes.get(scene) is some(at) and every step, each in at.steps {
     if each is :line(_) {
       any line in lines { is_line_at(line, written, found, scene, step) }
@@ -212,11 +217,11 @@ spec fn are_all_surveyed(state: State) -> Bool {
   }
 }
 
-// With the next lemma, this shows that every saved state has findings that belong to its scripts.
+// With the next lemma, this shows that every saved state has surveys that belong to its scripts.
 pub proof fn starts_surveyed() { claim are_all_surveyed(State {}) }
 
 pub proof fn stays_surveyed(before: State, after: State) {
-  require are_all_surveyed(before), findings_follow_scripts(before, after)
+  require are_all_surveyed(before), surveys_follow_scripts(before, after)
   claim are_all_surveyed(after)
 
   // A game that the change didn't touch still tells the same story.

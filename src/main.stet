@@ -28,7 +28,7 @@ claim never uses members.delete_account
 // time as the largest change to a script, though most need very little of it.
 const write_options = http.Options { cpu: 5s }
 
-// A small change to a script may rewrite the findings of its whole game, which can take more than
+// A small change to a script may rewrite the surveys of its whole game, which can take more than
 // the store's usual limit on one change. The limits on a script already bound those.
 const store_options = saved_state.Options { max_change_bytes: system.no_limit }
 

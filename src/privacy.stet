@@ -63,7 +63,7 @@ fn reply_to(state: State, caller: SignedIn<Text>, get: Get) -> Reply {
   }
 }
 
-// A client gets the same reply whatever the casts, chapters, findings and variants are.
+// A client gets the same reply whatever the casts, chapters, surveys and variants are.
 pub fn client_learns_nothing_of_drafts(
   state: State,
   take other: State,

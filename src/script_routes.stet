@@ -7,7 +7,7 @@ import server/http { Request, Response, SignedIn }
 import server/private_rows { Private }
 import server/verbs { Verbs }
 import ./access { Viewer }
-import ./findings { Findings }
+import ./chapter_survey { ChapterSurvey }
 import ./integrity
 import ./resolve { Fault }
 import ./script { Cast, Chapter, Chapters, Name }
@@ -45,8 +45,8 @@ pub fn chapter_of(state: State, viewer: Viewer, chapter: Str) -> Frozen<Chapter>
   viewer.draft(stored)
 }
 
-// Returns a survey for each of the scenes of a chapter that exists.
-pub fn surveys_of(state: State, viewer: Viewer, chapter: Str) -> Findings {
+// Returns the survey of a chapter that exists.
+pub fn survey_of(state: State, viewer: Viewer, chapter: Str) -> ChapterSurvey {
   stored = state.surveys.get((viewer.game(), chapter)) else panic("every chapter has been surveyed")
   viewer.draft(stored)
 }
@@ -177,7 +177,7 @@ fn resurvey(edit state: State, writer: Viewer) {
   }
 
   cast = cast_of(state, writer)
-  found = findings.follow(cast, chapters, max_work) catch e {
+  found = chapter_survey.follow(cast, chapters, max_work) catch e {
     match e {
       Fault(fault) => fail refusal(fault)
       TooManyParties(_) => {
@@ -186,9 +186,9 @@ fn resurvey(edit state: State, writer: Viewer) {
     }
   }
 
-  save_findings(edit state, writer.game(), chapters, found)
+  save_surveys(edit state, writer.game(), chapters, found)
   prove every story: Story {
-    if findings.are_findings_of(found, story, cast, chapters) {
+    if chapter_survey.are_surveys_of(found, story, cast, chapters) {
       integrity.is_surveyed_as(state, writer.game(), chapters, story)
     }
   }
@@ -219,8 +219,8 @@ fn chapters_of(state: State, viewer: Viewer) -> Chapters {
   chapters
 }
 
-// A chapter whose findings haven't changed isn't written again.
-fn save_findings(edit state: State, game: Str, chapters: Chapters, found: [Findings]) {
+// A chapter whose survey hasn't changed isn't written again.
+fn save_surveys(edit state: State, game: Str, chapters: Chapters, found: [ChapterSurvey]) {
   require found.size == chapters.size
   claim every at, entry in chapters.entry_list() {
     integrity.inside(state.surveys.row((game, entry.key))) == found[at]
@@ -270,8 +270,8 @@ pub fn read_parties(
 ) -> Parties {
   viewer = access.viewer_for(state, caller, game, :read_drafts)
   at = error.found(chapter_of(state, viewer, chapter).scenes.find_where(each => each.id == scene))
-  surveys = surveys_of(state, viewer, chapter)
-  all = surveys.value[at].parties
+  survey = survey_of(state, viewer, chapter)
+  all = survey.value[at].parties
   shown = all[min(page.from, all.size)..].first_items(page.limit)
   cast = cast_of(state, viewer)
   Parties { total: all.size, parties: shown.map(party => resolve.names_in(cast, party)) }

@@ -133,7 +133,7 @@ pub State is saved_state.Stored {
     // Testing these would mean following the script and wording the chapter twice, so they're only
     // proved. package.stet keeps any change but a test's from skipping the proof.
     if not tx.skips_proof {
-      proved require integrity.findings_follow_scripts(before, after)
+      proved require integrity.surveys_follow_scripts(before, after)
       proved require integrity.translations_are_current(before, after)
       proved require integrity.releases_are_finished(before, after)
       proved require integrity.releases_come_last(before, after)

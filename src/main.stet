@@ -11,12 +11,14 @@ import server/private_rows
 import server/saved_state
 import ./access
 import ./accounts
-import ./drafts
+import ./chapter_list
 import ./games
+import ./line_reports
 import ./privacy
 import ./releases
 import ./script_routes
 import ./state { admin_role, database }
+import ./translating
 
 // With the claims in access.stet, this keeps a game's rows from anyone who isn't on its team.
 claim never uses private_rows.read_as except [access.viewer_for, access.viewer_for_change]
@@ -46,7 +48,7 @@ fn add_routes(edit router: http.Router<Text>) {
     accounts.add_writes(edit group)
     games.add_writes(edit group)
     script_routes.add_writes(edit group)
-    drafts.add_writes(edit group)
+    translating.add_writes(edit group)
     releases.add_writes(edit group)
   })
 }
@@ -57,7 +59,8 @@ fn add_reads(edit router: http.Router<Text>) {
 
   games.add_reads(edit router)
   script_routes.add_reads(edit router)
-  drafts.add_reads(edit router)
+  chapter_list.add_reads(edit router)
+  line_reports.add_reads(edit router)
   releases.add_reads(edit router)
   router.health("/healthz", () => true)
 }

@@ -2,7 +2,8 @@
 // a refusal. Nothing calls this code.
 import error
 import server/http { Response, SignedIn }
-import ./drafts { ChapterList, LineDetail, LineList }
+import ./chapter_list { ChapterList }
+import ./line_reports { LineDetail, LineList }
 import ./releases { Draft, ReleaseList }
 import ./script_routes { Parties, PartyPage }
 import ./state { Release, State }
@@ -51,9 +52,9 @@ fn reply_to(state: State, caller: SignedIn<Text>, get: Get) -> Reply {
     :cast => Reply.cast(script_routes.read_cast(state, caller, game))
     :chapter => Reply.chapter(script_routes.read_chapter(state, caller, game, chapter))
     :parties => Reply.parties(script_routes.read_parties(state, caller, game, chapter, scene, page))
-    :chapters => Reply.chapters(drafts.read_chapters(state, caller, game))
-    :lines => Reply.lines(drafts.read_lines(state, caller, game, chapter))
-    :line => Reply.line(drafts.read_line(state, caller, game, chapter, line))
+    :chapters => Reply.chapters(chapter_list.read_chapters(state, caller, game))
+    :lines => Reply.lines(line_reports.read_lines(state, caller, game, chapter))
+    :line => Reply.line(line_reports.read_line(state, caller, game, chapter, line))
     :draft => Reply.draft(releases.read_draft(state, caller, game, chapter))
     :releases => Reply.releases(releases.read_releases(state, caller, game))
     :release => Reply.release(releases.read_release(state, caller, game, chapter, number))

@@ -8,9 +8,9 @@ import server/http { Request, Response, SignedIn }
 import server/private_rows { Private }
 import server/verbs { Verbs }
 import ./access { Viewer }
-import ./drafts
 import ./integrity
 import ./state { database, Release, State }
+import ./stored_lines
 import ./wording { FinishedLine, Flag }
 
 // A table is saved in one change, and sent in one reply.
@@ -45,7 +45,7 @@ fn draft_of(state: State, viewer: Viewer, chapter: Str) -> Draft {
     integrity.shows_loss(result.dropped, result.lines, state, viewer.game(), chapter)
   }
 
-  all = drafts.lines_of(state, viewer, chapter)
+  all = stored_lines.lines_of(state, viewer, chapter)
   reached = all.filter(line => line.is_reached())
   if reached.is_empty() {
     fail error.conflict("no play reaches any of the chapter's lines", code: "nothing_to_release")

@@ -78,19 +78,36 @@ fn put_variants(
 
     refuse_invisible(new.variants)
     translator = access.viewer_for_change(state, tx, game, :translate)
-    var draft = line_of(state, translator, chapter, line)
-    refuse_late_save(new, draft)
-
-    translation = Frozen.of(Translation {
-      source: new.source,
-      known: draft.combinations(),
-      variants: new.variants,
-    })
-
-    state.translations.put((game, chapter, line), Private(game, translation))
-    draft.translation = translation
-    http.json_of(200, detail_of(draft, script_routes.cast_of(state, translator)))
+    updated = save_to(edit state, translator, chapter, line, new)
+    reply_with(updated, state, translator)
   })
+}
+
+// Gives the line the new variants, and returns it as it is then. Its claims are in `put_variants`,
+// where they're about the line that the request names.
+fn save_to(
+  edit state: State,
+  translator: Viewer,
+  chapter: Str,
+  line: Str,
+  new: NewVariants,
+) -> DraftLine {
+  var current = line_of(state, translator, chapter, line)
+  refuse_late_save(new, current)
+  translation = Frozen.of(Translation {
+    source: new.source,
+    known: current.combinations(),
+    variants: new.variants,
+  })
+
+  game = translator.game()
+  state.translations.put((game, chapter, line), Private(game, translation))
+  current.translation = translation
+  current
+}
+
+fn reply_with(line: DraftLine, state: State, translator: Viewer) -> Response {
+  http.json_of(200, detail_of(line, script_routes.cast_of(state, translator)))
 }
 
 // The line to copy from, which needn't be in the script any more.
@@ -109,8 +126,8 @@ fn copy_variants(
 ) -> Response {
   database.write(request, caller, (state, tx) => {
     translator = access.viewer_for_change(state, tx, game, :translate)
-    draft = copy_to(edit state, translator, chapter, line, new.original.value, new.revision)
-    http.json_of(200, detail_of(draft, script_routes.cast_of(state, translator)))
+    updated = copy_to(edit state, translator, chapter, line, new.original.value, new.revision)
+    reply_with(updated, state, translator)
   })
 }
 
@@ -163,17 +180,17 @@ fn copy_to(
     fail error.with_field(error.bad_request("can't be the line that's copied to"), "line")
   }
 
-  var draft = line_of(state, translator, chapter, line)
-  refuse_other_revision(revision, draft)
+  var current = line_of(state, translator, chapter, line)
+  refuse_other_revision(revision, current)
   kept = variants_to_copy(state, translator, original)
-  translation = Frozen.of(draft.copy_of(kept.value))
-  prove is_stored_line(draft, state, key.0, chapter) and draft.id == line
-  prove integrity.is_copy_for(translation.value, draft, state, key.0)
-  flagged = draft.flagged()
-  draft.translation = translation
+  translation = Frozen.of(current.copy_of(kept.value))
+  prove is_stored_line(current, state, key.0, chapter) and current.id == line
+  prove integrity.is_copy_for(translation.value, current, state, key.0)
+  flagged = current.flagged()
+  current.translation = translation
 
   // A flag ends if the line is as in its last release again, whatever the copy records.
-  if revision is none and not flagged.all(each => draft.flagged().has(each)) {
+  if revision is none and not flagged.all(each => current.flagged().has(each)) {
     fail error.conflict(
       "that would clear a flag, so send the line's revision",
       code: "revision_needed",
@@ -182,7 +199,7 @@ fn copy_to(
 
   game = translator.game()
   state.translations.put((game, chapter, line), Private(game, translation))
-  draft
+  current
 }
 
 fn variants_to_copy(state: State, translator: Viewer, original: Original) -> Frozen<Translation> {

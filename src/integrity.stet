@@ -11,7 +11,7 @@ import ./script { Cast, Chapter, Chapters, is_visible }
 import ./state { State }
 import ./story { Story }
 import ./survey { is_needed, is_reachable }
-import ./wording { DraftLine, FinishedLine, Flag, Translation }
+import ./wording { DraftLine, FinishedLine, Flag, Released, Translation }
 
 // Any text that code can hold. A proof's own texts have no limit, and a table can't look those up.
 type Key = Text where it.size <= Size.max_items()
@@ -179,18 +179,21 @@ pub spec fn is_last_number(number: Int?, state: State, game: Key, chapter: Key) 
 // the functions that claim them, which gather a chapter's lines and make its draft.
 
 // Whether `released` is what this table has for the line.
-pub spec fn is_released_as(released: FinishedLine, id: Str, table: [FinishedLine]) -> Bool {
-  (released.variants.is_empty() and every line in table { line.id != id })
-    or any line in table { line.id == id and released == line }
+pub spec fn is_released_as(released: Released, id: Str, table: [FinishedLine]) -> Bool {
+  match released {
+    :no_release => false
+    :left_out => every line in table { line.id != id }
+    :included(found) => any line in table { line.id == id and found == line }
+  }
 }
 
 // Whether the line's flags are judged by its chapter's last release, if there is one.
 pub spec fn knows_last_release(line: DraftLine, state: State, game: Key, chapter: Key) -> Bool {
-  released = line.released else return is_last_number(none, state, game, chapter)
+  if line.released is :no_release { return is_last_number(none, state, game, chapter) }
   any number: Int {
     is_last_number(number, state, game, chapter)
       and inside(state.releases.row((game, chapter, number))) is some(release)
-      and is_released_as(released, line.id, release.lines.value)
+      and is_released_as(line.released, line.id, release.lines.value)
   }
 }
 

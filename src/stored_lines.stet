@@ -8,7 +8,7 @@ import ./integrity {
 import ./meaning { lines_called }
 import ./script_routes
 import ./state { State }
-import ./wording { DraftLine, FinishedLine, Translation }
+import ./wording { DraftLine, FinishedLine, Released, Translation }
 
 // Returns the chapter's lines in order, or with `only`, any that has that id.
 pub fn lines_of(state: State, viewer: Viewer, chapter: Str, only: Str? = none) -> List<DraftLine> {
@@ -78,7 +78,11 @@ pub fn lines_of(state: State, viewer: Viewer, chapter: Str, only: Str? = none) -
         source: line.text,
         needs: survey.value[scene_at].needs[step_at],
         translation: translation_of(state, viewer, chapter, line.id),
-        released: released.map(by_line => released_as(by_line, line.id)),
+        released: if released is some(by_line) {
+          released_as(by_line, line.id)
+        } else {
+          :no_release
+        },
       })
     }
   }
@@ -135,6 +139,6 @@ fn released_lines(
   by_line
 }
 
-fn released_as(by_line: Map<Text, FinishedLine>, id: Str) -> FinishedLine {
-  by_line.get(id) else FinishedLine { id, variants: [] }
+fn released_as(by_line: Map<Text, FinishedLine>, id: Str) -> Released {
+  if by_line.get(id) is some(line) { :included(line) } else { :left_out }
 }

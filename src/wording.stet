@@ -44,15 +44,17 @@ pub data Translation {
 // The combinations that could reach the line where these variants were saved.
 pub fn Translation.saved_for(self) -> List<Combination> { @first_known else @known }
 
-// A line as it stands, with the combinations that can reach it. `released` is the line as its
-// chapter's last release has it, with no variants if that lacks it, or none before any release.
+// What a chapter's last release has for one of its lines.
+pub type Released = no_release | left_out | included(FinishedLine)
+
+// A line as it stands, with the combinations that can reach it.
 pub data DraftLine {
   id: Text,
   scene: Text,
   source: Text,
   needs: List<Need>,
   translation: Frozen<Translation>?,
-  released: FinishedLine?,
+  released: Released,
 }
 
 pub fn DraftLine.variants(self) -> [Variant] {
@@ -97,8 +99,9 @@ pub fn DraftLine.flagged(self) -> List<Combination> {
   claim every each: Combination {
     result.has(each)
       == (is_needed(@needs, each) and match @released {
-        some(released) if not is_in(released.variants, each) => true
-        some(released) if @is_unchanged_since(released) => false
+        :left_out => true
+        :included(released) if not is_in(released.variants, each) => true
+        :included(released) if @is_unchanged_since(released) => false
         else => @translation is some(translation) and not translation.known.has(each)
       })
   }
@@ -108,7 +111,7 @@ pub fn DraftLine.flagged(self) -> List<Combination> {
   claim every each: Combination {
     if is_needed(@needs, each) and not result.has(each) and @translation is some(translation) {
       translation.known.has(each)
-        or (@released is some(released)
+        or (@released is :included(released)
           and is_in(released.variants, each)
           and @is_unchanged_since(released))
     }
@@ -116,9 +119,12 @@ pub fn DraftLine.flagged(self) -> List<Combination> {
 
   @combinations().filter(each => {
     is_new_to_translator = @translation is some(translation) and not translation.known.has(each)
-    released = @released else return is_new_to_translator
-    released.variants.all(variant => not variant.combinations.has(each))
-      or (is_new_to_translator and not @is_unchanged_since(released))
+    match @released {
+      :no_release => is_new_to_translator
+      :left_out => true
+      :included(released) => released.variants.all(variant => not variant.combinations.has(each))
+        or (is_new_to_translator and not @is_unchanged_since(released))
+    }
   })
 }
 
@@ -137,7 +143,7 @@ pub fn DraftLine.copy_of(self, original: Translation) -> Translation {
 
   // Unless it has the wording and the text of the last release, it keeps each of the line's flags,
   // and flags all who would hear words that weren't saved for them.
-  claim if not (@released is some(released) and copied.is_unchanged_since(released)) {
+  claim if not (@released is :included(released) and copied.is_unchanged_since(released)) {
     every need in @needs {
       if @flagged().has(need.combination) or not original.saved_for().has(need.combination) {
         copied.flagged().has(need.combination)

@@ -9,7 +9,7 @@ fn line_with(needed: [Combination], variants: Str, source: Str = "Wait") -> Draf
     source: "Wait",
     needs: needed.map(combination => Need { combination, example: 0 }),
     translation: Frozen.of(Translation { source, known: [to_him], variants: decoded }),
-    released: none,
+    released: :no_release,
   }
 }
 
@@ -52,16 +52,18 @@ test "a new combination is flagged, even if a variant covers it" {
   line = line_with([to_him, to_her], `[{"text":"مهلاً"}]`)
   expect line.is_ready() and line.flagged() == [to_her]
   hers = FinishedVariant { combinations: [to_her], text: "مهلاً" }
-  expect DraftLine { ..line, released: released_with(hers) }.flagged() == [to_him]
+  expect DraftLine { ..line, released: :included(released_with(hers)) }.flagged() == [to_him]
   expect DraftLine { ..line, translation: none }.flagged().is_empty()
 }
 
 test "a release excuses its words only for its own text, unless it's too old to have recorded one" {
   line = line_with([to_him, to_her], `[{"text":"مهلاً"}]`)
   theirs = FinishedVariant { combinations: [to_him, to_her], text: "مهلاً" }
-  expect DraftLine { ..line, released: released_with(theirs, "Wait") }.flagged().is_empty()
-  expect DraftLine { ..line, released: released_with(theirs, "Go") }.flagged() == [to_her]
-  expect DraftLine { ..line, released: released_with(theirs, none) }.flagged().is_empty()
+  expect DraftLine { ..line, released: :included(released_with(theirs, "Wait")) }.flagged()
+    .is_empty()
+  expect DraftLine { ..line, released: :included(released_with(theirs, "Go")) }.flagged()
+    == [to_her]
+  expect DraftLine { ..line, released: :included(released_with(theirs, none)) }.flagged().is_empty()
 }
 
 test "a line's text isn't in its table" {
@@ -96,7 +98,10 @@ test "a copy keeps the line's own flag, but doesn't bring back one that a releas
   expect given_copy(line, [to_him, to_her]).flagged() == [to_her]
 
   theirs = FinishedVariant { combinations: [to_him, to_her], text: "رويداً" }
-  expect given_copy(DraftLine { ..line, released: released_with(theirs) }, [to_him, to_her])
+  expect given_copy(DraftLine { ..line, released: :included(released_with(theirs)) }, [
+    to_him,
+    to_her,
+  ])
     .flagged()
     .is_empty()
 }

@@ -11,7 +11,7 @@ import ./script { Cast, Chapter, Chapters, is_visible }
 import ./state { State }
 import ./story { Story }
 import ./survey { is_needed, is_reachable }
-import ./wording { DraftLine, FinishedLine, Flag, Released, Translation }
+import ./wording { DraftLine, FinishedLine, LineCombinations, Released, Translation }
 
 // Any text that code can hold. A proof's own texts have no limit, and a table can't look those up.
 type Key = Text where it.size <= Size.max_items()
@@ -147,12 +147,13 @@ pub spec fn translations_are_current(before: State, after: State) -> Bool {
 
 spec fn translates(saved: Translation, line: DraftLine) -> Bool {
   saved.source == line.source
-    and saved.known == line.needs.map(need => need.combination)
-    and saved.saved_for() == saved.known
+    and saved.checked_here == line.needs.map(need => need.combination)
+    and saved.saved_for() == saved.checked_here
 }
 
 // A copy is of variants that are kept in the same game, and keeps the text that they translate and
-// the combinations that they were saved for. Of those, it knows only ones that can reach its line.
+// the combinations that they were saved for. Of those, it counts as checked only for ones that can
+// reach its line.
 pub spec fn is_copy_for(saved: Translation, line: DraftLine, state: State, game: Key) -> Bool {
   any from: (Text, Text, Text) {
     from.0 == game
@@ -160,7 +161,7 @@ pub spec fn is_copy_for(saved: Translation, line: DraftLine, state: State, game:
       and saved.variants == original.variants
       and saved.source == original.source
       and saved.saved_for() == original.saved_for()
-      and every each in saved.known {
+      and every each in saved.checked_here {
         original.saved_for().has(each) and is_needed(line.needs, each)
       }
   }
@@ -199,7 +200,7 @@ pub spec fn knows_last_release(line: DraftLine, state: State, game: Key, chapter
 
 // Whether `dropped` is just what the draft would take out of the table that the client has now.
 pub spec fn shows_loss(
-  dropped: [Flag],
+  dropped: [LineCombinations],
   draft: [FinishedLine],
   state: State,
   game: Key,

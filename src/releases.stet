@@ -11,7 +11,7 @@ import ./access { Viewer }
 import ./integrity
 import ./state { database, Release, State }
 import ./stored_lines
-import ./wording { FinishedLine, Flag }
+import ./wording { FinishedLine, LineCombinations }
 
 // A table is saved in one change, and sent in one reply.
 const max_wording_bytes = 8_000_000
@@ -32,8 +32,8 @@ pub fn add_writes(edit router: http.Router<Text>) {
 pub data Draft is Json {
   digest: Text,
   lines: List<FinishedLine>,
-  flagged: List<Flag>,
-  dropped: List<Flag>,
+  flagged: List<LineCombinations>,
+  dropped: List<LineCombinations>,
 }
 
 fn draft_of(state: State, viewer: Viewer, chapter: Str) -> Draft {

@@ -9,7 +9,7 @@ import ./replies { lines_in, Report, reports_in }
 import ./script { Cast, Chapter, Line }
 import ./studio { open_studio, Studio }
 import ./studio_model { Checked, Model, Saved, Shown, Table }
-import ./wording { Flag, Variant }
+import ./wording { LineCombinations, Variant }
 
 // A line as a translator once read it.
 pub data Reading { revision: Text, shown: Shown }
@@ -280,7 +280,8 @@ pub fn Series.release(edit self, chapter: Str) {
   expect table_in(chapter, draft) == table
   flags = @model.reports(chapter).filter(report => not report.flagged.is_empty())
   Warnings { flagged, dropped } = json.decode<Warnings>(draft.body)
-  expect flagged == flags.map(report => Flag { id: report.id, combinations: report.flagged })
+  expect flagged
+    == flags.map(report => LineCombinations { id: report.id, combinations: report.flagged })
   if not flags.is_empty() { @met.add("a draft with flags") }
   @seen[digest] = table
   edit tables = @model.releases.get_or_insert(chapter, [])
@@ -314,7 +315,7 @@ pub fn Series.release_anew(edit self, chapter: Str) {
   @release(chapter)
 }
 
-data Warnings is Json { flagged: List<Flag>, dropped: List<Flag> }
+data Warnings is Json { flagged: List<LineCombinations>, dropped: List<LineCombinations> }
 
 fn table_in(chapter: Str, reply: Reply) -> Table {
   var table = Table()

@@ -36,7 +36,8 @@ test "each role changes only its own work, in its own game" {
   surveys = Private("petra", Frozen.of(List<SceneSurvey>()))
   expect who_may(state => state.surveys.put(("petra", "city"), surveys)) == "<writer>"
 
-  translation = Private("petra", Frozen.of(Translation { source: "Hi", known: [], variants: [] }))
+  translation =
+    Private("petra", Frozen.of(Translation { source: "Hi", checked_here: [], variants: [] }))
   expect who_may(state => state.translations.put(("petra", "city", "hi"), translation))
     == "<translator>"
 

@@ -72,7 +72,7 @@ fn put_variants(
     claim before Private<Frozen<Translation>>.new(_, saved) {
       last line_of(chapter: chapter, line: line) returned found
         and saved.source == found.source
-        and saved.known == found.combinations()
+        and saved.checked_here == found.combinations()
         and saved.saved_for() == found.combinations()
     }
 
@@ -96,7 +96,7 @@ fn save_to(
   refuse_late_save(new, current)
   translation = Frozen.of(Translation {
     source: new.source,
-    known: current.combinations(),
+    checked_here: current.combinations(),
     variants: new.variants,
   })
 

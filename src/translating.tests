@@ -142,7 +142,7 @@ test "an old variant that shows nothing isn't copied" {
   var stored = State {}
   stored.seats.put(("rana", "petra"), state.Seat { roles: [:translator] })
   variants: Variants = [Variant { text: "قفي" }, Variant { text: "\u{64e}" }]
-  kept = Frozen.of(Translation { source: "Halt!", known: [], variants })
+  kept = Frozen.of(Translation { source: "Halt!", checked_here: [], variants })
   stored.translations.put(("petra", "one", "halt"), Private("petra", kept))
 
   tx = saved_state.fake_tx("rana", Moment.epoch())

@@ -31,18 +31,29 @@ fn Variant.covers(self, combination: Combination) -> Bool {
     and (@listeners?.has(combination.listeners) else true)
 }
 
-// `source` is the text that was translated, which the writers may have changed since. `known` is
-// the combinations that could reach the line then, or for a copy, some of those. A copy keeps them
-// all in `first_known`, for the next copy. That's none for a save, and for an early copy.
+// A line's variants as they're stored. `source` is the text that was translated, which the writers
+// may have changed since.
 pub data Translation {
   source: Text,
-  known: List<Combination>,
+
+  // The combinations that the variants count as checked for on this line, which its flags go by.
+  // After a save, that's all that could reach the line then. After a copy, it may be fewer.
+  checked_here: List<Combination>,
   variants: Variants,
-  first_known: List<Combination>? = none,
+
+  // A copy keeps its original's `saved_for()` in this. It's none for a save, and for an early copy.
+  original_saved_for: List<Combination>? = none,
 }
 
-// The combinations that could reach the line where these variants were saved.
-pub fn Translation.saved_for(self) -> List<Combination> { @first_known else @known }
+// Two of the fields are stored under their first names.
+pub Translation is store.Row {
+  checked_here as "known"
+  original_saved_for as "first_known"
+}
+
+// The combinations that could reach the line where a translator saved these variants, however often
+// they've been copied since. The next copy goes by these.
+pub fn Translation.saved_for(self) -> List<Combination> { @original_saved_for else @checked_here }
 
 // What a chapter's last release has for one of its lines.
 pub type Released = no_release | left_out | included(FinishedLine)
@@ -102,7 +113,7 @@ pub fn DraftLine.flagged(self) -> List<Combination> {
         :left_out => true
         :included(released) if not is_in(released.variants, each) => true
         :included(released) if @is_unchanged_since(released) => false
-        else => @translation is some(translation) and not translation.known.has(each)
+        else => @translation is some(translation) and not translation.checked_here.has(each)
       })
   }
 
@@ -110,7 +121,7 @@ pub fn DraftLine.flagged(self) -> List<Combination> {
   // them, or a reviewer released the line for them just as it's worded now, and for the same text.
   claim every each: Combination {
     if is_needed(@needs, each) and not result.has(each) and @translation is some(translation) {
-      translation.known.has(each)
+      translation.checked_here.has(each)
         or (@released is :included(released)
           and is_in(released.variants, each)
           and @is_unchanged_since(released))
@@ -118,7 +129,8 @@ pub fn DraftLine.flagged(self) -> List<Combination> {
   }
 
   @combinations().filter(each => {
-    is_new_to_translator = @translation is some(translation) and not translation.known.has(each)
+    is_new_to_translator =
+      @translation is some(translation) and not translation.checked_here.has(each)
     match @released {
       :no_release => is_new_to_translator
       :left_out => true
@@ -129,14 +141,16 @@ pub fn DraftLine.flagged(self) -> List<Combination> {
 }
 
 // Returns what this line keeps when it's given another's variants. They still translate the
-// original's text, and are known to suit only the combinations that they were saved for. Those
+// original's text, and count as checked only for the combinations that they were saved for. Those
 // leave out any that this line's own translator has yet to see.
 pub fn DraftLine.copy_of(self, original: Translation) -> Translation {
   spec copied = DraftLine { ..self, translation: Frozen.of(result) }
 
   claim result.source == original.source and result.variants == original.variants
   claim result.saved_for() == original.saved_for()
-  claim every each in result.known { original.saved_for().has(each) and is_needed(@needs, each) }
+  claim every each in result.checked_here {
+    original.saved_for().has(each) and is_needed(@needs, each)
+  }
 
   // A copy isn't released for a text that nobody translated.
   claim if copied.is_reached() and copied.is_ready() { original.source == @source }
@@ -156,10 +170,10 @@ pub fn DraftLine.copy_of(self, original: Translation) -> Translation {
     @flagged().has(each) or not original.saved_for().has(each)
   }
 
-  unseen = @flagged().filter(each => @translation?.known.has(each) == false)
+  unseen = @flagged().filter(each => @translation?.checked_here.has(each) == false)
   saved_for = original.saved_for()
-  known = @combinations().filter(each => saved_for.has(each) and not unseen.has(each))
-  Translation { ..original, known, first_known: saved_for }
+  checked_here = @combinations().filter(each => saved_for.has(each) and not unseen.has(each))
+  Translation { ..original, checked_here, original_saved_for: saved_for }
 }
 
 // A copy through another line gives the same as a copy straight from the original, whatever that
@@ -168,13 +182,13 @@ pub proof fn copies_alike(original: Translation, middle: DraftLine, last: DraftL
   claim last.copy_of(middle.copy_of(original)) == last.copy_of(original)
 }
 
-// Some of a line's combinations, which a draft points out to its reviewer.
-pub data Flag is Json { id: Text, combinations: List<Combination> }
+// Some of a line's combinations, which a draft lists as flagged or as dropped.
+pub data LineCombinations is Json { id: Text, combinations: List<Combination> }
 
 // Returns the flags of those lines that have any, in order.
-pub fn flags_of(lines: [DraftLine]) -> List<Flag> {
+pub fn flags_of(lines: [DraftLine]) -> List<LineCombinations> {
   lines
-    .map(line => Flag { id: line.id, combinations: line.flagged() })
+    .map(line => LineCombinations { id: line.id, combinations: line.flagged() })
     .filter(flag => not flag.combinations.is_empty())
 }
 
@@ -243,7 +257,11 @@ spec fn has_wording(table: [FinishedLine], id: Str, heard: Combination) -> Bool 
 }
 
 // Whether `dropped` lists just the wording that's in the `released` table and isn't in the `draft`.
-pub spec fn is_loss(dropped: [Flag], released: [FinishedLine], draft: [FinishedLine]) -> Bool {
+pub spec fn is_loss(
+  dropped: [LineCombinations],
+  released: [FinishedLine],
+  draft: [FinishedLine],
+) -> Bool {
   (every line in dropped { not line.combinations.is_empty() }) and every id: Text {
     every each: Combination {
       (any line in dropped { line.id == id and line.combinations.has(each) })
@@ -253,16 +271,16 @@ pub spec fn is_loss(dropped: [Flag], released: [FinishedLine], draft: [FinishedL
 }
 
 // Returns what each released line would lose to the draft, in order, if it would lose anything.
-pub fn dropped_from(released: [FinishedLine], draft: [FinishedLine]) -> List<Flag> {
+pub fn dropped_from(released: [FinishedLine], draft: [FinishedLine]) -> List<LineCombinations> {
   claim is_loss(result, released, draft)
 
   kept = worded_in(draft)
-  var dropped = List<Flag>()
+  var dropped = List<LineCombinations>()
   for done, line in released {
     invariant is_loss(dropped, released[..done], draft)
 
     combinations = line.combinations().filter(each => not kept.has((line.id, each)))
-    if not combinations.is_empty() { dropped.push(Flag { id: line.id, combinations }) }
+    if not combinations.is_empty() { dropped.push(LineCombinations { id: line.id, combinations }) }
   }
 
   dropped

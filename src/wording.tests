@@ -8,7 +8,7 @@ fn line_with(needed: [Combination], variants: Str, source: Str = "Wait") -> Draf
     scene: "gate",
     source: "Wait",
     needs: needed.map(combination => Need { combination, example: 0 }),
-    translation: Frozen.of(Translation { source, known: [to_him], variants: decoded }),
+    translation: Frozen.of(Translation { source, checked_here: [to_him], variants: decoded }),
     released: :no_release,
   }
 }
@@ -72,8 +72,8 @@ test "a line's text isn't in its table" {
     == `{"id":"wait","variants":[{"combinations":[],"text":"مهلاً"}]}`
 }
 
-fn given_copy(line: DraftLine, known: [Combination], source: Str = "Wait") -> DraftLine {
-  original = Translation { source, known, variants: [Variant { text: "مهلاً" }] }
+fn given_copy(line: DraftLine, saved_for: [Combination], source: Str = "Wait") -> DraftLine {
+  original = Translation { source, checked_here: saved_for, variants: [Variant { text: "مهلاً" }] }
   DraftLine { ..line, translation: Frozen.of(line.copy_of(original)) }
 }
 

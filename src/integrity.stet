@@ -5,13 +5,15 @@
 // a rule or a function's claim uses them.
 import server/private_rows { Private }
 import ./chapter_survey { belongs_to, ChapterSurvey }
+import ./dropped_wording
+import ./finished_table { FinishedLine, Released }
 import ./grammar { Combination }
 import ./meaning { first_scene, is_story_of, lines_called }
 import ./script { Cast, Chapter, Chapters, is_visible }
 import ./state { State }
 import ./story { Story }
 import ./survey { is_needed, is_reachable }
-import ./wording { DraftLine, FinishedLine, LineCombinations, Released, Translation }
+import ./wording { DraftLine, LineCombinations, Translation }
 
 // Any text that code can hold. A proof's own texts have no limit, and a table can't look those up.
 type Key = Text where it.size <= Size.max_items()
@@ -108,7 +110,7 @@ pub spec fn has_scene(
 
 pub spec fn is_finished(finished: [FinishedLine], state: State, game: Key, chapter: Key) -> Bool {
   any lines: List<DraftLine> {
-    are_stored_lines(lines, state, game, chapter) and wording.is_wording_for(finished, lines)
+    are_stored_lines(lines, state, game, chapter) and finished_table.is_wording_for(finished, lines)
   }
 }
 
@@ -209,7 +211,7 @@ pub spec fn shows_loss(
   (is_last_number(none, state, game, chapter) and dropped.is_empty()) or any number: Int {
     is_last_number(number, state, game, chapter)
       and inside(state.releases.row((game, chapter, number))) is some(release)
-      and wording.is_loss(dropped, release.lines.value, draft)
+      and dropped_wording.is_loss(dropped, release.lines.value, draft)
   }
 }
 
@@ -261,19 +263,20 @@ pub proof fn every_player_has_wording(
 
   claim if is_reachable(story, first_scene(chapters, at) + scene, step, heard) {
     entry.value.scenes[scene].steps[step] is :line(line)
-      and wording.has_one_wording(table, line.id, heard)
+      and finished_table.has_one_wording(table, line.id, heard)
   }
 
   if entry.value.scenes[scene].steps[step] is :line(line)
       and is_reachable(story, first_scene(chapters, at) + scene, step, heard)
       and inside(state.surveys.row((game, entry.key))) is some(found) {
     prove every lines: List<DraftLine> {
-      if are_stored_lines(lines, state, game, entry.key) and wording.is_wording_for(table, lines) {
-        wording.has_one_wording(table, line.id, heard)
+      if are_stored_lines(lines, state, game, entry.key)
+          and finished_table.is_wording_for(table, lines) {
+        finished_table.has_one_wording(table, line.id, heard)
       }
     } by {
       prove any each in lines { is_line_at(each, entry.value.value, found, scene, step) }
-      wording.words_each_need(table, lines, line.id, heard)
+      finished_table.words_each_need(table, lines, line.id, heard)
     }
   }
 }

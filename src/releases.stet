@@ -8,10 +8,12 @@ import server/http { Request, Response, SignedIn }
 import server/private_rows { Private }
 import server/verbs { Verbs }
 import ./access { Viewer }
+import ./dropped_wording
+import ./finished_table { FinishedLine }
 import ./integrity
 import ./state { database, Release, State }
 import ./stored_lines
-import ./wording { FinishedLine, LineCombinations }
+import ./wording { LineCombinations }
 
 // A table is saved in one change, and sent in one reply.
 const max_wording_bytes = 8_000_000
@@ -58,13 +60,13 @@ fn draft_of(state: State, viewer: Viewer, chapter: Str) -> Draft {
     )
   }
 
-  lines = wording.finish(all) else {
+  lines = finished_table.finish(all) else {
     count = reached.count(line => not line.is_ready())
     fail error.conflict("lines that aren't ready: {count}", code: "not_ready")
   }
 
   dropped = match access.last_release(state, viewer, chapter) {
-    some((_, last)) => wording.dropped_from(last.lines.value, lines)
+    some((_, last)) => dropped_wording.dropped_from(last.lines.value, lines)
     none => []
   }
 

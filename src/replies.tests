@@ -1,8 +1,8 @@
 // Reads the server's replies, for the tests that compare them with a model.
 import json { Json }
 import server/scenarios { Reply }
+import ./finished_table { FinishedLine }
 import ./grammar { Combination }
-import ./wording { FinishedLine }
 
 // The part of a line's report that a model can work out.
 pub data Report is Json {

@@ -3,10 +3,11 @@ import server/members { Members }
 import server/private_rows { Private }
 import server/saved_state { Tx }
 import server/store
+import ./finished_table { FinishedLine }
 import ./integrity
 import ./script { Cast, Chapter, is_visible }
 import ./survey { SceneSurvey }
-import ./wording { FinishedLine, Translation }
+import ./wording { Translation }
 
 // The account role of the studio's admin, who adds games and chooses their teams.
 pub const admin_role = 1

@@ -2,13 +2,14 @@
 // its variants and its last release.
 import error
 import ./access { Viewer }
+import ./finished_table { FinishedLine, Released }
 import ./integrity {
   has_scene, inside, is_last_number, is_line_at, is_released_as, is_stored_line, knows_last_release,
 }
 import ./meaning { lines_called }
 import ./script_routes
 import ./state { State }
-import ./wording { DraftLine, FinishedLine, Released, Translation }
+import ./wording { DraftLine, Translation }
 
 // Returns the chapter's lines in order, or with `only`, any that has that id.
 pub fn lines_of(state: State, viewer: Viewer, chapter: Str, only: Str? = none) -> List<DraftLine> {

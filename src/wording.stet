@@ -1,7 +1,8 @@
 // A line's variants, what they still lack, and the finished wording that's made from them.
 import json { Json }
 import server/store
-import ./grammar { all_combinations, Audience, Combination, Gender }
+import ./finished_table { FinishedLine, is_in, Released }
+import ./grammar { Audience, Combination, Gender }
 import ./script { has_words }
 import ./survey { is_needed, Need }
 
@@ -24,7 +25,7 @@ spec fn Variant.rules_out(self, combination: Combination) -> Bool {
     or (@listeners is some(audiences) and every each in audiences { each != combination.listeners })
 }
 
-fn Variant.covers(self, combination: Combination) -> Bool {
+pub fn Variant.covers(self, combination: Combination) -> Bool {
   claim result == not @rules_out(combination)
 
   (@speaker is none or @speaker == combination.speaker)
@@ -54,9 +55,6 @@ pub Translation is store.Row {
 // The combinations that could reach the line where a translator saved these variants, however often
 // they've been copied since. The next copy goes by these.
 pub fn Translation.saved_for(self) -> List<Combination> { @original_saved_for else @checked_here }
-
-// What a chapter's last release has for one of its lines.
-pub type Released = no_release | left_out | included(FinishedLine)
 
 // A line as it stands, with the combinations that can reach it.
 pub data DraftLine {
@@ -230,162 +228,4 @@ pub fn DraftLine.is_ready(self) -> Bool {
   }
 
   not @is_reached() or (not @is_stale() and @missing().is_empty() and @ambiguous().is_empty())
-}
-
-// A variant as it's released, with just the reachable combinations that select it.
-pub data FinishedVariant { combinations: List<Combination>, text: Text }
-
-// `source` is the text that the variants translate, which early releases didn't record.
-pub data FinishedLine { id: Text, variants: List<FinishedVariant>, source: Text? = none }
-
-// The text is stored, but is no part of a table or of its digest.
-pub FinishedLine is store.Row
-pub FinishedLine is Json { skip source }
-
-spec fn is_in(variants: [FinishedVariant], combination: Combination) -> Bool {
-  variants.any(variant => variant.combinations.has(combination))
-}
-
-fn FinishedLine.combinations(self) -> List<Combination> {
-  claim every each: Combination { result.has(each) == is_in(@variants, each) }
-
-  all_combinations.filter(each => @variants.any(variant => variant.combinations.has(each)))
-}
-
-spec fn has_wording(table: [FinishedLine], id: Str, heard: Combination) -> Bool {
-  any line in table { line.id == id and is_in(line.variants, heard) }
-}
-
-// Whether `dropped` lists just the wording that's in the `released` table and isn't in the `draft`.
-pub spec fn is_loss(
-  dropped: [LineCombinations],
-  released: [FinishedLine],
-  draft: [FinishedLine],
-) -> Bool {
-  (every line in dropped { not line.combinations.is_empty() }) and every id: Text {
-    every each: Combination {
-      (any line in dropped { line.id == id and line.combinations.has(each) })
-        == (has_wording(released, id, each) and not has_wording(draft, id, each))
-    }
-  }
-}
-
-// Returns what each released line would lose to the draft, in order, if it would lose anything.
-pub fn dropped_from(released: [FinishedLine], draft: [FinishedLine]) -> List<LineCombinations> {
-  claim is_loss(result, released, draft)
-
-  kept = worded_in(draft)
-  var dropped = List<LineCombinations>()
-  for done, line in released {
-    invariant is_loss(dropped, released[..done], draft)
-
-    combinations = line.combinations().filter(each => not kept.has((line.id, each)))
-    if not combinations.is_empty() { dropped.push(LineCombinations { id: line.id, combinations }) }
-  }
-
-  dropped
-}
-
-fn worded_in(table: [FinishedLine]) -> Set<(Text, Combination)> {
-  claim every id: Text {
-    every each: Combination { result.has((id, each)) == has_wording(table, id, each) }
-  }
-
-  var worded = Set<(Text, Combination)>()
-  for done, line in table {
-    invariant every id: Text {
-      every each: Combination {
-        worded.has((id, each)) == has_wording(table[..done], id, each)
-      }
-    }
-
-    worded.extend(line.combinations().map(each => (copy line.id, each)))
-  }
-
-  worded
-}
-
-// Each reachable combination selects exactly one variant, and any other selects none.
-spec fn selects_one(finished: FinishedLine, needs: [Need]) -> Bool {
-  every each: Combination {
-    finished.variants.count(variant => variant.combinations.has(each))
-      == if is_needed(needs, each) { 1 } else { 0 }
-  }
-}
-
-// Nobody hears words that were written for someone else, or for another text. Words that nobody
-// hears stay a draft.
-spec fn is_as_translated(finished: FinishedLine, line: DraftLine) -> Bool {
-  finished.id == line.id
-    and finished.source == line.source
-    and line.translation?.source == line.source
-    and every variant in finished.variants {
-      not variant.combinations.is_empty() and any written in line.variants() {
-        written.text == variant.text and every each in variant.combinations { written.covers(each) }
-      }
-    }
-}
-
-// Whether `finished` has just the reachable lines, in order, each as above.
-pub spec fn is_wording_for(finished: [FinishedLine], lines: [DraftLine]) -> Bool {
-  reachable = lines.filter(line => not line.needs.is_empty())
-  finished.size == reachable.size and every i, line in reachable {
-    selects_one(finished[i], line.needs) and is_as_translated(finished[i], line)
-  }
-}
-
-// Returns the wording of a chapter's reachable lines, or none unless all of them are ready.
-pub fn finish(lines: [DraftLine]) -> List<FinishedLine>? {
-  claim (result is not none) == every line in lines { line.is_ready() }
-  claim if result is some(finished) { is_wording_for(finished, lines) }
-
-  if not lines.all(line => line.is_ready()) { return none }
-  lines.filter(line => line.is_reached()).map(line => line.finished())
-}
-
-fn DraftLine.finished(self) -> FinishedLine {
-  claim if @is_ready() and @is_reached() {
-    selects_one(result, @needs) and is_as_translated(result, self)
-  }
-
-  needed = @combinations()
-  var variants = List<FinishedVariant>()
-  for done, variant in @variants() {
-    invariant every each: Combination {
-      variants.count(kept => kept.combinations.has(each))
-        == if needed.has(each) {
-          @variants()[..done].count(written => written.covers(each))
-        } else {
-          0
-        }
-    }
-
-    combinations = needed.filter(each => variant.covers(each))
-    if not combinations.is_empty() {
-      variants.push(FinishedVariant { combinations, text: variant.text })
-    }
-  }
-
-  FinishedLine { id: @id, variants, source: @source }
-}
-
-// Whether the table has this line once, and the combination selects one of its variants.
-pub spec fn has_one_wording(table: [FinishedLine], id: Str, heard: Combination) -> Bool {
-  table.count(line => line.id == id) == 1 and any line in table {
-    line.id == id and line.variants.count(variant => variant.combinations.has(heard)) == 1
-  }
-}
-
-pub proof fn words_each_need(
-  table: [FinishedLine],
-  lines: [DraftLine],
-  id: Text,
-  heard: Combination,
-) {
-  require is_wording_for(table, lines), lines.count(line => line.id == id) <= 1
-  require any line in lines { line.id == id and is_needed(line.needs, heard) }
-  claim has_one_wording(table, id, heard)
-
-  spec reachable = lines.filter(line => not line.needs.is_empty())
-  prove table.count(line => line.id == id) == reachable.count(line => line.id == id)
 }

@@ -1,3 +1,5 @@
+import ./finished_table { finish, FinishedVariant }
+
 const to_him = Combination { speaker: :masculine, listeners: :masculine_singular }
 const to_her = Combination { speaker: :masculine, listeners: :feminine_singular }
 

@@ -3,6 +3,7 @@ import json { Json }
 import server/http { Request, SignedIn }
 import server/verbs { Verbs }
 import ./access
+import ./flags
 import ./script { Name }
 import ./script_routes
 import ./state { database, State }
@@ -40,7 +41,7 @@ pub fn read_chapters(state: State, caller: SignedIn<Text>, game: Str) -> Chapter
       lines: lines.size,
       unreachable: lines.count(line => not line.is_reached()),
       not_ready: lines.count(line => not line.is_ready()),
-      flagged: lines.count(line => not line.flagged().is_empty()),
+      flagged: lines.count(line => not flags.flagged(line).is_empty()),
       last_release: access.last_release(state, viewer, id)?.0,
       unwritten: sequels.filter(next => not state.chapters.has((game, next))),
     }

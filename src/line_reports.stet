@@ -6,6 +6,7 @@ import sha256
 import server/http { Request, SignedIn }
 import server/verbs { Verbs }
 import ./access
+import ./flags
 import ./grammar { Audience, Combination, Gender }
 import ./resolve
 import ./script { Cast }
@@ -60,7 +61,7 @@ fn report_on(line: DraftLine) -> LineReport {
     status: status_of(line),
     missing: line.missing(),
     ambiguous: line.ambiguous(),
-    flagged: line.flagged(),
+    flagged: flags.flagged(line),
   }
 }
 

@@ -10,6 +10,7 @@ import server/verbs { Verbs }
 import ./access { Viewer }
 import ./dropped_wording
 import ./finished_table { FinishedLine }
+import ./flags
 import ./integrity
 import ./state { database, Release, State }
 import ./stored_lines
@@ -70,7 +71,7 @@ fn draft_of(state: State, viewer: Viewer, chapter: Str) -> Draft {
     none => []
   }
 
-  Draft { digest: digest_of(lines), lines, flagged: wording.flags_of(all), dropped }
+  Draft { digest: digest_of(lines), lines, flagged: flags.flags_of(all), dropped }
 }
 
 fn digest_of(lines: List<FinishedLine>) -> Text { codec.hex(sha256.sha256(json.encode(lines))) }

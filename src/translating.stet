@@ -6,6 +6,8 @@ import server/http { Request, Response, SignedIn }
 import server/private_rows { Private }
 import server/verbs { Verbs }
 import ./access { Viewer }
+import ./copy_rule { copy_of }
+import ./flags
 import ./integrity { inside, is_stored_line }
 import ./line_reports { detail_of, revision_of }
 import ./script { is_visible, Source }
@@ -46,7 +48,7 @@ fn refuse_late_save(new: NewVariants, line: DraftLine) {
   }
 
   refuse_other_revision(new.revision, line)
-  if new.revision is none and not line.flagged().is_empty() {
+  if new.revision is none and not flags.flagged(line).is_empty() {
     fail error.conflict("the line has a flag, so send its revision", code: "revision_needed")
   }
 }
@@ -65,7 +67,7 @@ fn put_variants(
     claim before Private<Frozen<Translation>>.new(_, _) {
       last line_of(chapter: chapter, line: line) returned found
         and (new.revision == revision_of(found)
-          or (new.revision is none and found.flagged().is_empty()))
+          or (new.revision is none and flags.flagged(found).is_empty()))
     }
 
     // Unlike a copy, it records the line's own text, and all that can reach it.
@@ -163,7 +165,8 @@ fn copy_to(
     last line_of(chapter: chapter, line: line) returned found
       and result == DraftLine { ..found, translation: result.translation }
       and (revision == revision_of(found)
-        or (revision is none and every each in found.flagged() { result.flagged().has(each) }))
+        or (revision is none
+          and every each in flags.flagged(found) { flags.flagged(result).has(each) }))
   }
 
   // Its flags are those that `copy_of` has claims about.
@@ -171,7 +174,7 @@ fn copy_to(
     last line_of(chapter: chapter, line: line) returned found
       and inside((old state).translations.row((key.0, original.chapter, original.line)))
         is some(kept)
-      and result.translation?.value == found.copy_of(kept.value)
+      and result.translation?.value == copy_of(found, kept.value)
   }
 
   claim if succeeds { integrity.translations_are_current(old state, state) }
@@ -183,14 +186,14 @@ fn copy_to(
   var current = line_of(state, translator, chapter, line)
   refuse_other_revision(revision, current)
   kept = variants_to_copy(state, translator, original)
-  translation = Frozen.of(current.copy_of(kept.value))
+  translation = Frozen.of(copy_of(current, kept.value))
   prove is_stored_line(current, state, key.0, chapter) and current.id == line
   prove integrity.is_copy_for(translation.value, current, state, key.0)
-  flagged = current.flagged()
+  flagged = flags.flagged(current)
   current.translation = translation
 
   // A flag ends if the line is as in its last release again, whatever the copy records.
-  if revision is none and not flagged.all(each => current.flagged().has(each)) {
+  if revision is none and not flagged.all(each => flags.flagged(current).has(each)) {
     fail error.conflict(
       "that would clear a flag, so send the line's revision",
       code: "revision_needed",

@@ -1,7 +1,7 @@
-// A line's variants, what they still lack, and the finished wording that's made from them.
+// A line's variants, and whether they're ready for all who can hear it.
 import json { Json }
 import server/store
-import ./finished_table { FinishedLine, is_in, Released }
+import ./finished_table { Released }
 import ./grammar { Audience, Combination, Gender }
 import ./script { has_words }
 import ./survey { is_needed, Need }
@@ -20,7 +20,7 @@ pub data Variant is Json {
 pub type Variants = List<Variant> where it.size <= 14, "may have at most 14 variants"
 
 // Whether the variant was written for another speaker, or only for other listeners.
-spec fn Variant.rules_out(self, combination: Combination) -> Bool {
+pub spec fn Variant.rules_out(self, combination: Combination) -> Bool {
   (@speaker is some(gender) and gender != combination.speaker)
     or (@listeners is some(audiences) and every each in audiences { each != combination.listeners })
 }
@@ -72,7 +72,8 @@ pub fn DraftLine.variants(self) -> [Variant] {
 
 pub fn DraftLine.combinations(self) -> List<Combination> { @needs.map(need => need.combination) }
 
-fn DraftLine.matches(self, combination: Combination) -> Int {
+// How many of the variants cover the combination.
+pub fn DraftLine.matches(self, combination: Combination) -> Int {
   claim result
     == if @translation is some(translation) {
       translation.variants.count(variant => not variant.rules_out(combination))
@@ -101,119 +102,6 @@ pub fn DraftLine.ambiguous(self) -> List<Combination> {
   @combinations().filter(each => @matches(each) > 1)
 }
 
-// The reachable combinations that are new since the chapter's last release, or new since the line
-// was translated, unless that wording has been released for the same text. A general variant may
-// happen to cover one, but nobody has yet checked that it suits.
-pub fn DraftLine.flagged(self) -> List<Combination> {
-  claim every each: Combination {
-    result.has(each)
-      == (is_needed(@needs, each) and match @released {
-        :left_out => true
-        :included(released) if not is_in(released.variants, each) => true
-        :included(released) if @is_unchanged_since(released) => false
-        else => @translation is some(translation) and not translation.checked_here.has(each)
-      })
-  }
-
-  // Without a flag, nobody is given words that no one chose for them. Either the translator knew of
-  // them, or a reviewer released the line for them just as it's worded now, and for the same text.
-  claim every each: Combination {
-    if is_needed(@needs, each) and not result.has(each) and @translation is some(translation) {
-      translation.checked_here.has(each)
-        or (@released is :included(released)
-          and is_in(released.variants, each)
-          and @is_unchanged_since(released))
-    }
-  }
-
-  @combinations().filter(each => {
-    is_new_to_translator =
-      @translation is some(translation) and not translation.checked_here.has(each)
-    match @released {
-      :no_release => is_new_to_translator
-      :left_out => true
-      :included(released) => released.variants.all(variant => not variant.combinations.has(each))
-        or (is_new_to_translator and not @is_unchanged_since(released))
-    }
-  })
-}
-
-// Returns what this line keeps when it's given another's variants. They still translate the
-// original's text, and count as checked only for the combinations that they were saved for. Those
-// leave out any that this line's own translator has yet to see.
-pub fn DraftLine.copy_of(self, original: Translation) -> Translation {
-  spec copied = DraftLine { ..self, translation: Frozen.of(result) }
-
-  claim result.source == original.source and result.variants == original.variants
-  claim result.saved_for() == original.saved_for()
-  claim every each in result.checked_here {
-    original.saved_for().has(each) and is_needed(@needs, each)
-  }
-
-  // A copy isn't released for a text that nobody translated.
-  claim if copied.is_reached() and copied.is_ready() { original.source == @source }
-
-  // Unless it has the wording and the text of the last release, it keeps each of the line's flags,
-  // and flags all who would hear words that weren't saved for them.
-  claim if not (@released is :included(released) and copied.is_unchanged_since(released)) {
-    every need in @needs {
-      if @flagged().has(need.combination) or not original.saved_for().has(need.combination) {
-        copied.flagged().has(need.combination)
-      }
-    }
-  }
-
-  // It flags nobody else.
-  claim every each in copied.flagged() {
-    @flagged().has(each) or not original.saved_for().has(each)
-  }
-
-  unseen = @flagged().filter(each => @translation?.checked_here.has(each) == false)
-  saved_for = original.saved_for()
-  checked_here = @combinations().filter(each => saved_for.has(each) and not unseen.has(each))
-  Translation { ..original, checked_here, original_saved_for: saved_for }
-}
-
-// A copy through another line gives the same as a copy straight from the original, whatever that
-// other line is like. So the same goes for any number of lines in between.
-pub proof fn copies_alike(original: Translation, middle: DraftLine, last: DraftLine) {
-  claim last.copy_of(middle.copy_of(original)) == last.copy_of(original)
-}
-
-// Some of a line's combinations, which a draft lists as flagged or as dropped.
-pub data LineCombinations is Json { id: Text, combinations: List<Combination> }
-
-// Returns the flags of those lines that have any, in order.
-pub fn flags_of(lines: [DraftLine]) -> List<LineCombinations> {
-  lines
-    .map(line => LineCombinations { id: line.id, combinations: line.flagged() })
-    .filter(flag => not flag.combinations.is_empty())
-}
-
-// Whether everyone who was given the released line would still get the same words, as a translation
-// of the same text.
-fn DraftLine.is_unchanged_since(self, released: FinishedLine) -> Bool {
-  claim result
-    == (not (released.source is some(text) and @translation?.source != text)
-      and every variant in released.variants {
-        every each in variant.combinations {
-          @matches(each) == 1 and any written in @variants() {
-            not written.rules_out(each) and written.text == variant.text
-          }
-        }
-      })
-
-  (released.source is none or released.source == @translation?.source)
-    and released.variants.all(
-      variant => variant.combinations.all(each => @selects(each, variant.text))
-    )
-}
-
-fn DraftLine.selects(self, combination: Combination, text: Str) -> Bool {
-  @matches(combination) == 1
-    and @variants().any(variant => variant.covers(combination) and variant.text == text)
-}
-
 // Whether the variants translate some other text than the line's.
 pub fn DraftLine.is_stale(self) -> Bool {
   @translation is some(translation) and translation.source != @source
@@ -229,3 +117,6 @@ pub fn DraftLine.is_ready(self) -> Bool {
 
   not @is_reached() or (not @is_stale() and @missing().is_empty() and @ambiguous().is_empty())
 }
+
+// Some of a line's combinations, which a draft lists as flagged or as dropped.
+pub data LineCombinations is Json { id: Text, combinations: List<Combination> }

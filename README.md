@@ -241,5 +241,5 @@ every way, and forgets nothing. The search, its lists of parties and its example
 it, as do the server's reports and tables through long series of edits, with general variants, gaps,
 overlaps, stale lines, flags, late saves, copies, dropped wording and old digests. Other tests cover
 each route as each role, races, crashes and a failing disk.
-test/run.py runs the built server at its size limits, and on the scripts that are said above to fit.
-test/resurvey.py makes small changes that affect every line of the largest games.
+test/size_limits.py runs the built server at its size limits, and on the scripts that are said above to fit.
+test/largest_changes.py makes small changes that affect every line of the largest games.

@@ -9,11 +9,37 @@ PASSWORD = "a long password"
 token = ""
 
 
-def start():
-    settings = dict(os.environ, ADMIN_NAME="admin", ADMIN_PASSWORD=PASSWORD)
-    started = subprocess.Popen([os.environ["PROGRAM"]], env=settings, stdout=subprocess.PIPE)
-    assert started.stdout.readline(), "the server didn't start"
-    return started
+class Server:
+    """Runs for the length of a `with` block, with the admin logged in."""
+
+    def __enter__(self):
+        self.start()
+        try:
+            log_in()
+        except BaseException:
+            self.kill()
+            raise
+        return self
+
+    def __exit__(self, *_):
+        self.kill()
+
+    def start(self):
+        settings = dict(os.environ, ADMIN_NAME="admin", ADMIN_PASSWORD=PASSWORD)
+        self.process = subprocess.Popen([os.environ["PROGRAM"]], env=settings, stdout=subprocess.PIPE)
+        assert self.process.stdout.readline(), "the server didn't start"
+
+    def kill(self):
+        self.process.kill()
+        self.process.wait()
+
+    def kill_and_restart(self):
+        self.kill()
+        self.start()
+
+    def stop_cleanly(self):
+        self.process.terminate()
+        assert self.process.wait(30) == 0, "the server didn't stop cleanly"
 
 
 def call(method, path, body=None, status=200, if_match=None):
@@ -38,9 +64,3 @@ def call(method, path, body=None, status=200, if_match=None):
 def log_in():
     global token
     token = call("POST", "/login", {"name": "admin", "password": PASSWORD})["token"]
-
-
-def restart(server):
-    server.kill()
-    server.wait()
-    return start()

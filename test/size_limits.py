@@ -1,50 +1,41 @@
 #!/usr/bin/env python3
 """Runs the built server on real sockets and files, with games at the size limits."""
-from harness import call, log_in, restart, start
+from games import (
+    add_game, camp, go, go_to_chapter, lines, streets, write_long_chapter, write_long_chapters,
+)
+from harness import call, Server
 
 LONG_CHAPTERS = 124  # of 2,000 lines each, which is just within the limit on a script
 FACTS = [f"f{i}" for i in range(64)]
 
 
-def add_game(companion_count, facts=()):
-    game = "/games/" + call("POST", "/games", {"title": "Petra"}, 201)["id"]
-    call("PUT", f"{game}/team/admin", {"roles": ["writer", "translator", "reviewer"]})
+def cast(companion_count, facts=()):
     genders = ["masculine", "feminine", "feminine", "chosen"]
-    call("PUT", f"{game}/cast", {
+    return {
         "companions": [{"id": f"c{i}", "gender": genders[i % 4]} for i in range(companion_count)],
         "extras": [{"id": "seer", "gender": "chosen"}],
         "facts": list(facts),
-    }, 204)
-    return game
+    }
 
 
-def lines(count, text="Hello"):
-    return [{"line": {"id": f"l{i}", "speakers": ["seer"], "text": text}} for i in range(count)]
-
-
-def camp(companion_count, then):
+def recruiting(companion_count, then):
     """A chapter in which any of the companions may join, before the chapter `then`."""
     names = [f"c{i}" for i in range(companion_count)]
-    branches = [{"to": {"scene": name}} for name in names] + [{"to": {"chapter": then}}]
-    tents = [
-        {"id": name, "steps": [{"join": name}], "branches": [{"to": {"scene": "camp"}}]}
-        for name in names
-    ]
-    return {"openings": [[]], "scenes": [{"id": "camp", "branches": branches}] + tents}
+    return {"openings": [[]], "scenes": camp(names, go_to_chapter(then))}
 
 
 def release_the_largest_chapter():
-    game = add_game(4)
+    game = add_game(cast(4))
     chapter = f"{game}/chapters/city"
     source = "a" * 2_000
-    call("PUT", f"{game}/chapters/camp", camp(4, "city"), 204)
+    call("PUT", f"{game}/chapters/camp", recruiting(4, "city"), 204)
 
     # After a release of some other line, each of these is flagged in every combination.
     first = {"line": {"id": "first", "speakers": ["seer"], "text": "Hello"}}
     call("PUT", chapter, {"scenes": [{"id": "gate", "steps": [first]}]}, 204)
     call("PUT", f"{chapter}/lines/first/variants", {"source": "Hello", "variants": [{"text": "ب"}]})
     call("POST", f"{chapter}/releases", {"digest": call("GET", f"{chapter}/draft")["digest"]}, 201)
-    call("PUT", chapter, {"scenes": [{"id": "gate", "steps": lines(2_000, source)}]}, 204)
+    call("PUT", chapter, {"scenes": [{"id": "gate", "steps": lines(2_000, text=source)}]}, 204)
 
     # 2,000 lines, each with 14 variants, come to nearly 8 MB of wording.
     needs = call("GET", f"{chapter}/lines/l0")["needs"]
@@ -66,7 +57,7 @@ def release_the_largest_chapter():
     assert call("GET", f"{chapter}/draft")["dropped"] == []
     call("PUT", chapter, {"scenes": [{"id": "gate", "steps": [first]}]}, 204)
     assert call("GET", f"{chapter}/draft")["dropped"] == draft["flagged"]
-    call("PUT", chapter, {"scenes": [{"id": "gate", "steps": lines(2_000, source)}]}, 204)
+    call("PUT", chapter, {"scenes": [{"id": "gate", "steps": lines(2_000, text=source)}]}, 204)
 
     longest = [dict(variant, text="ب" * 2_000) for variant in variants]
     call("PUT", f"{chapter}/lines/l0/variants", {"source": source, "variants": longest})
@@ -82,31 +73,29 @@ def release_the_largest_chapter():
 
 
 def save_the_largest_cast():
-    path = f"{add_game(0)}/cast"
-    cast = {"companions": [], "extras": [{"id": f"e{i}", "gender": "chosen"} for i in range(240_000)]}
-    call("PUT", path, cast, 204)
-    call("PUT", path, cast, 204, if_match="*")
-    assert call("PUT", path, cast, 412, if_match='"another"')["error"] == "cast_changed"
-    assert call("GET", path) == cast
+    path = f"{add_game(cast(0))}/cast"
+    crowd = {"companions": [], "extras": [{"id": f"e{i}", "gender": "chosen"} for i in range(240_000)]}
+    call("PUT", path, crowd, 204)
+    call("PUT", path, crowd, 204, if_match="*")
+    assert call("PUT", path, crowd, 412, if_match='"another"')["error"] == "cast_changed"
+    assert call("GET", path) == crowd
 
 
 def follow_the_most_parties():
-    game = add_game(64)
-    call("PUT", f"{game}/chapters/camp", camp(15, "city"), 204)
+    game = add_game(cast(64))
+    call("PUT", f"{game}/chapters/camp", recruiting(15, "city"), 204)
     assert call("GET", f"{game}/chapters/camp/scenes/camp/parties?limit=1000")["total"] == 2**15
-    refusal = call("PUT", f"{game}/chapters/camp", camp(64, "city"), 422)
+    refusal = call("PUT", f"{game}/chapters/camp", recruiting(64, "city"), 422)
     assert refusal["error"] == "too_many_parties"
 
     # 1,024 parties each go on to every one of 1,400 scenes.
-    call("PUT", f"{game}/chapters/camp", camp(10, "city"), 204)
-    streets = [{"id": f"s{i}"} for i in range(1_400)]
-    gate = {"id": "gate", "branches": [{"to": {"scene": street["id"]}} for street in streets]}
-    call("PUT", f"{game}/chapters/city", {"scenes": [gate] + streets}, 204)
+    call("PUT", f"{game}/chapters/camp", recruiting(10, "city"), 204)
+    call("PUT", f"{game}/chapters/city", {"scenes": streets(1_400)}, 204)
     assert call("GET", f"{game}/chapters/city/scenes/s1399/parties")["total"] == 2**10
 
 
 def refuse_too_many_scenes_or_chapters():
-    game = add_game(1)
+    game = add_game(cast(1))
     for count, status in [(500_001, 422), (499_000, 204)]:
         scenes = [{"id": f"{i:x}"} for i in range(count)]
         call("PUT", f"{game}/chapters/n0", {"scenes": scenes}, status)
@@ -117,30 +106,28 @@ def refuse_too_many_scenes_or_chapters():
 
 
 def list_the_most_unwritten_chapters():
-    game = add_game(0)
+    game = add_game(cast(0))
     names = [f"u{i:x}" for i in range(249_000)]
-    scene = {"id": "gate", "branches": [{"to": {"chapter": name}} for name in names]}
+    scene = {"id": "gate", "branches": [go_to_chapter(name) for name in names]}
     for chapter in ["one", "two"]:
         call("PUT", f"{game}/chapters/{chapter}", {"scenes": [scene]}, 204)
     assert [each["unwritten"] for each in call("GET", f"{game}/chapters")["chapters"]] == [names] * 2
 
 
 def follow_the_longest_script():
-    game = add_game(6)
-    for i in range(LONG_CHAPTERS + 1):
-        scene = {"id": "road", "steps": lines(2_000), "branches": [{"to": {"chapter": f"n{i + 1}"}}]}
-        status = 204 if i < LONG_CHAPTERS else 422
-        refusal = call("PUT", f"{game}/chapters/n{i}", {"scenes": [scene]}, status)
+    game = add_game(cast(6))
+    write_long_chapters(game, LONG_CHAPTERS, lines(2_000))
+    refusal = write_long_chapter(game, LONG_CHAPTERS, lines(2_000), 422)
     assert refusal["error"] == "script_too_large"
 
     # This one change gives every line of the game new combinations.
-    call("PUT", f"{game}/chapters/camp", camp(5, "n0"), 204)
+    call("PUT", f"{game}/chapters/camp", recruiting(5, "n0"), 204)
     chapters = call("GET", f"{game}/chapters")["chapters"]
     assert sum(chapter["not_ready"] for chapter in chapters) == LONG_CHAPTERS * 2_000
 
 
 def follow_the_most_crowded_lines():
-    game = add_game(0)
+    game = add_game(cast(0))
     names = [f"{i:064}" for i in range(200)]
     extras = [{"id": name, "gender": "feminine"} for name in names]
     call("PUT", f"{game}/cast", {"extras": extras}, 204)
@@ -153,10 +140,6 @@ def follow_the_most_crowded_lines():
     assert call("GET", f"{game}/chapters/n3/lines/l599")["needs"] == [
         {"speaker": "feminine", "listeners": "feminine_plural", "example_party": []}
     ]
-
-
-def go(scene, **condition):
-    return dict(condition, to={"scene": scene})
 
 
 def ask(name, facts):
@@ -182,7 +165,7 @@ def expect_to_fit(game, scenes, fits):
 
 
 def follow_what_the_readme_says_will_fit():
-    game = add_game(64, FACTS)
+    game = add_game(cast(64, FACTS))
     for asked, fits in [(12, True), (13, False), (64, False)]:
         epilogue = {"id": "q64", "steps": [ask("epilogue", FACTS[:asked])]}
         expect_to_fit(game, quests(64, lambda i: f"q{i + 1}") + [epilogue], fits)
@@ -213,7 +196,7 @@ def follow_what_the_readme_says_will_fit():
 
 
 def find_where_the_most_facts_matter():
-    game = add_game(0, FACTS)
+    game = add_game(cast(0, FACTS))
 
     # Only the last of 150,000 scenes in a row asks, whichever way round they're listed.
     row = [{"id": f"{i:x}", "branches": [go(f"{i + 1:x}")]} for i in range(150_000)]
@@ -232,7 +215,7 @@ def find_where_the_most_facts_matter():
 
 
 def count_the_facts_that_conditions_list():
-    game = add_game(0, FACTS)
+    game = add_game(cast(0, FACTS))
     asks = {"if_set": FACTS[:50] * 2, "if_clear": FACTS[50:60] * 10}
     steps = [{"line": dict(step["line"], **asks)} for step in lines(2_000)]
     call("PUT", f"{game}/chapters/n0", {"scenes": [{"id": "gate", "steps": steps}]}, 204)
@@ -244,9 +227,7 @@ def count_the_facts_that_conditions_list():
     assert refusal["error"] == "script_too_large"
 
 
-server = start()
-try:
-    log_in()
+with Server() as server:
     released, table = release_the_largest_chapter()
     save_the_largest_cast()
     follow_the_most_parties()
@@ -258,11 +239,8 @@ try:
     refuse_too_many_scenes_or_chapters()
     list_the_most_unwritten_chapters()
 
-    server = restart(server)
+    server.kill_and_restart()
     assert call("GET", f"{released}/table")["lines"] == table
     first, last = (call("GET", f"{released}/lines/{line}") for line in ["l0", "l1999"])
     assert last["variants"] == first["variants"]
-    server.terminate()
-    assert server.wait(30) == 0, "the server didn't stop cleanly"
-finally:
-    server.kill()
+    server.stop_cleanly()

@@ -1,6 +1,7 @@
 #!/usr/bin/env python3
 """Makes small changes to the built server's largest games, that change all that's found in them."""
-from harness import call, log_in, restart, start
+from games import add_game, camp, go, go_to_chapter, lines, streets, write_long_chapters
+from harness import call, Server
 
 COMPANIONS = [f"c{i}" for i in range(1, 64)] + ["hero"]
 
@@ -12,23 +13,15 @@ def cast(companions):
     return {"companions": [{"id": name, "gender": "chosen"} for name in companions]}
 
 
-def add_game():
-    game = "/games/" + call("POST", "/games", {"title": "Petra"}, 201)["id"]
-    call("PUT", f"{game}/team/admin", {"roles": ["writer"]})
-    call("PUT", f"{game}/cast", cast(COMPANIONS), 204)
+def add_long_game(chapter_count):
+    """In each of its chapters, the hero says 2,000 lines. No play reaches them yet."""
+    game = add_game(cast(COMPANIONS))
+    write_long_chapters(game, chapter_count, lines(2_000, "hero", "Hi"))
     return game
 
 
-def write_long_chapters(game, count):
-    """Writes `n0` and those that follow it, in each of which the hero says 2,000 lines."""
-    steps = [{"line": {"id": f"l{i}", "speakers": ["hero"], "text": "Hi"}} for i in range(2_000)]
-    for i in range(count):
-        scene = {"id": "road", "steps": steps, "branches": [{"to": {"chapter": f"n{i + 1}"}}]}
-        call("PUT", f"{game}/chapters/n{i}", {"scenes": [scene]}, 204)
-
-
 def prologue(openings):
-    return {"openings": openings, "scenes": [{"id": "s", "branches": [{"to": {"chapter": "n0"}}]}]}
+    return {"openings": openings, "scenes": [{"id": "s", "branches": [go_to_chapter("n0")]}]}
 
 
 def expect_all_needed(chapter):
@@ -36,8 +29,7 @@ def expect_all_needed(chapter):
 
 
 def reach_a_long_script():
-    game = add_game()
-    write_long_chapters(game, 120)
+    game = add_long_game(120)
     call("PUT", f"{game}/chapters/start", prologue(OPENINGS), 204)
     expect_all_needed(f"{game}/chapters/n119")
     return game
@@ -49,29 +41,21 @@ def edit_its_openings(game):
     call("PUT", f"{game}/chapters/start", prologue(OPENINGS + [["hero", "c20"]]), 204)
 
 
-def town(streets):
+def town(street_count):
     """Any of ten companions may join the hero, and each party goes on to every street."""
-    names = COMPANIONS[-11:-1]
-    scenes = [{"id": "camp", "branches": [{"to": {"scene": name}} for name in names + ["gate"]]}]
-    scenes += [
-        {"id": name, "steps": [{"join": name}], "branches": [{"to": {"scene": "camp"}}]}
-        for name in names
-    ]
-    scenes.append({"id": "gate", "branches": [{"to": {"scene": f"s{i}"}} for i in range(streets)]})
-    return {"scenes": scenes + [{"id": f"s{i}"} for i in range(streets)]}
+    return {"scenes": camp(COMPANIONS[-11:-1], go("gate")) + streets(street_count)}
 
 
 def entrance(openings):
     """Leads to the long chapters, and takes any party of one to the town."""
     chapter = prologue(openings)
-    chapter["scenes"][0]["branches"].append({"to": {"chapter": "town"}, "max_party": 1})
+    chapter["scenes"][0]["branches"].append(go_to_chapter("town", max_party=1))
     return chapter
 
 
 def change_all_that_the_limits_allow():
     """Has each kind of write change what's found for the most lines and parties at once."""
-    game = add_game()
-    write_long_chapters(game, 124)
+    game = add_long_game(124)
     call("PUT", f"{game}/chapters/town", town(1_280), 204)
     call("PUT", f"{game}/chapters/start", entrance(OPENINGS), 204)
 
@@ -87,15 +71,11 @@ def change_all_that_the_limits_allow():
     return game
 
 
-server = start()
-try:
-    log_in()
+with Server() as server:
     fullest_game = change_all_that_the_limits_allow()
     long_game = reach_a_long_script()
-    server = restart(server)
+    server.kill_and_restart()
     expect_all_needed(f"{fullest_game}/chapters/n123")
     assert call("GET", f"{fullest_game}/chapters/town/scenes/s1279/parties")["total"] == 2**10
     expect_all_needed(f"{long_game}/chapters/n119")
     edit_its_openings(long_game)
-finally:
-    server.kill()

@@ -85,18 +85,3 @@
   with a new `ADMIN_NAME` adds another admin, and then either may leave.
 - Nobody can join under an email address, which is any name with an @ after its first character.
   An older account with such a name can't be given a role, so its owner has to join again.
-
-### Limits
-- A game may have 64 companions, 64 facts, 500 chapters, and 500,000 parts (openings, scenes, steps,
-  branches and the characters and facts that they list). A chapter may have 2,000 lines in 8 MiB, and
-  a list 100 names. A chapter near 8 MiB may be too large to send again as it's read back.
-- A line's text may take 2,000 bytes. It may have 14 variants of 4,000 bytes each, and a chapter is
-  released only if its reachable lines' variants come to at most 8,000,000 bytes.
-- Every write may use 5 s of processor time, as a change to a script may. Such a change is never
-  refused for how much it writes, which in the largest game is about 100 MB.
-- A script is refused with `too_many_parties` if following it takes over 30 million steps. That
-  allows about 15 million pairs of a line and a party, or 1.5 million of a scene and a party. So a
-  game may have about 49,000 lines if any 3 of 12 companions can hear each, or 10,000 with 3 of 20.
-- Toward that limit, a party counts at a scene once for each way that it can arrive with the facts
-  that matter there. A fact matters only if a condition asks about it in that scene, or in one that
-  branches lead on to, whether or not they're open.

@@ -111,15 +111,41 @@ api PUT $game/chapters/camp '{"openings": [["layla"]], "scenes": [
 api GET $game/chapters/camp/scenes/road/parties
 ```
 
-**How much fits.** A fact matters at a scene only if a condition asks about it there, or in a scene
-that branches lead on to. Elsewhere it's forgotten and multiplies nothing, so there's no need to
-clear it. Each fact that matters, and can stand either way, may double the work at that scene. A
-script that needs too much gets `too_many_parties`. Each of these is about the most that fits:
+## How much fits
+The service follows a game's whole script after each change to it. If that would take over 30 million
+steps, the change is refused with `too_many_parties`. That's about 15 million pairs of a line and a
+party, or 1.5 million of a scene and a party. So the number of lines that fit depends on the script.
+Where any 3 of 12 companions can hear each line, we measured these:
+
+| The script | Lines in a game |
+|-|-|
+| Long scenes and one speaker, which is the best case | about 49,000 |
+| Ten lines and two branches in each scene | about 20,000 |
+| Five lines and two branches in each scene | about 12,000 |
+| Long scenes, in which any of the 12 may speak | about 7,000 |
+
+With any 3 of 20 companions, the best case is about 10,000 lines.
+
+Facts add to the work. A party counts at a scene once for each way that it can arrive with the facts
+that matter there, so each of those may double it. A fact matters only if a condition asks about it
+in that scene, or in one that branches lead on to, whether or not they're open. Elsewhere it's
+forgotten, so there's no need to clear it. Each of these is also about the most that fits:
 
 - 64 quests in a row, with 12 of their facts asked about again at the very end.
 - 14 quests that lead back to one town, and can be taken again. In a loop, all of them matter at once.
 - A camp where any 3 of 40 companions make up the party.
 - 2,000 lines that any 3 of 12 companions can hear, with 4 facts that matter throughout.
+
+There are fixed limits too:
+
+- A game may have 64 companions, 64 facts, 500 chapters, and 500,000 parts. Its parts are its openings,
+  scenes, steps and branches, and the characters and facts that they list.
+- A chapter may have 2,000 lines in 8 MiB, and a list may have 100 names. A chapter is read back with
+  its defaults written out, so one near 8 MiB may be too large to send again as it came.
+- A line's text may take 2,000 bytes, and it may have 14 variants of 4,000 bytes each. A chapter is
+  released only if the variants of its reachable lines come to at most 8,000,000 bytes.
+- Every write may use 5 s of processor time. A change to a script is never refused for how much it
+  writes, which in the largest game is about 100 MB.
 
 ## Routes
 `POST /join` and `POST /login` take a `name` and a `password`, and return a bearer `token`.
@@ -148,7 +174,7 @@ translator or a reviewer.
 | `GET /table`, `GET /releases/:number` | team | The last table, or an earlier one. They honor `If-None-Match` |
 
 A refusal has an `error` code and a `message`, and often the `field` that's wrong. NOTES.md has the
-size limits.
+finer rules.
 
 ## What's proved, and what's only tested
 The numbers are those of the rules in NOTES.md. What a script means is written out in

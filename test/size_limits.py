@@ -164,6 +164,18 @@ def expect_to_fit(game, scenes, fits):
     assert fits or refusal["error"] == "too_many_parties"
 
 
+def full_camp(count, rest):
+    """Scenes in which any 3 of the companions may make up the party, before the scene `road`."""
+    scenes = [{"id": "camp", "branches": [go("road")]}]
+    for name in [f"c{i}" for i in range(count)]:
+        scenes[0]["branches"] += [go(f"join-{name}", max_party=2), go(f"leave-{name}")]
+        scenes += [
+            {"id": f"{step}-{name}", "steps": [{step: name}], "branches": [go("camp")]}
+            for step in ["join", "leave"]
+        ]
+    return scenes + rest
+
+
 def follow_what_the_readme_says_will_fit():
     game = add_game(cast(64, FACTS))
     for asked, fits in [(12, True), (13, False), (64, False)]:
@@ -175,16 +187,6 @@ def follow_what_the_readme_says_will_fit():
         town = {"id": "town", "branches": [go(f"q{i}") for i in range(count)]}
         expect_to_fit(game, [town] + quests(count, lambda _: "town"), fits)
 
-    def full_camp(count, rest):
-        scenes = [{"id": "camp", "branches": [go("road")]}]
-        for name in [f"c{i}" for i in range(count)]:
-            scenes[0]["branches"] += [go(f"join-{name}", max_party=2), go(f"leave-{name}")]
-            scenes += [
-                {"id": f"{step}-{name}", "steps": [{step: name}], "branches": [go("camp")]}
-                for step in ["join", "leave"]
-            ]
-        return scenes + rest
-
     expect_to_fit(game, full_camp(40, [{"id": "road"}]), True)
     assert call("GET", f"{game}/chapters/one/scenes/road/parties")["total"] == 10_701
     expect_to_fit(game, full_camp(64, [{"id": "road"}]), False)
@@ -193,6 +195,37 @@ def follow_what_the_readme_says_will_fit():
         road = [{"id": "road", "branches": [go("q0")]}] + quests(count, lambda i: f"q{i + 1}")
         feast = {"id": f"q{count}", "steps": lines(1_990) + [ask("epilogue", FACTS[:count])]}
         expect_to_fit(game, full_camp(12, road + [feast]), fits)
+
+
+def scenes_in_a_row(steps, per_scene, branch_count, then):
+    """Divides the steps among scenes that lead on to each other, and at last to the chapter `then`."""
+    starts = range(0, len(steps), per_scene)
+    onward = [go(f"s{at}") for at in starts[1:]] + [go_to_chapter(then)]
+    return [
+        {"id": f"s{at}", "steps": steps[at:at + per_scene], "branches": [branch] * branch_count}
+        for at, branch in zip(starts, onward)
+    ]
+
+
+def follow_as_many_lines_as_the_readme_says():
+    """Each of its figures is right to within a thousand lines."""
+    for thousands, companion_count, per_scene, branch_count, speakers in [
+        (49, 12, 1_000, 1, ["seer"]),
+        (20, 12, 10, 2, ["seer"]),
+        (12, 12, 5, 2, ["seer"]),
+        (7, 12, 1_000, 1, [f"c{i}" for i in range(12)]),
+        (10, 20, 1_000, 1, ["seer"]),
+    ]:
+        game = add_game(cast(companion_count))
+        steps = [{"line": dict(step["line"], speakers=speakers)} for step in lines(1_000)]
+        for i in range(thousands + 1):
+            scenes = scenes_in_a_row(steps, per_scene, branch_count, f"n{i + 1}")
+            call("PUT", f"{game}/chapters/n{i}", {"scenes": scenes}, 204)
+
+        # The party sets out from the first of those chapters, or from the third.
+        for first, fits in [("n0", False), ("n2", True)]:
+            road = {"id": "road", "branches": [go_to_chapter(first)]}
+            expect_to_fit(game, full_camp(companion_count, [road]), fits)
 
 
 def find_where_the_most_facts_matter():
@@ -234,6 +267,7 @@ with Server() as server:
     follow_the_longest_script()
     follow_the_most_crowded_lines()
     follow_what_the_readme_says_will_fit()
+    follow_as_many_lines_as_the_readme_says()
     find_where_the_most_facts_matter()
     count_the_facts_that_conditions_list()
     refuse_too_many_scenes_or_chapters()

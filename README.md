@@ -1,20 +1,32 @@
 # Dialogue for Every Listener
 
-An HTTP service that releases a game's Arabic dialogue only when each line has wording for every
-speaker and listener combination that can reach it. Writers supply branching scenes, in which
-companions join and leave. The service follows them, and tells translators which variants are
-missing. Reviewers release chapters, and the client fetches their tables.
+This is an HTTP service for a studio that translates games into Arabic. In Arabic, a line's wording
+can depend on the speaker's gender, and on whether one, two or more men or women are addressed. In a
+game where companions join and leave, it's hard to tell by hand which of those a line needs.
+
+Writers give the service their branching scenes. It follows every path through them, and tells the
+translators which wordings, or *variants*, each line still lacks. A reviewer can release a chapter only
+when every line has exactly one variant for each speaker and listeners that can reach it. The studio's
+client then fetches the chapter's table of dialogue.
 
 ## Running it
+Build the server, and start it with a name and a password for its first admin:
 
     stet build
     ADMIN_NAME=admin ADMIN_PASSWORD='a long password' tmp/main
 
-It listens on `HOST`:`PORT` (127.0.0.1:8080), and keeps its data in the folder `DATA` (data).
-Here the admin takes every role, and releases a chapter of one line:
+It listens on 127.0.0.1:8080 and keeps its data in the folder `data`, unless you set `HOST`, `PORT` or
+`DATA`. For a build to deploy, run `stet release`.
+
+Leave it running, and paste this into another terminal, which needs curl 7.82 or later. The admin takes
+every role, and writes, translates and releases a chapter of one line. The last command prints its
+table.
 
 ```sh
-api() { curl -s "127.0.0.1:8080$2" -X "$1" -H "Authorization: Bearer $token" ${3:+--json "$3"}; echo; }
+api() {
+  curl -s "127.0.0.1:8080$2" -X "$1" -H "Authorization: Bearer $token" ${3:+--json} ${3:+"$3"}
+  echo
+}
 field() { sed -E "s/.*\"$1\":\"([^\"]*)\".*/\1/"; }
 
 token=$(curl -s 127.0.0.1:8080/login --json '{"name": "admin", "password": "a long password"}' | field token)
@@ -29,16 +41,30 @@ api PUT $game/chapters/one '{"openings": [["layla"]], "scenes": [
   {"id": "inn", "steps": [{"join": "omar"}], "branches": [{"to": {"scene": "gate"}}]},
   {"id": "gate", "steps": [{"line": {"id": "halt", "speakers": ["guard"], "text": "Halt!"}}]}]}'
 
-# The guard meets Layla alone or with Omar, so two combinations are missing.
-api GET $game/chapters/one/lines/halt
-api PUT $game/chapters/one/lines/halt/variants '{"source": "Halt!", "variants": [
-  {"listeners": ["feminine_singular"], "text": "قفي!"},
-  {"listeners": ["masculine_dual"], "text": "قفا!"}]}'
+report=$(api GET $game/chapters/one/lines/halt)
+echo "$report"
+revision=$(echo "$report" | field revision)
+api PUT $game/chapters/one/lines/halt/variants '{
+  "source": "Halt!", "revision": "'$revision'", "variants": [
+    {"listeners": ["feminine_singular"], "text": "قفي!"},
+    {"listeners": ["masculine_dual"], "text": "قفا!"}]}'
 
 digest=$(api GET $game/chapters/one/draft | field digest)
-api POST $game/chapters/one/releases "{\"digest\": \"$digest\"}"
+api POST $game/chapters/one/releases '{"digest": "'$digest'"}'
 api GET $game/chapters/one/table
 ```
+
+The guard meets Layla alone or with Omar, so the line's report lists two combinations as `missing`. The
+save sends back that report's `revision`, and is refused if the line has changed since. Always send
+it. Without one, a line's first save can cover a listener that nobody saw.
+
+### If the admin's password leaks
+No route changes a password, and restarting with a new `ADMIN_PASSWORD` keeps the old one. Replace the
+account instead:
+
+1. Restart the server with another `ADMIN_NAME` and another `ADMIN_PASSWORD`, which adds a second admin.
+2. Log in as the old admin, and send `DELETE /me`. The old password and all of its tokens stop working.
+3. As the new admin, look over each game's team, since any roles that the old account gave still stand.
 
 ## Scripts and variants
 - **The cast.** `companions` join and leave the party, and the player's character is one of them.
@@ -60,7 +86,7 @@ api GET $game/chapters/one/table
   for a line that's said to nobody.
 - **A combination** has a `speaker`, who is `masculine` or `feminine`, and `listeners`, who are
   `nobody`, or `masculine_` or `feminine_` and then `singular`, `dual` or `plural`. A mixed group
-  is masculine.
+  is masculine. Parties that call for the same grammar share one combination.
 - **A variant** may name a `speaker` and a list of `listeners`. What it leaves out, it suits any of.
 - **A line's report** lists the reachable combinations that are `missing` a variant, `ambiguous`
   between several, or `flagged` as new. Its `status` is `ready`, `incomplete`, `unreachable`, or
@@ -177,6 +203,25 @@ A refusal has an `error` code and a `message`, and often the `field` that's wron
 finer rules.
 
 ## What's proved, and what's only tested
+What's *proved* has been shown by the compiler to hold for every script and request. What's *tested*
+has been tried on many examples, and could still be wrong for another.
+
+It's proved that:
+- Translators are asked for every combination that a player can meet, and for no other.
+- A new release has exactly one variant for each of those, as the script stands then. Each translates
+  its line's present text, and the release has the digest that its reviewer approved.
+- A release is never changed or removed.
+- A combination that's new to a translated or released line is flagged, by the rule in NOTES.md, and a
+  draft lists all the wording that it would drop from the last release.
+- A save or a copy that names a revision goes through only if the line still has that revision.
+- Each role changes only its own work. Reading a game shows the client nothing of its drafts, and
+  shows a stranger nothing at all.
+
+The proofs are about the service's decisions, and what surrounds those is only tested. That includes
+signing in, reading a request and writing its reply, accepting valid work, the size limits, guarding
+a script with `If-Match`, and keeping the data through a crash. Nothing checks that the Arabic is right.
+
+### In detail
 The numbers are those of the rules in NOTES.md. What a script means is written out in
 src/meaning.stet, and what the stored rows must say in src/integrity.stet.
 
@@ -267,5 +312,7 @@ every way, and forgets nothing. The search, its lists of parties and its example
 it, as do the server's reports and tables through long series of edits, with general variants, gaps,
 overlaps, stale lines, flags, late saves, copies, dropped wording and old digests. Other tests cover
 each route as each role, races, crashes and a failing disk.
-test/size_limits.py runs the built server at its size limits, and on the scripts that are said above to fit.
-test/largest_changes.py makes small changes that affect every line of the largest games.
+
+Three scripts run the built server. test/size_limits.py takes it to its size limits, and tries the
+games that are said above to fit. test/largest_changes.py makes small changes that affect every line
+of the largest games. test/readme_examples.py runs the examples on this page.

@@ -38,8 +38,8 @@
 - A change to the cast or to a chapter is refused whole, with 422, if it would leave an unknown or
   repeated id anywhere in the script, or an extra in a party or a condition. For a fact, that's
   `unknown_fact` or `duplicate_fact`.
-- A chapter is read back with its defaults written out, and its ETag is of that form. But an empty
-  `facts`, `if_set` or `if_clear` is left out, as is a `min_party` or a `max_party` that wasn't sent.
+- When a cast or a chapter is read back, an empty `facts`, `if_set` or `if_clear` is left out, as is a
+  `min_party` or a `max_party` that wasn't sent. Its ETag is that of what's read back.
 - A cast or a chapter whose `If-Match` doesn't match gets 412, `cast_changed` or `chapter_changed`,
   and without that header the last save wins. A new game's empty cast has an ETag too. A chapter
   that's saved with `If-None-Match: *` gets 412 if it exists. The cast ignores that header if it
@@ -54,16 +54,17 @@
 - **Flags.** A reachable combination is flagged for either of two reasons.
   - Its chapter has been released, and the last release lacks it for this line. That flag stays until
     the next release.
-  - The line has been translated, but not checked for it. A save checks all that can reach the line
-    then. A copy checks those of them that its variants were saved for, apart from any that the line
-    is flagged for and wasn't checked for. (An old copy, which didn't keep what its variants were
-    saved for, passes on only what it checked.) There's no such flag while the line is worded as in
-    the last release, as a translation of the same text. A release from before texts were recorded
-    is judged by its wording alone.
-- **Revisions.** A `revision` stands for nothing but what README.md lists, so undoing a change brings
-  the old one back. A save or a copy that names any but the line's present one gets 409
-  `line_changed`. With none, the last one wins, except that a save to a flagged line, or a copy that
-  would end a flag, gets 409 `revision_needed`.
+  - The line has been translated, but not checked for it. That's excused if the last release has the
+    combination, with the line worded as it is now, as a translation of the same text. A release from
+    before texts were recorded is judged by its wording alone.
+
+  A save checks the line for all that can reach it then. A copy checks it for those of them that its
+  variants were saved for, apart from any that are already flagged for the second reason. An old copy,
+  which didn't keep what its variants were saved for, passes on only what it was checked for.
+- **Revisions.** A `revision` stands only for a line's text, reachable combinations and variants, so
+  undoing a change brings the old one back. A save or a copy that names any but the line's present one
+  gets 409 `line_changed`. With none, the last one wins, except that a save to a flagged line, or a
+  copy that would end a flag, gets 409 `revision_needed`.
 - **The order of refusals.** A save or a copy is refused first for a body that can't be read. A save
   is then refused for a variant that shows nothing, for its caller, for a line that isn't in the
   script, with 409 `source_changed` if its `source` isn't the line's text now, and for its revision.
@@ -81,7 +82,6 @@
 - An admin sees a game's script and tables only by giving themselves a role. To someone with no
   role, a game's routes give 404, except for its team's. Those give 403 to anyone signed in who
   isn't an admin, whether or not the game exists.
-- The last admin's `DELETE /me` gets 409 `last_admin`, after any check of their password. Restarting
-  with a new `ADMIN_NAME` adds another admin, and then either may leave.
+- The last admin's `DELETE /me` gets 409 `last_admin`, after any check of their password.
 - Nobody can join under an email address, which is any name with an @ after its first character.
   An older account with such a name can't be given a role, so its owner has to join again.
